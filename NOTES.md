@@ -1,0 +1,15 @@
+# Notes
+
+## Open questions about the spec
+- **Should the search go on after a count outgrows its lane?** The spec only says that it's
+  reported. Today the search stops there with no verdict, and the planner gives the place more room.
+- **Is it a deadlock if two batches are jammed while a third can still move?** Today it isn't, until
+  the third has stopped too. So a net in which some step can repeat forever may hide such a jam.
+
+## Rules that must always hold
+1. The states found are exactly those that a plain search with ordinary counters would find.
+2. A count that outgrows its lane is reported, and never spills into its neighbour.
+3. A brewery is declared free of deadlock only after a complete search.
+4. A route that's printed can be followed step by step, and ends in a real deadlock.
+5. No shorter route leads to a deadlock.
+6. A proper finish is never called a deadlock, and nothing else passes for one.
