@@ -1,0 +1,46 @@
+// The plain version that the tests compare with. It has an ordinary counter for each place, and
+// calls none of the program's code.
+import random
+import ./net { Count, Finish, Net, Place, Step, Tokens }
+
+pub fn start(net: Net) -> List<Int> { net.places.map(place => Int(place.start)) }
+
+// Returns none if the step can't fire.
+pub fn after(step: Step, counts: [Int]) -> List<Int>? {
+  if step.inputs.any(arc => counts[arc.place] < arc.count) { return none }
+  var next = copy counts
+  for arc in step.inputs { next[arc.place] -= arc.count }
+  for arc in step.outputs { next[arc.place] += arc.count }
+  next
+}
+
+// Makes a small net. Some of its lanes are tight, so that counts outgrow them, and some are very
+// wide, so that a state takes several words.
+pub fn random_net(seed: u64) -> Net {
+  var rng = random.new(seed), net = Net {}
+  rooms: List<Count> = [0, 3, 7, 15, 15, 1 << 20, 1 << 58, Int.max_value()]
+  for i in 0..2 + rng.below(7) {
+    net.places.push(Place { name: "p{i}", start: rng.below(5), room: rooms[rng.below(rooms.size)] })
+  }
+
+  for i in 0..1 + rng.below(9) {
+    inputs = random_arcs(edit rng, net.places.size)
+    outputs = random_arcs(edit rng, net.places.size)
+    net.steps.push(Step { name: "s{i}", inputs, outputs })
+  }
+
+  for _ in 0..rng.below(4) {
+    counts =
+      random_arcs(edit rng, net.places.size).map(arc => Tokens { ..arc, count: arc.count - 1 })
+    if not counts.is_empty() { net.finishes.push(Finish { counts }) }
+  }
+
+  net
+}
+
+fn random_arcs(edit rng: random.Rng, place_count: Size) -> List<Tokens> {
+  var places = List.filled_by(place_count, place => place)
+  rng.shuffle(edit places)
+  arc_count = if rng.chance(0.04) { 0 } else { 1 + rng.below(3) }
+  places.first_items(arc_count).map(place => Tokens { place, count: 1 + rng.below(4) / 3 })
+}

@@ -1,0 +1,95 @@
+// A net whose states are packed into words, and whose steps work on whole words.
+import ./lanes { Layout }
+import ./net { Count, Net, Step }
+
+// What a step does to one word of a state.
+type Change { word: Size, needs: u64, gives: u64, guards: u64 }
+
+// It has a Change only for the words that it touches, so a step costs no more in a larger net.
+pub type PackedStep { changes: List<Change> }
+
+pub type PackedNet {
+  layout: Layout,
+  pub readonly start: List<u64>,
+  pub readonly steps: List<PackedStep>,
+}
+
+pub fn PackedNet.new(net: Net) -> PackedNet {
+  layout = lanes.lay_out(largest_counts(net))
+  var start = List.filled(layout.guards.size, u64(0))
+  for place, position in layout.positions {
+    start[position.word] |= position.lane.holding(net.places[place].start)
+  }
+
+  steps = net.steps.map(step => pack_step(step, layout))
+  PackedNet { layout, start, steps }
+}
+
+// Returns the largest number that the net mentions for each place, which its lane has to hold.
+fn largest_counts(net: Net) -> List<Count> {
+  var largest: List<Count> = net.places.map(place => max(place.start, place.room))
+  mentions = net.steps.flat_map(step => step.inputs + step.outputs)
+    + net.finishes.flat_map(finish => finish.counts)
+  for tokens in mentions {
+    largest[tokens.place] = max(largest[tokens.place], tokens.count)
+  }
+
+  largest
+}
+
+fn pack_step(step: Step, layout: Layout) -> PackedStep {
+  var changes = Map<Size, Change>()
+  for index, arc in step.inputs + step.outputs {
+    position = layout.positions[arc.place]
+    unchanged = Change {
+      word: position.word,
+      needs: 0,
+      gives: 0,
+      guards: layout.guards[position.word],
+    }
+
+    edit change = changes.get_or_insert(position.word, unchanged)
+    tokens = position.lane.holding(arc.count)
+    if index < step.inputs.size { change.needs |= tokens } else { change.gives |= tokens }
+  }
+
+  PackedStep { changes: changes.values() }
+}
+
+// Returns the number of words in a state.
+pub fn PackedNet.width(self) -> Size { @start.size }
+
+pub fn PackedNet.count(self, state: [u64], place: Size) -> Count {
+  position = @layout.positions[place]
+  position.lane.read(state[position.word])
+}
+
+pub fn PackedNet.capacity(self, place: Size) -> Count { @layout.positions[place].lane.capacity() }
+
+// Returns the first place whose guard bit is set, in a state that `fire` returned false for.
+pub fn PackedNet.outgrown_place(self, state: [u64]) -> Size? {
+  @layout.positions.find_where(position => state[position.word] & position.lane.guard() != 0)
+}
+
+pub inline fn PackedStep.can_fire(self, state: [u64]) -> Bool {
+  @changes.all(change => lanes.covers(state[change.word], change.needs, change.guards))
+}
+
+// Fires a step that can fire. Returns false if a count outgrew its lane, which leaves that lane's
+// guard bit set.
+pub inline fn PackedStep.fire(self, edit state: [u64]) -> Bool {
+  var carries: u64 = 0
+  for change in @changes {
+    state[change.word] = lanes.exchange(state[change.word], change.needs, change.gives)
+    carries |= state[change.word] & change.guards
+  }
+
+  carries == 0
+}
+
+// Returns the step that undoes this one.
+pub fn PackedStep.reversed(self) -> PackedStep {
+  PackedStep {
+    changes: @changes.map(change => Change { ..change, needs: change.gives, gives: change.needs }),
+  }
+}
