@@ -1,0 +1,78 @@
+// The states that have been found, packed end to end and numbered in the order they were added.
+// That makes it the search's queue too.
+
+const empty: u64 = 0
+const initial_slots = 16
+
+// `slots` is a hash table with open addressing, whose size is a power of two. It's never more than
+// three quarters full. A slot's low bits, as many as it takes to pick a slot, hold a state's number
+// plus one. The rest come from the state's hash, so most other states are ruled out unread. A match
+// is always confirmed by comparing the states themselves.
+pub type StateTable { width: Size, words: List<u64>, slots: List<u64>, pub readonly size: Size }
+  where slots.size > 0
+
+// `width` is the number of words in a state.
+pub fn StateTable.new(width: Size) -> StateTable {
+  StateTable { width, words: [], slots: List.filled(initial_slots, empty), size: 0 }
+}
+
+pub inline fn StateTable.state(self, number: Size) -> [u64] {
+  @words[number * @width..(number + 1) * @width]
+}
+
+// Returns the state's number.
+pub fn StateTable.find(self, state: [u64]) -> Size? {
+  entry = @slots[@find_slot(state, hash(state))]
+  if entry == empty { none } else { @number_in(entry) }
+}
+
+// Adds the state unless it's there already.
+pub fn StateTable.add(edit self, state: [u64]) {
+  require state.size == @width
+
+  code = hash(state)
+  slot = @find_slot(state, code)
+  if @slots[slot] != empty { return }
+  @slots[slot] = @entry(code, @size)
+  @words.extend(state)
+  @size += 1
+  if @size > @slots.size / 4 * 3 { @grow() }
+}
+
+fn StateTable.grow(edit self) {
+  @slots = List.filled(2 * @slots.size, empty)
+  for number in 0..@size {
+    code = hash(@state(number))
+    @slots[@find_slot(@state(number), code)] = @entry(code, number)
+  }
+}
+
+// Returns the slot that has the state, or else the empty one where it belongs.
+inline fn StateTable.find_slot(self, state: [u64], code: u64) -> Int {
+  var slot = Int(code & @mask())
+  loop {
+    entry = @slots[slot]
+    if entry == empty { return slot }
+    if (entry ^ code) & ~@mask() == 0 and @state(@number_in(entry)) == state { return slot }
+    slot = (slot + 1) & (@slots.size - 1)
+  }
+}
+
+inline fn StateTable.mask(self) -> u64 { u64(@slots.size - 1) }
+
+inline fn StateTable.entry(self, code: u64, number: Size) -> u64 {
+  (code & ~@mask()) | u64(number + 1)
+}
+
+inline fn StateTable.number_in(self, entry: u64) -> Size { Int(entry & @mask()) - 1 }
+
+// States differ in only a few bits, anywhere in a word, so both halves of each product are kept.
+inline fn hash(state: [u64]) -> u64 {
+  factor = u64(0xd6e8_feb8_6659_fd93)
+  var code = factor
+  for word in state {
+    code = ((code ^ word) *% factor) ^ (code ^ word).mul_high(factor)
+  }
+
+  code
+}
