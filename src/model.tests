@@ -14,6 +14,44 @@ pub fn after(step: Step, counts: [Int]) -> List<Int>? {
   next
 }
 
+pub fn is_stuck(net: Net, counts: [Int]) -> Bool {
+  net.steps.all(step => after(step, counts) is none)
+}
+
+pub fn is_deadlock(net: Net, counts: [Int]) -> Bool {
+  is_stuck(net, counts)
+    and net.finishes.all(
+      finish => finish.counts.any(tokens => counts[tokens.place] != tokens.count)
+    )
+}
+
+pub fn follow(net: Net, route: [Size]) -> List<Int>? {
+  var counts = start(net)
+  for step in route { counts = try after(net.steps[step], counts) }
+  counts
+}
+
+pub data Reached { counts: List<Int>, distance: Int }
+
+// Returns the first `limit` reachable states, breadth first, or all of them if there are fewer.
+pub fn reachable(net: Net, limit: Int) -> List<Reached> {
+  var found: List<Reached> = [Reached { counts: start(net), distance: 0 }]
+  var seen = Set.of([start(net)]), at = 0
+  while at < found.size and found.size < limit {
+    here = copy found[at]
+    for step in net.steps {
+      counts = after(step, here.counts) else continue
+      if not seen.has(counts) { found.push(Reached { counts, distance: here.distance + 1 }) }
+      seen.add(counts)
+    }
+
+    at += 1
+  }
+
+  found.truncate(limit)
+  found
+}
+
 // Makes a small net. Some of its lanes are tight, so that counts outgrow them, and some are very
 // wide, so that a state takes several words.
 pub fn random_net(seed: u64) -> Net {

@@ -1,6 +1,6 @@
 // A net whose states are packed into words, and whose steps work on whole words.
 import ./lanes { Layout }
-import ./net { Count, Net, Step }
+import ./net { Count, Finish, Net, Step }
 
 // What a step does to one word of a state.
 type Change { word: Size, needs: u64, gives: u64, guards: u64 }
@@ -10,6 +10,7 @@ pub type PackedStep { changes: List<Change> }
 
 pub type PackedNet {
   layout: Layout,
+  finishes: List<Finish>,
   pub readonly start: List<u64>,
   pub readonly steps: List<PackedStep>,
 }
@@ -22,7 +23,7 @@ pub fn PackedNet.new(net: Net) -> PackedNet {
   }
 
   steps = net.steps.map(step => pack_step(step, layout))
-  PackedNet { layout, start, steps }
+  PackedNet { layout, finishes: net.finishes, start, steps }
 }
 
 // Returns the largest number that the net mentions for each place, which its lane has to hold.
@@ -65,6 +66,11 @@ pub fn PackedNet.count(self, state: [u64], place: Size) -> Count {
 }
 
 pub fn PackedNet.capacity(self, place: Size) -> Count { @layout.positions[place].lane.capacity() }
+
+// Tests a state in which no step can fire.
+pub fn PackedNet.is_finish(self, state: [u64]) -> Bool {
+  @finishes.any(finish => finish.counts.all(tokens => @count(state, tokens.place) == tokens.count))
+}
 
 // Returns the first place whose guard bit is set, in a state that `fire` returned false for.
 pub fn PackedNet.outgrown_place(self, state: [u64]) -> Size? {

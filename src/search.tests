@@ -1,0 +1,113 @@
+import ./model
+import ./net_file
+
+fn verdict_of(text: Str, max_states: Int? = none) -> Verdict {
+  var search = Search.new(net_file.parse(text))
+  search.run(max_states)
+}
+
+fn Search.counts(self, net: Net, number: Size) -> List<Int> {
+  List.filled_by(net.places.size, place => Int(@net.count(@found.state(number), place)))
+}
+
+fn Search.fits(self, counts: [Int]) -> Bool {
+  List.filled_by(counts.size, place => counts[place] <= @net.capacity(place)).all(fits => fits)
+}
+
+// Checks the states and the verdict against the plain search, and returns the verdict.
+fn compare_with_model(net: Net, max_states: Int) -> Verdict {
+  var search = Search.new(net)
+  verdict = search.run(max_states)
+
+  // The model is asked for one more state, to see whether there is one.
+  expected = model.reachable(net, search.found.size + 1)
+  expect search.found.size <= expected.size
+  for number in 0..search.found.size {
+    expect search.counts(net, number) == expected[number].counts
+  }
+
+  // The search went past no deadlock and no overflow.
+  explored = expected[..search.explored]
+  last = explored[explored.size - 1]
+  passed = explored[..explored.size - Int(verdict is :deadlock(_) | :overflow(_))]
+  for state in passed {
+    expect not model.is_deadlock(net, state.counts)
+    expect net.steps
+      .filter_map(step => model.after(step, state.counts))
+      .all(next => search.fits(next))
+  }
+
+  expect search.finishes == passed.count(state => model.is_stuck(net, state.counts))
+  match verdict {
+    :deadlock_free => expect explored.size == expected.size
+    :out_of_states => expect explored.size == max_states < expected.size
+    :deadlock(route) => {
+      expect model.follow(net, route) == last.counts and route.size == last.distance
+      expect model.is_deadlock(net, last.counts)
+    }
+    :overflow(overflow) => {
+      expect model.follow(net, overflow.route) == last.counts
+        and overflow.route.size == last.distance
+      next = model.after(net.steps[overflow.step], last.counts) else panic("the step can't fire")
+      expect next[overflow.place] > overflow.capacity
+    }
+  }
+
+  verdict
+}
+
+test "it agrees with the plain search" (seed: u64, limit: u8) {
+  _ = compare_with_model(model.random_net(seed), Int(limit) + 1)
+}
+
+test "it agrees with the plain search on nets that reach every verdict" {
+  verdicts = List.filled_by(400, seed => compare_with_model(model.random_net(u64(seed)), 150))
+  expect verdicts.count(verdict => verdict is :deadlock_free) >= 20
+  expect verdicts.count(verdict => verdict is :deadlock(route) and route.size >= 2) >= 20
+  expect verdicts.count(verdict => verdict is :overflow(at) and at.route.size >= 2) >= 20
+  expect verdicts.count(verdict => verdict is :out_of_states) >= 20
+}
+
+test "the shorter of two routes is taken, though its step is listed last" {
+  text = """
+    place a = 1
+    place b
+    place c
+    step detour: a -> b
+    step arrive: b -> c
+    step direct: a -> c
+    """
+  expect verdict_of(text) == :deadlock([2])
+}
+
+test "the start can be a deadlock" { expect verdict_of("place a\nstep s: a ->") == :deadlock([]) }
+
+test "a net with no places has one state" {
+  expect verdict_of("step idle: ->", 1) == :deadlock_free
+}
+
+const two_kegs = "place beer = 2\nplace kegs\nstep fill: beer -> kegs\n"
+
+test "a finish needs all the counts of one line, exactly" {
+  text = two_kegs.replace("place kegs", "place kegs room 2")
+  expect verdict_of("{text}finish kegs = 2") == :deadlock_free
+  expect verdict_of("{text}finish kegs = 3\nfinish beer = 0, kegs = 2") == :deadlock_free
+  expect verdict_of(text + each("", "finish kegs = 1", "finish kegs = 2, beer = 1"))
+    == :deadlock([0, 0])
+}
+
+test "an overflow is reported, and not taken for a full place that blocks the step" {
+  expect verdict_of("{two_kegs}finish beer = 1")
+    == :overflow(Overflow { route: [0], step: 0, place: 1, capacity: 1 })
+}
+
+test "the widest lane overflows too" {
+  most = Int.max_value()
+  expect verdict_of("place a = {most}\nstep s: -> {each(1, most)} a")
+    == :overflow(Overflow { route: [], step: 0, place: 0, capacity: most })
+}
+
+test "a search that's one state short has no verdict" {
+  expect verdict_of("{two_kegs}finish kegs = 2", 2) == :out_of_states
+  expect verdict_of("{two_kegs}finish kegs = 2", 3) == :deadlock_free
+}
