@@ -15,3 +15,28 @@ pub data Step { name: Text, inputs: List<Tokens>, outputs: List<Tokens> }
 pub data Finish { counts: List<Tokens> }
 
 pub data Net { places: List<Place> = [], steps: List<Step> = [], finishes: List<Finish> = [] }
+
+// Fires the steps in turn with ordinary counters, and returns each place's count. Returns none if
+// one of them can't fire.
+pub fn Net.replay(self, route: [Size]) -> List<Count>? {
+  var counts: List<Count> = @places.map(place => place.start)
+  for index in route {
+    step = @steps[index]
+    if not step.can_fire(counts) { return none }
+    for arc in step.inputs { counts[arc.place] -= arc.count }
+    for arc in step.outputs { counts[arc.place] += arc.count }
+  }
+
+  counts
+}
+
+pub fn Net.is_deadlock(self, counts: [Count]) -> Bool {
+  not @steps.any(step => step.can_fire(counts))
+    and not @finishes.any(
+      finish => finish.counts.all(tokens => counts[tokens.place] == tokens.count)
+    )
+}
+
+fn Step.can_fire(self, counts: [Count]) -> Bool {
+  @inputs.all(arc => counts[arc.place] >= arc.count)
+}

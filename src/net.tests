@@ -1,0 +1,23 @@
+import ./net_file
+
+const text = """
+  place beer = 4
+  place kegs
+  step fill: 2 beer -> kegs
+  step spill: 3 beer ->
+  finish kegs = 2
+  """
+
+test "a route is replayed only if each step can fire in its turn" {
+  net = net_file.parse(text)
+  expect net.replay([]) == [4, 0]
+  expect net.replay([0, 0]) == [0, 2]
+  expect net.replay([0, 1]) is none
+}
+
+test "a deadlock is stuck, and isn't a finish" {
+  net = net_file.parse(text)
+  expect net.is_deadlock([1, 0])
+  expect not net.is_deadlock([2, 1])
+  expect not net.is_deadlock([0, 2])
+}

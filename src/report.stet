@@ -1,0 +1,83 @@
+// Searches a net, and words the result for the planner.
+import ./net { Count, Net }
+import ./search { Overflow, Route, Search }
+
+pub table Answer | exit_code: u8 {
+  deadlock_free  | 0
+  deadlock       | 1
+  unknown        | 3
+}
+
+pub data Report { answer: Answer, text: Text }
+
+pub fn analyze(net: Net, max_states: Int?) -> Report {
+  var search = Search.new(net)
+  verdict = search.run(max_states)
+  explored = counted(search.explored, "state", "states")
+  match verdict {
+    :deadlock_free => {
+      finishes = counted(search.finishes, "proper finish", "proper finishes")
+      Report {
+        answer: :deadlock_free,
+        text: "No deadlock. The search is complete, with {explored} and {finishes}.\n",
+      }
+    }
+    :deadlock(route) => Report {
+      answer: :deadlock,
+      text: "{describe_deadlock(net, route)}Explored {explored}.\n",
+    }
+    :overflow(overflow) => Report {
+      answer: :unknown,
+      text: "{describe_overflow(net, overflow)}No verdict. The search stopped after {explored}.\n",
+    }
+    :out_of_states => Report {
+      answer: :unknown,
+      text: "No verdict. The search stopped at its limit of {explored}.\n",
+    }
+  }
+}
+
+// The route is replayed with ordinary counters, so a slip in the packed code can't invent a jam.
+fn describe_deadlock(net: Net, route: Route) -> Text {
+  counts = net.replay(route) else panic("the route to a deadlock can't be followed")
+  if not net.is_deadlock(counts) { panic("the route doesn't end in a deadlock") }
+  "Deadlock {describe_route(net, route)}Tokens left: {describe_tokens(net, counts)}\n"
+}
+
+fn describe_overflow(net: Net, overflow: Overflow) -> Text {
+  place = net.places[overflow.place].name
+  var text = "Overflow {describe_route(net, overflow.route)}"
+  text.add("Step {net.steps[overflow.step].name} would put more in {place} than the ")
+  text.add("{overflow.capacity} that its lane holds.\n")
+  if overflow.capacity < Int.max_value() {
+    text.add("Declare that place with 'room {overflow.capacity + 1}' or more, and search again.\n")
+  }
+
+  text
+}
+
+fn describe_route(net: Net, route: Route) -> Text {
+  if route.is_empty() { return "at the start.\n" }
+  var text = "after {counted(route.size, "step", "steps")}:\n"
+  width = "{route.size}".size + 2
+  for i, step in route {
+    text.add("{"{i + 1}".pad_start(width)}. {net.steps[step].name}\n")
+  }
+
+  text
+}
+
+// Lists them as one side of a step is written.
+fn describe_tokens(net: Net, counts: [Count]) -> Text {
+  var items = List<Text>()
+  for i, place in net.places {
+    if counts[i] == 1 { items.push(place.name) }
+    if counts[i] > 1 { items.push("{counts[i]} {place.name}") }
+  }
+
+  if items.is_empty() { "none" } else { items.join(", ") }
+}
+
+fn counted(count: Int, one: Str, many: Str) -> Text {
+  "{count.with_commas()} {if count == 1 { one } else { many }}"
+}
