@@ -4,20 +4,32 @@ import io
 import system
 import ./net_file
 import ./report
+import ./sample
 
 // Finds the shortest route to a deadlock in a brewery that's described as a Petri net.
 type Command =
   // search the net in a file, or in standard input for -
   | check(file: cli.FileOrDash, CheckOptions)
+  // make up a brewery, and search that
+  | sample(SampleOptions)
 
 data CheckOptions {
   max_states: Positive?,  // give up after exploring N states
+}
+
+data SampleOptions {
+  batches: sample.Batches = 4,  // how many batches to brew
+  seed: u64 = 1,                // picks each batch's tanks and pipes
+  careful: Bool,                // have each batch reserve the next tank as it takes a pipe
+  print: Bool,                  // print the net instead of searching it
+  max_states: Positive?,        // give up after exploring N states
 }
 
 type Positive = Int where it >= 1
 
 Command is cli.Cli
 CheckOptions is cli.Cli
+SampleOptions is cli.Cli
 
 fn main() -> u8 {
   command = cli.read<Command>("brewjam") catch e { return cli.report(e) }
@@ -26,6 +38,10 @@ fn main() -> u8 {
       bytes = io.reader_or_stdin(file.path()).read_all() catch e { return refuse("{e}") }
       text = bytes.utf8() else return refuse("the net isn't UTF-8 text")
       check(text, options.max_states)
+    }
+    :sample(options) => {
+      text = sample.brewery(options.batches, options.seed, options.careful)
+      if options.print { print(text, 0) } else { check(text, options.max_states) }
     }
   }
 }

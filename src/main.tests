@@ -93,3 +93,20 @@ test "a report that can't be delivered exits with 4" with scenarios {
     expect process.wait_for_exit(1m) == 4
   })
 }
+
+test "a sample is searched just as its printed net would be" with scenarios {
+  (options, limit, exit_code) =
+    each(("", "", 1), ("--batches 3 --seed 7 --careful", "", 0), ("--careful", "--max-states 5", 3))
+  with_tool(() => {
+    printed = run_command("sample --print {options}")
+    searched = run_command("sample {options} {limit}")
+    expect printed.exit_code == 0 and searched.exit_code == exit_code
+    expect run_command("check - {limit}", input: printed.stdout) == searched
+  })
+}
+
+test "a sample has from 1 to 1,000 batches" with scenarios {
+  with_tool(() => {
+    expect run_command("sample --batches {each(0, 1001)}").exit_code == 2
+  })
+}
