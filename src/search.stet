@@ -3,6 +3,9 @@ import ./net { Count, Net }
 import ./packed_net { PackedNet }
 import ./state_table { StateTable }
 
+// Successors are added to the table about this many at a time, so that their cache misses overlap.
+const batch_size = 64
+
 // The steps that lead from the start to a state, by their positions in the net's steps.
 pub type Route = List<Size>
 
@@ -21,7 +24,7 @@ pub type Search {
 pub fn Search.new(net: Net) -> Search {
   packed = PackedNet.new(net)
   var found = StateTable.new(packed.width())
-  found.add(packed.start)
+  found.add_all(packed.start)
   Search { net: packed, found }
 }
 
@@ -29,8 +32,10 @@ pub fn Search.new(net: Net) -> Search {
 pub fn Search.run(edit self, max_states: Int?) -> Verdict {
   claim if result is :deadlock_free { @explored >= @found.size }
 
-  var state = copy @net.start, next = copy @net.start
+  var state = copy @net.start, successors = List<u64>()
   while @explored < @found.size {
+    invariant successors.is_empty() or @explored < @found.size
+
     if max_states == @explored { return :out_of_states }
     number = @explored
     @explored += 1
@@ -40,14 +45,20 @@ pub fn Search.run(edit self, max_states: Int?) -> Verdict {
     for index, step in @net.steps {
       if not step.can_fire(state) { continue }
       is_stuck = false
-      next.copy_from(state)
+      successors.extend(state)
+      edit next = successors[successors.size - state.size..]
       if not step.fire(edit next) { return :overflow(@overflow(number, index, next)) }
-      @found.add(next)
     }
 
     if is_stuck {
       if not @net.is_finish(state) { return :deadlock(@route_to(number)) }
       @finishes += 1
+    }
+
+    // The queue mustn't run dry while successors are held back, or the search would seem complete.
+    if successors.size >= batch_size * state.size or @explored == @found.size {
+      @found.add_all(successors)
+      successors.clear()
     }
   }
 

@@ -3,16 +3,19 @@
 
 const empty: u64 = 0
 const initial_slots = 16
+const prefetch_distance = 16
 
 // `slots` is a hash table with open addressing, whose size is a power of two. It's never more than
 // three quarters full. A slot's low bits, as many as it takes to pick a slot, hold a state's number
 // plus one. The rest come from the state's hash, so most other states are ruled out unread. A match
 // is always confirmed by comparing the states themselves.
 pub type StateTable { width: Size, words: List<u64>, slots: List<u64>, pub readonly size: Size }
-  where slots.size > 0
+  where width > 0, slots.size > 0
 
 // `width` is the number of words in a state.
 pub fn StateTable.new(width: Size) -> StateTable {
+  require width > 0
+
   StateTable { width, words: [], slots: List.filled(initial_slots, empty), size: 0 }
 }
 
@@ -26,10 +29,16 @@ pub fn StateTable.find(self, state: [u64]) -> Size? {
   if entry == empty { none } else { @number_in(entry) }
 }
 
-// Adds the state unless it's there already.
-pub fn StateTable.add(edit self, state: [u64]) {
-  require state.size == @width
+// Adds each state that isn't there already, in order. They're given end to end.
+pub fn StateTable.add_all(edit self, states: [u64]) {
+  require states.size % @width == 0
 
+  // A large table isn't in the cache, so all the slots are asked for before any is needed.
+  for state in states.chunks(@width) { @prefetch(state) }
+  for state in states.chunks(@width) { @add(state) }
+}
+
+inline fn StateTable.add(edit self, state: [u64]) {
   code = hash(state)
   slot = @find_slot(state, code)
   if @slots[slot] != empty { return }
@@ -42,10 +51,13 @@ pub fn StateTable.add(edit self, state: [u64]) {
 fn StateTable.grow(edit self) {
   @slots = List.filled(2 * @slots.size, empty)
   for number in 0..@size {
+    if number + prefetch_distance < @size { @prefetch(@state(number + prefetch_distance)) }
     code = hash(@state(number))
     @slots[@find_slot(@state(number), code)] = @entry(code, number)
   }
 }
+
+inline fn StateTable.prefetch(self, state: [u64]) { @slots.prefetch(Int(hash(state) & @mask())) }
 
 // Returns the slot that has the state, or else the empty one where it belongs.
 inline fn StateTable.find_slot(self, state: [u64], code: u64) -> Int {
