@@ -13,6 +13,7 @@ pub type PackedNet {
   finishes: List<Finish>,
   pub readonly start: List<u64>,
   pub readonly steps: List<PackedStep>,
+  first_tests: List<Change>,  // One of each step's changes, for ruling most steps out quickly.
 }
 
 pub fn PackedNet.new(net: Net) -> PackedNet {
@@ -23,7 +24,8 @@ pub fn PackedNet.new(net: Net) -> PackedNet {
   }
 
   steps = net.steps.map(step => pack_step(step, layout))
-  PackedNet { layout, finishes: net.finishes, start, steps }
+  first_tests = steps.map(step => step.first_test(start))
+  PackedNet { layout, finishes: net.finishes, start, steps, first_tests }
 }
 
 // Returns the largest number that the net mentions for each place, which its lane has to hold.
@@ -57,6 +59,32 @@ fn pack_step(step: Step, layout: Layout) -> PackedStep {
   PackedStep { changes: changes.values() }
 }
 
+// Any of the changes would give the right answers. One that blocks the step at the start usually
+// waits for a batch to arrive, which is rarer than a piece of equipment being free.
+fn PackedStep.first_test(self, start: [u64]) -> Change {
+  blocking = @changes.first_where(change => not change.is_covered(start))
+  needy = blocking else @changes.first_where(change => change.needs != 0)
+  needy else Change { word: 0, needs: 0, gives: 0, guards: 0 }
+}
+
+inline fn Change.is_covered(self, state: [u64]) -> Bool {
+  lanes.covers(state[@word], @needs, @guards)
+}
+
+// Writes the positions of some steps to the start of `candidates`, in order, and returns how many.
+// They include every step that can fire. The loop has no branch that depends on the state.
+pub fn PackedNet.list_candidates(self, state: [u64], edit candidates: [Size]) -> Size {
+  require candidates.size == @first_tests.size
+
+  var count = 0
+  for index, first_test in @first_tests {
+    candidates[count] = index
+    count += Int(first_test.is_covered(state))
+  }
+
+  count
+}
+
 // Returns the number of words in a state.
 pub fn PackedNet.width(self) -> Size { @start.size }
 
@@ -78,7 +106,7 @@ pub fn PackedNet.outgrown_place(self, state: [u64]) -> Size? {
 }
 
 pub inline fn PackedStep.can_fire(self, state: [u64]) -> Bool {
-  @changes.all(change => lanes.covers(state[change.word], change.needs, change.guards))
+  @changes.all(change => change.is_covered(state))
 }
 
 // Fires a step that can fire. Returns false if a count outgrew its lane, which leaves that lane's

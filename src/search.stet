@@ -33,6 +33,7 @@ pub fn Search.run(edit self, max_states: Int?) -> Verdict {
   claim if result is :deadlock_free { @explored >= @found.size }
 
   var state = copy @net.start, successors = List<u64>()
+  var candidates = List.filled(@net.steps.size, Size(0))
   while @explored < @found.size {
     invariant successors.is_empty() or @explored < @found.size
 
@@ -42,7 +43,9 @@ pub fn Search.run(edit self, max_states: Int?) -> Verdict {
     state.copy_from(@found.state(number))
 
     var is_stuck = true
-    for index, step in @net.steps {
+    candidate_count = @net.list_candidates(state, edit candidates)
+    for index in candidates[..candidate_count] {
+      step = @net.steps[index]
       if not step.can_fire(state) { continue }
       is_stuck = false
       successors.extend(state)
