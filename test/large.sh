@@ -1,0 +1,54 @@
+#!/bin/sh
+# Runs the built program, $PROGRAM, on millions of states. Each net but the sample has a number of
+# states that can be worked out by hand.
+set -eu
+
+# Checks the exit code, and the first and last lines of the report.
+expect_report() {
+  expected=$(printf '%s\n' "$1" "$2" "$3")
+  shift 3
+  code=0
+  "$PROGRAM" "$@" > out || code=$?
+  actual=$(echo "$code"; head -n 1 out; tail -n 1 out)
+  if [ "$actual" != "$expected" ]; then
+    printf '%s: expected\n%s\nbut got\n%s\n' "$*" "$expected" "$actual"
+    exit 1
+  fi
+}
+
+expect_free() {
+  line="No deadlock. The search is complete, with $1."
+  shift
+  expect_report 0 "$line" "$line" "$@"
+}
+
+# Six tanks that each drain by themselves have 12^6 states. The only stuck one is the very last.
+for i in 1 2 3 4 5 6; do
+  echo "place full$i = 11"
+  echo "place drained$i room 1000000"
+  echo "step drain$i: full$i -> drained$i"
+done > tanks.net
+expect_report 1 'Deadlock after 66 steps:' 'Explored 2,985,984 states.' check tanks.net
+echo 'finish drained1 = 11' >> tanks.net
+expect_free '2,985,984 states and 1 proper finish' check tanks.net
+
+# The route is as long as the search.
+printf 'place beer = 2000000\nstep pour: beer ->\n' > long.net
+expect_report 1 'Deadlock after 2,000,000 steps:' 'Explored 2,000,001 states.' check long.net
+
+printf 'place kegs room 2000000\nstep fill: -> kegs\n' > endless.net
+expect_report 3 'Overflow after 2,097,151 steps:' \
+  'No verdict. The search stopped after 2,097,152 states.' check endless.net
+
+# Two rings of 500 places, with a token in each, have 500^2 states of 32 words.
+for ring in a b; do
+  echo "place ${ring}0 = 1"
+  for i in $(seq 1 499); do echo "place $ring$i"; done
+  for i in $(seq 0 499); do echo "step leave_$ring$i: $ring$i -> $ring$(((i + 1) % 500))"; done
+done > rings.net
+expect_free '250,000 states and 0 proper finishes' check rings.net
+
+expect_free '2,441,770 states and 1 proper finish' sample --batches 8 --careful
+
+line='No verdict. The search stopped at its limit of 100 states.'
+expect_report 3 "$line" "$line" sample --batches 1000 --max-states 100
