@@ -24,15 +24,63 @@ pub fn Lane.holding(self, count: Count) -> u64 {
   u64(count) << @shift
 }
 
-// Tests whether every lane of `word` holds at least as much as that lane of `needs`. A lane that
-// holds less has to borrow its guard bit.
+// Tests whether every lane of `word` holds at least as much as that lane of `needs`.
 pub inline fn covers(word: u64, needs: u64, guards: u64) -> Bool {
-  ((word | guards) -% needs) & guards == guards
+  short_lanes(word, needs, guards) == 0
+}
+
+// Returns the guard bit of each lane that holds less than it needs, and so has to borrow that bit.
+inline fn short_lanes(word: u64, needs: u64, guards: u64) -> u64 {
+  ~((word | guards) -% needs) & guards
 }
 
 // Takes `needs`, which the word has to cover, and delivers `gives`. A lane that can't hold its new
 // count carries into its guard bit, and no further.
 pub inline fn exchange(word: u64, needs: u64, gives: u64) -> u64 { word -% needs +% gives }
+
+// The lane ends at a guard bit, has none inside it, and starts at bit 0 or just above another.
+spec fn is_fenced(lane: Lane, guards: u64) -> Bool {
+  guards & lane.guard() != 0
+    and lane.read(guards) == 0
+    and (lane.shift == 0 or (guards >> (lane.shift - 1)) & 1 == 1)
+}
+
+// The subtraction flags a lane exactly when it's short, whatever the other lanes hold.
+pub proof fn subtraction_compares_counts(word: u64, needs: u64, guards: u64, lane: Lane) {
+  require is_fenced(lane, guards), (word | needs) & guards == 0
+
+  claim (short_lanes(word, needs, guards) & lane.guard() != 0)
+    == (lane.read(word) < lane.read(needs)) by bits
+}
+
+// A lane's guard bit is set exactly when its new count doesn't fit. Otherwise it holds that count,
+// even if its neighbours have overflowed.
+pub proof fn addition_never_spills(word: u64, needs: u64, gives: u64, guards: u64, lane: Lane) {
+  require is_fenced(lane, guards), (word | needs | gives) & guards == 0
+  require covers(word, needs, guards)
+
+  spec count = lane.read(word) - lane.read(needs) + lane.read(gives)
+  claim (exchange(word, needs, gives) & lane.guard() != 0) == (count > lane.capacity())
+  claim if count <= lane.capacity() { lane.read(exchange(word, needs, gives)) == count }
+
+  subtraction_stays_in_lane(word, needs, guards, lane)
+  addition_stays_in_lane(word -% needs, gives, guards, lane)
+}
+
+proof fn subtraction_stays_in_lane(word: u64, needs: u64, guards: u64, lane: Lane) {
+  require is_fenced(lane, guards), (word | needs) & guards == 0, covers(word, needs, guards)
+
+  claim (word -% needs) & guards == 0 by bits
+  claim lane.read(word -% needs) == lane.read(word) - lane.read(needs) by bits
+}
+
+proof fn addition_stays_in_lane(word: u64, gives: u64, guards: u64, lane: Lane) {
+  require is_fenced(lane, guards), (word | gives) & guards == 0
+
+  spec count = lane.read(word) + lane.read(gives)
+  claim ((word +% gives) & lane.guard() != 0) == (count > lane.capacity()) by bits
+  claim if count <= lane.capacity() { lane.read(word +% gives) == count } by bits
+}
 
 // Where a count is kept in a state of several words.
 pub data Position { word: Size, lane: Lane }
@@ -42,8 +90,30 @@ pub data Layout { positions: List<Position>, guards: List<u64> }
 
 // Gives each count the narrowest lane that holds it, in order. No lane crosses between words.
 pub fn lay_out(largest_counts: [Count]) -> Layout {
+  claim result.positions.size == largest_counts.size
+  claim every i, position in result.positions { largest_counts[i] <= position.lane.capacity() }
+  claim every position in result.positions {
+    position.word < result.guards.size and is_fenced(position.lane, result.guards[position.word])
+  }
+
+  claim every i, position in result.positions {
+    every j in 0..i {
+      is_before(result.positions[j], position.word, position.lane.shift)
+    }
+  }
+
   var positions = List<Position>(), guards: List<u64> = [0], shift = 0
-  for count in largest_counts {
+  for at, count in largest_counts {
+    invariant positions.size == at and guards.size > 0 and 0 <= shift <= word_bits
+    invariant every i, done in positions { largest_counts[i] <= done.lane.capacity() }
+    invariant every done in positions { is_before(done, guards.size - 1, shift) }
+    invariant every done in positions { is_fenced(done.lane, guards[done.word]) }
+    invariant every i, done in positions {
+      every j in 0..i { is_before(positions[j], done.word, done.lane.shift) }
+    }
+
+    invariant ends_at(guards[guards.size - 1], shift)
+
     bits = max(u64(count).bit_width(), 1)
     if shift + bits >= word_bits {
       guards.push(0)
@@ -51,10 +121,59 @@ pub fn lay_out(largest_counts: [Count]) -> Layout {
     }
 
     position = Position { word: guards.size - 1, lane: Lane { shift, bits } }
+    proof new_lane_is_fenced(guards[position.word], position.lane)
+    prove every done in positions {
+      if done.word == position.word {
+        is_fenced(done.lane, guards[done.word] | position.lane.guard())
+      }
+    } by {
+      if done.word == position.word {
+        old_lane_stays_fenced(guards[done.word], done.lane, position.lane)
+      }
+    }
+
     guards[position.word] |= position.lane.guard()
     positions.push(position)
     shift += bits + 1
   }
 
   Layout { positions, guards }
+}
+
+// The position's lane and its guard bit come before that bit of that word.
+spec fn is_before(position: Position, word: Int, bit: Int) -> Bool {
+  position.word < word or (position.word == word and position.lane.shift + position.lane.bits < bit)
+}
+
+// The lanes so far fill exactly the bits below `shift`.
+spec fn ends_at(guards: u64, shift: Int) -> Bool {
+  if 1 <= shift <= word_bits { guards >> (shift - 1) == 1 } else { guards == 0 }
+}
+
+proof fn new_lane_is_fenced(guards: u64, lane: Lane) {
+  require ends_at(guards, lane.shift)
+
+  claim is_fenced(lane, guards | lane.guard()) by bits
+  claim ends_at(guards | lane.guard(), lane.shift + lane.bits + 1) by bits
+}
+
+proof fn old_lane_stays_fenced(guards: u64, lane: Lane, later: Lane) {
+  require is_fenced(lane, guards), lane.shift + lane.bits < later.shift
+
+  claim is_fenced(lane, guards | later.guard())
+
+  higher_bit_is_unread(lane, later.shift + later.bits)
+  outside_bits_keep_fence(guards, lane, later.guard())
+}
+
+proof fn higher_bit_is_unread(lane: Lane, bit: Int) {
+  require lane.shift + lane.bits < bit < word_bits
+
+  claim lane.read(u64(1) << bit) == 0 by bits
+}
+
+proof fn outside_bits_keep_fence(guards: u64, lane: Lane, more: u64) {
+  require is_fenced(lane, guards), lane.read(more) == 0
+
+  claim is_fenced(lane, guards | more) by bits
 }
