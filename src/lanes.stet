@@ -105,13 +105,10 @@ pub fn lay_out(largest_counts: [Count]) -> Layout {
   var positions = List<Position>(), guards: List<u64> = [0], shift = 0
   for at, count in largest_counts {
     invariant positions.size == at and guards.size > 0 and 0 <= shift <= word_bits
-    invariant every i, done in positions { largest_counts[i] <= done.lane.capacity() }
     invariant every done in positions { is_before(done, guards.size - 1, shift) }
     invariant every done in positions { is_fenced(done.lane, guards[done.word]) }
-    invariant every i, done in positions {
-      every j in 0..i { is_before(positions[j], done.word, done.lane.shift) }
-    }
 
+    // This is what fences the next lane from below.
     invariant ends_at(guards[guards.size - 1], shift)
 
     bits = max(u64(count).bit_width(), 1)
@@ -162,14 +159,7 @@ proof fn old_lane_stays_fenced(guards: u64, lane: Lane, later: Lane) {
 
   claim is_fenced(lane, guards | later.guard())
 
-  higher_bit_is_unread(lane, later.shift + later.bits)
   outside_bits_keep_fence(guards, lane, later.guard())
-}
-
-proof fn higher_bit_is_unread(lane: Lane, bit: Int) {
-  require lane.shift + lane.bits < bit < word_bits
-
-  claim lane.read(u64(1) << bit) == 0 by bits
 }
 
 proof fn outside_bits_keep_fence(guards: u64, lane: Lane, more: u64) {

@@ -35,6 +35,7 @@ pub fn Search.run(edit self, max_states: Int?) -> Verdict {
   var state = copy @net.start, successors = List<u64>()
   var candidates = List.filled(@net.steps.size, Size(0))
   while @explored < @found.size {
+    // When the loop ends, no successor is still waiting to be added.
     invariant successors.is_empty() or @explored < @found.size
 
     if max_states == @explored { return :out_of_states }
