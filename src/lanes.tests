@@ -1,5 +1,3 @@
-import arrays
-
 test "a lane is just wide enough" {
   layout = lay_out([0, 1, 2, 3, 4])
   expect layout.positions.map(position => position.lane.capacity()) == [1, 1, 3, 3, 7]
@@ -29,8 +27,9 @@ test "two neighbours act as ordinary counters, for all that they can hold" {
 
   for code in 0..8 * 8 * 8 {
     (has, needs, gives) = (code % 8, code / 8 % 8, code / 64)
-    [word, needed, given] =
-      arrays.map([has, needs, gives], both => { low.holding(both % 2) | high.holding(both / 2) })
+    word = low.holding(has % 2) | high.holding(has / 2)
+    needed = low.holding(needs % 2) | high.holding(needs / 2)
+    given = low.holding(gives % 2) | high.holding(gives / 2)
 
     is_covered = has % 2 >= needs % 2 and has / 2 >= needs / 2
     expect covers(word, needed, layout.guards[0]) == is_covered
