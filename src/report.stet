@@ -1,6 +1,6 @@
 // Searches a net, and words the result for the planner.
 import ./net { Count, Net }
-import ./search { Overflow, Route, Search }
+import ./search { Overflow, Route }
 
 pub table Answer | exit_code: u8 {
   deadlock_free  | 0
@@ -11,12 +11,11 @@ pub table Answer | exit_code: u8 {
 pub data Report { answer: Answer, text: Text }
 
 pub fn analyze(net: Net, max_states: Int?) -> Report {
-  var search = Search.new(net)
-  verdict = search.run(max_states)
-  explored = counted(search.explored, "state", "states")
-  match verdict {
+  outcome = search.explore(net, max_states)
+  explored = counted(outcome.explored, "state", "states")
+  match outcome.verdict {
     :deadlock_free => {
-      finishes = counted(search.finishes, "proper finish", "proper finishes")
+      finishes = counted(outcome.finishes, "proper finish", "proper finishes")
       Report {
         answer: :deadlock_free,
         text: "No deadlock. The search is complete, with {explored} and {finishes}.\n",

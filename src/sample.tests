@@ -1,6 +1,6 @@
 import ./model
 import ./net_file
-import ./search { Search }
+import ./search
 
 test "a seed always makes the same brewery, and another makes a different one" {
   expect brewery(6, 1, false) == brewery(6, 1, false)
@@ -10,8 +10,7 @@ test "a seed always makes the same brewery, and another makes a different one" {
 // With one tank at each stage, the first batch has to reach the kettle for the second to start.
 test "two batches jam over their only pipe" (seed: u64) {
   net = net_file.parse(brewery(2, seed, false))
-  var search = Search.new(net)
-  :deadlock(route) = search.run(none) else panic("expected a deadlock")
+  :deadlock(route) = search.explore(net, none).verdict else panic("expected a deadlock")
   expect route.map(step => net.steps[step].name) == [
     "batch1.fill_mash_tun1",
     "batch1.connect_pipe1_to_kettle1",
@@ -23,7 +22,7 @@ test "two batches jam over their only pipe" (seed: u64) {
 
 test "a careful brewery always finishes, after the plain search's number of states" {
   net = net_file.parse(brewery(each(1, 2, 3, 4), each(1, 2), true))
-  var search = Search.new(net)
-  expect search.run(none) == :deadlock_free and search.finishes == 1
-  expect search.explored == model.reachable(net, 100_000).size
+  outcome = search.explore(net, none)
+  expect outcome.verdict == :deadlock_free and outcome.finishes == 1
+  expect outcome.explored == model.reachable(net, 100_000).size
 }

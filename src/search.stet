@@ -14,23 +14,33 @@ pub data Overflow { route: Route, step: Size, place: Size, capacity: Count }
 
 pub type Verdict = deadlock_free | deadlock(Route) | overflow(Overflow) | out_of_states
 
-pub type Search {
-  net: PackedNet,
-  found: StateTable,
-  pub readonly explored: Size = 0,  // The states from this number on are waiting their turn.
-  pub readonly finishes: Size = 0,  // How many of the explored states are proper finishes.
+pub data Outcome { verdict: Verdict, explored: Size, finishes: Size }
+
+// Explores states until there's a verdict, or `max_states` have been explored.
+pub fn explore(net: Net, max_states: Int?) -> Outcome {
+  var search = Search.new(net)
+  verdict = search.run(max_states)
+  Outcome { verdict, explored: search.explored, finishes: search.finishes }
 }
 
-pub fn Search.new(net: Net) -> Search {
+// It's private, since one that was run again would carry on past the state that stopped it.
+type Search {
+  net: PackedNet,
+  found: StateTable,
+  explored: Size = 0,  // The states from this number on are waiting their turn.
+  finishes: Size = 0,  // How many of the explored states are proper finishes.
+}
+
+fn Search.new(net: Net) -> Search {
   packed = PackedNet.new(net)
   var found = StateTable.new(packed.width())
   found.add_all(packed.start)
   Search { net: packed, found }
 }
 
-// Explores states until there's a verdict, or `max_states` have been explored. Call it once.
-pub fn Search.run(edit self, max_states: Int?) -> Verdict {
+fn Search.run(edit self, max_states: Int?) -> Verdict {
   claim if result is :deadlock_free { @explored >= @found.size }
+  claim if result is :out_of_states { max_states == @explored and @explored < @found.size }
 
   var state = copy @net.start, successors = List<u64>()
   var candidates = List.filled(@net.steps.size, Size(0))

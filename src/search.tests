@@ -2,8 +2,7 @@ import ./model
 import ./net_file
 
 fn verdict_of(text: Str, max_states: Int? = none) -> Verdict {
-  var search = Search.new(net_file.parse(text))
-  search.run(max_states)
+  explore(net_file.parse(text), max_states).verdict
 }
 
 fn Search.counts(self, net: Net, number: Size) -> List<Int> {
