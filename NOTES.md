@@ -13,3 +13,10 @@
 4. A route that's printed can be followed step by step, and ends in a real deadlock.
 5. No shorter route leads to a deadlock.
 6. A proper finish is never called a deadlock, and nothing else passes for one.
+
+## Other rules
+- The search stops at the first deadlock or overflow that it meets. Among equally short routes, it prints the one whose steps come earliest in the file.
+- A state that matches a `finish` line is still explored further if a step can fire in it.
+- A net with no steps is refused, so that an empty file isn't reported as a deadlock.
+- Two places can't share a name, and nor can two steps. A place can't be listed twice on one side of a step or in one `finish` line, and a step can't move 0 tokens.
+- A net is UTF-8. A byte-order mark and CR LF line endings are accepted.
