@@ -31,17 +31,17 @@ pub fn follow(net: Net, route: [Size]) -> List<Int>? {
   counts
 }
 
-pub data Reached { counts: List<Int>, distance: Int }
+pub data Reached { counts: List<Int>, route: List<Size> }
 
 // Returns the first `limit` reachable states, breadth first, or all of them if there are fewer.
 pub fn reachable(net: Net, limit: Int) -> List<Reached> {
-  var found: List<Reached> = [Reached { counts: start(net), distance: 0 }]
+  var found: List<Reached> = [Reached { counts: start(net), route: [] }]
   var seen = Set.of([start(net)]), at = 0
   while at < found.size and found.size < limit {
     here = copy found[at]
-    for step in net.steps {
+    for index, step in net.steps {
       counts = after(step, here.counts) else continue
-      if not seen.has(counts) { found.push(Reached { counts, distance: here.distance + 1 }) }
+      if not seen.has(counts) { found.push(Reached { counts, route: here.route + [index] }) }
       seen.add(counts)
     }
 
@@ -81,4 +81,68 @@ fn random_arcs(edit rng: random.Rng, place_count: Size) -> List<Tokens> {
   rng.shuffle(edit places)
   arc_count = if rng.chance(0.04) { 0 } else { 1 + rng.below(3) }
   places.first_items(arc_count).map(place => Tokens { place, count: 1 + rng.below(4) / 3 })
+}
+
+// Makes a net in which batches pass along lines of places, and hold shared equipment on the way.
+// Many routes lead to each state. Some nets have over 64 steps, or states of over 16 words.
+pub fn random_plant(seed: u64) -> Net {
+  var rng = random.new(seed), net = Net {}, finish = Finish { counts: [] }
+  equipment = 1 + rng.below(3)
+  for i in 0..equipment {
+    net.places.push(Place { name: "e{i}", start: 1 + rng.below(2) })
+  }
+
+  is_large = rng.chance(0.2)
+  room: Count = if rng.chance(0.3) { 1 << 40 } else { 2 }
+  for line in 0..2 + rng.below(3) {
+    first = net.places.size
+    batches = if is_large and line > 1 { 0 } else { 1 + rng.below(2) }
+    net.places.push(Place { name: "p{first}", start: batches })
+    add_stages(edit rng, edit net, equipment, if is_large { 24 } else { 1 + rng.below(5) }, room)
+
+    last = Tokens { place: net.places.size - 1, count: 1 }
+    finish.counts.push(Tokens { ..last, count: batches })
+    if rng.chance(0.1) {
+      net.steps.push(Step {
+        name: "again",
+        inputs: [last],
+        outputs: [Tokens { ..last, place: first }],
+      })
+    }
+  }
+
+  // This one has another step's effect, but may need a piece of equipment to be free.
+  if rng.chance(0.1) {
+    var twin = copy net.steps[rng.below(net.steps.size)]
+    if not (twin.inputs + twin.outputs).any(arc => arc.place == 0) {
+      twin.inputs.push(Tokens { place: 0, count: 1 })
+      twin.outputs.push(Tokens { place: 0, count: 1 })
+    }
+
+    net.steps.push(twin)
+  }
+
+  if rng.chance(0.5) { rng.shuffle(edit net.steps) }
+  if rng.chance(0.8) { net.finishes.push(finish) }
+  net
+}
+
+// Each stage takes a batch from the net's last place to a new one.
+fn add_stages(edit rng: random.Rng, edit net: Net, equipment: Size, stages: Size, room: Count) {
+  var held = List<Tokens>()
+  for stage in 0..stages {
+    needs_equipment = stage < stages - 1 and rng.chance(0.7)
+    wanted: List<Tokens> = if needs_equipment {
+      [Tokens { place: rng.below(equipment), count: 1 }]
+    } else {
+      []
+    }
+
+    from = Tokens { place: net.places.size - 1, count: 1 }
+    to = Tokens { place: net.places.size, count: 1 }
+    is_tight = stage >= 2 and rng.chance(0.5)
+    net.places.push(Place { name: "p{to.place}", room: if is_tight { 0 } else { room } })
+    net.steps.push(Step { name: "s{to.place}", inputs: wanted + [from], outputs: held + [to] })
+    held = wanted
+  }
 }

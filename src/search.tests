@@ -41,14 +41,16 @@ fn compare_with_model(net: Net, max_states: Int) -> Verdict {
     :deadlock_free => expect explored.size == expected.size
     :out_of_states => expect explored.size == max_states < expected.size
     :deadlock(route) => {
-      expect model.follow(net, route) == last.counts and route.size == last.distance
+      expect model.follow(net, route) == last.counts and route == last.route
       expect model.is_deadlock(net, last.counts)
     }
     :overflow(overflow) => {
-      expect model.follow(net, overflow.route) == last.counts
-        and overflow.route.size == last.distance
+      expect model.follow(net, overflow.route) == last.counts and overflow.route == last.route
       next = model.after(net.steps[overflow.step], last.counts) else panic("the step can't fire")
       expect next[overflow.place] > overflow.capacity
+      expect net.steps[..overflow.step]
+        .filter_map(step => model.after(step, last.counts))
+        .all(earlier => search.fits(earlier))
     }
   }
 
@@ -64,6 +66,19 @@ test "it agrees with the plain search on nets that reach every verdict" {
   expect verdicts.count(verdict => verdict is :deadlock_free) >= 20
   expect verdicts.count(verdict => verdict is :deadlock(route) and route.size >= 2) >= 20
   expect verdicts.count(verdict => verdict is :overflow(at) and at.route.size >= 2) >= 20
+  expect verdicts.count(verdict => verdict is :out_of_states) >= 20
+}
+
+test "it agrees with the plain search on a plant" (seed: u64, limit: u8) {
+  _ = compare_with_model(model.random_plant(seed), 2 * Int(limit) + 1)
+}
+
+test "it agrees with the plain search on plants that reach every verdict" {
+  set_time_limit(120s)
+  verdicts = List.filled_by(300, seed => compare_with_model(model.random_plant(u64(seed)), 200))
+  expect verdicts.count(verdict => verdict is :deadlock_free) >= 20
+  expect verdicts.count(verdict => verdict is :deadlock(route) and route.size >= 4) >= 20
+  expect verdicts.count(verdict => verdict is :overflow(at) and at.route.size >= 4) >= 10
   expect verdicts.count(verdict => verdict is :out_of_states) >= 20
 }
 

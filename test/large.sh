@@ -1,6 +1,6 @@
 #!/bin/sh
-# Runs the built program, $PROGRAM, on millions of states. Each net but the sample has a number of
-# states that can be worked out by hand.
+# Runs the built program, $PROGRAM, on millions of states. Each net but the breweries has a number
+# of states that can be worked out by hand.
 set -eu
 
 # Checks the exit code, and the first and last lines of the report.
@@ -49,6 +49,12 @@ done > rings.net
 expect_free '250,000 states and 0 proper finishes' check rings.net
 
 expect_free '2,441,770 states and 1 proper finish' sample --batches 8 --careful
+
+# These are the three searches that the program is tuned on.
+expect_free '10,998,314 states and 1 proper finish' sample --batches 9 --careful
+expect_report 1 'Deadlock after 12 steps:' 'Explored 9,430,662 states.' sample --batches 20
+expect_free '20,170,008 states and 1 proper finish' \
+  check "$(dirname "$0")/../examples/three-beers.net"
 
 line='No verdict. The search stopped at its limit of 100 states.'
 expect_report 3 "$line" "$line" sample --batches 1000 --max-states 100
