@@ -30,8 +30,10 @@ pub inline fn covers(word: u64, needs: u64, guards: u64) -> Bool {
 }
 
 // Returns the guard bit of each lane that holds less than it needs, and so has to borrow that bit.
-inline fn short_lanes(word: u64, needs: u64, guards: u64) -> u64 {
-  ~((word | guards) -% needs) & guards
+// This is `~((word | guards) - needs) & guards`, arranged so that a loop over words has only the
+// subtraction and the mask to do.
+pub inline fn short_lanes(word: u64, needs: u64, guards: u64) -> u64 {
+  (~(guards -% needs) -% word) & guards
 }
 
 // Takes `needs`, which the word has to cover, and delivers `gives`. A lane that can't hold its new

@@ -3,10 +3,13 @@ import ./lanes { Layout }
 import ./net { Count, Finish, Net, Step }
 
 // What a step does to one word of a state.
-type Change { word: Size, needs: u64, gives: u64, guards: u64 }
+pub data Change { word: Size, needs: u64, gives: u64, guards: u64 }
 
 // It has a Change only for the words that it touches, so a step costs no more in a larger net.
-pub type PackedStep { changes: List<Change> }
+pub type PackedStep {
+  pub readonly changes: List<Change>,
+  pub readonly inputs: List<Change>,  // The changes that need tokens.
+}
 
 pub type PackedNet {
   layout: Layout,
@@ -56,20 +59,29 @@ fn pack_step(step: Step, layout: Layout) -> PackedStep {
     if index < step.inputs.size { change.needs |= tokens } else { change.gives |= tokens }
   }
 
-  PackedStep { changes: changes.values() }
+  PackedStep {
+    changes: changes.values(),
+    inputs: changes.values().filter(change => change.needs != 0),
+  }
 }
 
 // Any of the changes would give the right answers. One that blocks the step at the start usually
 // waits for a batch to arrive, which is rarer than a piece of equipment being free.
 fn PackedStep.first_test(self, start: [u64]) -> Change {
   blocking = @changes.first_where(change => not change.is_covered(start))
-  needy = blocking else @changes.first_where(change => change.needs != 0)
+  needy = blocking else @inputs.first()
   needy else Change { word: 0, needs: 0, gives: 0, guards: 0 }
 }
 
 inline fn Change.is_covered(self, state: [u64]) -> Bool {
   lanes.covers(state[@word], @needs, @guards)
 }
+
+// Returns the one number to add to the word, to take the inputs and deliver the outputs.
+pub inline fn Change.gain(self) -> u64 { lanes.exchange(0, @needs, @gives) }
+
+// Tests whether a count would outgrow its lane, in a word that covers the change's needs.
+pub inline fn Change.overflows(self, word: u64) -> Bool { (word +% @gain()) & @guards != 0 }
 
 // Writes the positions of some steps to the start of `candidates`, in order, and returns how many.
 // They include every step that can fire. The loop has no branch that depends on the state.
@@ -100,13 +112,21 @@ pub fn PackedNet.is_finish(self, state: [u64]) -> Bool {
   @finishes.any(finish => finish.counts.all(tokens => @count(state, tokens.place) == tokens.count))
 }
 
+pub inline fn PackedNet.has_overflowed(self, state: [u64]) -> Bool {
+  for i, guards in @layout.guards {
+    if state[i] & guards != 0 { return true }
+  }
+
+  false
+}
+
 // Returns the first place whose guard bit is set, in a state that `fire` returned false for.
 pub fn PackedNet.outgrown_place(self, state: [u64]) -> Size? {
   @layout.positions.find_where(position => state[position.word] & position.lane.guard() != 0)
 }
 
 pub inline fn PackedStep.can_fire(self, state: [u64]) -> Bool {
-  @changes.all(change => change.is_covered(state))
+  @inputs.all(change => change.is_covered(state))
 }
 
 // Fires a step that can fire. Returns false if a count outgrew its lane, which leaves that lane's
@@ -121,9 +141,7 @@ pub inline fn PackedStep.fire(self, edit state: [u64]) -> Bool {
   carries == 0
 }
 
-// Returns the step that undoes this one.
-pub fn PackedStep.reversed(self) -> PackedStep {
-  PackedStep {
-    changes: @changes.map(change => Change { ..change, needs: change.gives, gives: change.needs }),
-  }
+// Takes a state that this step led to back to the one that it was fired in.
+pub fn PackedStep.undo(self, edit state: [u64]) {
+  for change in @changes { state[change.word] -%= change.gain() }
 }

@@ -63,7 +63,8 @@ test "a random walk agrees with ordinary counters" (seed: u64) {
     if outgrown.has(true) { continue }
 
     var back = copy next
-    expect step.reversed().can_fire(back) and step.reversed().fire(edit back) and back == state
+    step.undo(edit back)
+    expect back == state
     (state, counts) = (next, next_counts)
   }
 }

@@ -14,8 +14,8 @@ pub fn analyze(net: Net, max_states: Int?) -> Report {
   outcome = search.explore(net, max_states)
   explored = counted(outcome.explored, "state", "states")
   match outcome.verdict {
-    :deadlock_free => {
-      finishes = counted(outcome.finishes, "proper finish", "proper finishes")
+    :deadlock_free(count) => {
+      finishes = counted(count, "proper finish", "proper finishes")
       Report {
         answer: :deadlock_free,
         text: "No deadlock. The search is complete, with {explored} and {finishes}.\n",

@@ -23,6 +23,6 @@ test "two batches jam over their only pipe" (seed: u64) {
 test "a careful brewery always finishes, after the plain search's number of states" {
   net = net_file.parse(brewery(each(1, 2, 3, 4), each(1, 2), true))
   outcome = search.explore(net, none)
-  expect outcome.verdict == :deadlock_free and outcome.finishes == 1
+  expect outcome.verdict == :deadlock_free(1)
   expect outcome.explored == model.reachable(net, 100_000).size
 }

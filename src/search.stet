@@ -1,10 +1,11 @@
 // Searches a net's reachable states breadth first, so the first deadlock found is a nearest one.
+//
+// It goes a level at a time, where a level is all the states at one distance from the start. They
+// keep the order in which a plain search would find them, so every answer is the same as its.
+import ./block { Block }
 import ./net { Count, Net }
-import ./packed_net { PackedNet }
+import ./plan { Move, Plan, Tuning }
 import ./state_table { StateTable }
-
-// Successors are added to the table about this many at a time, so that their cache misses overlap.
-const batch_size = 64
 
 // The steps that lead from the start to a state, by their positions in the net's steps.
 pub type Route = List<Size>
@@ -12,96 +13,177 @@ pub type Route = List<Size>
 // After the route, firing `step` would put more than `capacity` tokens in `place`.
 pub data Overflow { route: Route, step: Size, place: Size, capacity: Count }
 
-pub type Verdict = deadlock_free | deadlock(Route) | overflow(Overflow) | out_of_states
+pub type Verdict =
+  | deadlock_free(finishes: Size)
+  | deadlock(Route)
+  | overflow(Overflow)
+  | out_of_states
 
-pub data Outcome { verdict: Verdict, explored: Size, finishes: Size }
+pub data Outcome { verdict: Verdict, explored: Size }
 
 // Explores states until there's a verdict, or `max_states` have been explored.
 pub fn explore(net: Net, max_states: Int?) -> Outcome {
-  var search = Search.new(net)
-  verdict = search.run(max_states)
-  Outcome { verdict, explored: search.explored, finishes: search.finishes }
+  var search = Search.new(net, Tuning {})
+  loop {
+    if search.advance(max_states) is some(outcome) { return outcome }
+  }
 }
 
-// It's private, since one that was run again would carry on past the state that stopped it.
+// It's private, since one that was advanced again would carry on past the state that stopped it.
 type Search {
-  net: PackedNet,
+  plan: Plan,
   found: StateTable,
-  explored: Size = 0,  // The states from this number on are waiting their turn.
-  finishes: Size = 0,  // How many of the explored states are proper finishes.
+  arrivals: List<Size>,       // The step that first led to each state.
+  level: List<Block> = [],    // The latest level's states.
+  parents: List<Block> = [],  // What's left of the level before, while the latest is being made.
+  spare: List<Block> = [],
+  waiting: Size = 1,  // How many states the next level has.
+  explored: Size = 0,
+  finishes: Size = 0,
 }
 
-fn Search.new(net: Net) -> Search {
-  packed = PackedNet.new(net)
-  var found = StateTable.new(packed.width())
-  found.add_all(packed.start)
-  Search { net: packed, found }
+fn Search.new(net: Net, tuning: Tuning) -> Search {
+  plan = Plan.new(net, tuning)
+  var found = StateTable.new(plan.net.width())
+  _ = found.add(plan.net.start)
+  Search { plan, found, arrivals: [0] }
 }
 
-fn Search.run(edit self, max_states: Int?) -> Verdict {
-  claim if result is :deadlock_free { @explored >= @found.size }
-  claim if result is :out_of_states { max_states == @explored and @explored < @found.size }
+// Explores the next level, and returns the outcome if that ends the search.
+fn Search.advance(edit self, max_states: Int?) -> Outcome? {
+  tested claim if result is some(outcome) and outcome.verdict is :deadlock_free(_) { @waiting == 0 }
+  tested claim if result is some(outcome) and outcome.verdict is :out_of_states {
+    max_states == outcome.explored and @waiting > 0
+  }
 
-  var state = copy @net.start, successors = List<u64>()
-  var candidates = List.filled(@net.steps.size, Size(0))
-  while @explored < @found.size {
-    // When the loop ends, no successor is still waiting to be added.
-    invariant successors.is_empty() or @explored < @found.size
-
-    if max_states == @explored { return :out_of_states }
-    number = @explored
-    @explored += 1
-    state.copy_from(@found.state(number))
-
-    var is_stuck = true
-    candidate_count = @net.list_candidates(state, edit candidates)
-    for index in candidates[..candidate_count] {
-      step = @net.steps[index]
-      if not step.can_fire(state) { continue }
-      is_stuck = false
-      successors.extend(state)
-      edit next = successors[successors.size - state.size..]
-      if not step.fire(edit next) { return :overflow(@overflow(number, index, next)) }
+  swap(edit @parents, edit @level)
+  limit = max_states else Int.max_value()
+  var followed = 0  // How many moves of the first parent have been made.
+  while @waiting > 0 {
+    count = min(min(@waiting, limit - @explored), @plan.tuning.wave_blocks * @plan.block_size)
+    if count == 0 {
+      return @first_trouble() else Outcome { verdict: :out_of_states, explored: limit }
     }
 
-    if is_stuck {
-      if not @net.is_finish(state) { return :deadlock(@route_to(number)) }
-      @finishes += 1
+    wave = @level.size
+    @explore_wave(followed, count)
+    for block in @level[wave..] {
+      if block.has_overflowed or block.deadlock is not none {
+        return @first_trouble() else panic("a state that overflowed was reached by some move")
+      }
+
+      @finishes += block.finishes
     }
 
-    // The queue mustn't run dry while successors are held back, or the search would seem complete.
-    if successors.size >= batch_size * state.size or @explored == @found.size {
-      @found.add_all(successors)
-      successors.clear()
+    (@explored, @waiting) = (@explored + count, @waiting - count)
+    followed = @reuse_parents(followed + count)
+  }
+
+  @sift()
+  if @waiting > 0 { return none }
+  Outcome { verdict: :deadlock_free(@finishes), explored: @explored }
+}
+
+// Adds the next `count` states to the level, and explores them.
+fn Search.explore_wave(edit self, followed: Size, count: Size) {
+  wave = @level.size
+  for _ in 0..count.ceil_div(@plan.block_size) { @level.push(@spare.pop() else Block.new()) }
+  for i, edit block in @level[wave..] {
+    offset = i * @plan.block_size
+    block.reset(@plan, @explored + offset, min(@plan.block_size, count - offset))
+    if @explored == 0 {
+      block.put_start(@plan)
+    } else {
+      fill(edit block, @plan, @parents, followed + offset)
+    }
+
+    block.explore(@plan)
+  }
+}
+
+// Makes the block's states by the parents' moves, after skipping some of those.
+fn fill(edit block: Block, plan: Plan, parents: [Block], skipped: Size) {
+  var from = skipped, at = 0
+  for parent in parents {
+    count = min(parent.moves.size - from, block.size - at)
+    if count > 0 {
+      block.follow(plan, at, parent, from, from + count)
+      at += count
+    }
+
+    if at == block.size { return }
+    from = max(from - parent.moves.size, 0)
+  }
+
+  panic("there's a move for each state that's waiting")
+}
+
+// Sets aside the parents whose moves have all been made, and returns how many of the next's have.
+fn Search.reuse_parents(edit self, followed: Size) -> Size {
+  var rest = followed, done = 0
+  while done < @parents.size and @parents[done].moves.size <= rest {
+    rest -= @parents[done].moves.size
+    @spare.push(replace(edit @parents[done], Block.new()))
+    done += 1
+  }
+
+  @parents.remove_range(0, done)
+  rest
+}
+
+// Drops the level's moves that lead to states that were found earlier.
+fn Search.sift(edit self) {
+  for edit block in @level {
+    block.sift(@plan, (step, state) => {
+      is_new = @found.add(state)
+      if is_new { @arrivals.push(step) }
+      is_new
+    })
+
+    @waiting += block.moves.size
+  }
+}
+
+// Returns the overflow or deadlock that a plain search would meet first. A move is only checked for
+// overflow as it's made, so before the search stops, it has to check those that are still waiting.
+fn Search.first_trouble(self) -> Outcome? {
+  for block in @parents {
+    if block.first_overflow(@plan) is some(move) { return @overflow(block, move) }
+  }
+
+  for block in @level {
+    if block.first_overflow(@plan) is some(move) { return @overflow(block, move) }
+    if block.deadlock is some(index) {
+      route = @route_to(@state(block, index))
+      return Outcome { verdict: :deadlock(route), explored: block.first + index + 1 }
     }
   }
 
-  :deadlock_free
+  none
 }
 
-fn Search.overflow(self, number: Size, step: Size, outgrown: [u64]) -> Overflow {
-  place = @net.outgrown_place(outgrown) else panic("a step that overflows sets a guard bit")
-  Overflow { route: @route_to(number), step, place, capacity: @net.capacity(place) }
+fn Search.overflow(self, block: Block, move: Move) -> Outcome {
+  (index, step) = (@plan.state_of(move), @plan.step_of(move))
+  var state = @state(block, index)
+  route = @route_to(state)
+  _ = @plan.net.steps[step].fire(edit state)
+  place = @plan.net.outgrown_place(state) else panic("a step that overflows sets a guard bit")
+  overflow = Overflow { route, step, place, capacity: @plan.net.capacity(place) }
+  Outcome { verdict: :overflow(overflow), explored: block.first + index + 1 }
 }
 
-// No state stores its parent. That's the lowest-numbered state that leads to it, since states are
-// explored in order, so it can be found again by undoing each step.
-fn Search.route_to(self, target: Size) -> Route {
-  undoings = @net.steps.map(step => step.reversed())
-  var route = Route(), number = target, earlier = copy @net.start
-  while number > 0 {
-    state = @found.state(number)
-    var parent = number, step: Size? = none
-    for index, undoing in undoings {
-      if not undoing.can_fire(state) { continue }
-      earlier.copy_from(state)
-      if undoing.fire(edit earlier) and @found.find(earlier) is some(other) and other < parent {
-        (parent, step) = (other, index)
-      }
-    }
+fn Search.state(self, block: Block, index: Size) -> List<u64> {
+  var state = copy @plan.net.start
+  block.read_state(index, edit state)
+  state
+}
 
-    route.push(step else panic("every state but the start was reached from an earlier one"))
-    number = parent
+fn Search.route_to(self, target: [u64]) -> Route {
+  var route = Route(), state = copy target
+  while state != @plan.net.start {
+    step = @arrivals[@found.find(state) else panic("every state on a route is in the table")]
+    @plan.net.steps[step].undo(edit state)
+    route.push(step)
   }
 
   route.reverse()

@@ -1,3 +1,4 @@
+import random
 import ./model
 import ./net_file
 
@@ -5,28 +6,55 @@ fn verdict_of(text: Str, max_states: Int? = none) -> Verdict {
   explore(net_file.parse(text), max_states).verdict
 }
 
-fn Search.counts(self, net: Net, number: Size) -> List<Int> {
-  List.filled_by(net.places.size, place => Int(@net.count(@found.state(number), place)))
+fn Search.fits(self, counts: [Int]) -> Bool {
+  List.filled_by(counts.size, place => counts[place] <= @plan.net.capacity(place)).all(fits => fits)
 }
 
-fn Search.fits(self, counts: [Int]) -> Bool {
-  List.filled_by(counts.size, place => counts[place] <= @net.capacity(place)).all(fits => fits)
+// Runs the search to its end. Also returns each state that it still held at the end of a level,
+// with its number.
+fn Search.run_and_watch(
+  edit self,
+  net: Net,
+  max_states: Int,
+) -> (Outcome, List<(Size, List<Int>)>) {
+  var seen = List<(Size, List<Int>)>()
+  loop {
+    result = @advance(max_states)
+    for block in @level {
+      for index in 0..block.size {
+        state = @state(block, index)
+        counts = List.filled_by(net.places.size, place => Int(@plan.net.count(state, place)))
+        seen.push((block.first + index, counts))
+      }
+    }
+
+    if result is some(outcome) { return (outcome, seen) }
+  }
+}
+
+// Most of these have blocks of only a few states, so that a small net fills many.
+fn any_tuning(seed: u64) -> Tuning {
+  var rng = random.new(~seed)
+  if rng.chance(0.25) { return Tuning {} }
+  Tuning {
+    block_words: rng.below(60),
+    wave_blocks: 1 + rng.below(4),
+    max_gains: rng.below(2) << 16,
+  }
 }
 
 // Checks the states and the verdict against the plain search, and returns the verdict.
-fn compare_with_model(net: Net, max_states: Int) -> Verdict {
-  var search = Search.new(net)
-  verdict = search.run(max_states)
+fn compare_with_model(net: Net, max_states: Int, tuning: Tuning) -> Verdict {
+  var search = Search.new(net, tuning)
+  (Outcome { verdict, explored: count }, seen) = search.run_and_watch(net, max_states)
 
   // The model is asked for one more state, to see whether there is one.
-  expected = model.reachable(net, search.found.size + 1)
-  expect search.found.size <= expected.size
-  for number in 0..search.found.size {
-    expect search.counts(net, number) == expected[number].counts
-  }
+  expected = model.reachable(net, count + 1)
+  expect count <= min(expected.size, max_states) and count <= seen.size
+  for i, (number, counts) in seen[..count] { expect number == i and counts == expected[i].counts }
 
   // The search went past no deadlock and no overflow.
-  explored = expected[..search.explored]
+  explored = expected[..count]
   last = explored[explored.size - 1]
   passed = explored[..explored.size - Int(verdict is :deadlock(_) | :overflow(_))]
   for state in passed {
@@ -36,9 +64,11 @@ fn compare_with_model(net: Net, max_states: Int) -> Verdict {
       .all(next => search.fits(next))
   }
 
-  expect search.finishes == passed.count(state => model.is_stuck(net, state.counts))
   match verdict {
-    :deadlock_free => expect explored.size == expected.size
+    :deadlock_free(finishes) => {
+      expect explored.size == expected.size
+      expect finishes == passed.count(state => model.is_stuck(net, state.counts))
+    }
     :out_of_states => expect explored.size == max_states < expected.size
     :deadlock(route) => {
       expect model.follow(net, route) == last.counts and route == last.route
@@ -58,25 +88,31 @@ fn compare_with_model(net: Net, max_states: Int) -> Verdict {
 }
 
 test "it agrees with the plain search" (seed: u64, limit: u8) {
-  _ = compare_with_model(model.random_net(seed), Int(limit) + 1)
+  _ = compare_with_model(model.random_net(seed), Int(limit) + 1, any_tuning(seed))
 }
 
 test "it agrees with the plain search on nets that reach every verdict" {
-  verdicts = List.filled_by(400, seed => compare_with_model(model.random_net(u64(seed)), 150))
-  expect verdicts.count(verdict => verdict is :deadlock_free) >= 20
+  verdicts = List.filled_by(
+    400,
+    seed => compare_with_model(model.random_net(u64(seed)), 150, any_tuning(u64(seed))),
+  )
+  expect verdicts.count(verdict => verdict is :deadlock_free(_)) >= 20
   expect verdicts.count(verdict => verdict is :deadlock(route) and route.size >= 2) >= 20
   expect verdicts.count(verdict => verdict is :overflow(at) and at.route.size >= 2) >= 20
   expect verdicts.count(verdict => verdict is :out_of_states) >= 20
 }
 
 test "it agrees with the plain search on a plant" (seed: u64, limit: u8) {
-  _ = compare_with_model(model.random_plant(seed), 2 * Int(limit) + 1)
+  _ = compare_with_model(model.random_plant(seed), 2 * Int(limit) + 1, any_tuning(seed))
 }
 
 test "it agrees with the plain search on plants that reach every verdict" {
   set_time_limit(120s)
-  verdicts = List.filled_by(300, seed => compare_with_model(model.random_plant(u64(seed)), 200))
-  expect verdicts.count(verdict => verdict is :deadlock_free) >= 20
+  verdicts = List.filled_by(
+    300,
+    seed => compare_with_model(model.random_plant(u64(seed)), 200, any_tuning(u64(seed))),
+  )
+  expect verdicts.count(verdict => verdict is :deadlock_free(_)) >= 20
   expect verdicts.count(verdict => verdict is :deadlock(route) and route.size >= 4) >= 20
   expect verdicts.count(verdict => verdict is :overflow(at) and at.route.size >= 4) >= 10
   expect verdicts.count(verdict => verdict is :out_of_states) >= 20
@@ -97,15 +133,15 @@ test "the shorter of two routes is taken, though its step is listed last" {
 test "the start can be a deadlock" { expect verdict_of("place a\nstep s: a ->") == :deadlock([]) }
 
 test "a net with no places has one state" {
-  expect verdict_of("step idle: ->", 1) == :deadlock_free
+  expect verdict_of("step idle: ->", 1) == :deadlock_free(0)
 }
 
 const two_kegs = "place beer = 2\nplace kegs\nstep fill: beer -> kegs\n"
 
 test "a finish needs all the counts of one line, exactly" {
   text = two_kegs.replace("place kegs", "place kegs room 2")
-  expect verdict_of("{text}finish kegs = 2") == :deadlock_free
-  expect verdict_of("{text}finish kegs = 3\nfinish beer = 0, kegs = 2") == :deadlock_free
+  expect verdict_of("{text}finish kegs = 2") == :deadlock_free(1)
+  expect verdict_of("{text}finish kegs = 3\nfinish beer = 0, kegs = 2") == :deadlock_free(1)
   expect verdict_of(text + each("", "finish kegs = 1", "finish kegs = 2, beer = 1"))
     == :deadlock([0, 0])
 }
@@ -123,5 +159,5 @@ test "the widest lane overflows too" {
 
 test "a search that's one state short has no verdict" {
   expect verdict_of("{two_kegs}finish kegs = 2", 2) == :out_of_states
-  expect verdict_of("{two_kegs}finish kegs = 2", 3) == :deadlock_free
+  expect verdict_of("{two_kegs}finish kegs = 2", 3) == :deadlock_free(1)
 }

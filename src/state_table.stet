@@ -1,5 +1,4 @@
 // The states that have been found, packed end to end and numbered in the order they were added.
-// That makes it the search's queue too.
 
 const empty: u64 = 0
 const initial_slots = 16
@@ -29,23 +28,16 @@ pub fn StateTable.find(self, state: [u64]) -> Size? {
   if entry == empty { none } else { @number_in(entry) }
 }
 
-// Adds each state that isn't there already, in order. They're given end to end.
-pub fn StateTable.add_all(edit self, states: [u64]) {
-  require states.size % @width == 0
-
-  // A large table isn't in the cache, so all the slots are asked for before any is needed.
-  for state in states.chunks(@width) { @prefetch(state) }
-  for state in states.chunks(@width) { @add(state) }
-}
-
-inline fn StateTable.add(edit self, state: [u64]) {
+// Adds the state unless it's there already, and returns whether it was new.
+pub inline fn StateTable.add(edit self, state: [u64]) -> Bool {
   code = hash(state)
   slot = @find_slot(state, code)
-  if @slots[slot] != empty { return }
+  if @slots[slot] != empty { return false }
   @slots[slot] = @entry(code, @size)
   @words.extend(state)
   @size += 1
   if @size > @slots.size / 4 * 3 { @grow() }
+  true
 }
 
 fn StateTable.grow(edit self) {

@@ -4,7 +4,7 @@ test "it numbers states as a plain list would" (pairs: List<(u8, Bool)>) {
   for (byte, bit) in pairs {
     state: List<u64> = [u64(byte), if bit { 1 << 62 } else { 0 }]
     expect table.find(state) == model.find(state)
-    table.add_all(state)
+    expect table.add(state) == not model.has(state)
     model.push_unique(state)
   }
 
@@ -17,7 +17,7 @@ test "it numbers states as a plain list would" (pairs: List<(u8, Bool)>) {
 test "no state is lost or repeated as the table grows" {
   var table = StateTable.new(1)
   for _ in 0..2 {
-    for number in 0..5000 { table.add_all([u64(number) << 40]) }
+    for number in 0..5000 { _ = table.add([u64(number) << 40]) }
   }
 
   expect table.size == 5000
@@ -34,14 +34,14 @@ test "states with the same hash are told apart, whichever slot they start at" {
   var table = StateTable.new(2)
   for first in 0..30 {
     expect table.find(colliding(u64(first), second)) is none
-    table.add_all(colliding(u64(first), second))
+    expect table.add(colliding(u64(first), second))
   }
 
   for first in 0..30 { expect table.find(colliding(u64(first), second)) == first }
 }
 
-test "a state that's repeated within one batch is added once" {
+test "a state that's repeated is added once" {
   var table = StateTable.new(2)
-  table.add_all([1, 2, 2, 1, 1, 2, 0, 0])
+  for state in [[u64(1), 2], [2, 1], [1, 2], [0, 0]] { _ = table.add(state) }
   expect table.words == [1, 2, 2, 1, 0, 0]
 }

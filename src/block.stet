@@ -1,0 +1,171 @@
+// A run of consecutive states from one level of the search, and the moves that lead on from them.
+//
+// The states are stored by column, with all of their first words together, then all of their second
+// words, and so on. That way one vector subtraction tests a step in several states.
+import ./lanes
+import ./plan { Move, Plan }
+
+// Steps are tested in this many states at a time, which is as many as the registers hold.
+const tile = 64
+
+// Neighbouring states are alike, so most steps can be ruled out for this many of them at once.
+const span = 2 * tile
+
+pub type Block {
+  pub readonly first: Size = 0,  // The first state's number, in the order that states are found.
+  pub readonly size: Size = 0,
+  pub readonly moves: List<Move> = [],  // In the order that a plain search would try them.
+
+  // What `explore` found.
+  pub readonly deadlock: Size? = none,  // The index of the first one.
+  pub readonly finishes: Size = 0,
+  pub readonly has_overflowed: Bool = false,  // A move led to a state with a guard bit set.
+
+  stride: Size = 0,  // How far apart the columns are.
+  words: List<u64> = [],
+  enabled: List<u64> = [],  // Columns too, with a bit for each step that can fire in the state.
+
+  // This is scratch space, which is kept so that it needn't be allocated for each level.
+  state: List<u64> = [],
+  candidates: List<Size> = [],
+}
+
+pub fn Block.new() -> Block { Block {} }
+
+// Makes room for new states, which `put_start` or `follow` then has to fill.
+pub fn Block.reset(edit self, plan: Plan, first: Size, size: Size) {
+  (@first, @size, @deadlock, @finishes, @has_overflowed) = (first, size, none, 0, false)
+  @moves.clear()
+
+  // The extra cache line keeps the columns from competing for the same part of the cache.
+  @stride = size.round_up(tile) + 8
+  @words.grow_to(@stride * plan.net.width(), 0)
+  @enabled.grow_to(@stride * plan.mask_words, 0)
+  @state.grow_to(plan.net.width(), 0)
+  @candidates.grow_to(plan.net.steps.size, 0)
+}
+
+pub fn Block.put_start(edit self, plan: Plan) {
+  for column, word in plan.net.start { @words[column * @stride] = word }
+}
+
+// Fills in states from index `at` on, by making the parent's moves in `from..to`.
+pub simd fn Block.follow(edit self, plan: Plan, at: Size, parent: Block, from: Size, to: Size) {
+  moves = parent.moves[from..to]
+  for column in 0..plan.net.width() {
+    before = parent.words.chunk(column, parent.stride)
+    edit after = @words.chunk(column, @stride)[at..at + moves.size]
+    if plan.gains is some(all_gains) {
+      gains = all_gains.chunk(column, plan.net.steps.size)
+      for i, move in moves {
+        after[i] = before[plan.state_of(move)] +% gains[plan.step_of(move)]
+      }
+    } else {
+      for i, move in moves { after[i] = before[plan.state_of(move)] }
+    }
+  }
+
+  if plan.gains is not none { return }
+  for i, move in moves {
+    for change in plan.net.steps[plan.step_of(move)].changes {
+      @words[change.word * @stride + at + i] +%= change.gain()
+    }
+  }
+}
+
+pub inline fn Block.read_state(self, index: Size, edit state: [u64]) {
+  for column, edit word in state { word = @words[column * @stride + index] }
+}
+
+// Finds the steps that can fire in each state, and lists them as moves. It stops at a deadlock.
+pub simd fn Block.explore(edit self, plan: Plan) {
+  for from in 0..@size by span {
+    to = min(from + span, @size)
+    @find_enabled(plan, from, to)
+    @list_moves(plan, from, to)
+    if @deadlock is not none { return }
+  }
+}
+
+inline fn Block.find_enabled(edit self, plan: Plan, from: Size, to: Size) {
+  // Each lane of the states' union holds at least as much as it does in any of them.
+  for column, edit union in @state {
+    var bits: u64 = 0
+    for word in @words.chunk(column, @stride)[from..to] { bits |= word }
+    union = bits
+  }
+
+  if plan.net.has_overflowed(@state) { @has_overflowed = true }
+  count = plan.net.list_candidates(@state, edit @candidates)
+
+  for at in from..to by tile {
+    var next = 0
+    for column in 0..plan.mask_words {
+      var enabled = [u64(0); tile]
+      while next < count and @candidates[next] / 64 == column {
+        step = @candidates[next]
+        next += 1
+
+        var short = [u64(0); tile]
+        for change in plan.net.steps[step].inputs {
+          words = @words[change.word * @stride + at..][..tile]
+          for k in 0..tile {
+            short[k] |= lanes.short_lanes(words[k], change.needs, change.guards)
+          }
+        }
+
+        bit = u64(1) << (step % 64)
+        for k in 0..tile {
+          enabled[k] = if short[k] == 0 { enabled[k] | bit } else { enabled[k] }
+        }
+      }
+
+      @enabled[column * @stride + at..][..tile].copy_from(enabled)
+    }
+  }
+}
+
+inline fn Block.list_moves(edit self, plan: Plan, from: Size, to: Size) {
+  for index in from..to {
+    before = @moves.size
+    for column in 0..plan.mask_words {
+      var steps = @enabled[column * @stride + index]
+      while steps != 0 {
+        @moves.push(plan.move(index, 64 * column + steps.trailing_zeros()))
+        steps &= steps - 1
+      }
+    }
+
+    if @moves.size > before { continue }
+    for column, edit word in @state { word = @words[column * @stride + index] }
+    if not plan.net.is_finish(@state) {
+      @deadlock = index
+      return
+    }
+
+    @finishes += 1
+  }
+}
+
+// Keeps only the moves that `is_new` accepts. It's given each one's step and the state it leads to.
+pub inline fn Block.sift(edit self, plan: Plan, is_new: fn(Size, [u64]) -> Bool) {
+  var kept = 0
+  for i in 0..@moves.size {
+    move = @moves[i]
+    for column, edit word in @state { word = @words[column * @stride + plan.state_of(move)] }
+    _ = plan.net.steps[plan.step_of(move)].fire(edit @state)
+    @moves[kept] = move
+    kept += Int(is_new(plan.step_of(move), @state))
+  }
+
+  @moves.truncate(kept)
+}
+
+// Returns the first move that makes a count outgrow its lane, from the states before any deadlock.
+pub fn Block.first_overflow(self, plan: Plan) -> Move? {
+  @moves.first_where(move => {
+    plan.net.steps[plan.step_of(move)].changes.any(
+      change => change.overflows(@words[change.word * @stride + plan.state_of(move)])
+    )
+  })
+}

@@ -1,0 +1,54 @@
+// The tables that a search works from. They're made once for a net, and only read after that.
+import ./net { Net }
+import ./packed_net { PackedNet }
+
+// How the work is cut up. No answer depends on these, and the tests make them tiny.
+pub data Tuning {
+  block_words: Size = 32_768,  // About how many words a block of states takes.
+  wave_blocks: Size = 16,      // How many blocks are made before those they came from are reused.
+  max_gains: Size = 1 << 16,   // The largest that `Plan.gains` may be.
+} where wave_blocks > 0
+
+// A step to fire in one of a block's states. The step is in the low bits, under the state's index.
+pub type Move = u32
+
+pub data Plan {
+  net: PackedNet,
+  tuning: Tuning,
+  step_bits: Int,
+  block_size: Size,
+  mask_words: Size,  // How many words it takes to have a bit for each step.
+  // For each word of a state, what each step adds to it. That's mostly zeros in a very large net,
+  // which does without.
+  gains: List<u64>?,
+} where 0 < step_bits < 32, block_size > 0
+
+pub fn Plan.new(net: Net, tuning: Tuning) -> Plan {
+  packed = PackedNet.new(net)
+  step_bits = max(u64(net.steps.size).bit_width(), 1)
+  mask_words = net.steps.size.ceil_div(64)
+  block_size = tuning.block_words / (packed.width() + mask_words + 1)
+  Plan {
+    net: packed,
+    tuning,
+    step_bits,
+    block_size: block_size.clamp(1, 1 << (32 - step_bits)),
+    mask_words,
+    gains: if packed.width() * net.steps.size <= tuning.max_gains { gains(packed) } else { none },
+  }
+}
+
+fn gains(net: PackedNet) -> List<u64> {
+  var table = List.filled(net.width() * net.steps.size, u64(0))
+  for index, step in net.steps {
+    for change in step.changes { table[change.word * net.steps.size + index] = change.gain() }
+  }
+
+  table
+}
+
+pub inline fn Plan.move(self, state: Size, step: Size) -> Move { u32((state << @step_bits) | step) }
+
+pub inline fn Plan.state_of(self, move: Move) -> Size { Int(move) >> @step_bits }
+
+pub inline fn Plan.step_of(self, move: Move) -> Size { Int(move) & ((1 << @step_bits) - 1) }
