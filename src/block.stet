@@ -2,6 +2,9 @@
 //
 // The states are stored by column, with all of their first words together, then all of their second
 // words, and so on. That way one vector subtraction tests a step in several states.
+//
+// Most steps that can fire lead to a state that was found earlier, by the same steps in another
+// order. Those steps are *asleep*, and aren't tried. src/sleep.stet says which they are.
 import ./lanes
 import ./plan { Move, Plan }
 
@@ -23,11 +26,14 @@ pub type Block {
 
   stride: Size = 0,  // How far apart the columns are.
   words: List<u64> = [],
-  enabled: List<u64> = [],  // Columns too, with a bit for each step that can fire in the state.
+  // Columns too, with a bit for each step that can fire in the state. Until the state has been
+  // explored, they have a bit for each step that's asleep instead.
+  enabled: List<u64> = [],
 
   // This is scratch space, which is kept so that it needn't be allocated for each level.
   state: List<u64> = [],
   candidates: List<Size> = [],
+  awake: List<u64> = [],  // Columns of one span.
 }
 
 pub fn Block.new() -> Block { Block {} }
@@ -41,17 +47,25 @@ pub fn Block.reset(edit self, plan: Plan, first: Size, size: Size) {
   @stride = size.round_up(tile) + 8
   @words.grow_to(@stride * plan.net.width(), 0)
   @enabled.grow_to(@stride * plan.mask_words, 0)
+  @awake.grow_to(span * plan.mask_words, 0)
   @state.grow_to(plan.net.width(), 0)
   @candidates.grow_to(plan.net.steps.size, 0)
 }
 
 pub fn Block.put_start(edit self, plan: Plan) {
   for column, word in plan.net.start { @words[column * @stride] = word }
+  for column in 0..plan.mask_words { @enabled[column * @stride] = 0 }
 }
 
 // Fills in states from index `at` on, by making the parent's moves in `from..to`.
 pub simd fn Block.follow(edit self, plan: Plan, at: Size, parent: Block, from: Size, to: Size) {
-  moves = parent.moves[from..to]
+  require from < to
+
+  @fire(plan, at, parent, parent.moves[from..to])
+  @put_to_sleep(plan, at, parent, from, to)
+}
+
+inline fn Block.fire(edit self, plan: Plan, at: Size, parent: Block, moves: [Move]) {
   for column in 0..plan.net.width() {
     before = parent.words.chunk(column, parent.stride)
     edit after = @words.chunk(column, @stride)[at..at + moves.size]
@@ -73,11 +87,41 @@ pub simd fn Block.follow(edit self, plan: Plan, at: Size, parent: Block, from: S
   }
 }
 
+// Each step that could fire in a state's parent is asleep, unless it's the one that led to this
+// state, or led to a later child of that parent. So the moves are gone through backward.
+inline fn Block.put_to_sleep(edit self, plan: Plan, at: Size, parent: Block, from: Size, to: Size) {
+  moves = parent.moves[from..to]
+  last = plan.state_of(moves[moves.size - 1])
+  for column in 0..plan.mask_words {
+    before = parent.enabled.chunk(column, parent.stride)
+    edit after = @enabled.chunk(column, @stride)[at..at + moves.size]
+
+    // The last parent's children may carry on into the next block.
+    var asleep = before[last], family = last
+    for move in parent.moves[to..] {
+      if plan.state_of(move) != last { break }
+      asleep &= ~step_bit(plan.step_of(move), column)
+    }
+
+    for i, move in reverse moves {
+      index = plan.state_of(move)
+      enabled = before[index]
+      asleep =
+        (if index == family { asleep } else { enabled }) & ~step_bit(plan.step_of(move), column)
+      (after[i], family) = (asleep, index)
+    }
+  }
+}
+
+// Returns the step's bit if it's in that word of a mask, and otherwise 0.
+inline fn step_bit(step: Size, column: Size) -> u64 { u64(Int(step / 64 == column)) << (step % 64) }
+
 pub inline fn Block.read_state(self, index: Size, edit state: [u64]) {
   for column, edit word in state { word = @words[column * @stride + index] }
 }
 
-// Finds the steps that can fire in each state, and lists them as moves. It stops at a deadlock.
+// Finds the steps that can fire in each state, and lists those that are awake as moves. It stops at
+// a deadlock.
 pub simd fn Block.explore(edit self, plan: Plan) {
   for from in 0..@size by span {
     to = min(from + span, @size)
@@ -120,23 +164,28 @@ inline fn Block.find_enabled(edit self, plan: Plan, from: Size, to: Size) {
         }
       }
 
-      @enabled[column * @stride + at..][..tile].copy_from(enabled)
+      may_sleep = plan.may_sleep[column]
+      edit masks = @enabled[column * @stride + at..][..tile]
+      edit awake = @awake[column * span + at - from..][..tile]
+      for k in 0..tile { awake[k] = enabled[k] & ~(masks[k] & may_sleep) }
+      masks.copy_from(enabled)
     }
   }
 }
 
 inline fn Block.list_moves(edit self, plan: Plan, from: Size, to: Size) {
   for index in from..to {
-    before = @moves.size
+    var enabled: u64 = 0
     for column in 0..plan.mask_words {
-      var steps = @enabled[column * @stride + index]
+      enabled |= @enabled[column * @stride + index]
+      var steps = @awake[column * span + index - from]
       while steps != 0 {
         @moves.push(plan.move(index, 64 * column + steps.trailing_zeros()))
         steps &= steps - 1
       }
     }
 
-    if @moves.size > before { continue }
+    if enabled != 0 { continue }
     for column, edit word in @state { word = @words[column * @stride + index] }
     if not plan.net.is_finish(@state) {
       @deadlock = index

@@ -11,6 +11,9 @@ pub data Tokens { place: Size, count: Count }
 // A transition. Neither list names a place twice, but a place may be in both.
 pub data Step { name: Text, inputs: List<Tokens>, outputs: List<Tokens> }
 
+// How many tokens a step adds to a place, which is negative if it takes more than it gives.
+pub data Effect { place: Size, gain: Int }
+
 // A state in which no step can fire is a proper finish if these places hold exactly these counts.
 pub data Finish { counts: List<Tokens> }
 
@@ -39,4 +42,15 @@ pub fn Net.is_deadlock(self, counts: [Count]) -> Bool {
 
 fn Step.can_fire(self, counts: [Count]) -> Bool {
   @inputs.all(arc => counts[arc.place] >= arc.count)
+}
+
+// Returns an effect for each place whose count the step changes, in the order of the places.
+pub fn Step.effects(self) -> List<Effect> {
+  var gains = Map<Size, Int>()
+  for arc in @inputs { gains[arc.place] = -arc.count }
+  for arc in @outputs { gains.get_or_insert(arc.place, 0) += arc.count }
+  gains
+    .map((place, gain) => Effect { place, gain })
+    .filter(effect => effect.gain != 0)
+    .sorted_by(effect => effect.place)
 }

@@ -21,3 +21,8 @@ test "a deadlock is stuck, and isn't a finish" {
   expect not net.is_deadlock([2, 1])
   expect not net.is_deadlock([0, 2])
 }
+
+test "a step's effects leave out a place that gets back what it gave" {
+  net = net_file.parse("place a\nplace b\nplace c\nstep s: 3 c, b -> b, c, 2 a")
+  expect net.steps[0].effects() == [Effect { place: 0, gain: 2 }, Effect { place: 2, gain: -2 }]
+}

@@ -1,6 +1,7 @@
 // The tables that a search works from. They're made once for a net, and only read after that.
 import ./net { Net }
 import ./packed_net { PackedNet }
+import ./sleep
 
 // How the work is cut up. No answer depends on these, and the tests make them tiny.
 pub data Tuning {
@@ -17,7 +18,8 @@ pub data Plan {
   tuning: Tuning,
   step_bits: Int,
   block_size: Size,
-  mask_words: Size,  // How many words it takes to have a bit for each step.
+  mask_words: Size,      // How many words it takes to have a bit for each step.
+  may_sleep: List<u64>,  // A mask of steps.
   // For each word of a state, what each step adds to it. That's mostly zeros in a very large net,
   // which does without.
   gains: List<u64>?,
@@ -34,8 +36,15 @@ pub fn Plan.new(net: Net, tuning: Tuning) -> Plan {
     step_bits,
     block_size: block_size.clamp(1, 1 << (32 - step_bits)),
     mask_words,
+    may_sleep: mask_of(sleep.may_sleep(net)),
     gains: if packed.width() * net.steps.size <= tuning.max_gains { gains(packed) } else { none },
   }
+}
+
+fn mask_of(flags: [Bool]) -> List<u64> {
+  var mask = List.filled(flags.size.ceil_div(64), u64(0))
+  for i, flag in flags { mask[i / 64] |= u64(Int(flag)) << (i % 64) }
+  mask
 }
 
 fn gains(net: PackedNet) -> List<u64> {

@@ -161,3 +161,16 @@ test "a search that's one state short has no verdict" {
   expect verdict_of("{two_kegs}finish kegs = 2", 2) == :out_of_states
   expect verdict_of("{two_kegs}finish kegs = 2", 3) == :deadlock_free(1)
 }
+
+// Each of these would miss its deadlock, or take the wrong route, if `use` were allowed to sleep.
+test "a step that can't swap with another is still tried after it" {
+  (steps, route) = each(
+    ("step use: tool -> used\nstep borrow: tool, job -> tool, done", [Size(1), 0]),
+    (
+      "step other: job, tool -> done\nstep borrow: rag, tool -> used, tool\nstep use: rag -> used",
+      [Size(0), 2],
+    ),
+  )
+  places = "place tool = 1\nplace job = 1\nplace rag = 1\nplace done\nplace used\n"
+  expect verdict_of("{places}{steps}\nfinish used = 1, done = 0") == :deadlock(copy route[..])
+}
