@@ -5,8 +5,10 @@
 //
 // Most steps that can fire lead to a state that was found earlier, by the same steps in another
 // order. Those steps are *asleep*, and aren't tried. src/sleep.stet says which they are.
+import ./keys { ShardBits }
 import ./lanes
 import ./plan { Move, Plan }
+import ./shards { Shards }
 
 // Steps are tested in this many states at a time, which is as many as the registers hold.
 const tile = 64
@@ -18,6 +20,7 @@ pub type Block {
   pub readonly first: Size = 0,  // The first state's number, in the order that states are found.
   pub readonly size: Size = 0,
   pub readonly moves: List<Move> = [],  // In the order that a plain search would try them.
+  pub readonly shards: Shards = Shards.new(),
 
   // What `explore` found.
   pub readonly deadlock: Size? = none,  // The index of the first one.
@@ -26,6 +29,7 @@ pub type Block {
 
   stride: Size = 0,  // How far apart the columns are.
   words: List<u64> = [],
+  pub readonly keys: List<u64> = [],
   // Columns too, with a bit for each step that can fire in the state. Until the state has been
   // explored, they have a bit for each step that's asleep instead.
   enabled: List<u64> = [],
@@ -46,6 +50,7 @@ pub fn Block.reset(edit self, plan: Plan, first: Size, size: Size) {
   // The extra cache line keeps the columns from competing for the same part of the cache.
   @stride = size.round_up(tile) + 8
   @words.grow_to(@stride * plan.net.width(), 0)
+  @keys.grow_to(size, 0)
   @enabled.grow_to(@stride * plan.mask_words, 0)
   @awake.grow_to(span * plan.mask_words, 0)
   @state.grow_to(plan.net.width(), 0)
@@ -55,6 +60,7 @@ pub fn Block.reset(edit self, plan: Plan, first: Size, size: Size) {
 pub fn Block.put_start(edit self, plan: Plan) {
   for column, word in plan.net.start { @words[column * @stride] = word }
   for column in 0..plan.mask_words { @enabled[column * @stride] = 0 }
+  @keys[0] = 0
 }
 
 // Fills in states from index `at` on, by making the parent's moves in `from..to`.
@@ -66,14 +72,12 @@ pub simd fn Block.follow(edit self, plan: Plan, at: Size, parent: Block, from: S
 }
 
 inline fn Block.fire(edit self, plan: Plan, at: Size, parent: Block, moves: [Move]) {
+  add_gains(plan, moves, parent.keys, plan.keys.gains, edit @keys[at..at + moves.size])
   for column in 0..plan.net.width() {
     before = parent.words.chunk(column, parent.stride)
     edit after = @words.chunk(column, @stride)[at..at + moves.size]
-    if plan.gains is some(all_gains) {
-      gains = all_gains.chunk(column, plan.net.steps.size)
-      for i, move in moves {
-        after[i] = before[plan.state_of(move)] +% gains[plan.step_of(move)]
-      }
+    if plan.gains is some(gains) {
+      add_gains(plan, moves, before, gains.chunk(column, plan.net.steps.size), edit after)
     } else {
       for i, move in moves { after[i] = before[plan.state_of(move)] }
     }
@@ -84,6 +88,14 @@ inline fn Block.fire(edit self, plan: Plan, at: Size, parent: Block, moves: [Mov
     for change in plan.net.steps[plan.step_of(move)].changes {
       @words[change.word * @stride + at + i] +%= change.gain()
     }
+  }
+}
+
+inline fn add_gains(plan: Plan, moves: [Move], before: [u64], gains: [u64], edit after: [u64]) {
+  require after.size == moves.size
+
+  for i, move in moves {
+    after[i] = before[plan.state_of(move)] +% gains[plan.step_of(move)]
   }
 }
 
@@ -118,6 +130,12 @@ inline fn step_bit(step: Size, column: Size) -> u64 { u64(Int(step / 64 == colum
 
 pub inline fn Block.read_state(self, index: Size, edit state: [u64]) {
   for column, edit word in state { word = @words[column * @stride + index] }
+}
+
+// Reads the state that a move leads to. It has a guard bit set if the move overflows.
+pub inline fn Block.read_child(self, plan: Plan, move: Move, edit state: [u64]) {
+  @read_state(plan.state_of(move), edit state)
+  _ = plan.net.steps[plan.step_of(move)].fire(edit state)
 }
 
 // Finds the steps that can fire in each state, and lists those that are awake as moves. It stops at
@@ -196,18 +214,28 @@ inline fn Block.list_moves(edit self, plan: Plan, from: Size, to: Size) {
   }
 }
 
-// Keeps only the moves that `is_new` accepts. It's given each one's step and the state it leads to.
-pub inline fn Block.sift(edit self, plan: Plan, is_new: fn(Size, [u64]) -> Bool) {
-  var kept = 0
+pub fn Block.sort_moves(edit self, plan: Plan, bits: ShardBits) {
+  @shards.sort(plan, @moves, @keys, bits)
+}
+
+// Keeps the moves that were flagged after being sorted. See `Shards.keep_new`.
+pub inline fn Block.keep_new(edit self, is_new: [u8], bits: ShardBits, flags_at: fn(Size) -> Size) {
+  @shards.keep_new(edit @moves, is_new, bits, flags_at)
+}
+
+// Keeps the moves that `is_new` accepts, given each one's step and the key and state it leads to.
+pub inline fn Block.retain(edit self, plan: Plan, is_new: fn(Size, u64, [u64]) -> Bool) {
+  var state = @state.take(), kept = 0
   for i in 0..@moves.size {
     move = @moves[i]
-    for column, edit word in @state { word = @words[column * @stride + plan.state_of(move)] }
-    _ = plan.net.steps[plan.step_of(move)].fire(edit @state)
+    step = plan.step_of(move)
+    @read_child(plan, move, edit state)
     @moves[kept] = move
-    kept += Int(is_new(plan.step_of(move), @state))
+    kept += Int(is_new(step, @keys[plan.state_of(move)] +% plan.keys.gains[step], state))
   }
 
   @moves.truncate(kept)
+  @state = state
 }
 
 // Returns the first move that makes a count outgrow its lane, from the states before any deadlock.

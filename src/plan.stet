@@ -1,4 +1,5 @@
 // The tables that a search works from. They're made once for a net, and only read after that.
+import ./keys { Keys }
 import ./net { Net }
 import ./packed_net { PackedNet }
 import ./sleep
@@ -6,6 +7,7 @@ import ./sleep
 // How the work is cut up. No answer depends on these, and the tests make them tiny.
 pub data Tuning {
   block_words: Size = 32_768,  // About how many words a block of states takes.
+  min_block_size: Size = 256,  // Fewer states than this aren't worth handing to another core.
   wave_blocks: Size = 16,      // How many blocks are made before those they came from are reused.
   max_gains: Size = 1 << 16,   // The largest that `Plan.gains` may be.
 } where wave_blocks > 0
@@ -16,6 +18,7 @@ pub type Move = u32
 pub data Plan {
   net: PackedNet,
   tuning: Tuning,
+  keys: Keys,
   step_bits: Int,
   block_size: Size,
   mask_words: Size,      // How many words it takes to have a bit for each step.
@@ -33,6 +36,7 @@ pub fn Plan.new(net: Net, tuning: Tuning) -> Plan {
   Plan {
     net: packed,
     tuning,
+    keys: keys.hashed_by_place(net),
     step_bits,
     block_size: block_size.clamp(1, 1 << (32 - step_bits)),
     mask_words,
@@ -54,6 +58,13 @@ fn gains(net: PackedNet) -> List<u64> {
   }
 
   table
+}
+
+// Returns a size that cuts a wave of `count` states into equal blocks.
+pub fn Plan.block_size_for(self, count: Size) -> Size {
+  claim result > 0
+
+  min(max(max(count.ceil_div(@tuning.wave_blocks), @tuning.min_block_size), 1), @block_size)
 }
 
 pub inline fn Plan.move(self, state: Size, step: Size) -> Move { u32((state << @step_bits) | step) }

@@ -3,9 +3,10 @@
 // It goes a level at a time, where a level is all the states at one distance from the start. They
 // keep the order in which a plain search would find them, so every answer is the same as its.
 import ./block { Block }
+import ./keys { ShardBits }
 import ./net { Count, Net }
 import ./plan { Move, Plan, Tuning }
-import ./state_table { StateTable }
+import ./visited { Visited }
 
 // The steps that lead from the start to a state, by their positions in the net's steps.
 pub type Route = List<Size>
@@ -32,8 +33,7 @@ pub fn explore(net: Net, max_states: Int?) -> Outcome {
 // It's private, since one that was advanced again would carry on past the state that stopped it.
 type Search {
   plan: Plan,
-  found: StateTable,
-  arrivals: List<Size>,       // The step that first led to each state.
+  visited: Visited,
   level: List<Block> = [],    // The latest level's states.
   parents: List<Block> = [],  // What's left of the level before, while the latest is being made.
   spare: List<Block> = [],
@@ -44,9 +44,7 @@ type Search {
 
 fn Search.new(net: Net, tuning: Tuning) -> Search {
   plan = Plan.new(net, tuning)
-  var found = StateTable.new(plan.net.width())
-  _ = found.add(plan.net.start)
-  Search { plan, found, arrivals: [0] }
+  Search { plan, visited: Visited.new(plan) }
 }
 
 // Explores the next level, and returns the outcome if that ends the search.
@@ -58,6 +56,7 @@ fn Search.advance(edit self, max_states: Int?) -> Outcome? {
 
   swap(edit @parents, edit @level)
   limit = max_states else Int.max_value()
+  shard_bits = visited.shard_bits(@plan, @waiting)
   var followed = 0  // How many moves of the first parent have been made.
   while @waiting > 0 {
     count = min(min(@waiting, limit - @explored), @plan.tuning.wave_blocks * @plan.block_size)
@@ -66,7 +65,7 @@ fn Search.advance(edit self, max_states: Int?) -> Outcome? {
     }
 
     wave = @level.size
-    @explore_wave(followed, count)
+    @explore_wave(followed, count, shard_bits)
     for block in @level[wave..] {
       if block.has_overflowed or block.deadlock is not none {
         return @first_trouble() else panic("a state that overflowed was reached by some move")
@@ -79,26 +78,32 @@ fn Search.advance(edit self, max_states: Int?) -> Outcome? {
     followed = @reuse_parents(followed + count)
   }
 
-  @sift()
+  @visited.sift(@plan, edit @level, shard_bits)
+  @waiting = @level.sum(block => block.moves.size)
   if @waiting > 0 { return none }
   Outcome { verdict: :deadlock_free(@finishes), explored: @explored }
 }
 
-// Adds the next `count` states to the level, and explores them.
-fn Search.explore_wave(edit self, followed: Size, count: Size) {
+// Adds the next `count` states to the level, and explores them on all cores.
+fn Search.explore_wave(edit self, followed: Size, count: Size, shard_bits: ShardBits?) {
+  size = @plan.block_size_for(count)
   wave = @level.size
-  for _ in 0..count.ceil_div(@plan.block_size) { @level.push(@spare.pop() else Block.new()) }
-  for i, edit block in @level[wave..] {
-    offset = i * @plan.block_size
-    block.reset(@plan, @explored + offset, min(@plan.block_size, count - offset))
-    if @explored == 0 {
-      block.put_start(@plan)
+  for _ in 0..count.ceil_div(size) { @level.push(@spare.pop() else Block.new()) }
+
+  plan = @plan
+  parents = @parents[..]
+  first = @explored
+  @level[wave..].parallel_each((i, edit block) => {
+    block.reset(plan, first + i * size, min(size, count - i * size))
+    if first == 0 {
+      block.put_start(plan)
     } else {
-      fill(edit block, @plan, @parents, followed + offset)
+      fill(edit block, plan, parents, followed + i * size)
     }
 
-    block.explore(@plan)
-  }
+    block.explore(plan)
+    if shard_bits is some(bits) { block.sort_moves(plan, bits) }
+  })
 }
 
 // Makes the block's states by the parents' moves, after skipping some of those.
@@ -131,19 +136,6 @@ fn Search.reuse_parents(edit self, followed: Size) -> Size {
   rest
 }
 
-// Drops the level's moves that lead to states that were found earlier.
-fn Search.sift(edit self) {
-  for edit block in @level {
-    block.sift(@plan, (step, state) => {
-      is_new = @found.add(state)
-      if is_new { @arrivals.push(step) }
-      is_new
-    })
-
-    @waiting += block.moves.size
-  }
-}
-
 // Returns the overflow or deadlock that a plain search would meet first. A move is only checked for
 // overflow as it's made, so before the search stops, it has to check those that are still waiting.
 fn Search.first_trouble(self) -> Outcome? {
@@ -154,7 +146,7 @@ fn Search.first_trouble(self) -> Outcome? {
   for block in @level {
     if block.first_overflow(@plan) is some(move) { return @overflow(block, move) }
     if block.deadlock is some(index) {
-      route = @route_to(@state(block, index))
+      route = @route_to(block, index)
       return Outcome { verdict: :deadlock(route), explored: block.first + index + 1 }
     }
   }
@@ -165,10 +157,15 @@ fn Search.first_trouble(self) -> Outcome? {
 fn Search.overflow(self, block: Block, move: Move) -> Outcome {
   (index, step) = (@plan.state_of(move), @plan.step_of(move))
   var state = @state(block, index)
-  route = @route_to(state)
   _ = @plan.net.steps[step].fire(edit state)
   place = @plan.net.outgrown_place(state) else panic("a step that overflows sets a guard bit")
-  overflow = Overflow { route, step, place, capacity: @plan.net.capacity(place) }
+  overflow = Overflow {
+    route: @route_to(block, index),
+    step,
+    place,
+    capacity: @plan.net.capacity(place),
+  }
+
   Outcome { verdict: :overflow(overflow), explored: block.first + index + 1 }
 }
 
@@ -178,14 +175,6 @@ fn Search.state(self, block: Block, index: Size) -> List<u64> {
   state
 }
 
-fn Search.route_to(self, target: [u64]) -> Route {
-  var route = Route(), state = copy target
-  while state != @plan.net.start {
-    step = @arrivals[@found.find(state) else panic("every state on a route is in the table")]
-    @plan.net.steps[step].undo(edit state)
-    route.push(step)
-  }
-
-  route.reverse()
-  route
+fn Search.route_to(self, block: Block, index: Size) -> Route {
+  @visited.route_to(@plan, @state(block, index), block.keys[index])
 }

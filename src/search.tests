@@ -38,6 +38,7 @@ fn any_tuning(seed: u64) -> Tuning {
   if rng.chance(0.25) { return Tuning {} }
   Tuning {
     block_words: rng.below(60),
+    min_block_size: rng.below(6),
     wave_blocks: 1 + rng.below(4),
     max_gains: rng.below(2) << 16,
   }

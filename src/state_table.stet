@@ -49,7 +49,10 @@ fn StateTable.grow(edit self) {
   }
 }
 
-inline fn StateTable.prefetch(self, state: [u64]) { @slots.prefetch(Int(hash(state) & @mask())) }
+// A large table isn't in the cache, so it pays to ask for a state's slot well before adding it.
+pub inline fn StateTable.prefetch(self, state: [u64]) {
+  @slots.prefetch(Int(hash(state) & @mask()))
+}
 
 // Returns the slot that has the state, or else the empty one where it belongs.
 inline fn StateTable.find_slot(self, state: [u64], code: u64) -> Int {
