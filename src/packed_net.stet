@@ -105,6 +105,10 @@ pub fn PackedNet.count(self, state: [u64], place: Size) -> Count {
   position.lane.read(state[position.word])
 }
 
+pub fn PackedNet.counts(self, state: [u64]) -> List<Count> {
+  @layout.positions.map(position => position.lane.read(state[position.word]))
+}
+
 pub fn PackedNet.capacity(self, place: Size) -> Count { @layout.positions[place].lane.capacity() }
 
 // Tests a state in which no step can fire.

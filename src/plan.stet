@@ -3,6 +3,7 @@ import ./keys { Keys }
 import ./net { Net }
 import ./packed_net { PackedNet }
 import ./sleep
+import ./tally { Tally }
 
 // How the work is cut up. No answer depends on these, and the tests make them tiny.
 pub data Tuning {
@@ -18,6 +19,7 @@ pub type Move = u32
 pub data Plan {
   net: PackedNet,
   tuning: Tuning,
+  tally: Tally?,
   keys: Keys,
   step_bits: Int,
   block_size: Size,
@@ -36,6 +38,7 @@ pub fn Plan.new(net: Net, tuning: Tuning) -> Plan {
   Plan {
     net: packed,
     tuning,
+    tally: Tally.of(net),
     keys: keys.hashed_by_place(net),
     step_bits,
     block_size: block_size.clamp(1, 1 << (32 - step_bits)),

@@ -1,6 +1,7 @@
 // Searches a net, and words the result for the planner.
 import ./net { Count, Net }
-import ./search { Overflow, Route }
+import ./route { Route }
+import ./search { Overflow }
 
 pub table Answer | exit_code: u8 {
   deadlock_free  | 0

@@ -6,10 +6,8 @@ import ./block { Block }
 import ./keys { ShardBits }
 import ./net { Count, Net }
 import ./plan { Move, Plan, Tuning }
+import ./route { Route }
 import ./visited { Visited }
-
-// The steps that lead from the start to a state, by their positions in the net's steps.
-pub type Route = List<Size>
 
 // After the route, firing `step` would put more than `capacity` tokens in `place`.
 pub data Overflow { route: Route, step: Size, place: Size, capacity: Count }
@@ -146,8 +144,10 @@ fn Search.first_trouble(self) -> Outcome? {
   for block in @level {
     if block.first_overflow(@plan) is some(move) { return @overflow(block, move) }
     if block.deadlock is some(index) {
-      route = @route_to(block, index)
-      return Outcome { verdict: :deadlock(route), explored: block.first + index + 1 }
+      return Outcome {
+        verdict: :deadlock(@route_to(block, index)),
+        explored: block.first + index + 1,
+      }
     }
   }
 
@@ -176,5 +176,7 @@ fn Search.state(self, block: Block, index: Size) -> List<u64> {
 }
 
 fn Search.route_to(self, block: Block, index: Size) -> Route {
-  @visited.route_to(@plan, @state(block, index), block.keys[index])
+  state = @state(block, index)
+  tally = @plan.tally else return @visited.route_to(@plan, state, block.keys[index])
+  route.rebuild(@plan.net, tally, state)
 }

@@ -7,6 +7,7 @@ import ./archive { Archive }
 import ./block { Block }
 import ./keys { ShardBits }
 import ./plan { Plan }
+import ./route { Route }
 
 const worker_bits = 4
 
@@ -78,8 +79,8 @@ fn Visited.sift_in_turn(edit self, plan: Plan, edit level: [Block]) {
 }
 
 // Returns the steps that first led to a state that has been found.
-pub fn Visited.route_to(self, plan: Plan, target: [u64], target_key: u64) -> List<Size> {
-  var route = List<Size>(), state = copy target, key = target_key
+pub fn Visited.route_to(self, plan: Plan, target: [u64], target_key: u64) -> Route {
+  var route = Route(), state = copy target, key = target_key
   while state != plan.net.start {
     archive = @archives[keys.shard_of(key, worker_bits)]
     step = archive.arrival(state) else panic("every state on a route has been archived")
