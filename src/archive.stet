@@ -20,8 +20,17 @@ pub inline fn Archive.add(edit self, state: [u64], step: Size) -> Bool {
 // Returns the step that first led to the state.
 pub fn Archive.arrival(self, state: [u64]) -> Size? { Int(@arrivals[try @table.find(state)]) }
 
-// Adds the states that some of a block's moves lead to, and sets a flag for each that was new.
-pub fn Archive.add_all(edit self, plan: Plan, block: Block, moves: [Move], edit is_new: [u8]) {
+// Adds the states that the shard's moves lead to, and sets a flag for each that was new.
+pub fn Archive.flag_new(edit self, plan: Plan, level: [Block], shard: Size, edit is_new: [u8]) {
+  var at = 0
+  for block in level {
+    moves = block.shards.moves(shard)
+    @add_all(plan, block, moves, edit is_new[at..at + moves.size])
+    at += moves.size
+  }
+}
+
+fn Archive.add_all(edit self, plan: Plan, block: Block, moves: [Move], edit is_new: [u8]) {
   require is_new.size == moves.size
 
   width = plan.net.width()

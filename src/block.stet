@@ -132,6 +132,10 @@ pub inline fn Block.read_state(self, index: Size, edit state: [u64]) {
   for column, edit word in state { word = @words[column * @stride + index] }
 }
 
+pub inline fn Block.prefetch(self, index: Size, width: Size) {
+  for column in 0..width { @words.prefetch(column * @stride + index) }
+}
+
 // Reads the state that a move leads to. It has a guard bit set if the move overflows.
 pub inline fn Block.read_child(self, plan: Plan, move: Move, edit state: [u64]) {
   @read_state(plan.state_of(move), edit state)
@@ -231,7 +235,7 @@ pub inline fn Block.retain(edit self, plan: Plan, is_new: fn(Size, u64, [u64]) -
     step = plan.step_of(move)
     @read_child(plan, move, edit state)
     @moves[kept] = move
-    kept += Int(is_new(step, @keys[plan.state_of(move)] +% plan.keys.gains[step], state))
+    kept += Int(is_new(step, plan.key_after(move, @keys), state))
   }
 
   @moves.truncate(kept)

@@ -12,6 +12,12 @@ pub fn hashed_by_place(net: Net) -> Keys {
   Keys { gains: net.steps.map(step => gain(step, weights)) }
 }
 
+// A key is the sum of a random number for each step on the route, so the net has to have a tally.
+pub fn hashed_by_step(net: Net) -> Keys {
+  var rng = random.new(1)
+  Keys { gains: net.steps.map(_ => rng.next()) }
+}
+
 fn gain(step: Step, weights: [u64]) -> u64 {
   var sum: u64 = 0
   for effect in step.effects() { sum +%= weights[effect.place] *% u64.wrap(effect.gain) }

@@ -10,8 +10,9 @@ pub data Tuning {
   block_words: Size = 32_768,  // About how many words a block of states takes.
   min_block_size: Size = 256,  // Fewer states than this aren't worth handing to another core.
   wave_blocks: Size = 16,      // How many blocks are made before those they came from are reused.
+  shard_size: Size = 4096,     // About how many states a shard of one level has.
   max_gains: Size = 1 << 16,   // The largest that `Plan.gains` may be.
-} where wave_blocks > 0
+} where wave_blocks > 0, shard_size > 0
 
 // A step to fire in one of a block's states. The step is in the low bits, under the state's index.
 pub type Move = u32
@@ -32,14 +33,15 @@ pub data Plan {
 
 pub fn Plan.new(net: Net, tuning: Tuning) -> Plan {
   packed = PackedNet.new(net)
+  tally = Tally.of(net)
   step_bits = max(u64(net.steps.size).bit_width(), 1)
   mask_words = net.steps.size.ceil_div(64)
   block_size = tuning.block_words / (packed.width() + mask_words + 1)
   Plan {
     net: packed,
     tuning,
-    tally: Tally.of(net),
-    keys: keys.hashed_by_place(net),
+    tally,
+    keys: if tally is none { keys.hashed_by_place(net) } else { keys.hashed_by_step(net) },
     step_bits,
     block_size: block_size.clamp(1, 1 << (32 - step_bits)),
     mask_words,
@@ -75,3 +77,8 @@ pub inline fn Plan.move(self, state: Size, step: Size) -> Move { u32((state << @
 pub inline fn Plan.state_of(self, move: Move) -> Size { Int(move) >> @step_bits }
 
 pub inline fn Plan.step_of(self, move: Move) -> Size { Int(move) & ((1 << @step_bits) - 1) }
+
+// Returns the key of the state that a move leads to, given the keys of its block's states.
+pub inline fn Plan.key_after(self, move: Move, state_keys: [u64]) -> u64 {
+  state_keys[@state_of(move)] +% @keys.gains[@step_of(move)]
+}

@@ -39,6 +39,7 @@ fn any_tuning(seed: u64) -> Tuning {
   Tuning {
     block_words: rng.below(60),
     min_block_size: rng.below(6),
+    shard_size: 1 + rng.below(2),
     wave_blocks: 1 + rng.below(4),
     max_gains: rng.below(2) << 16,
   }
@@ -46,7 +47,11 @@ fn any_tuning(seed: u64) -> Tuning {
 
 // Checks the states and the verdict against the plain search, and returns the verdict.
 fn compare_with_model(net: Net, max_states: Int, tuning: Tuning) -> Verdict {
-  var search = Search.new(net, tuning)
+  compare_search(Search.new(net, tuning), net, max_states)
+}
+
+fn compare_search(take fresh: Search, net: Net, max_states: Int) -> Verdict {
+  var search = fresh
   (Outcome { verdict, explored: count }, seen) = search.run_and_watch(net, max_states)
 
   // The model is asked for one more state, to see whether there is one.
@@ -117,6 +122,14 @@ test "it agrees with the plain search on plants that reach every verdict" {
   expect verdicts.count(verdict => verdict is :deadlock(route) and route.size >= 4) >= 20
   expect verdicts.count(verdict => verdict is :overflow(at) and at.route.size >= 4) >= 10
   expect verdicts.count(verdict => verdict is :out_of_states) >= 20
+}
+
+test "states with the same key are told apart" {
+  seed = u64(each(0..20))
+  net = model.random_plant(seed)
+  var search = Search.new(net, any_tuning(seed))
+  for edit gain in search.plan.keys.gains { gain = gain <<% 62 }
+  _ = compare_search(search, net, 200)
 }
 
 test "the shorter of two routes is taken, though its step is listed last" {

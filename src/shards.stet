@@ -4,29 +4,45 @@ import ./keys { ShardBits }
 import ./plan { Move, Plan }
 
 pub type Shards {
-  pub readonly moves: List<Move> = [],  // Within a shard, they keep their order.
-  bounds: List<u32> = [],               // Where each shard starts, and then where the last ends.
-  homes: List<u8> = [],                 // The shard of each move, in the original order.
+  // Within a shard, these keep their order.
+  sorted_moves: List<Move> = [],
+  sorted_keys: List<u64> = [],
+
+  bounds: List<u32> = [],  // Where each shard starts, and then where the last ends.
+  homes: List<u8> = [],    // The shard of each move, in the original order.
 }
 
 pub fn Shards.new() -> Shards { Shards {} }
 
-// Returns where the shards from `first` up to `last` start and end.
-pub inline fn Shards.range(self, first: Size, last: Size) -> (Size, Size) {
-  (Int(@bounds[first]), Int(@bounds[last]))
+// Returns how many moves the shards from `first` up to `end` have.
+pub inline fn Shards.count(self, first: Size, end: Size) -> Size {
+  Int(@bounds[end] - @bounds[first])
+}
+
+pub inline fn Shards.moves(self, shard: Size) -> [Move] {
+  @sorted_moves[Int(@bounds[shard])..Int(@bounds[shard + 1])]
+}
+
+// Returns the keys of the states that the shard's moves lead to. Only a net with a tally has them.
+pub inline fn Shards.keys(self, shard: Size) -> [u64] {
+  @sorted_keys[Int(@bounds[shard])..Int(@bounds[shard + 1])]
+}
+
+pub inline fn Shards.prefetch(self, shard: Size) {
+  for at in Int(@bounds[shard])..Int(@bounds[shard + 1]) + 7 by 8 { @sorted_keys.prefetch(at) }
 }
 
 // `state_keys` has the key of each state that the moves are made in.
 pub simd fn Shards.sort(edit self, plan: Plan, moves: [Move], state_keys: [u64], bits: ShardBits) {
   @homes.grow_to(moves.size, 0)
-  @moves.grow_to(moves.size, 0)
+  @sorted_moves.grow_to(moves.size, 0)
+  if plan.tally is not none { @sorted_keys.grow_to(moves.size, 0) }
   @bounds.grow_to(257, 0)
   edit next = @bounds[1..257]
   next[..1 << bits].fill(0)
 
   for i, move in moves {
-    key = state_keys[plan.state_of(move)] +% plan.keys.gains[plan.step_of(move)]
-    home = keys.shard_of(key, bits)
+    home = keys.shard_of(plan.key_after(move, state_keys), bits)
     @homes[i] = home
     next[home] += 1
   }
@@ -35,8 +51,10 @@ pub simd fn Shards.sort(edit self, plan: Plan, moves: [Move], state_keys: [u64],
   for edit count in next[..1 << bits] { (count, start) = (start, start + count) }
 
   for i, move in moves {
-    @moves[next[@homes[i]]] = move
-    next[@homes[i]] += 1
+    at = next[@homes[i]]
+    next[@homes[i]] = at + 1
+    @sorted_moves[at] = move
+    if plan.tally is not none { @sorted_keys[at] = plan.key_after(move, state_keys) }
   }
 }
 
