@@ -41,7 +41,7 @@ pub fn Plan.new(net: Net, tuning: Tuning) -> Plan {
     net: packed,
     tuning,
     tally,
-    keys: if tally is none { keys.hashed_by_place(net) } else { keys.hashed_by_step(net) },
+    keys: Keys.new(net, packed, tally),
     step_bits,
     block_size: block_size.clamp(1, 1 << (32 - step_bits)),
     mask_words,

@@ -128,6 +128,7 @@ test "states with the same key are told apart" {
   seed = u64(each(0..20))
   net = model.random_plant(seed)
   var search = Search.new(net, any_tuning(seed))
+  search.plan.keys.are_exact = false
   for edit gain in search.plan.keys.gains { gain = gain <<% 62 }
   _ = compare_search(search, net, 200)
 }

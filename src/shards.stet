@@ -19,6 +19,7 @@ pub inline fn Shards.count(self, first: Size, end: Size) -> Size {
   Int(@bounds[end] - @bounds[first])
 }
 
+// A net with exact keys doesn't have these, since its keys are all that the sieve needs.
 pub inline fn Shards.moves(self, shard: Size) -> [Move] {
   @sorted_moves[Int(@bounds[shard])..Int(@bounds[shard + 1])]
 }
@@ -35,7 +36,7 @@ pub inline fn Shards.prefetch(self, shard: Size) {
 // `state_keys` has the key of each state that the moves are made in.
 pub simd fn Shards.sort(edit self, plan: Plan, moves: [Move], state_keys: [u64], bits: ShardBits) {
   @homes.grow_to(moves.size, 0)
-  @sorted_moves.grow_to(moves.size, 0)
+  if not plan.keys.are_exact { @sorted_moves.grow_to(moves.size, 0) }
   if plan.tally is not none { @sorted_keys.grow_to(moves.size, 0) }
   @bounds.grow_to(257, 0)
   edit next = @bounds[1..257]
@@ -53,7 +54,7 @@ pub simd fn Shards.sort(edit self, plan: Plan, moves: [Move], state_keys: [u64],
   for i, move in moves {
     at = next[@homes[i]]
     next[@homes[i]] = at + 1
-    @sorted_moves[at] = move
+    if not plan.keys.are_exact { @sorted_moves[at] = move }
     if plan.tally is not none { @sorted_keys[at] = plan.key_after(move, state_keys) }
   }
 }

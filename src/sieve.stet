@@ -31,7 +31,7 @@ pub simd fn Sieve.flag_new(edit self, plan: Plan, level: [Block], shard: Size, e
   firsts = @firsts[..is_new.size]
   for i, edit flag in is_new { flag = u8(Int(firsts[i] == u32.wrap(i))) }
 
-  if not @are_repeats_real(plan, level, shard, is_new) {
+  if not plan.keys.are_exact and not @are_repeats_real(plan, level, shard, is_new) {
     flag_by_state(plan, level, shard, edit is_new)
   }
 }

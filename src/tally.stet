@@ -26,18 +26,22 @@ pub fn Tally.of(net: Net) -> Tally? {
   var unknown = changers.map(list => list.size), is_known = List.filled(net.steps.size, false)
   var ready = Deque<Witness>(), witnesses = List<Witness>()
   for list in reverse changers {
-    if list.size == 1 { offer(edit ready, list[0]) }
+    if list.size == 1 { offer(edit ready, list[0], true) }
   }
 
   while ready.pop_front() is some(witness) {
     if is_known[witness.step] { continue }
     is_known[witness.step] = true
     witnesses.push(witness)
-    for effect in effects[witness.step].sorted_by(effect => effect.gain > 0) {
+    for effect in effects[witness.step] {
       unknown[effect.place] -= 1
       if unknown[effect.place] != 1 { continue }
       last = changers[effect.place].first_where(other => not is_known[other.step])
-      offer(edit ready, last else panic("one of the place's steps is still unknown"))
+      offer(
+        edit ready,
+        last else panic("one of the place's steps is still unknown"),
+        effect.gain > 0,
+      )
     }
   }
 
@@ -45,8 +49,12 @@ pub fn Tally.of(net: Net) -> Tally? {
 }
 
 // Any order would do, but this one follows a batch down its line, by the places that it waits in.
-fn offer(edit ready: Deque<Witness>, witness: Witness) {
-  if witness.gain < 0 { ready.push_front(witness) } else { ready.push_back(witness) }
+fn offer(edit ready: Deque<Witness>, witness: Witness, may_be_on_line: Bool) {
+  if may_be_on_line and witness.gain < 0 {
+    ready.push_front(witness)
+  } else {
+    ready.push_back(witness)
+  }
 }
 
 // Returns how many times each step fires, on any route from the counts `start` to `end`.
