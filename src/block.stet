@@ -7,6 +7,7 @@
 // order. Those steps are *asleep*, and aren't tried. src/sleep.stet says which they are.
 import ./keys { ShardBits }
 import ./lanes
+import ./lookout { Lookout }
 import ./plan { Move, Plan }
 import ./shards { Shards }
 
@@ -25,7 +26,8 @@ pub type Block {
   // What `explore` found.
   pub readonly deadlock: Size? = none,  // The index of the first one.
   pub readonly finishes: Size = 0,
-  pub readonly has_overflowed: Bool = false,  // A move led to a state with a guard bit set.
+  pub readonly has_overflowed: Bool = false,     // A move led to a state with a guard bit set.
+  pub readonly leads_to_deadlock: Bool = false,  // Its last move does. See `look_ahead`.
 
   stride: Size = 0,  // How far apart the columns are.
   words: List<u64> = [],
@@ -45,6 +47,7 @@ pub fn Block.new() -> Block { Block {} }
 // Makes room for new states, which `put_start` or `follow` then has to fill.
 pub fn Block.reset(edit self, plan: Plan, first: Size, size: Size) {
   (@first, @size, @deadlock, @finishes, @has_overflowed) = (first, size, none, 0, false)
+  @leads_to_deadlock = false
   @moves.clear()
 
   // The extra cache line keeps the columns from competing for the same part of the cache.
@@ -215,6 +218,24 @@ inline fn Block.list_moves(edit self, plan: Plan, from: Size, to: Size) {
     }
 
     @finishes += 1
+  }
+}
+
+// If a move leads to a deadlock, drops those after it. No move may overflow.
+pub simd fn Block.look_ahead(edit self, plan: Plan, lookout: Lookout) {
+  var state = @state.take()
+  fatal = @moves.find_where(move => {
+    var enabled: u64 = 0
+    for column in 0..plan.mask_words { enabled |= @enabled[column * @stride + plan.state_of(move)] }
+    if not lookout.may_jam(plan.step_of(move), enabled) { return false }
+    @read_child(plan, move, edit state)
+    plan.net.is_deadlock(state)
+  })
+
+  @state = state
+  if fatal is some(index) {
+    @moves.truncate(index + 1)
+    @leads_to_deadlock = true
   }
 }
 

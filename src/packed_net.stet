@@ -111,6 +111,10 @@ pub fn PackedNet.counts(self, state: [u64]) -> List<Count> {
 
 pub fn PackedNet.capacity(self, place: Size) -> Count { @layout.positions[place].lane.capacity() }
 
+pub fn PackedNet.is_deadlock(self, state: [u64]) -> Bool {
+  not @steps.any(step => step.can_fire(state)) and not @is_finish(state)
+}
+
 // Tests a state in which no step can fire.
 pub fn PackedNet.is_finish(self, state: [u64]) -> Bool {
   @finishes.any(finish => finish.counts.all(tokens => @count(state, tokens.place) == tokens.count))

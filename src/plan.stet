@@ -1,5 +1,7 @@
 // The tables that a search works from. They're made once for a net, and only read after that.
 import ./keys { Keys }
+import ./lines
+import ./lookout { Lookout }
 import ./net { Net }
 import ./packed_net { PackedNet }
 import ./sleep
@@ -11,6 +13,7 @@ pub data Tuning {
   min_block_size: Size = 256,  // Fewer states than this aren't worth handing to another core.
   wave_blocks: Size = 16,      // How many blocks are made before those they came from are reused.
   shard_size: Size = 4096,     // About how many states a shard of one level has.
+  lookout_growth: F64 = 1.5,   // How fast the levels have to grow for the lookout to be used.
   max_gains: Size = 1 << 16,   // The largest that `Plan.gains` may be.
 } where wave_blocks > 0, shard_size > 0
 
@@ -22,6 +25,9 @@ pub data Plan {
   tuning: Tuning,
   tally: Tally?,
   keys: Keys,
+  // Only a net whose counts can't outgrow their lanes has one. In any other, an overflow could come
+  // before the deadlock, so the search has to try every state's steps anyway.
+  lookout: Lookout?,
   step_bits: Int,
   block_size: Size,
   mask_words: Size,      // How many words it takes to have a bit for each step.
@@ -42,12 +48,25 @@ pub fn Plan.new(net: Net, tuning: Tuning) -> Plan {
     tuning,
     tally,
     keys: Keys.new(net, packed, tally),
+    lookout: if tally is some(known) and never_overflows(net, packed, known) {
+      Lookout.new(net)
+    } else {
+      none
+    },
     step_bits,
     block_size: block_size.clamp(1, 1 << (32 - step_bits)),
     mask_words,
     may_sleep: mask_of(sleep.may_sleep(net)),
     gains: if packed.width() * net.steps.size <= tuning.max_gains { gains(packed) } else { none },
   }
+}
+
+fn never_overflows(net: Net, packed: PackedNet, tally: Tally) -> Bool {
+  for place, ceiling in lines.ceilings(net, tally, lines.find(net, tally)) {
+    if (ceiling else return false) > packed.capacity(place) { return false }
+  }
+
+  true
 }
 
 fn mask_of(flags: [Bool]) -> List<u64> {

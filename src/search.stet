@@ -34,11 +34,20 @@ type Search {
   visited: Visited,
   level: List<Block> = [],    // The latest level's states.
   parents: List<Block> = [],  // What's left of the level before, while the latest is being made.
+  followed: Size = 0,         // How many moves of the first parent have been made.
   spare: List<Block> = [],
   waiting: Size = 1,  // How many states the next level has.
   explored: Size = 0,
   finishes: Size = 0,
+  last_size: Size = 1,  // How many states the latest level has.
+  forecast: Forecast = :unknown,
 }
+
+// What the lookout has seen of the next level.
+type Forecast = unknown | no_deadlock | ends_in_deadlock
+
+// How the blocks of one level are to be treated.
+data Orders { shard_bits: ShardBits?, looks_ahead: Bool }
 
 fn Search.new(net: Net, tuning: Tuning) -> Search {
   plan = Plan.new(net, tuning)
@@ -54,8 +63,11 @@ fn Search.advance(edit self, max_states: Int?) -> Outcome? {
 
   swap(edit @parents, edit @level)
   limit = max_states else Int.max_value()
-  shard_bits = visited.shard_bits(@plan, @waiting)
-  var followed = 0  // How many moves of the first parent have been made.
+  orders = @orders(limit)
+  (@last_size, @followed) = (@waiting, 0)
+  if @forecast is :ends_in_deadlock { @pass(min(@waiting - 1, limit - @explored)) }
+
+  var forecast: Forecast = if orders.looks_ahead { :no_deadlock } else { :unknown }
   while @waiting > 0 {
     count = min(min(@waiting, limit - @explored), @plan.tuning.wave_blocks * @plan.block_size)
     if count == 0 {
@@ -63,34 +75,47 @@ fn Search.advance(edit self, max_states: Int?) -> Outcome? {
     }
 
     wave = @level.size
-    @explore_wave(followed, count, shard_bits)
-    for block in @level[wave..] {
-      if block.has_overflowed or block.deadlock is not none {
-        return @first_trouble() else panic("a state that overflowed was reached by some move")
-      }
-
-      @finishes += block.finishes
+    @explore_wave(count, orders)
+    if @level[wave..].any(block => block.has_overflowed or block.deadlock is not none) {
+      return @first_trouble() else panic("a state that overflowed was reached by some move")
     }
 
-    (@explored, @waiting) = (@explored + count, @waiting - count)
-    followed = @reuse_parents(followed + count)
+    @finishes += @level[wave..].sum(block => block.finishes)
+    @pass(count)
+    fatal = @level[wave..].find_where(block => block.leads_to_deadlock) else continue
+    if @forecast is :no_deadlock {
+      // The rest of this level has no trouble, and its moves would come after the deadlock.
+      @level.truncate(wave + fatal + 1)
+      @pass(@waiting)
+      forecast = :ends_in_deadlock
+    } else {
+      forecast = :unknown
+    }
   }
 
-  @visited.sift(@plan, edit @level, shard_bits)
-  @waiting = @level.sum(block => block.moves.size)
+  @visited.sift(@plan, edit @level, orders.shard_bits)
+  (@waiting, @forecast) = (@level.sum(block => block.moves.size), forecast)
   if @waiting > 0 { return none }
   Outcome { verdict: :deadlock_free(@finishes), explored: @explored }
 }
 
+fn Search.orders(self, limit: Int) -> Orders {
+  is_growing = F64(@waiting) >= @plan.tuning.lookout_growth * F64(@last_size)
+  Orders {
+    shard_bits: visited.shard_bits(@plan, @waiting),
+    looks_ahead: is_growing and @plan.lookout is not none and @waiting < limit - @explored,
+  }
+}
+
 // Adds the next `count` states to the level, and explores them on all cores.
-fn Search.explore_wave(edit self, followed: Size, count: Size, shard_bits: ShardBits?) {
+fn Search.explore_wave(edit self, count: Size, orders: Orders) {
   size = @plan.block_size_for(count)
   wave = @level.size
   for _ in 0..count.ceil_div(size) { @level.push(@spare.pop() else Block.new()) }
 
   plan = @plan
   parents = @parents[..]
-  first = @explored
+  (first, followed) = (@explored, @followed)
   @level[wave..].parallel_each((i, edit block) => {
     block.reset(plan, first + i * size, min(size, count - i * size))
     if first == 0 {
@@ -100,7 +125,8 @@ fn Search.explore_wave(edit self, followed: Size, count: Size, shard_bits: Shard
     }
 
     block.explore(plan)
-    if shard_bits is some(bits) { block.sort_moves(plan, bits) }
+    if orders.looks_ahead and plan.lookout is some(lookout) { block.look_ahead(plan, lookout) }
+    if orders.shard_bits is some(bits) { block.sort_moves(plan, bits) }
   })
 }
 
@@ -121,17 +147,18 @@ fn fill(edit block: Block, plan: Plan, parents: [Block], skipped: Size) {
   panic("there's a move for each state that's waiting")
 }
 
-// Sets aside the parents whose moves have all been made, and returns how many of the next's have.
-fn Search.reuse_parents(edit self, followed: Size) -> Size {
-  var rest = followed, done = 0
-  while done < @parents.size and @parents[done].moves.size <= rest {
-    rest -= @parents[done].moves.size
+// Counts the next states as explored, and sets aside the parents that are no longer needed.
+fn Search.pass(edit self, count: Size) {
+  (@explored, @waiting, @followed) = (@explored + count, @waiting - count, @followed + count)
+
+  var done = 0
+  while done < @parents.size and @parents[done].moves.size <= @followed {
+    @followed -= @parents[done].moves.size
     @spare.push(replace(edit @parents[done], Block.new()))
     done += 1
   }
 
   @parents.remove_range(0, done)
-  rest
 }
 
 // Returns the overflow or deadlock that a plain search would meet first. A move is only checked for

@@ -1,6 +1,7 @@
 import random
 import ./model
 import ./net_file
+import ./sample
 
 fn verdict_of(text: Str, max_states: Int? = none) -> Verdict {
   explore(net_file.parse(text), max_states).verdict
@@ -40,6 +41,7 @@ fn any_tuning(seed: u64) -> Tuning {
     block_words: rng.below(60),
     min_block_size: rng.below(6),
     shard_size: 1 + rng.below(2),
+    lookout_growth: F64(rng.below(3)) * 0.6,
     wave_blocks: 1 + rng.below(4),
     max_gains: rng.below(2) << 16,
   }
@@ -56,8 +58,14 @@ fn compare_search(take fresh: Search, net: Net, max_states: Int) -> Verdict {
 
   // The model is asked for one more state, to see whether there is one.
   expected = model.reachable(net, count + 1)
-  expect count <= min(expected.size, max_states) and count <= seen.size
-  for i, (number, counts) in seen[..count] { expect number == i and counts == expected[i].counts }
+  expect count <= min(expected.size, max_states)
+  watched = seen.filter(((number, _)) => number < count)
+  for (number, counts) in watched { expect counts == expected[number].counts }
+
+  // A state is only counted without being built once a deadlock has been seen ahead.
+  if search.forecast is not :ends_in_deadlock {
+    expect watched.map(((number, _)) => number) == List.filled_by(count, number => number)
+  }
 
   // The search went past no deadlock and no overflow.
   explored = expected[..count]
@@ -122,6 +130,20 @@ test "it agrees with the plain search on plants that reach every verdict" {
   expect verdicts.count(verdict => verdict is :deadlock(route) and route.size >= 4) >= 20
   expect verdicts.count(verdict => verdict is :overflow(at) and at.route.size >= 4) >= 10
   expect verdicts.count(verdict => verdict is :out_of_states) >= 20
+}
+
+test "a deadlock that's seen ahead is the plain search's, wherever the limit falls" {
+  net = net_file.parse(sample.brewery(3, u64(each(1, 2)), false))
+  tuning = Tuning { block_words: each(9, 1000), wave_blocks: 2, lookout_growth: 0.0 }
+  var search = Search.new(net, tuning)
+  (outcome, _) = search.run_and_watch(net, 1000)
+  expect search.forecast is :ends_in_deadlock
+
+  for limit in 1..outcome.explored {
+    expect compare_with_model(net, limit, tuning) is :out_of_states
+  }
+
+  expect compare_with_model(net, outcome.explored, tuning) is :deadlock(_)
 }
 
 test "states with the same key are told apart" {
