@@ -5,9 +5,11 @@
 //
 // Most steps that can fire lead to a state that was found earlier, by the same steps in another
 // order. Those steps are *asleep*, and aren't tried. src/sleep.stet says which they are.
+import masks
 import ./keys { ShardBits }
 import ./lanes
 import ./lookout { Lookout }
+import ./move_list { MoveLister }
 import ./plan { Move, Plan }
 import ./shards { Shards }
 
@@ -40,6 +42,7 @@ pub type Block {
   state: List<u64> = [],
   candidates: List<Size> = [],
   awake: List<u64> = [],  // Columns of one span.
+  lister: MoveLister = MoveLister.new(),
 }
 
 pub fn Block.new() -> Block { Block {} }
@@ -151,7 +154,9 @@ pub simd fn Block.explore(edit self, plan: Plan) {
   for from in 0..@size by span {
     to = min(from + span, @size)
     @find_enabled(plan, from, to)
-    @list_moves(plan, from, to)
+    @check_stuck(plan, from, to)
+    count = (@deadlock else to) - from
+    @lister.list(plan, @awake[..span * plan.mask_words], span, from, count, edit @moves)
     if @deadlock is not none { return }
   }
 }
@@ -190,34 +195,35 @@ inline fn Block.find_enabled(edit self, plan: Plan, from: Size, to: Size) {
       }
 
       may_sleep = plan.may_sleep[column]
-      edit masks = @enabled[column * @stride + at..][..tile]
+      edit stored = @enabled[column * @stride + at..][..tile]
       edit awake = @awake[column * span + at - from..][..tile]
-      for k in 0..tile { awake[k] = enabled[k] & ~(masks[k] & may_sleep) }
-      masks.copy_from(enabled)
+      for k in 0..tile { awake[k] = enabled[k] & ~(stored[k] & may_sleep) }
+      stored.copy_from(enabled)
     }
   }
 }
 
-inline fn Block.list_moves(edit self, plan: Plan, from: Size, to: Size) {
-  for index in from..to {
-    var enabled: u64 = 0
+// Counts the finishes among the states in which nothing can fire, up to the first deadlock.
+inline fn Block.check_stuck(edit self, plan: Plan, from: Size, to: Size) {
+  for at in from..to by tile {
+    var unions = [u64(0); tile]
     for column in 0..plan.mask_words {
-      enabled |= @enabled[column * @stride + index]
-      var steps = @awake[column * span + index - from]
-      while steps != 0 {
-        @moves.push(plan.move(index, 64 * column + steps.trailing_zeros()))
-        steps &= steps - 1
+      enabled = @enabled[column * @stride + at..][..tile]
+      for k in 0..tile { unions[k] |= enabled[k] }
+    }
+
+    var stuck = masks.bitmask_x64(k => unions[k] == 0)
+    while stuck != 0 and at + stuck.trailing_zeros() < to {
+      index = at + stuck.trailing_zeros()
+      stuck &= stuck - 1
+      for column, edit word in @state { word = @words[column * @stride + index] }
+      if not plan.net.is_finish(@state) {
+        @deadlock = index
+        return
       }
-    }
 
-    if enabled != 0 { continue }
-    for column, edit word in @state { word = @words[column * @stride + index] }
-    if not plan.net.is_finish(@state) {
-      @deadlock = index
-      return
+      @finishes += 1
     }
-
-    @finishes += 1
   }
 }
 
