@@ -3,13 +3,17 @@
 import ./keys { ShardBits }
 import ./plan { Move, Plan }
 
+// A move's shard is in the low byte, under its position in that shard. With the position worked out
+// once, the later loops have no counters to update, which would make each pass wait for the last.
+type Ticket = u32
+
 pub type Shards {
   // Within a shard, these keep their order.
   sorted_moves: List<Move> = [],
   sorted_keys: List<u64> = [],
 
-  bounds: List<u32> = [],  // Where each shard starts, and then where the last ends.
-  homes: List<u8> = [],    // The shard of each move, in the original order.
+  bounds: List<u32> = [],      // Where each shard starts, and then where the last ends.
+  tickets: List<Ticket> = [],  // One for each move, in the original order.
 }
 
 pub fn Shards.new() -> Shards { Shards {} }
@@ -35,28 +39,38 @@ pub inline fn Shards.prefetch(self, shard: Size) {
 
 // `state_keys` has the key of each state that the moves are made in.
 pub simd fn Shards.sort(edit self, plan: Plan, moves: [Move], state_keys: [u64], bits: ShardBits) {
-  @homes.grow_to(moves.size, 0)
-  if not plan.keys.are_exact { @sorted_moves.grow_to(moves.size, 0) }
-  if plan.tally is not none { @sorted_keys.grow_to(moves.size, 0) }
+  @tickets.grow_to(moves.size, 0)
+  edit tickets = @tickets[..moves.size]
+  var next = [Ticket(0); 256]
+  for shard in 0..1 << bits { next[shard] = u32(shard) }
+  for i, move in moves {
+    shard = keys.shard_of(plan.key_after(move, state_keys), bits)
+    tickets[i] = next[shard]
+    next[shard] += 256
+  }
+
   @bounds.grow_to(257, 0)
-  edit next = @bounds[1..257]
-  next[..1 << bits].fill(0)
+  edit bounds = @bounds[..257]
+  for shard in 0..1 << bits { bounds[shard + 1] = bounds[shard] + (next[shard] >> 8) }
 
-  for i, move in moves {
-    home = keys.shard_of(plan.key_after(move, state_keys), bits)
-    @homes[i] = home
-    next[home] += 1
+  if plan.tally is not none {
+    @sorted_keys.grow_to(moves.size, 0)
+    edit sorted = @sorted_keys[..]
+    sorted[..moves.size].fill(0)
+    for i, move in moves {
+      sorted[position(tickets[i], bounds)] = plan.key_after(move, state_keys)
+    }
   }
 
-  var start: u32 = 0
-  for edit count in next[..1 << bits] { (count, start) = (start, start + count) }
-
-  for i, move in moves {
-    at = next[@homes[i]]
-    next[@homes[i]] = at + 1
-    if not plan.keys.are_exact { @sorted_moves[at] = move }
-    if plan.tally is not none { @sorted_keys[at] = plan.key_after(move, state_keys) }
+  if not plan.keys.are_exact {
+    @sorted_moves.grow_to(moves.size, 0)
+    edit sorted = @sorted_moves[..]
+    for i, move in moves { sorted[position(tickets[i], bounds)] = move }
   }
+}
+
+inline fn position(ticket: Ticket, starts: [u32]) -> Int {
+  Int(starts[ticket & 0xff]) + Int(ticket >> 8)
 }
 
 // Drops the moves that aren't new, given the list that was sorted. Each shard has a run of flags in
@@ -68,17 +82,16 @@ pub inline fn Shards.keep_new(
   bits: ShardBits,
   flags_at: fn(Size) -> Size,
 ) {
-  var next = [Size(0); 256]
+  var starts = [Size(0); 256]
   for shard in 0..1 << bits {
-    next[shard] = flags_at(shard)
-    is_new.prefetch(next[shard])
+    starts[shard] = flags_at(shard)
+    is_new.prefetch(starts[shard])
   }
 
   var kept = 0
-  for i, home in @homes[..moves.size] {
+  for i, ticket in @tickets[..moves.size] {
     moves[kept] = moves[i]
-    kept += is_new[next[home]]
-    next[home] += 1
+    kept += is_new[starts[ticket & 0xff] + Int(ticket >> 8)]
   }
 
   moves.truncate(kept)
