@@ -1,6 +1,7 @@
 // Every state that has been found in one shard, with the step that first led to it.
 import ./block { Block }
 import ./plan { Move, Plan }
+import ./shards { Shards }
 import ./state_table { StateTable }
 
 // States are added this many at a time, so that their cache misses overlap.
@@ -21,10 +22,17 @@ pub inline fn Archive.add(edit self, state: [u64], step: Size) -> Bool {
 pub fn Archive.arrival(self, state: [u64]) -> Size? { Int(@arrivals[try @table.find(state)]) }
 
 // Adds the states that the shard's moves lead to, and sets a flag for each that was new.
-pub fn Archive.flag_new(edit self, plan: Plan, level: [Block], shard: Size, edit is_new: [u8]) {
+pub fn Archive.flag_new(
+  edit self,
+  plan: Plan,
+  level: [Block],
+  sorted: [Shards],
+  shard: Size,
+  edit is_new: [u8],
+) {
   var at = 0
-  for block in level {
-    moves = block.shards.moves(shard)
+  for i, block in level {
+    moves = sorted[i].moves(shard)
     @add_all(plan, block, moves, edit is_new[at..at + moves.size])
     at += moves.size
   }
@@ -38,7 +46,10 @@ fn Archive.add_all(edit self, plan: Plan, block: Block, moves: [Move], edit is_n
   for from in 0..moves.size by batch_size {
     some_moves = moves[from..min(from + batch_size, moves.size)]
     batch.grow_to(some_moves.size * width, 0)
-    for i, move in some_moves { block.read_child(plan, move, edit batch.chunk(i, width)) }
+    for i, move in some_moves {
+      block.states.read_child(plan, move, edit batch.chunk(i, width))
+    }
+
     for i in 0..some_moves.size { @table.prefetch(batch.chunk(i, width)) }
     for i, move in some_moves {
       is_new[from + i] = u8(Int(@add(batch.chunk(i, width), plan.step_of(move))))

@@ -25,9 +25,8 @@ pub data Plan {
   tuning: Tuning,
   tally: Tally?,
   keys: Keys,
-  // Only a net whose counts can't outgrow their lanes has one. In any other, an overflow could come
-  // before the deadlock, so the search has to try every state's steps anyway.
-  lookout: Lookout?,
+  lookout: Lookout,
+  never_overflows: Bool,  // That's known without a search.
   step_bits: Int,
   block_size: Size,
   mask_words: Size,      // How many words it takes to have a bit for each step.
@@ -48,11 +47,8 @@ pub fn Plan.new(net: Net, tuning: Tuning) -> Plan {
     tuning,
     tally,
     keys: Keys.new(net, packed, tally),
-    lookout: if tally is some(known) and never_overflows(net, packed, known) {
-      Lookout.new(net)
-    } else {
-      none
-    },
+    lookout: Lookout.new(net),
+    never_overflows: tally is some(known) and never_overflows(net, packed, known),
     step_bits,
     block_size: block_size.clamp(1, 1 << (32 - step_bits)),
     mask_words,

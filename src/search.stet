@@ -2,11 +2,14 @@
 //
 // It goes a level at a time, where a level is all the states at one distance from the start. They
 // keep the order in which a plain search would find them, so every answer is the same as its.
-import ./block { Block }
+import parallel
+import ./block { Block, Found }
+import ./explorer { Explorer }
 import ./keys { ShardBits }
 import ./net { Count, Net }
 import ./plan { Move, Plan, Tuning }
 import ./route { Route }
+import ./shards { Shards }
 import ./visited { Visited }
 
 // After the route, firing `step` would put more than `capacity` tokens in `place`.
@@ -34,9 +37,10 @@ type Search {
   visited: Visited,
   level: List<Block> = [],    // The latest level's states.
   parents: List<Block> = [],  // What's left of the level before, while the latest is being made.
-  followed: Size = 0,         // How many moves of the first parent have been made.
   spare: List<Block> = [],
-  waiting: Size = 1,  // How many states the next level has.
+  sorted: List<Shards> = [],       // The moves of each of the latest level's blocks.
+  explorers: List<Explorer> = [],  // One for each block of a wave.
+  waiting: Size = 1,               // How many states the next level has.
   explored: Size = 0,
   finishes: Size = 0,
   last_size: Size = 1,  // How many states the latest level has.
@@ -64,7 +68,7 @@ fn Search.advance(edit self, max_states: Int?) -> Outcome? {
   swap(edit @parents, edit @level)
   limit = max_states else Int.max_value()
   orders = @orders(limit)
-  (@last_size, @followed) = (@waiting, 0)
+  @last_size = @waiting
   if @forecast is :ends_in_deadlock { @pass(min(@waiting - 1, limit - @explored)) }
 
   var forecast: Forecast = if orders.looks_ahead { :no_deadlock } else { :unknown }
@@ -76,13 +80,15 @@ fn Search.advance(edit self, max_states: Int?) -> Outcome? {
 
     wave = @level.size
     @explore_wave(count, orders)
-    if @level[wave..].any(block => block.has_overflowed or block.deadlock is not none) {
+    if @level[wave..].any(
+      block => block.findings.has_overflowed or block.findings.deadlock is not none
+    ) {
       return @first_trouble() else panic("a state that overflowed was reached by some move")
     }
 
-    @finishes += @level[wave..].sum(block => block.finishes)
+    @finishes += @level[wave..].sum(block => block.findings.finishes)
     @pass(count)
-    fatal = @level[wave..].find_where(block => block.leads_to_deadlock) else continue
+    fatal = @level[wave..].find_where(block => block.findings.leads_to_deadlock) else continue
     if @forecast is :no_deadlock {
       // The rest of this level has no trouble, and its moves would come after the deadlock.
       @level.truncate(wave + fatal + 1)
@@ -93,89 +99,89 @@ fn Search.advance(edit self, max_states: Int?) -> Outcome? {
     }
   }
 
-  @visited.sift(@plan, edit @level, orders.shard_bits)
-  (@waiting, @forecast) = (@level.sum(block => block.moves.size), forecast)
+  @sift(orders)
+  @forecast = forecast
   if @waiting > 0 { return none }
   Outcome { verdict: :deadlock_free(@finishes), explored: @explored }
 }
 
 fn Search.orders(self, limit: Int) -> Orders {
   is_growing = F64(@waiting) >= @plan.tuning.lookout_growth * F64(@last_size)
+
+  // If a count could overflow, that might come before the deadlock, so every move has to be made.
   Orders {
     shard_bits: visited.shard_bits(@plan, @waiting),
-    looks_ahead: is_growing and @plan.lookout is not none and @waiting < limit - @explored,
+    looks_ahead: is_growing and @plan.never_overflows and @waiting < limit - @explored,
   }
 }
 
 // Adds the next `count` states to the level, and explores them on all cores.
 fn Search.explore_wave(edit self, count: Size, orders: Orders) {
   size = @plan.block_size_for(count)
-  wave = @level.size
-  for _ in 0..count.ceil_div(size) { @level.push(@spare.pop() else Block.new()) }
+  (wave, blocks) = (@level.size, count.ceil_div(size))
+  for _ in 0..blocks { @level.push(@spare.pop() else Block {}) }
+  while @sorted.size < @level.size { @sorted.push(Shards.new()) }
+  while @explorers.size < blocks { @explorers.push(Explorer.new(@plan)) }
 
   plan = @plan
   parents = @parents[..]
-  (first, followed) = (@explored, @followed)
-  @level[wave..].parallel_each((i, edit block) => {
-    block.reset(plan, first + i * size, min(size, count - i * size))
-    if first == 0 {
-      block.put_start(plan)
-    } else {
-      fill(edit block, plan, parents, followed + i * size)
+  first = @explored
+  edit level = @level[wave..]
+  edit sorted = @sorted[wave..]
+  edit explorers = @explorers[..]
+  parallel.each_index(blocks, k => {
+    edit block = level[k]
+    explorers[k].explore(plan, parents, first + k * size, min(size, count - k * size), edit block)
+    if orders.looks_ahead { explorers[k].look_ahead(plan, edit block) }
+    if orders.shard_bits is some(bits) {
+      sorted[k].sort(plan, block.moves, block.states.keys, bits)
     }
-
-    block.explore(plan)
-    if orders.looks_ahead and plan.lookout is some(lookout) { block.look_ahead(plan, lookout) }
-    if orders.shard_bits is some(bits) { block.sort_moves(plan, bits) }
   })
-}
-
-// Makes the block's states by the parents' moves, after skipping some of those.
-fn fill(edit block: Block, plan: Plan, parents: [Block], skipped: Size) {
-  var from = skipped, at = 0
-  for parent in parents {
-    count = min(parent.moves.size - from, block.size - at)
-    if count > 0 {
-      block.follow(plan, at, parent, from, from + count)
-      at += count
-    }
-
-    if at == block.size { return }
-    from = max(from - parent.moves.size, 0)
-  }
-
-  panic("there's a move for each state that's waiting")
 }
 
 // Counts the next states as explored, and sets aside the parents that are no longer needed.
 fn Search.pass(edit self, count: Size) {
-  (@explored, @waiting, @followed) = (@explored + count, @waiting - count, @followed + count)
+  (@explored, @waiting) = (@explored + count, @waiting - count)
+  done = @parents.partition_point(block => block.children_end() <= @explored)
+  for edit block in @parents[..done] { @spare.push(replace(edit block, Block {})) }
+  @parents.remove_range(0, done)
+}
 
-  var done = 0
-  while done < @parents.size and @parents[done].moves.size <= @followed {
-    @followed -= @parents[done].moves.size
-    @spare.push(replace(edit @parents[done], Block.new()))
-    done += 1
+// Keeps the level's moves that lead to new states, which make up the next level.
+fn Search.sift(edit self, orders: Orders) {
+  match orders.shard_bits {
+    some(bits) => @visited.sift(@plan, edit @level, @sorted[..@level.size], bits)
+    none => @visited.sift_in_turn(@plan, edit @level)
   }
 
-  @parents.remove_range(0, done)
+  for edit block in @level {
+    block.first_child = @explored + @waiting
+    @waiting += block.moves.size
+  }
 }
 
 // Returns the overflow or deadlock that a plain search would meet first. A move is only checked for
 // overflow as it's made, so before the search stops, it has to check those that are still waiting.
 fn Search.first_trouble(self) -> Outcome? {
-  for block in @parents {
-    if block.first_overflow(@plan) is some(move) { return @overflow(block, move) }
+  if @first_overflow(@parents) is some(outcome) { return outcome }
+  for i, block in @level {
+    deadlock = block.findings.deadlock else continue
+    return @first_overflow(@level[..i + 1])
+      else Outcome { verdict: :deadlock(@route_to(deadlock)), explored: deadlock.number + 1 }
   }
 
-  for block in @level {
-    if block.first_overflow(@plan) is some(move) { return @overflow(block, move) }
-    if block.deadlock is some(index) {
-      return Outcome {
-        verdict: :deadlock(@route_to(block, index)),
-        explored: block.first + index + 1,
-      }
-    }
+  @first_overflow(@level)
+}
+
+fn Search.first_overflow(self, blocks: [Block]) -> Outcome? {
+  plan = @plan
+  if plan.never_overflows { return none }
+  moves = parallel.map(
+    blocks,
+    block => block.moves.find_where(move => block.states.overflows(plan, move)),
+  )
+  for i, block in blocks {
+    if moves[i] is some(at) { return @overflow(block, block.moves[at]) }
   }
 
   none
@@ -183,27 +189,17 @@ fn Search.first_trouble(self) -> Outcome? {
 
 fn Search.overflow(self, block: Block, move: Move) -> Outcome {
   (index, step) = (@plan.state_of(move), @plan.step_of(move))
-  var state = @state(block, index)
+  var state = copy @plan.net.start
+  block.states.read(index, edit state)
+  before = Found { number: block.first + index, state, key: block.states.keys[index] }
+
   _ = @plan.net.steps[step].fire(edit state)
   place = @plan.net.outgrown_place(state) else panic("a step that overflows sets a guard bit")
-  overflow = Overflow {
-    route: @route_to(block, index),
-    step,
-    place,
-    capacity: @plan.net.capacity(place),
-  }
-
-  Outcome { verdict: :overflow(overflow), explored: block.first + index + 1 }
+  overflow = Overflow { route: @route_to(before), step, place, capacity: @plan.net.capacity(place) }
+  Outcome { verdict: :overflow(overflow), explored: before.number + 1 }
 }
 
-fn Search.state(self, block: Block, index: Size) -> List<u64> {
-  var state = copy @plan.net.start
-  block.read_state(index, edit state)
-  state
-}
-
-fn Search.route_to(self, block: Block, index: Size) -> Route {
-  state = @state(block, index)
-  tally = @plan.tally else return @visited.route_to(@plan, state, block.keys[index])
-  route.rebuild(@plan.net, tally, state)
+fn Search.route_to(self, target: Found) -> Route {
+  tally = @plan.tally else return @visited.route_to(@plan, target)
+  route.rebuild(@plan.net, tally, target.state)
 }

@@ -22,8 +22,9 @@ fn Search.run_and_watch(
   loop {
     result = @advance(max_states)
     for block in @level {
-      for index in 0..block.size {
-        state = @state(block, index)
+      for index in 0..block.states.size {
+        var state = copy @plan.net.start
+        block.states.read(index, edit state)
         counts = List.filled_by(net.places.size, place => Int(@plan.net.count(state, place)))
         seen.push((block.first + index, counts))
       }

@@ -76,7 +76,7 @@ inline fn position(ticket: Ticket, starts: [u32]) -> Int {
 // Drops the moves that aren't new, given the list that was sorted. Each shard has a run of flags in
 // `is_new`, and `flags_at` says where that begins.
 pub inline fn Shards.keep_new(
-  edit self,
+  self,
   edit moves: List<Move>,
   is_new: [u8],
   bits: ShardBits,

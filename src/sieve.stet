@@ -3,6 +3,7 @@
 import ./archive { Archive }
 import ./block { Block }
 import ./plan { Move, Plan }
+import ./shards { Shards }
 
 const prefetch_distance = 4
 
@@ -20,19 +21,26 @@ pub type Sieve {
 pub fn Sieve.new() -> Sieve { Sieve {} }
 
 // Sets a flag for each of the shard's moves that's the first to lead to its state.
-pub simd fn Sieve.flag_new(edit self, plan: Plan, level: [Block], shard: Size, edit is_new: [u8]) {
+pub simd fn Sieve.flag_new(
+  edit self,
+  plan: Plan,
+  level: [Block],
+  sorted: [Shards],
+  shard: Size,
+  edit is_new: [u8],
+) {
   @keys.clear()
-  for i, block in level {
-    if i + prefetch_distance < level.size { level[i + prefetch_distance].shards.prefetch(shard) }
-    @keys.extend(block.shards.keys(shard))
+  for i, block in sorted {
+    if i + prefetch_distance < sorted.size { sorted[i + prefetch_distance].prefetch(shard) }
+    @keys.extend(block.keys(shard))
   }
 
   @find_firsts()
   firsts = @firsts[..is_new.size]
   for i, edit flag in is_new { flag = u8(Int(firsts[i] == u32.wrap(i))) }
 
-  if not plan.keys.are_exact and not @are_repeats_real(plan, level, shard, is_new) {
-    flag_by_state(plan, level, shard, edit is_new)
+  if not plan.keys.are_exact and not @are_repeats_real(plan, level, sorted, shard, is_new) {
+    flag_by_state(plan, level, sorted, shard, edit is_new)
   }
 }
 
@@ -84,12 +92,13 @@ fn Sieve.are_repeats_real(
   edit self,
   plan: Plan,
   level: [Block],
+  sorted: [Shards],
   shard: Size,
   is_new: [u8],
 ) -> Bool {
   @origins.clear()
-  for i, block in level {
-    for move in block.shards.moves(shard) { @origins.push(Origin { block: u32(i), move }) }
+  for i, block in sorted {
+    for move in block.moves(shard) { @origins.push(Origin { block: u32(i), move }) }
   }
 
   var count = 0
@@ -103,13 +112,13 @@ fn Sieve.are_repeats_real(
   for n, i in repeats {
     if repeats.get(n + prefetch_distance) is some(later) {
       for origin in [@origins[later], @origins[@firsts[later]]] {
-        level[origin.block].prefetch(plan.state_of(origin.move), state.size)
+        level[origin.block].states.prefetch(plan.state_of(origin.move), state.size)
       }
     }
 
     (repeat, first) = (@origins[i], @origins[@firsts[i]])
-    level[repeat.block].read_child(plan, repeat.move, edit state)
-    level[first.block].read_child(plan, first.move, edit other)
+    level[repeat.block].states.read_child(plan, repeat.move, edit state)
+    level[first.block].states.read_child(plan, first.move, edit other)
     if state != other { return false }
   }
 
@@ -117,7 +126,7 @@ fn Sieve.are_repeats_real(
 }
 
 // This is for a shard in which two states have the same key, which hardly ever happens.
-fn flag_by_state(plan: Plan, level: [Block], shard: Size, edit is_new: [u8]) {
+fn flag_by_state(plan: Plan, level: [Block], sorted: [Shards], shard: Size, edit is_new: [u8]) {
   var archive = Archive.new(plan.net.width())
-  archive.flag_new(plan, level, shard, edit is_new)
+  archive.flag_new(plan, level, sorted, shard, edit is_new)
 }

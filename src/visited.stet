@@ -4,10 +4,11 @@
 // so of several moves that lead to one state, the one that's kept is the plain search's.
 import parallel
 import ./archive { Archive }
-import ./block { Block }
+import ./block { Block, Found }
 import ./keys { ShardBits }
 import ./plan { Plan }
 import ./route { Route }
+import ./shards { Shards }
 import ./sieve { Sieve }
 
 const worker_bits = 4
@@ -20,13 +21,14 @@ pub type Visited {
   workers: List<Worker>,
   is_new: List<u8> = [],      // A flag for each move, by shard and then block.
   flags_at: List<Size> = [],  // Where those start, for each shard and block.
+  state: List<u64>,           // This is scratch space.
 }
 
 pub fn Visited.new(plan: Plan) -> Visited {
   worker = Worker { sieve: Sieve.new(), archive: Archive.new(plan.net.width()) }
   var workers = List.filled(1 << worker_bits, worker)
   _ = workers[0].archive.add(plan.net.start, 0)
-  Visited { workers }
+  Visited { workers, state: plan.net.start }
 }
 
 // Returns how finely to sort the moves of a level of that size, or none if it's too small to sort.
@@ -40,25 +42,25 @@ pub fn shard_bits(plan: Plan, level_size: Size) -> ShardBits? {
   u64(level_size / plan.tuning.shard_size).bit_width().clamp(worker_bits, 8)
 }
 
-// Drops the moves that lead to states that were found earlier. `bits` is how they were sorted.
-pub fn Visited.sift(edit self, plan: Plan, edit level: [Block], bits: ShardBits?) {
-  some(shard_bits) = bits else return @sift_in_turn(plan, edit level)
-  @flag_new(plan, level, 1 << shard_bits)
+// Drops the moves that lead to states that were found earlier. `sorted` has each block's moves, in
+// 2^bits shards.
+pub fn Visited.sift(edit self, plan: Plan, edit level: [Block], sorted: [Shards], bits: ShardBits) {
+  require sorted.size == level.size
 
-  blocks = level.size
+  @flag_new(plan, level, sorted, 1 << bits)
   level.parallel_each((i, edit block) => {
-    block.keep_new(@is_new, shard_bits, shard => @flags_at[shard * blocks + i])
+    sorted[i].keep_new(edit block.moves, @is_new, bits, shard => @flags_at[shard * sorted.size + i])
   })
 }
 
-fn Visited.flag_new(edit self, plan: Plan, level: [Block], shards: Size) {
+fn Visited.flag_new(edit self, plan: Plan, level: [Block], sorted: [Shards], shards: Size) {
   edit workers = @workers[..min(@workers.size, shards)]
   share = shards / workers.size
 
   // The workers' flags are the same distance apart, so that each can edit its own.
   var room = 0
   for first in 0..shards by share {
-    room = max(room, level.sum(block => block.shards.count(first, first + share)))
+    room = max(room, sorted.sum(block => block.count(first, first + share)))
   }
 
   @is_new.grow_to(workers.size * room, 0)
@@ -71,36 +73,34 @@ fn Visited.flag_new(edit self, plan: Plan, level: [Block], shards: Size) {
     var end = 0
     for n in 0..share {
       (shard, start) = (k * share + n, end)
-      for i, block in level {
+      for i, block in sorted {
         starts[n * level.size + i] = k * room + end
-        end += block.shards.count(shard, shard + 1)
+        end += block.count(shard, shard + 1)
       }
 
-      workers[k].flag_new(plan, level, shard, edit flags[start..end])
+      if plan.tally is none {
+        workers[k].archive.flag_new(plan, level, sorted, shard, edit flags[start..end])
+      } else {
+        workers[k].sieve.flag_new(plan, level, sorted, shard, edit flags[start..end])
+      }
     }
   })
 }
 
-fn Worker.flag_new(edit self, plan: Plan, level: [Block], shard: Size, edit is_new: [u8]) {
-  if plan.tally is none {
-    @archive.flag_new(plan, level, shard, edit is_new)
-  } else {
-    @sieve.flag_new(plan, level, shard, edit is_new)
-  }
-}
-
-fn Visited.sift_in_turn(edit self, plan: Plan, edit level: [Block]) {
+// Does the same as `sift` for a level that wasn't sorted, in a net with no tally.
+pub fn Visited.sift_in_turn(edit self, plan: Plan, edit level: [Block]) {
   for edit block in level {
-    block.retain(
-      plan,
-      (step, key, state) => @workers[keys.shard_of(key, worker_bits)].archive.add(state, step),
-    )
+    block.moves.retain(move => {
+      shard = keys.shard_of(plan.key_after(move, block.states.keys), worker_bits)
+      block.states.read_child(plan, move, edit @state)
+      @workers[shard].archive.add(@state, plan.step_of(move))
+    })
   }
 }
 
-// Returns the steps that first led to a state that has been found, in a net with no tally.
-pub fn Visited.route_to(self, plan: Plan, target: [u64], target_key: u64) -> Route {
-  var route = Route(), state = copy target, key = target_key
+// Returns the steps that first led to a state, in a net with no tally.
+pub fn Visited.route_to(self, plan: Plan, target: Found) -> Route {
+  var route = Route(), state = copy target.state, key = target.key
   while state != plan.net.start {
     archive = @workers[keys.shard_of(key, worker_bits)].archive
     step = archive.arrival(state) else panic("every state on a route has been archived")
