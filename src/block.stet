@@ -7,7 +7,8 @@ pub data Found { number: Size, state: List<u64>, key: u64 }
 
 pub data Block {
   first: Size = 0,  // The first state's number.
-  states: States = States.new(),
+  size: Size = 0,
+  states: States = States.new(),  // Empty if the level doesn't keep its states.
 
   // These are in the order that a plain search would try them. Once the level has been sifted, each
   // leads to a new state, and those are numbered from `first_child` on.

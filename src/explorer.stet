@@ -1,16 +1,24 @@
 // Builds a block's states from the level before, and finds the moves out of them.
+//
+// A *lineage* is the levels that lead up to a new one, oldest first. The oldest has its states, and
+// any others have only their moves, by which their states can be built again a few at a time.
 import ./block { Block, Findings, Found }
 import ./move_list { MoveLister }
-import ./plan { Plan }
+import ./plan { Move, Plan }
 import ./states { States, span, tile }
 
 // This is all scratch space, which is kept so that it needn't be allocated for each block.
 pub type Explorer {
+  pub loan: States = States.new(),  // It's for a block that won't keep its states.
   state: List<u64>,
   candidates: List<Size>,
   awake: List<u64>,
   lister: MoveLister = MoveLister.new(),
+  stand_ins: List<StandIn> = [],  // One for each level of the lineage that has no states.
 }
+
+// Some of a block's states that have been built again, and its moves with their indexes to match.
+type StandIn { states: States = States.new(), moves: List<Move> = [] }
 
 pub fn Explorer.new(plan: Plan) -> Explorer {
   Explorer {
@@ -24,32 +32,54 @@ pub fn Explorer.new(plan: Plan) -> Explorer {
 pub fn Explorer.explore(
   edit self,
   plan: Plan,
-  parents: [Block],
+  lineage: [List<Block>],
   first: Size,
   size: Size,
   edit block: Block,
 ) {
-  (block.first, block.findings) = (first, Findings {})
+  (block.first, block.size, block.findings) = (first, size, Findings {})
   block.moves.clear()
   block.states.reset(plan, size)
   if first == 0 {
     block.states.put_start(plan)
   } else {
-    build(plan, parents, first, edit block.states)
+    @build(plan, lineage, first, edit block.states, wants_sleep: true)
   }
 
   @list_moves(plan, edit block)
 }
 
-fn build(plan: Plan, parents: [Block], first: Size, edit states: States) {
+// Fills in the states from number `first` on, which belong to the level after the lineage.
+fn Explorer.build(
+  edit self,
+  plan: Plan,
+  lineage: [List<Block>],
+  first: Size,
+  edit states: States,
+  wants_sleep: Bool,
+) {
+  parents = lineage[lineage.size - 1]
   var at = 0
   for parent in parents[parents.partition_point(block => block.children_end() <= first)..] {
     moves = parent.moves[first + at - parent.first_child..]
     count = min(moves.size, states.size - at)
     if count == 0 { continue }
 
-    states.fire(plan, at, parent.states, moves[..count])
-    states.put_to_sleep(plan, at, parent.states, moves, count)
+    if lineage.size == 1 {
+      states.fire(plan, at, parent.states, moves[..count])
+      if wants_sleep { states.put_to_sleep(plan, at, parent.states, moves, count) }
+    } else {
+      var stand_in = @stand_ins.pop() else StandIn {}
+      @rebuild(plan, lineage[..lineage.size - 1], parent.first, moves, count, edit stand_in)
+      states.fire(plan, at, stand_in.states, stand_in.moves[..count])
+      if wants_sleep {
+        @find_all_enabled(plan, edit stand_in.states)
+        states.put_to_sleep(plan, at, stand_in.states, stand_in.moves, count)
+      }
+
+      @stand_ins.push(stand_in)
+    }
+
     at += count
     if at == states.size { return }
   }
@@ -57,14 +87,44 @@ fn build(plan: Plan, parents: [Block], first: Size, edit states: States) {
   panic("there's a move for each state that's waiting")
 }
 
+// Builds the states that the first `count` moves are made in. Their block starts at number `first`.
+fn Explorer.rebuild(
+  edit self,
+  plan: Plan,
+  lineage: [List<Block>],
+  first: Size,
+  moves: [Move],
+  count: Size,
+  edit stand_in: StandIn,
+) {
+  (low, high) = (plan.state_of(moves[0]), plan.state_of(moves[count - 1]))
+  stand_in.states.reset(plan, high + 1 - low)
+  @build(plan, lineage, first + low, edit stand_in.states, wants_sleep: false)
+
+  offset = plan.move(low, 0)
+  stand_in.moves.clear()
+  stand_in.moves.extend(moves[..moves.partition_point(move => plan.state_of(move) <= high)])
+  for edit move in stand_in.moves { move -= offset }
+}
+
+simd fn Explorer.find_all_enabled(edit self, plan: Plan, edit states: States) {
+  for from in 0..states.size by span { @find_enabled(plan, from, edit states) }
+}
+
+// Tests the span that starts at `from`. It leaves the union of those states in `state`.
+inline fn Explorer.find_enabled(edit self, plan: Plan, from: Size, edit states: States) {
+  to = min(from + span, states.size)
+  states.unite(from, to, edit @state)
+  count = plan.net.list_candidates(@state, edit @candidates)
+  states.find_enabled(plan, from, to, @candidates[..count], edit @awake)
+}
+
 // Lists the steps that can fire and are awake, in each state up to the first deadlock.
 simd fn Explorer.list_moves(edit self, plan: Plan, edit block: Block) {
   for from in 0..block.states.size by span {
     to = min(from + span, block.states.size)
-    block.states.unite(from, to, edit @state)
+    @find_enabled(plan, from, edit block.states)
     if plan.net.has_overflowed(@state) { block.findings.has_overflowed = true }
-    count = plan.net.list_candidates(@state, edit @candidates)
-    block.states.find_enabled(plan, from, to, @candidates[..count], edit @awake)
 
     deadlock = @find_deadlock(plan, from, to, edit block)
     @lister.list(plan, @awake, span, from, (deadlock else to) - from, edit block.moves)

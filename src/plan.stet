@@ -11,10 +11,10 @@ import ./tally { Tally }
 pub data Tuning {
   block_words: Size = 32_768,  // About how many words a block of states takes.
   min_block_size: Size = 256,  // Fewer states than this aren't worth handing to another core.
-  wave_blocks: Size = 16,      // How many blocks are made before those they came from are reused.
-  shard_size: Size = 4096,     // About how many states a shard of one level has.
-  lookout_growth: F64 = 1.5,   // How fast the levels have to grow for the lookout to be used.
-  max_gains: Size = 1 << 16,   // The largest that `Plan.gains` may be.
+  wave_blocks: Size = 16,  // How many blocks are made before those they came from are reused.
+  shard_size: Size = 4096,  // About how many states a shard of one level has.
+  fast_growth: F64 = 1.5,  // A level has grown fast if it's this many times the size of the last.
+  max_gains: Size = 1 << 16,  // The largest that `Plan.gains` may be.
 } where wave_blocks > 0, shard_size > 0
 
 // A step to fire in one of a block's states. The step is in the low bits, under the state's index.
@@ -79,6 +79,9 @@ fn gains(net: PackedNet) -> List<u64> {
 
   table
 }
+
+// Returns the most states that are explored at once.
+pub fn Plan.wave_size(self) -> Size { @tuning.wave_blocks * @block_size }
 
 // Returns a size that cuts a wave of `count` states into equal blocks.
 pub fn Plan.block_size_for(self, count: Size) -> Size {

@@ -35,8 +35,9 @@ pub fn explore(net: Net, max_states: Int?) -> Outcome {
 type Search {
   plan: Plan,
   visited: Visited,
-  level: List<Block> = [],    // The latest level's states.
-  parents: List<Block> = [],  // What's left of the level before, while the latest is being made.
+  level: List<Block> = [],          // The latest level.
+  keeps_states: Bool = true,        // Whether its blocks do.
+  lineage: List<List<Block>> = [],  // The levels that it's built from. See src/explorer.stet.
   spare: List<Block> = [],
   sorted: List<Shards> = [],       // The moves of each of the latest level's blocks.
   explorers: List<Explorer> = [],  // One for each block of a wave.
@@ -51,7 +52,7 @@ type Search {
 type Forecast = unknown | no_deadlock | ends_in_deadlock
 
 // How the blocks of one level are to be treated.
-data Orders { shard_bits: ShardBits?, looks_ahead: Bool }
+data Orders { shard_bits: ShardBits?, looks_ahead: Bool, keeps_states: Bool }
 
 fn Search.new(net: Net, tuning: Tuning) -> Search {
   plan = Plan.new(net, tuning)
@@ -65,15 +66,17 @@ fn Search.advance(edit self, max_states: Int?) -> Outcome? {
     max_states == outcome.explored and @waiting > 0
   }
 
-  swap(edit @parents, edit @level)
+  if @keeps_states { @lineage.clear() }
+  @lineage.push(@level.take())
+
   limit = max_states else Int.max_value()
   orders = @orders(limit)
-  @last_size = @waiting
+  (@last_size, @keeps_states) = (@waiting, orders.keeps_states)
   if @forecast is :ends_in_deadlock { @pass(min(@waiting - 1, limit - @explored)) }
 
   var forecast: Forecast = if orders.looks_ahead { :no_deadlock } else { :unknown }
   while @waiting > 0 {
-    count = min(min(@waiting, limit - @explored), @plan.tuning.wave_blocks * @plan.block_size)
+    count = min(min(@waiting, limit - @explored), @plan.wave_size())
     if count == 0 {
       return @first_trouble() else Outcome { verdict: :out_of_states, explored: limit }
     }
@@ -106,12 +109,18 @@ fn Search.advance(edit self, max_states: Int?) -> Outcome? {
 }
 
 fn Search.orders(self, limit: Int) -> Orders {
-  is_growing = F64(@waiting) >= @plan.tuning.lookout_growth * F64(@last_size)
+  is_growing = F64(@waiting) >= @plan.tuning.fast_growth * F64(@last_size)
 
   // If a count could overflow, that might come before the deadlock, so every move has to be made.
+  looks_ahead = is_growing and @plan.never_overflows and @waiting < limit - @explored
+
+  // A large level that has grown fast is quicker to build again than to find memory for. With exact
+  // keys and no overflows, nothing else needs its states.
+  is_large = @waiting > @plan.wave_size()
   Orders {
     shard_bits: visited.shard_bits(@plan, @waiting),
-    looks_ahead: is_growing and @plan.never_overflows and @waiting < limit - @explored,
+    looks_ahead,
+    keeps_states: not (is_growing and is_large and @plan.never_overflows and @plan.keys.are_exact),
   }
 }
 
@@ -124,27 +133,33 @@ fn Search.explore_wave(edit self, count: Size, orders: Orders) {
   while @explorers.size < blocks { @explorers.push(Explorer.new(@plan)) }
 
   plan = @plan
-  parents = @parents[..]
+  lineage = @lineage[..]
   first = @explored
   edit level = @level[wave..]
   edit sorted = @sorted[wave..]
   edit explorers = @explorers[..]
   parallel.each_index(blocks, k => {
     edit block = level[k]
-    explorers[k].explore(plan, parents, first + k * size, min(size, count - k * size), edit block)
+    if not orders.keeps_states { swap(edit block.states, edit explorers[k].loan) }
+    explorers[k].explore(plan, lineage, first + k * size, min(size, count - k * size), edit block)
     if orders.looks_ahead { explorers[k].look_ahead(plan, edit block) }
     if orders.shard_bits is some(bits) {
       sorted[k].sort(plan, block.moves, block.states.keys, bits)
     }
+
+    if not orders.keeps_states { swap(edit block.states, edit explorers[k].loan) }
   })
 }
 
 // Counts the next states as explored, and sets aside the parents that are no longer needed.
 fn Search.pass(edit self, count: Size) {
   (@explored, @waiting) = (@explored + count, @waiting - count)
-  done = @parents.partition_point(block => block.children_end() <= @explored)
-  for edit block in @parents[..done] { @spare.push(replace(edit block, Block {})) }
-  @parents.remove_range(0, done)
+  if not @keeps_states { return }
+
+  edit parents = @lineage[@lineage.size - 1]
+  done = parents.partition_point(block => block.children_end() <= @explored)
+  for edit block in parents[..done] { @spare.push(replace(edit block, Block {})) }
+  parents.remove_range(0, done)
 }
 
 // Keeps the level's moves that lead to new states, which make up the next level.
@@ -163,7 +178,7 @@ fn Search.sift(edit self, orders: Orders) {
 // Returns the overflow or deadlock that a plain search would meet first. A move is only checked for
 // overflow as it's made, so before the search stops, it has to check those that are still waiting.
 fn Search.first_trouble(self) -> Outcome? {
-  if @first_overflow(@parents) is some(outcome) { return outcome }
+  if @first_overflow(@lineage[@lineage.size - 1]) is some(outcome) { return outcome }
   for i, block in @level {
     deadlock = block.findings.deadlock else continue
     return @first_overflow(@level[..i + 1])

@@ -11,22 +11,26 @@ fn Search.fits(self, counts: [Int]) -> Bool {
   List.filled_by(counts.size, place => counts[place] <= @plan.net.capacity(place)).all(fits => fits)
 }
 
-// Runs the search to its end. Also returns each state that it still held at the end of a level,
-// with its number.
-fn Search.run_and_watch(
-  edit self,
-  net: Net,
-  max_states: Int,
-) -> (Outcome, List<(Size, List<Int>)>) {
+fn Search.list_states(self, block: Block) -> List<(Size, List<Int>)> {
+  List.filled_by(block.states.size, index => {
+    var state = copy @plan.net.start
+    block.states.read(index, edit state)
+    (block.first + index, @plan.net.counts(state).map(count => Int(count)))
+  })
+}
+
+// Runs the search to its end. Also returns the states of each level's blocks, with their numbers.
+fn Search.run_and_watch(edit self, max_states: Int) -> (Outcome, List<(Size, List<Int>)>) {
   var seen = List<(Size, List<Int>)>()
   loop {
     result = @advance(max_states)
     for block in @level {
-      for index in 0..block.states.size {
-        var state = copy @plan.net.start
-        block.states.read(index, edit state)
-        counts = List.filled_by(net.places.size, place => Int(@plan.net.count(state, place)))
-        seen.push((block.first + index, counts))
+      if @keeps_states {
+        seen.append(@list_states(block))
+      } else {
+        var again = Block {}, explorer = Explorer.new(@plan)
+        explorer.explore(@plan, @lineage, block.first, block.size, edit again)
+        seen.append(@list_states(again))
       }
     }
 
@@ -42,7 +46,7 @@ fn any_tuning(seed: u64) -> Tuning {
     block_words: rng.below(60),
     min_block_size: rng.below(6),
     shard_size: 1 + rng.below(2),
-    lookout_growth: F64(rng.below(3)) * 0.6,
+    fast_growth: F64(rng.below(3)) * 0.6,
     wave_blocks: 1 + rng.below(4),
     max_gains: rng.below(2) << 16,
   }
@@ -55,7 +59,7 @@ fn compare_with_model(net: Net, max_states: Int, tuning: Tuning) -> Verdict {
 
 fn compare_search(take fresh: Search, net: Net, max_states: Int) -> Verdict {
   var search = fresh
-  (Outcome { verdict, explored: count }, seen) = search.run_and_watch(net, max_states)
+  (Outcome { verdict, explored: count }, seen) = search.run_and_watch(max_states)
 
   // The model is asked for one more state, to see whether there is one.
   expected = model.reachable(net, count + 1)
@@ -135,9 +139,9 @@ test "it agrees with the plain search on plants that reach every verdict" {
 
 test "a deadlock that's seen ahead is the plain search's, wherever the limit falls" {
   net = net_file.parse(sample.brewery(3, u64(each(1, 2)), false))
-  tuning = Tuning { block_words: each(9, 1000), wave_blocks: 2, lookout_growth: 0.0 }
+  tuning = Tuning { block_words: each(9, 1000), wave_blocks: 2, fast_growth: 0.0 }
   var search = Search.new(net, tuning)
-  (outcome, _) = search.run_and_watch(net, 1000)
+  (outcome, _) = search.run_and_watch(1000)
   expect search.forecast is :ends_in_deadlock
 
   for limit in 1..outcome.explored {
@@ -145,6 +149,15 @@ test "a deadlock that's seen ahead is the plain search's, wherever the limit fal
   }
 
   expect compare_with_model(net, outcome.explored, tuning) is :deadlock(_)
+}
+
+test "levels that don't keep their states lead to the same ones" {
+  net = net_file.parse(sample.brewery(4, 1, each(false, true)))
+  tuning = Tuning { block_words: each(6, 12), wave_blocks: 2, fast_growth: each(0.0, 1.1) }
+  var search = Search.new(net, tuning), longest = 0
+  while search.advance(300) is none { longest = max(longest, search.lineage.size) }
+  expect longest >= 4
+  _ = compare_with_model(net, 300, tuning)
 }
 
 test "states with the same key are told apart" {
