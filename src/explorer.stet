@@ -2,17 +2,19 @@
 //
 // A *lineage* is the levels that lead up to a new one, oldest first. The oldest has its states, and
 // any others have only their moves, by which their states can be built again a few at a time.
+import hint
 import ./block { Block, Findings, Found }
 import ./move_list { MoveLister }
 import ./plan { Move, Plan }
-import ./states { States, span, tile }
+import ./states { States, span }
 
 // This is all scratch space, which is kept so that it needn't be allocated for each block.
 pub type Explorer {
   pub loan: States = States.new(),  // It's for a block that won't keep its states.
   state: List<u64>,
-  candidates: List<Size>,
+  candidates: List<u64>,
   awake: List<u64>,
+  folded: List<u64> = [],
   lister: MoveLister = MoveLister.new(),
   stand_ins: List<StandIn> = [],  // One for each level of the lineage that has no states.
 }
@@ -23,7 +25,7 @@ type StandIn { states: States = States.new(), moves: List<Move> = [] }
 pub fn Explorer.new(plan: Plan) -> Explorer {
   Explorer {
     state: copy plan.net.start,
-    candidates: List.filled(plan.net.steps.size, 0),
+    candidates: List.filled(plan.mask_words, 0),
     awake: List.filled(span * plan.mask_words, 0),
   }
 }
@@ -115,8 +117,8 @@ simd fn Explorer.find_all_enabled(edit self, plan: Plan, edit states: States) {
 inline fn Explorer.find_enabled(edit self, plan: Plan, from: Size, edit states: States) {
   to = min(from + span, states.size)
   states.unite(from, to, edit @state)
-  count = plan.net.list_candidates(@state, edit @candidates)
-  states.find_enabled(plan, from, to, @candidates[..count], edit @awake)
+  plan.screen.find_enabled(@state, edit @candidates)
+  states.find_enabled(plan, from, @candidates, edit @awake)
 }
 
 // Lists the steps that can fire and are awake, in each state up to the first deadlock.
@@ -148,7 +150,7 @@ inline fn Explorer.find_deadlock(
   to: Size,
   edit block: Block,
 ) -> Size? {
-  for at in from..to by tile {
+  for at in from..to by 64 {
     var stuck = block.states.stuck(plan, at)
     while stuck != 0 {
       index = at + stuck.trailing_zeros()
@@ -164,15 +166,22 @@ inline fn Explorer.find_deadlock(
 
 // If one of the block's moves leads to a deadlock, drops those after it. No move may overflow.
 pub simd fn Explorer.look_ahead(edit self, plan: Plan, edit block: Block) {
-  fatal = block.moves.find_where(move => {
-    enabled = block.states.folded_enabled(plan, plan.state_of(move))
-    if not plan.lookout.may_jam(plan.step_of(move), enabled) { return false }
-    block.states.read_child(plan, move, edit @state)
-    plan.net.is_deadlock(@state)
-  })
-
-  if fatal is some(index) {
-    block.moves.truncate(index + 1)
-    block.findings.leads_to_deadlock = true
+  block.states.fold_enabled(plan, edit @folded)
+  var from = 0
+  while find_risk(plan, block.moves[from..], @folded) is some(offset) {
+    from += offset + 1
+    block.states.read_child(plan, block.moves[from - 1], edit @state)
+    plan.screen.find_enabled(@state, edit @candidates)
+    if @candidates.all(mask => mask == 0) and not plan.net.is_finish(@state) {
+      block.moves.truncate(from)
+      block.findings.leads_to_deadlock = true
+      return
+    }
   }
+}
+
+// Returns the position of the first move that the lookout can't rule out.
+simd fn find_risk(plan: Plan, moves: [Move], folded: [u64]) -> Int? {
+  hint.no_inline()
+  moves.find_where(move => plan.lookout.may_jam(plan.step_of(move), folded[plan.state_of(move)]))
 }

@@ -16,7 +16,6 @@ pub type PackedNet {
   finishes: List<Finish>,
   pub readonly start: List<u64>,
   pub readonly steps: List<PackedStep>,
-  first_tests: List<Change>,  // One of each step's changes, for ruling most steps out quickly.
 }
 
 pub fn PackedNet.new(net: Net) -> PackedNet {
@@ -27,8 +26,7 @@ pub fn PackedNet.new(net: Net) -> PackedNet {
   }
 
   steps = net.steps.map(step => pack_step(step, layout))
-  first_tests = steps.map(step => step.first_test(start))
-  PackedNet { layout, finishes: net.finishes, start, steps, first_tests }
+  PackedNet { layout, finishes: net.finishes, start, steps }
 }
 
 // Returns the largest number that the net mentions for each place, which its lane has to hold.
@@ -65,14 +63,6 @@ fn pack_step(step: Step, layout: Layout) -> PackedStep {
   }
 }
 
-// Any of the changes would give the right answers. One that blocks the step at the start usually
-// waits for a batch to arrive, which is rarer than a piece of equipment being free.
-fn PackedStep.first_test(self, start: [u64]) -> Change {
-  blocking = @changes.first_where(change => not change.is_covered(start))
-  needy = blocking else @inputs.first()
-  needy else Change { word: 0, needs: 0, gives: 0, guards: 0 }
-}
-
 inline fn Change.is_covered(self, state: [u64]) -> Bool {
   lanes.covers(state[@word], @needs, @guards)
 }
@@ -82,20 +72,6 @@ pub inline fn Change.gain(self) -> u64 { lanes.exchange(0, @needs, @gives) }
 
 // Tests whether a count would outgrow its lane, in a word that covers the change's needs.
 pub inline fn Change.overflows(self, word: u64) -> Bool { (word +% @gain()) & @guards != 0 }
-
-// Writes the positions of some steps to the start of `candidates`, in order, and returns how many.
-// They include every step that can fire. The loop has no branch that depends on the state.
-pub fn PackedNet.list_candidates(self, state: [u64], edit candidates: [Size]) -> Size {
-  require candidates.size == @first_tests.size
-
-  var count = 0
-  for index, first_test in @first_tests {
-    candidates[count] = index
-    count += Int(first_test.is_covered(state))
-  }
-
-  count
-}
 
 // Returns the number of words in a state.
 pub fn PackedNet.width(self) -> Size { @start.size }
@@ -110,10 +86,6 @@ pub fn PackedNet.counts(self, state: [u64]) -> List<Count> {
 }
 
 pub fn PackedNet.capacity(self, place: Size) -> Count { @layout.positions[place].lane.capacity() }
-
-pub fn PackedNet.is_deadlock(self, state: [u64]) -> Bool {
-  not @steps.any(step => step.can_fire(state)) and not @is_finish(state)
-}
 
 // Tests a state in which no step can fire.
 pub fn PackedNet.is_finish(self, state: [u64]) -> Bool {

@@ -44,12 +44,6 @@ test "a random walk agrees with ordinary counters" (seed: u64) {
   for _ in 0..60 {
     expect packed.unpack(state) == counts
 
-    var candidates = List.filled(net.steps.size, Size(0))
-    candidate_count = packed.list_candidates(state, edit candidates)
-    for i, each_step in net.steps {
-      expect model.after(each_step, counts) is none or candidates[..candidate_count].has(i)
-    }
-
     index = rng.below(net.steps.size)
     step = packed.steps[index]
     expected = model.after(net.steps[index], counts)

@@ -4,6 +4,7 @@ import ./lines
 import ./lookout { Lookout }
 import ./net { Net }
 import ./packed_net { PackedNet }
+import ./screen { Screen }
 import ./sleep
 import ./tally { Tally }
 
@@ -25,6 +26,7 @@ pub data Plan {
   tuning: Tuning,
   tally: Tally?,
   keys: Keys,
+  screen: Screen,
   lookout: Lookout,
   never_overflows: Bool,  // That's known without a search.
   step_bits: Int,
@@ -47,6 +49,7 @@ pub fn Plan.new(net: Net, tuning: Tuning) -> Plan {
     tuning,
     tally,
     keys: Keys.new(net, packed, tally),
+    screen: Screen.new(packed),
     lookout: Lookout.new(net),
     never_overflows: tally is some(known) and never_overflows(net, packed, known),
     step_bits,

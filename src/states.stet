@@ -7,13 +7,14 @@
 // order. Those steps are *asleep*, and aren't tried. src/sleep.stet says which they are.
 import masks
 import ./lanes
+import ./packed_net { Change }
 import ./plan { Move, Plan }
 
 // Steps are tested in this many states at a time, which is as many as the registers hold.
-pub const tile = 64
+// Neighbouring states are alike, so most steps can be ruled out for all of them at once.
+pub const span = 128
 
-// Neighbouring states are alike, so most steps can be ruled out for this many of them at once.
-pub const span = 2 * tile
+const row = 8
 
 pub type States {
   pub readonly size: Size = 0,
@@ -30,7 +31,7 @@ pub fn States.new() -> States { States {} }
 // Makes room for new states, which the caller then has to fill in.
 pub fn States.reset(edit self, plan: Plan, size: Size) {
   // The extra cache line keeps the columns from competing for the same part of the cache.
-  (@size, @stride) = (size, size.round_up(tile) + 8)
+  (@size, @stride) = (size, size.round_up(span) + 8)
   @keys.grow_to(size, 0)
   @words.grow_to(@stride * plan.net.width(), 0)
   @enabled.grow_to(@stride * plan.mask_words, 0)
@@ -117,63 +118,88 @@ pub inline fn States.unite(self, from: Size, to: Size, edit union: [u64]) {
   }
 }
 
-// Finds the steps that can fire in each state of one span, given a list of all that might. Writes
+// Finds the steps that can fire in each state of one span, given a mask of all that might. Writes
 // those that aren't asleep to `awake`, whose columns are a span apart.
 pub inline fn States.find_enabled(
   edit self,
   plan: Plan,
   from: Size,
-  to: Size,
-  candidates: [Size],
+  candidates: [u64],
   edit awake: [u64],
 ) {
-  for at in from..to by tile {
-    var next = 0
-    for column in 0..plan.mask_words {
-      var enabled = [u64(0); tile]
-      while next < candidates.size and candidates[next] / 64 == column {
-        step = candidates[next]
-        next += 1
+  for column, mask in candidates {
+    var enabled = [[u64(0); row]; span / row], rest = mask
+    while rest != 0 {
+      inputs = plan.net.steps[64 * column + rest.trailing_zeros()].inputs[..]
+      bit = rest & (0 -% rest)
+      rest ^= bit
 
-        var short = [u64(0); tile]
-        for change in plan.net.steps[step].inputs {
-          words = @words[change.word * @stride + at..][..tile]
-          for k in 0..tile {
-            short[k] |= lanes.short_lanes(words[k], change.needs, change.guards)
-          }
-        }
+      // Most steps get a copy of the loop that has their number of words built in.
+      match inputs.size {
+        1 => @mark_covered(from, inputs, 1, bit, edit enabled)
+        2 => @mark_covered(from, inputs, 2, bit, edit enabled)
+        3 => @mark_covered(from, inputs, 3, bit, edit enabled)
+        else => @mark_covered(from, inputs, inputs.size, bit, edit enabled)
+      }
+    }
 
-        bit = u64(1) << (step % 64)
-        for k in 0..tile {
-          enabled[k] = if short[k] == 0 { enabled[k] | bit } else { enabled[k] }
-        }
+    may_sleep = plan.may_sleep[column]
+    edit stored = @enabled[column * @stride + from..][..span]
+    edit out = awake[column * span..][..span]
+    for r in 0..span / row {
+      for k in 0..row {
+        out[r * row + k] = enabled[r][k] & ~(stored[r * row + k] & may_sleep)
       }
 
-      may_sleep = plan.may_sleep[column]
-      edit stored = @enabled[column * @stride + at..][..tile]
-      edit out = awake[column * span + at - from..][..tile]
-      for k in 0..tile { out[k] = enabled[k] & ~(stored[k] & may_sleep) }
-      stored.copy_from(enabled)
+      for k in 0..row { stored[r * row + k] = enabled[r][k] }
     }
   }
 }
 
-// Returns a bit for each state of the tile that starts at `at`, which is set if no step can fire.
-pub inline fn States.stuck(self, plan: Plan, at: Size) -> u64 {
-  var unions = [u64(0); tile]
-  for column in 0..plan.mask_words {
-    enabled = @enabled[column * @stride + at..][..tile]
-    for k in 0..tile { unions[k] |= enabled[k] }
-  }
+// Sets the bit for each state of the span that covers all the inputs.
+inline fn States.mark_covered(
+  self,
+  from: Size,
+  inputs: [Change],
+  count: Size,
+  bit: u64,
+  edit enabled: [[u64; row]; span / row],
+) {
+  for r in 0..span / row {
+    var short = [u64(0); row]
+    for i in 0..count {
+      input = inputs[i]
+      words = @words[input.word * @stride + from..][..span]
+      for k in 0..row {
+        short[k] |= lanes.short_lanes(words[r * row + k], input.needs, input.guards)
+      }
+    }
 
-  masks.bitmask_x64(k => unions[k] == 0) & (u64.max_value() >> max(at + tile - @size, 0))
+    for k in 0..row {
+      enabled[r][k] = if short[k] == 0 { enabled[r][k] | bit } else { enabled[r][k] }
+    }
+  }
 }
 
-// Returns the union of the words of a state's mask of steps that can fire.
-pub inline fn States.folded_enabled(self, plan: Plan, index: Size) -> u64 {
-  var folded: u64 = 0
-  for column in 0..plan.mask_words { folded |= @enabled[column * @stride + index] }
-  folded
+// Returns a bit for each of the 64 states from `at` on, which is set if no step can fire in it.
+pub inline fn States.stuck(self, plan: Plan, at: Size) -> u64 {
+  var unions = [u64(0); 64]
+  for column in 0..plan.mask_words {
+    enabled = @enabled[column * @stride + at..][..64]
+    for k in 0..64 { unions[k] |= enabled[k] }
+  }
+
+  masks.bitmask_x64(k => unions[k] == 0) & (u64.max_value() >> max(at + 64 - @size, 0))
+}
+
+// Writes the union of the words of each state's mask of steps that can fire.
+pub inline fn States.fold_enabled(self, plan: Plan, edit folded: List<u64>) {
+  folded.clear()
+  folded.extend(@enabled[..@size])
+  for column in 1..plan.mask_words {
+    enabled = @enabled[column * @stride..][..folded.size]
+    for i, edit union in folded { union |= enabled[i] }
+  }
 }
 
 pub inline fn States.read(self, index: Size, edit state: [u64]) {
