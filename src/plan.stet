@@ -32,6 +32,7 @@ pub data Plan {
   step_bits: Int,
   block_size: Size,
   mask_words: Size,      // How many words it takes to have a bit for each step.
+  holes: List<u64>,      // See `other_steps`.
   may_sleep: List<u64>,  // A mask of steps.
   // For each word of a state, what each step adds to it. That's mostly zeros in a very large net,
   // which does without.
@@ -55,6 +56,7 @@ pub fn Plan.new(net: Net, tuning: Tuning) -> Plan {
     step_bits,
     block_size: block_size.clamp(1, 1 << (32 - step_bits)),
     mask_words,
+    holes: List.filled_by(128 * mask_words, i => ~(u64(Int(i / 64 == mask_words)) << (i % 64))),
     may_sleep: mask_of(sleep.may_sleep(net)),
     gains: if packed.width() * net.steps.size <= tuning.max_gains { gains(packed) } else { none },
   }
@@ -81,6 +83,12 @@ fn gains(net: PackedNet) -> List<u64> {
   }
 
   table
+}
+
+// Returns, for each step, that word of the mask of all the other steps. Each is a window on one
+// list, which has every bit set except in the 64 items from its middle.
+pub inline fn Plan.other_steps(self, column: Size) -> [u64] {
+  @holes[64 * (@mask_words - column)..]
 }
 
 // Returns the most states that are explored at once.

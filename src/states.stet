@@ -15,6 +15,7 @@ import ./plan { Move, Plan }
 pub const span = 128
 
 const row = 8
+const prefetch_distance = 112
 
 pub type States {
   pub readonly size: Size = 0,
@@ -45,18 +46,48 @@ pub fn States.put_start(edit self, plan: Plan) {
 
 // Fills in the states from index `at` on, by making moves in the parent states.
 pub simd fn States.fire(edit self, plan: Plan, at: Size, parents: States, moves: [Move]) {
-  add_gains(plan, moves, parents.keys, plan.keys.gains, edit @keys[at..at + moves.size])
-  for column in 0..plan.net.width() {
-    before = parents.words.chunk(column, parents.stride)
-    edit after = @words.chunk(column, @stride)[at..at + moves.size]
-    if plan.gains is some(gains) {
-      add_gains(plan, moves, before, gains.chunk(column, plan.net.steps.size), edit after)
-    } else {
-      for i, move in moves { after[i] = before[plan.state_of(move)] }
-    }
+  (width, steps) = (plan.net.width(), plan.net.steps.size)
+  some(gains) = plan.gains else return @fire_sparsely(plan, at, parents, moves)
+
+  // Each pass does two columns, which then share the work of taking a move apart.
+  if width % 2 == 0 {
+    add_gains(plan, moves, parents.keys, plan.keys.gains, edit @keys[at..])
+  } else {
+    add_two_gains(
+      plan,
+      moves,
+      (parents.keys[..], parents.words.chunk(width - 1, parents.stride)),
+      (plan.keys.gains[..], gains.chunk(width - 1, steps)),
+      edit @keys[at..],
+      edit @words[(width - 1) * @stride + at..],
+    )
   }
 
-  if plan.gains is not none { return }
+  for column in 0..width - 1 by 2 {
+    middle = (column + 1) * @stride
+    add_two_gains(
+      plan,
+      moves,
+      (
+        parents.words.chunk(column, parents.stride),
+        parents.words.chunk(column + 1, parents.stride),
+      ),
+      (gains.chunk(column, steps), gains.chunk(column + 1, steps)),
+      edit @words[middle - @stride + at..middle],
+      edit @words[middle..][at..],
+    )
+  }
+}
+
+// This is for a net that's too large to have a table of gains.
+fn States.fire_sparsely(edit self, plan: Plan, at: Size, parents: States, moves: [Move]) {
+  add_gains(plan, moves, parents.keys, plan.keys.gains, edit @keys[at..])
+  for column in 0..plan.net.width() {
+    before = parents.words.chunk(column, parents.stride)
+    edit after = @words[column * @stride + at..][..moves.size]
+    for i, move in moves { after[i] = before[plan.state_of(move)] }
+  }
+
   for i, move in moves {
     for change in plan.net.steps[plan.step_of(move)].changes {
       @words[change.word * @stride + at + i] +%= change.gain()
@@ -65,10 +96,37 @@ pub simd fn States.fire(edit self, plan: Plan, at: Size, parents: States, moves:
 }
 
 inline fn add_gains(plan: Plan, moves: [Move], before: [u64], gains: [u64], edit after: [u64]) {
-  require after.size == moves.size
+  require after.size >= moves.size
 
   for i, move in moves {
+    before.prefetch(plan.state_of(move) + prefetch_distance)
+    after.prefetch(i + prefetch_distance)
     after[i] = before[plan.state_of(move)] +% gains[plan.step_of(move)]
+  }
+}
+
+inline fn add_two_gains(
+  plan: Plan,
+  moves: [Move],
+  before: ([u64], [u64]),
+  gains: ([u64], [u64]),
+  edit first: [u64],
+  edit second: [u64],
+) {
+  require first.size >= moves.size, second.size >= moves.size
+
+  // Once each pair is known to be the same size, one guard covers both.
+  size = min(before.0.size, before.1.size)
+  (before_first, before_second) = (before.0[..size], before.1[..size])
+  (gains_first, gains_second) = (gains.0, gains.1[..gains.0.size])
+  for i, move in moves {
+    (index, step) = (plan.state_of(move), plan.step_of(move))
+    before_first.prefetch(index + prefetch_distance)
+    before_second.prefetch(index + prefetch_distance)
+    first.prefetch(i + prefetch_distance)
+    second.prefetch(i + prefetch_distance)
+    first[i] = before_first[index] +% gains_first[step]
+    second[i] = before_second[index] +% gains_second[step]
   }
 }
 
@@ -90,24 +148,22 @@ pub simd fn States.put_to_sleep(
     before = parents.enabled.chunk(column, parents.stride)
     edit after = @enabled.chunk(column, @stride)[at..at + count]
 
+    others = plan.other_steps(column)
     var asleep = before[last], family = last
     for move in moves[count..] {
       if plan.state_of(move) != last { break }
-      asleep &= ~step_bit(plan.step_of(move), column)
+      asleep &= others[plan.step_of(move)]
     }
 
     for i, move in reverse moves[..count] {
       index = plan.state_of(move)
       enabled = before[index]
       if index != family { asleep = enabled }
-      asleep &= ~step_bit(plan.step_of(move), column)
+      asleep &= others[plan.step_of(move)]
       (after[i], family) = (asleep, index)
     }
   }
 }
-
-// Returns the step's bit if it's in that word of a mask, and otherwise 0.
-inline fn step_bit(step: Size, column: Size) -> u64 { u64(Int(step / 64 == column)) << (step % 64) }
 
 // Writes the union of some states, each of whose lanes holds at least as much as in any of them.
 pub inline fn States.unite(self, from: Size, to: Size, edit union: [u64]) {
