@@ -1,5 +1,6 @@
 // The command line, input and output. README.md has the exit codes.
 import cli
+import cores
 import io
 import system
 import ./net_file
@@ -32,6 +33,7 @@ CheckOptions is cli.Cli
 SampleOptions is cli.Cli
 
 fn main() -> u8 {
+  cores.use_huge_pages()
   command = cli.read<Command>("brewjam") catch e { return cli.report(e) }
   match command {
     :check(file, options) => {

@@ -13,7 +13,7 @@ pub data Tuning {
   block_words: Size = 32_768,  // About how many words a block of states takes.
   min_block_size: Size = 256,  // Fewer states than this aren't worth handing to another core.
   wave_blocks: Size = 16,  // How many blocks are made before those they came from are reused.
-  shard_size: Size = 4096,  // About how many states a shard of one level has.
+  shard_size: Size = 2048,  // About how many states a shard of one level has.
   fast_growth: F64 = 1.5,  // A level has grown fast if it's this many times the size of the last.
   max_gains: Size = 1 << 16,  // The largest that `Plan.gains` may be.
 } where wave_blocks > 0, shard_size > 0

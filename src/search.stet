@@ -147,7 +147,10 @@ fn Search.explore_wave(edit self, count: Size, orders: Orders) {
       sorted[k].sort(plan, block.moves, block.states.keys, bits)
     }
 
-    if not orders.keeps_states { swap(edit block.states, edit explorers[k].loan) }
+    if not orders.keeps_states {
+      swap(edit block.states, edit explorers[k].loan)
+      block.moves.shrink_to_fit()
+    }
   })
 }
 

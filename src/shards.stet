@@ -2,6 +2,7 @@
 // to the same state are in the same shard, so each shard can be sifted on a core of its own.
 import ./keys { ShardBits }
 import ./plan { Move, Plan }
+import ./scratch
 
 // A move's shard is in the low byte, under its position in that shard. With the position worked out
 // once, the later loops have no counters to update, which would make each pass wait for the last.
@@ -39,7 +40,7 @@ pub inline fn Shards.prefetch(self, shard: Size) {
 
 // `state_keys` has the key of each state that the moves are made in.
 pub simd fn Shards.sort(edit self, plan: Plan, moves: [Move], state_keys: [u64], bits: ShardBits) {
-  @tickets.grow_to(moves.size, 0)
+  scratch.make_room(edit @tickets, moves.size, 0)
   edit tickets = @tickets[..moves.size]
   var next = [Ticket(0); 256]
   for shard in 0..1 << bits { next[shard] = u32(shard) }
@@ -54,8 +55,10 @@ pub simd fn Shards.sort(edit self, plan: Plan, moves: [Move], state_keys: [u64],
   for shard in 0..1 << bits { bounds[shard + 1] = bounds[shard] + (next[shard] >> 8) }
 
   if plan.tally is not none {
-    @sorted_keys.grow_to(moves.size, 0)
+    scratch.make_room(edit @sorted_keys, moves.size, 0)
     edit sorted = @sorted_keys[..]
+
+    // Other cores read this memory last. Clearing it takes it back in order, which is quicker.
     sorted[..moves.size].fill(0)
     for i, move in moves {
       sorted[position(tickets[i], bounds)] = plan.key_after(move, state_keys)
@@ -63,7 +66,7 @@ pub simd fn Shards.sort(edit self, plan: Plan, moves: [Move], state_keys: [u64],
   }
 
   if not plan.keys.are_exact {
-    @sorted_moves.grow_to(moves.size, 0)
+    scratch.make_room(edit @sorted_moves, moves.size, 0)
     edit sorted = @sorted_moves[..]
     for i, move in moves { sorted[position(tickets[i], bounds)] = move }
   }

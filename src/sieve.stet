@@ -4,6 +4,7 @@ import ./archive { Archive }
 import ./block { Block }
 import ./plan { Move, Plan }
 import ./shards { Shards }
+import ./scratch
 
 const prefetch_distance = 4
 
@@ -48,8 +49,8 @@ pub simd fn Sieve.flag_new(
 // goes to the first key that wants it. A different key that wants it waits for the next round,
 // which has another hash.
 inline fn Sieve.find_firsts(edit self) {
-  @firsts.grow_to(@keys.size, 0)
-  @unsettled.grow_to(@keys.size, 0)
+  scratch.make_room(edit @firsts, @keys.size, 0)
+  scratch.make_room(edit @unsettled, @keys.size, 0)
 
   var factor = u64(0xd6e8_feb8_6659_fd93), count = @keys.size
   count = @settle(true, count, factor)
@@ -63,7 +64,7 @@ inline fn Sieve.find_firsts(edit self) {
 // are left.
 inline fn Sieve.settle(edit self, is_first_round: Bool, count: Size, factor: u64) -> Size {
   bits = u64(count).bit_width() + 1
-  @slots.grow_to(1 << bits, 0)
+  scratch.make_room(edit @slots, 1 << bits, 0)
   keys = @keys[..]
   edit slots = @slots[..]
   edit firsts = @firsts[..keys.size]

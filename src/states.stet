@@ -9,6 +9,7 @@ import masks
 import ./lanes
 import ./packed_net { Change }
 import ./plan { Move, Plan }
+import ./scratch
 
 // Steps are tested in this many states at a time, which is as many as the registers hold.
 // Neighbouring states are alike, so most steps can be ruled out for all of them at once.
@@ -33,9 +34,9 @@ pub fn States.new() -> States { States {} }
 pub fn States.reset(edit self, plan: Plan, size: Size) {
   // The extra cache line keeps the columns from competing for the same part of the cache.
   (@size, @stride) = (size, size.round_up(span) + 8)
-  @keys.grow_to(size, 0)
-  @words.grow_to(@stride * plan.net.width(), 0)
-  @enabled.grow_to(@stride * plan.mask_words, 0)
+  scratch.make_room(edit @keys, size, 0)
+  scratch.make_room(edit @words, @stride * plan.net.width(), 0)
+  scratch.make_room(edit @enabled, @stride * plan.mask_words, 0)
 }
 
 pub fn States.put_start(edit self, plan: Plan) {

@@ -10,6 +10,7 @@ import ./plan { Plan }
 import ./route { Route }
 import ./shards { Shards }
 import ./sieve { Sieve }
+import ./scratch
 
 const worker_bits = 4
 
@@ -47,6 +48,9 @@ pub fn shard_bits(plan: Plan, level_size: Size) -> ShardBits? {
 pub fn Visited.sift(edit self, plan: Plan, edit level: [Block], sorted: [Shards], bits: ShardBits) {
   require sorted.size == level.size
 
+  // A lone move can only repeat an earlier level's state, and with a tally it can't do that.
+  if plan.tally is not none and level.size == 1 and level[0].moves.size <= 1 { return }
+
   @flag_new(plan, level, sorted, 1 << bits)
   level.parallel_each((i, edit block) => {
     sorted[i].keep_new(edit block.moves, @is_new, bits, shard => @flags_at[shard * sorted.size + i])
@@ -63,8 +67,8 @@ fn Visited.flag_new(edit self, plan: Plan, level: [Block], sorted: [Shards], sha
     room = max(room, sorted.sum(block => block.count(first, first + share)))
   }
 
-  @is_new.grow_to(workers.size * room, 0)
-  @flags_at.grow_to(shards * level.size, 0)
+  scratch.make_room(edit @is_new, workers.size * room, 0)
+  scratch.make_room(edit @flags_at, shards * level.size, 0)
   edit is_new = @is_new[..]
   edit flags_at = @flags_at[..]
   parallel.each_index(workers.size, k => {
