@@ -44,7 +44,7 @@ pub fn Plan.new(net: Net, tuning: Tuning) -> Plan {
   tally = Tally.of(net)
   step_bits = max(u64(net.steps.size).bit_width(), 1)
   mask_words = net.steps.size.ceil_div(64)
-  block_size = tuning.block_words / (packed.width() + mask_words + 1)
+  block_size = max(tuning.block_words / (packed.width() + mask_words + 1), tuning.min_block_size)
   Plan {
     net: packed,
     tuning,

@@ -35,9 +35,10 @@ pub fn explore(net: Net, max_states: Int?) -> Outcome {
 type Search {
   plan: Plan,
   visited: Visited,
-  level: List<Block> = [],          // The latest level.
-  keeps_states: Bool = true,        // Whether its blocks do.
+  level: List<Block> = [],  // The latest level.
+  keeps_states: Bool = true,  // Whether its blocks do.
   lineage: List<List<Block>> = [],  // The levels that it's built from. See src/explorer.stet.
+  reused: Size = 0,  // How many blocks of the last of those have been moved to `spare`.
   spare: List<Block> = [],
   sorted: List<Shards> = [],       // The moves of each of the latest level's blocks.
   explorers: List<Explorer> = [],  // One for each block of a wave.
@@ -68,6 +69,7 @@ fn Search.advance(edit self, max_states: Int?) -> Outcome? {
 
   if @keeps_states { @lineage.clear() }
   @lineage.push(@level.take())
+  @reused = 0
 
   limit = max_states else Int.max_value()
   orders = @orders(limit)
@@ -161,8 +163,8 @@ fn Search.pass(edit self, count: Size) {
 
   edit parents = @lineage[@lineage.size - 1]
   done = parents.partition_point(block => block.children_end() <= @explored)
-  for edit block in parents[..done] { @spare.push(replace(edit block, Block {})) }
-  parents.remove_range(0, done)
+  for edit block in parents[@reused..done] { @spare.push(replace(edit block, Block {})) }
+  @reused = done
 }
 
 // Keeps the level's moves that lead to new states, which make up the next level.

@@ -139,7 +139,13 @@ test "it agrees with the plain search on plants that reach every verdict" {
 
 test "a deadlock that's seen ahead is the plain search's, wherever the limit falls" {
   net = net_file.parse(sample.brewery(3, u64(each(1, 2)), false))
-  tuning = Tuning { block_words: each(9, 1000), wave_blocks: 2, fast_growth: 0.0 }
+  tuning = Tuning {
+    block_words: each(9, 1000),
+    min_block_size: 1,
+    wave_blocks: 2,
+    fast_growth: 0.0,
+  }
+
   var search = Search.new(net, tuning)
   (outcome, _) = search.run_and_watch(1000)
   expect search.forecast is :ends_in_deadlock
@@ -153,7 +159,13 @@ test "a deadlock that's seen ahead is the plain search's, wherever the limit fal
 
 test "levels that don't keep their states lead to the same ones" {
   net = net_file.parse(sample.brewery(4, 1, each(false, true)))
-  tuning = Tuning { block_words: each(6, 12), wave_blocks: 2, fast_growth: each(0.0, 1.1) }
+  tuning = Tuning {
+    block_words: each(6, 12),
+    min_block_size: 1,
+    wave_blocks: 2,
+    fast_growth: each(0.0, 1.1),
+  }
+
   var search = Search.new(net, tuning), longest = 0
   while search.advance(300) is none { longest = max(longest, search.lineage.size) }
   expect longest >= 4

@@ -4,7 +4,7 @@ import ./keys { ShardBits }
 import ./plan { Move, Plan }
 import ./scratch
 
-// A move's shard is in the low byte, under its position in that shard. With the position worked out
+// A move's shard is in the low bits, under its position in that shard. With the position worked out
 // once, the later loops have no counters to update, which would make each pass wait for the last.
 type Ticket = u32
 
@@ -47,12 +47,12 @@ pub simd fn Shards.sort(edit self, plan: Plan, moves: [Move], state_keys: [u64],
   for i, move in moves {
     shard = keys.shard_of(plan.key_after(move, state_keys), bits)
     tickets[i] = next[shard]
-    next[shard] += 256
+    next[shard] += u32(1) << bits
   }
 
   @bounds.grow_to(257, 0)
   edit bounds = @bounds[..257]
-  for shard in 0..1 << bits { bounds[shard + 1] = bounds[shard] + (next[shard] >> 8) }
+  for shard in 0..1 << bits { bounds[shard + 1] = bounds[shard] + (next[shard] >> bits) }
 
   if plan.tally is not none {
     scratch.make_room(edit @sorted_keys, moves.size, 0)
@@ -61,19 +61,23 @@ pub simd fn Shards.sort(edit self, plan: Plan, moves: [Move], state_keys: [u64],
     // Other cores read this memory last. Clearing it takes it back in order, which is quicker.
     sorted[..moves.size].fill(0)
     for i, move in moves {
-      sorted[position(tickets[i], bounds)] = plan.key_after(move, state_keys)
+      sorted[position(tickets[i], bits, bounds)] = plan.key_after(move, state_keys)
     }
   }
 
   if not plan.keys.are_exact {
     scratch.make_room(edit @sorted_moves, moves.size, 0)
     edit sorted = @sorted_moves[..]
-    for i, move in moves { sorted[position(tickets[i], bounds)] = move }
+    for i, move in moves { sorted[position(tickets[i], bits, bounds)] = move }
   }
 }
 
-inline fn position(ticket: Ticket, starts: [u32]) -> Int {
-  Int(starts[ticket & 0xff]) + Int(ticket >> 8)
+inline fn shard_of(ticket: Ticket, bits: ShardBits) -> u8 {
+  u8.wrap(ticket & ((u32(1) << bits) - 1))
+}
+
+inline fn position(ticket: Ticket, bits: ShardBits, starts: [u32]) -> Int {
+  Int(starts[shard_of(ticket, bits)]) + Int(ticket >> bits)
 }
 
 // Drops the moves that aren't new, given the list that was sorted. Each shard has a run of flags in
@@ -94,7 +98,7 @@ pub inline fn Shards.keep_new(
   var kept = 0
   for i, ticket in @tickets[..moves.size] {
     moves[kept] = moves[i]
-    kept += is_new[starts[ticket & 0xff] + Int(ticket >> 8)]
+    kept += is_new[starts[shard_of(ticket, bits)] + Int(ticket >> bits)]
   }
 
   moves.truncate(kept)

@@ -185,6 +185,14 @@ pub inline fn States.find_enabled(
   edit awake: [u64],
 ) {
   for column, mask in candidates {
+    // In a very large net, this is so for most columns.
+    if mask == 0 {
+      count = min(span, @size - from)
+      @enabled[column * @stride + from..][..count].fill(0)
+      awake[column * span..][..count].fill(0)
+      continue
+    }
+
     var enabled = [[u64(0); row]; span / row], rest = mask
     while rest != 0 {
       inputs = plan.net.steps[64 * column + rest.trailing_zeros()].inputs[..]

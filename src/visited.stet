@@ -45,7 +45,13 @@ pub fn shard_bits(plan: Plan, level_size: Size) -> ShardBits? {
 
 // Drops the moves that lead to states that were found earlier. `sorted` has each block's moves, in
 // 2^bits shards.
-pub fn Visited.sift(edit self, plan: Plan, edit level: [Block], sorted: [Shards], bits: ShardBits) {
+pub simd fn Visited.sift(
+  edit self,
+  plan: Plan,
+  edit level: [Block],
+  sorted: [Shards],
+  bits: ShardBits,
+) {
   require sorted.size == level.size
 
   // A lone move can only repeat an earlier level's state, and with a tally it can't do that.
