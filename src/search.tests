@@ -172,6 +172,20 @@ test "levels that don't keep their states lead to the same ones" {
   _ = compare_with_model(net, 300, tuning)
 }
 
+test "it agrees with the plain search on levels of many spans, with over 128 steps" {
+  set_time_limit(120s)
+  net = net_file.parse(sample.brewery(each(17, 21), 1, false))
+  expect compare_with_model(net, 900, Tuning { min_block_size: 130 }) is :out_of_states
+}
+
+test "a step may need tokens from any number of words" {
+  names = ["a", "b", "c", "d", "e"]
+  places = names.map(name => "place {name} room {1 << 60}\nplace {name}0 = 1\n").join("")
+  steps = names.map(name => "step {name}: {name}0 -> {name}\n").join("")
+  net = net_file.parse("{places}{steps}step all: {names[..each(4, 5)].join(", ")} ->")
+  expect compare_with_model(net, 100, Tuning {}) is :deadlock(route) and route.size == 6
+}
+
 test "states with the same key are told apart" {
   seed = u64(each(0..20))
   net = model.random_plant(seed)
