@@ -69,6 +69,18 @@ pub proof fn addition_never_spills(word: u64, needs: u64, gives: u64, guards: u6
   addition_stays_in_lane(word -% needs, gives, guards, lane)
 }
 
+// The search adds one number to each word, which it works out beforehand.
+pub proof fn one_addition_exchanges(word: u64, needs: u64, gives: u64) {
+  claim word +% exchange(0, needs, gives) == exchange(word, needs, gives) by bits
+}
+
+// So a step that can't fire in the union of some states can't fire in any of them.
+pub proof fn union_covers(word: u64, other: u64, needs: u64, guards: u64) {
+  require (word | other | needs) & guards == 0, covers(word, needs, guards)
+
+  claim covers(word | other, needs, guards) by bits
+}
+
 proof fn subtraction_stays_in_lane(word: u64, needs: u64, guards: u64, lane: Lane) {
   require is_fenced(lane, guards), (word | needs) & guards == 0, covers(word, needs, guards)
 

@@ -33,7 +33,7 @@ CheckOptions is cli.Cli
 SampleOptions is cli.Cli
 
 fn main() -> u8 {
-  cores.use_huge_pages()
+  cores.use_huge_pages()  // They make a large search up to a tenth faster, for some more memory.
   command = cli.read<Command>("brewjam") catch e { return cli.report(e) }
   match command {
     :check(file, options) => {

@@ -1,7 +1,7 @@
 // Searches a net's reachable states breadth first, so the first deadlock found is a nearest one.
 //
 // It goes a level at a time, where a level is all the states at one distance from the start. They
-// keep the order in which a plain search would find them, so every answer is the same as its.
+// keep the order in which a plain search would find them, so it gives the same answers.
 import parallel
 import ./block { Block, Found }
 import ./explorer { Explorer }
@@ -50,7 +50,7 @@ type Search {
 }
 
 // What the lookout has seen of the next level.
-type Forecast = unknown | no_deadlock | ends_in_deadlock
+type Forecast = unknown | no_deadlock | has_deadlock | ends_in_deadlock
 
 // How the blocks of one level are to be treated.
 data Orders { shard_bits: ShardBits?, looks_ahead: Bool, keeps_states: Bool }
@@ -60,11 +60,15 @@ fn Search.new(net: Net, tuning: Tuning) -> Search {
   Search { plan, visited: Visited.new(plan) }
 }
 
-// Explores the next level, and returns the outcome if that ends the search.
+// Explores the next level, a wave of blocks at a time, and returns the outcome if that ends the
+// search.
 fn Search.advance(edit self, max_states: Int?) -> Outcome? {
-  tested claim if result is some(outcome) and outcome.verdict is :deadlock_free(_) { @waiting == 0 }
-  tested claim if result is some(outcome) and outcome.verdict is :out_of_states {
-    max_states == outcome.explored and @waiting > 0
+  claim if result is some(outcome) and outcome.verdict is :deadlock_free(_) {
+    outcome.explored == @explored and every block in @level { block.moves.is_empty() }
+  }
+
+  claim if result is some(outcome) and outcome.verdict is :out_of_states {
+    max_states == @explored and outcome.explored == @explored and @waiting > 0
   }
 
   if @keeps_states { @lineage.clear() }
@@ -100,9 +104,12 @@ fn Search.advance(edit self, max_states: Int?) -> Outcome? {
       @pass(@waiting)
       forecast = :ends_in_deadlock
     } else {
-      forecast = :unknown
+      forecast = :has_deadlock
     }
   }
+
+  // Moves were dropped on the lookout's word, so the search couldn't be completed if it was wrong.
+  if @forecast is :has_deadlock | :ends_in_deadlock { panic("the deadlock ahead wasn't there") }
 
   @sift(orders)
   @forecast = forecast
@@ -169,14 +176,22 @@ fn Search.pass(edit self, count: Size) {
 
 // Keeps the level's moves that lead to new states, which make up the next level.
 fn Search.sift(edit self, orders: Orders) {
+  claim if @waiting == 0 {
+    every block in @level { block.moves.is_empty() }
+  }
+
   match orders.shard_bits {
     some(bits) => @visited.sift(@plan, edit @level, @sorted[..@level.size], bits)
     none => @visited.sift_in_turn(@plan, edit @level)
   }
 
-  for edit block in @level {
-    block.first_child = @explored + @waiting
-    @waiting += block.moves.size
+  for i in 0..@level.size {
+    invariant if @waiting == 0 {
+      every j in 0..i { @level[j].moves.is_empty() }
+    }
+
+    @level[i].first_child = @explored + @waiting
+    @waiting += @level[i].moves.size
   }
 }
 
