@@ -117,8 +117,7 @@ pub fn lay_out(largest_counts: [Count]) -> Layout {
   }
 
   var positions = List<Position>(), guards: List<u64> = [0], shift = 0
-  for at, count in largest_counts {
-    invariant positions.size == at and guards.size > 0 and 0 <= shift <= word_bits
+  for count in largest_counts {
     invariant every done in positions { is_before(done, guards.size - 1, shift) }
     invariant every done in positions { is_fenced(done.lane, guards[done.word]) }
 

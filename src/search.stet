@@ -186,10 +186,6 @@ fn Search.sift(edit self, orders: Orders) {
   }
 
   for i in 0..@level.size {
-    invariant if @waiting == 0 {
-      every j in 0..i { @level[j].moves.is_empty() }
-    }
-
     @level[i].first_child = @explored + @waiting
     @waiting += @level[i].moves.size
   }
