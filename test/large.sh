@@ -3,6 +3,8 @@
 # of states that can be worked out by hand.
 set -eu
 
+three_beers=$(dirname "$0")/../examples/three-beers.net
+
 # Checks the exit code, and the first and last lines of the report.
 expect_report() {
   expected=$(printf '%s\n' "$1" "$2" "$3")
@@ -53,8 +55,34 @@ expect_free '2,441,770 states and 1 proper finish' sample --batches 8 --careful
 # These are the three searches that the program is tuned on.
 expect_free '10,998,314 states and 1 proper finish' sample --batches 9 --careful
 expect_report 1 'Deadlock after 12 steps:' 'Explored 9,430,662 states.' sample --batches 20
-expect_free '20,170,008 states and 1 proper finish' \
-  check "$(dirname "$0")/../examples/three-beers.net"
+expect_free '20,170,008 states and 1 proper finish' check "$three_beers"
 
 line='No verdict. The search stopped at its limit of 100 states.'
 expect_report 3 "$line" "$line" sample --batches 1000 --max-states 100
+
+# The cores share each level's work, but the whole report is the same on any number of them. These
+# checksums are of reports from a search that took one state at a time.
+expect_checksum() {
+  expected=$1
+  shift
+  for cores in 1 3 8; do
+    actual=$(STET_CORES=$cores "$PROGRAM" "$@" | cksum)
+    if [ "$actual" != "$expected" ]; then
+      echo "$* on $cores cores: expected checksum $expected, but got $actual"
+      exit 1
+    fi
+  done
+}
+
+expect_checksum '703857154 1150' sample --batches 20
+
+# This has too many batches for exact keys.
+expect_checksum '3714553964 1137' sample --batches 21 --seed 7
+
+# A step that changes nothing leaves the net without a tally, so every state is archived.
+{ "$PROGRAM" sample --batches 16 --print; echo 'step idle: kegged -> kegged'; } > idle.net
+expect_checksum '2890983228 1089' check idle.net
+
+# The lager's kegs outgrow their lane.
+sed 's/lager.kegs room 100/lager.kegs/; s/, lager.kegs = 100//' "$three_beers" > tight.net
+expect_checksum '278047762 620' check tight.net
