@@ -2,7 +2,6 @@
 //
 // A *lineage* is the levels that lead up to a new one, oldest first. The oldest has its states, and
 // any others have only their moves, by which their states can be built again a few at a time.
-import hint
 import ./block { Block, Findings, Found }
 import ./move_list { MoveLister }
 import ./plan { Move, Plan }
@@ -182,6 +181,5 @@ pub simd fn Explorer.look_ahead(edit self, plan: Plan, edit block: Block) {
 
 // Returns the position of the first move that the lookout can't rule out.
 simd fn find_risk(plan: Plan, moves: [Move], folded: [u64]) -> Int? {
-  hint.no_inline()
   moves.find_where(move => plan.lookout.may_jam(plan.step_of(move), folded[plan.state_of(move)]))
 }

@@ -1,5 +1,4 @@
 // Turns masks of steps into a list of moves, without a branch for each step.
-import hint
 import ./plan { Move, Plan }
 
 // This many masks are decoded side by side.
@@ -28,7 +27,6 @@ pub simd fn MoveLister.list(
   count: Size,
   edit moves: List<Move>,
 ) {
-  hint.no_inline()
   @masks.grow_to(count * plan.mask_words + group, 0)
   @bases.grow_to(@masks.size, 0)
   filled = gather(plan, columns, stride, first, count, edit @masks, edit @bases)

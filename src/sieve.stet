@@ -3,8 +3,8 @@
 import ./archive { Archive }
 import ./block { Block }
 import ./plan { Move, Plan }
-import ./shards { Shards }
 import ./scratch
+import ./shards { Shards }
 
 const prefetch_distance = 4
 

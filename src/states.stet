@@ -15,7 +15,7 @@ import ./scratch
 // Neighbouring states are alike, so most steps can be ruled out for all of them at once.
 pub const span = 128
 
-const row = 8
+const row = 8  // This many words fill the widest vector.
 const prefetch_distance = 112
 
 pub type States {
@@ -116,7 +116,7 @@ inline fn add_two_gains(
 ) {
   require first.size >= moves.size, second.size >= moves.size
 
-  // Once each pair is known to be the same size, one guard covers both.
+  // Both columns have room for every state. Cut to one size, they share a guard.
   size = min(before.0.size, before.1.size)
   (before_first, before_second) = (before.0[..size], before.1[..size])
   (gains_first, gains_second) = (gains.0, gains.1[..gains.0.size])

@@ -8,9 +8,9 @@ import ./block { Block, Found }
 import ./keys { ShardBits }
 import ./plan { Plan }
 import ./route { Route }
+import ./scratch
 import ./shards { Shards }
 import ./sieve { Sieve }
-import ./scratch
 
 const worker_bits = 4
 
