@@ -22,7 +22,7 @@ fn check_keys(net: Net) -> Bool {
   var key_of = Map<List<Int>, u64>(), state_of = Map<u64, List<Int>>()
   for state in model.reachable(net, 60) {
     if List.filled_by(net.places.size, p => state.counts[p] > packed.capacity(p)).has(true) {
-      break
+      continue
     }
 
     var key: u64 = 0
@@ -36,6 +36,11 @@ fn check_keys(net: Net) -> Bool {
   }
 
   keys.are_exact
+}
+
+test "a count that has overflowed doesn't carry into the next digit" {
+  text = "place a = 3\nplace b\nplace c\nstep s: a -> b\nstep t: b -> c\nstep u: c ->"
+  expect check_keys(net_file.parse(text))
 }
 
 test "equal states have equal keys, and exact keys tell states apart" (seed: u64) {

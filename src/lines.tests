@@ -26,6 +26,12 @@ test "a ceiling that's too large for a count isn't known" {
   expect ceilings_of(net) == [most, none]
 }
 
+test "a step that two lines feed isn't taken for part of either" {
+  places = "place a = 1\nplace b = 1\nplace both\nplace out\n"
+  net = net_file.parse("{places}step s: a -> both\nstep t: b -> both\nstep u: both -> out")
+  expect ceilings_of(net) == [1, 1, 2, none]
+}
+
 fn check_ceilings(net: Net) {
   limits = ceilings_of(net) else return
   for state in model.reachable(net, 100) {

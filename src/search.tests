@@ -157,6 +157,24 @@ test "a deadlock that's seen ahead is the plain search's, wherever the limit fal
   expect compare_with_model(net, outcome.explored, tuning) is :deadlock(_)
 }
 
+// The level before didn't grow, so the lookout never saw this one.
+test "a deadlock that's seen ahead doesn't hide a nearer one later in the level" {
+  net = net_file.parse("""
+    place power = 1
+    place pipe
+    place ale = 1
+    place stout = 1
+    place pumping
+    step switch_on: power -> pipe
+    step pump_ale: ale, pipe -> pumping
+    step spill_ale: pumping ->
+    step spill_stout: stout, pipe ->
+    """)
+  tuning = Tuning { block_words: 1, min_block_size: 1, wave_blocks: each(1, 2) }
+  expect Search.new(net, tuning).plan.never_overflows
+  expect compare_with_model(net, 100, tuning) == :deadlock([0, 3])
+}
+
 test "levels that don't keep their states lead to the same ones" {
   net = net_file.parse(sample.brewery(4, 1, each(false, true)))
   tuning = Tuning {
