@@ -40,20 +40,38 @@ Finds the shortest route to a deadlock in a brewery, such as two batches that ea
 - **A place's lane** has just enough bits for the largest number that the file mentions for that place. `room` is a way to mention a larger one, and never holds back a step. If a count outgrows its lane, the search stops, and prints the route there and the place that needs more room.
 
 ## How it works
-A state is one or more 64-bit words, and each lane in a word has a guard bit above it (src/lanes.stet). For each word that a step touches, one subtraction tests its inputs and one addition delivers its outputs (src/packed_net.stet). The states are stored end to end under a hash table, which compares them in full (src/state_table.stet). They have no links to their parents, since the route is found by firing steps backward (src/search.stet).
+A state is one or more 64-bit words, and each lane in a word has a guard bit above it (src/lanes.stet). For each word that a step touches, one subtraction tests its inputs and one addition delivers its outputs.
 
-The sample above takes about a second and 90 MB on one core. With 9 batches it has 11 million states, and takes about 5 seconds and 380 MB.
+The search goes a level at a time, on all cores (src/search.stet). Its report is the same as that of a search that takes one state at a time, on any number of cores. Set `STET_CORES` to use fewer.
+- **States are stored by column,** so one vector subtraction tests a step in several of them (src/states.stet).
+- **A step isn't tried if it would only reorder an earlier route** (src/sleep.stet). That saves three quarters of the lookups or more in the searches below, and skips no state.
+- **The other moves are sorted into shards** by a key, and each shard drops its repeats (src/visited.stet). Equal keys are confirmed by comparing the states, unless the net is small enough for keys to be exact (src/keys.stet).
+- **If batches only move forward, each along one line,** a state tells how often each step has fired (src/tally.stet). It can then only repeat within its own level, so earlier levels are forgotten, and the route is worked out from its last state (src/route.stet). Any other net keeps all of its states (src/archive.stet).
+- **If such a net can't overflow, and its levels are growing fast,** a deadlock is seen a level early (src/lookout.stet). With exact keys, those levels are kept as moves, and their states are built again when needed (src/explorer.stet).
+
+These times are from four cores with AVX-512, on a shared machine where they vary by a third. One core takes about three times as long.
+
+| Search | States | Time | Memory |
+|-|-|-|-|
+| `sample --batches 9 --careful` | 11 million | 0.15 s | 60 MB |
+| `sample --batches 20` | 9 million | 0.15 s | 150 MB |
+| `check examples/three-beers.net` | 20 million | 0.2 s | 65 MB |
+| `sample --batches 11 --careful` | 459 million | 8 s | 1.9 GB |
+| Ten careful batches that start again once they're kegged | 8 million | 0.6 s | 530 MB |
+
+Two kinds of net get no help from the cores. One with a single state in each level takes about half a microsecond a state. And working out a route can take nearly a microsecond for each state explored, if a step that's listed early has to come late.
 
 ## What's proved and what's tested
 **Proved,** for every word and every width of lane:
 - Each place gets a lane of its own, between guard bits, that holds the number it was sized for.
 - The subtraction flags a lane exactly when it has too few tokens.
 - The addition flags a lane exactly when its new count doesn't fit. A lane that isn't flagged has the right count, even if its neighbour overflowed.
-- The search only says "no deadlock" when it has explored every state in its table, and only says that it reached its limit if it did. That the table gets every reachable state is only tested.
+- A word that has enough tokens for a step still has enough when it's merged with another by OR. The search uses that to rule a step out for many states at once.
+- The search only says "no deadlock" when its last level has no moves left. It only says that it reached its limit if it has counted that many states and more are waiting. That no move is wrongly left out or dropped is only tested.
 
 **Checked on every run:** before a deadlock is printed, its route is replayed with ordinary counters, and has to end in a deadlock.
 
 **Only tested:**
-- Packing a net's steps into those words, and acting on the flags. On hundreds of generated nets, the search finds the same states in the same order as a plain search with ordinary counters (src/model.tests), and agrees on overflows, finishes and the length of the shortest route.
-- The hash table, including states whose hashes are equal.
-- Reading nets, the sample, the reports and the exit codes, apart from 102. test/large.sh runs the built program on millions of states.
+- Packing a net's steps into those words, acting on the flags, and all five of the methods above. On hundreds of generated nets, cut into blocks of many sizes, the search finds the same states in the same order as a plain search with ordinary counters (src/model.tests). It agrees on overflows, finishes, the number of states explored and the route. States that are passed over on the way to a deadlock that was seen early are only compared by their number.
+- Telling states apart when their keys or hashes are equal.
+- Reading nets, the sample, the reports and the exit codes, apart from 102. test/large.sh runs the built program on millions of states, and on 1, 3 and 8 cores.
