@@ -44,7 +44,7 @@ A state is one or more 64-bit words, and each lane in a word has a guard bit abo
 
 The search goes a level at a time, on all cores (src/search.stet). Its report is the same as that of a search that takes one state at a time, on any number of cores. Set `STET_CORES` to use fewer.
 - **States are stored by column,** so one vector subtraction tests a step in several of them (src/states.stet).
-- **A step isn't tried if it would only reorder an earlier route** (src/sleep.stet). That saves three quarters of the lookups or more in the searches below, and skips no state.
+- **A step isn't tried if it would only reorder an earlier route** (src/sleep.stet). That saves most of the lookups, and skips no state.
 - **The other moves are sorted into shards** by a key, and each shard drops its repeats (src/visited.stet). Equal keys are confirmed by comparing the states, unless the net is small enough for keys to be exact (src/keys.stet).
 - **If batches only move forward, each along one line,** a state tells how often each step has fired (src/tally.stet). It can then only repeat within its own level, so earlier levels are forgotten, and the route is worked out from its last state (src/route.stet). Any other net keeps all of its states (src/archive.stet).
 - **If such a net can't overflow, and its levels are growing fast,** a deadlock is seen a level early (src/lookout.stet). With exact keys, those levels are kept as moves, and their states are built again when needed (src/explorer.stet).
