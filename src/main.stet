@@ -49,6 +49,9 @@ fn main() -> u8 {
 }
 
 fn check(text: Str, max_states: Int?) -> u8 {
+  // A search that's stopped, as by a lack of memory, has printed no verdict.
+  claim before io.write_stdout(_) { report.analyze returned _ }
+
   net = net_file.parse(text) catch e { return refuse(e.message()) }
   found = report.analyze(net, max_states)
   print(found.text, found.answer.exit_code)

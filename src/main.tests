@@ -1,4 +1,7 @@
 // These tests run the real main on a simulated machine.
+import sim
+import system { FakeStdout }
+import tasks
 import server/scenarios { CommandResult, run_command, start_command, write_file }
 
 const two_batches: [u8] = embed "../examples/two-batches.net"
@@ -92,6 +95,23 @@ test "a report that can't be delivered exits with 4" with scenarios {
     process.close_output()
     expect process.wait_for_exit(1m) == 4
   })
+}
+
+// Nothing but the operating system limits main's memory, so this runs `check` under a limit of its
+// own. The exit code for such a stop, 102, is the runtime's.
+test "a search that runs out of memory prints nothing" with Stdout = FakeStdout.new() {
+  set_time_limit(120s)
+  sim.allow_panics(1)
+  limits = tasks.Limits { memory: 4 << 20 }
+  expect tasks.isolated(
+    limits,
+    () => check(sample.brewery(11, 1, true), none),
+  ) fails tasks.StopReport { reason: :memory, .. }
+  expect Stdout.out.is_empty()
+
+  // The same limit is enough for a small search.
+  expect tasks.isolated(limits, () => check(sample.brewery(2, 1, true), none)) == 0
+  expect Stdout.out.starts_with("No deadlock.")
 }
 
 test "a sample is searched just as its printed net would be" with scenarios {
