@@ -40,7 +40,7 @@ pub fn Net.is_deadlock(self, counts: [Count]) -> Bool {
     )
 }
 
-fn Step.can_fire(self, counts: [Count]) -> Bool {
+pub fn Step.can_fire(self, counts: [Count]) -> Bool {
   @inputs.all(arc => counts[arc.place] >= arc.count)
 }
 

@@ -1,4 +1,5 @@
 // Searches a net, and words the result for the planner.
+import ./audit
 import ./net { Count, Net }
 import ./route { Route }
 import ./search { Overflow }
@@ -12,7 +13,11 @@ pub table Answer | exit_code: u8 {
 pub data Report { answer: Answer, text: Text }
 
 pub fn analyze(net: Net, max_states: Int?) -> Report {
+  claim audit.accepts returned true
+
   outcome = search.explore(net, max_states)
+  if not audit.accepts(net, outcome) { panic("ordinary counters don't bear out the search") }
+
   explored = counted(outcome.explored, "state", "states")
   match outcome.verdict {
     :deadlock_free(count) => {
@@ -37,10 +42,8 @@ pub fn analyze(net: Net, max_states: Int?) -> Report {
   }
 }
 
-// The route is replayed with ordinary counters, so a slip in the packed code can't invent a jam.
 fn describe_deadlock(net: Net, route: Route) -> Text {
-  counts = net.replay(route) else panic("the route to a deadlock can't be followed")
-  if not net.is_deadlock(counts) { panic("the route doesn't end in a deadlock") }
+  counts = net.replay(route) else panic("the audit followed the route")
   "Deadlock {describe_route(net, route)}Tokens left: {describe_tokens(net, counts)}\n"
 }
 
