@@ -1,14 +1,23 @@
 // Checks a search's outcome with ordinary counters, before it's reported. Nothing here uses the
 // packed code, so a slip there would have to be made here too to get past.
-import ./net { Net }
+import random
+import ./net { Count, Net, Step }
 import ./search { Outcome, Overflow }
+
+// Work is counted in places copied and arcs read. This much takes a millisecond or two.
+const budget = 500_000
 
 // Returns false if the outcome is shown to be wrong.
 pub fn accepts(net: Net, outcome: Outcome) -> Bool {
   match outcome.verdict {
     :deadlock(route) => net.replay(route) is some(counts) and net.is_deadlock(counts)
     :overflow(overflow) => is_real(net, overflow)
-    :deadlock_free(_) | :out_of_states => true
+    :deadlock_free(finishes) => if is_small(net, outcome.explored) {
+      is_complete(net, outcome.explored, finishes)
+    } else {
+      not wanders_into_deadlock(net, budget + outcome.explored / 16)
+    }
+    :out_of_states => true
   }
 }
 
@@ -20,4 +29,73 @@ fn is_real(net: Net, overflow: Overflow) -> Bool {
   room = overflow.capacity - counts[overflow.place]
   step.can_fire(counts)
     and step.effects().any(effect => effect.place == overflow.place and effect.gain > room >= 0)
+}
+
+// Tests whether a plain search of that many states would be within the budget, even if every step
+// could fire in each of them.
+fn is_small(net: Net, states: Size) -> Bool {
+  states <= budget / (1 + net.steps.sum(step => work_to_try(step) + net.places.size))
+}
+
+fn work_to_try(step: Step) -> Int { 1 + step.inputs.size + step.outputs.size }
+
+// Searches again, and tests that there are just that many states and finishes, and no deadlock.
+fn is_complete(net: Net, states: Size, finishes: Size) -> Bool {
+  var found: List<List<Count>> = [net.start()], seen = Set<List<Count>>(), at = 0
+  seen.add(net.start())
+  while at < found.size {
+    counts = copy found[at]
+    if found.size > states or net.is_deadlock(counts) { return false }
+    for step in net.steps {
+      if not step.can_fire(counts) { continue }
+      var next = copy counts
+      step.fire(edit next)
+      if not seen.has(next) {
+        seen.add(next)
+        found.push(next)
+      }
+    }
+
+    at += 1
+  }
+
+  found.size == states and found.count(counts => net.is_stuck(counts)) == finishes
+}
+
+// Fires steps at random, from the start and then again, until it has done that much work. A jam
+// never clears, so a walk that passes near one tends to end in it. But a rare one can be missed.
+fn wanders_into_deadlock(net: Net, work: Int) -> Bool {
+  var rng = random.new(1), left = work, longest = 64
+  while left > 0 {
+    var counts = net.start()
+    left -= 1 + counts.size
+    for length in 1..=longest {
+      if not fire_any(net, edit rng, edit counts, edit left) {
+        if net.is_deadlock(counts) { return true }
+        break
+      }
+
+      if left <= 0 { break }
+
+      // A walk may be trapped in a cycle, or just have far to go.
+      if length == longest { longest += longest / 4 }
+    }
+  }
+
+  false
+}
+
+// Fires the first step that can fire, counting from a random one. Returns false if there's none.
+fn fire_any(net: Net, edit rng: random.Rng, edit counts: [Count], edit work_left: Int) -> Bool {
+  first = rng.below(max(net.steps.size, 1))
+  for i in first..first + net.steps.size {
+    step = net.steps[if i < net.steps.size { i } else { i - net.steps.size }]
+    work_left -= work_to_try(step)
+    if step.can_fire(counts) {
+      step.fire(edit counts)
+      return true
+    }
+  }
+
+  false
 }

@@ -1,4 +1,6 @@
+import ./model
 import ./net_file
+import ./sample
 
 const kegs = """
   place beer = 3
@@ -32,4 +34,51 @@ test "an overflow has to happen at the step and the place that it names" {
     Overflow { ..real, capacity: 2 },
   )
   expect not accepts_verdict(kegs, :overflow(wrong))
+}
+
+fn accepts_no_deadlock(net: Net, explored: Size, finishes: Size) -> Bool {
+  accepts(net, Outcome { verdict: :deadlock_free(finishes), explored })
+}
+
+test "a small search is only complete with every state and finish, and no deadlock" {
+  var free = 0, jammed = 0
+  for seed in 0..300 {
+    net = model.random_net(u64(seed))
+    found = model.reachable(net, 60)
+    stuck = found.count(state => model.is_stuck(net, state.counts))
+    is_free = found.size < 60 and not found.any(state => model.is_deadlock(net, state.counts))
+    expect accepts_no_deadlock(net, min(found.size, 59), stuck) == is_free
+    expect not accepts_no_deadlock(net, found.size - 1, stuck)
+    if is_free {
+      expect not accepts_no_deadlock(net, found.size + 1, stuck)
+      expect not accepts_no_deadlock(net, found.size, stuck + 1)
+    }
+
+    if is_free { free += 1 } else if found.size < 60 { jammed += 1 }
+  }
+
+  expect free >= 20 and jammed >= 20
+}
+
+test "a large search that had missed a sample's deadlock would be caught" {
+  net = net_file.parse(sample.brewery(each(4, 8, 12, 20), u64(each(1..6)), false))
+  expect not is_small(net, 1_000_000) and not accepts_no_deadlock(net, 1_000_000, 1)
+}
+
+test "a large search of a careful sample is accepted" {
+  expect accepts_no_deadlock(net_file.parse(sample.brewery(8, 1, true)), 2_441_770, 1)
+}
+
+test "the walks get out of a cycle, and to the end of a long line" {
+  net = net_file.parse("""
+    place idle = 1
+    place circling
+    place pouring
+    place beer = 1000
+    step start: idle -> circling
+    step circle: circling -> circling
+    step open: idle -> pouring
+    step pour: beer, pouring -> pouring
+    """)
+  expect wanders_into_deadlock(net, budget)
 }

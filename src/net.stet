@@ -19,22 +19,25 @@ pub data Finish { counts: List<Tokens> }
 
 pub data Net { places: List<Place> = [], steps: List<Step> = [], finishes: List<Finish> = [] }
 
+pub fn Net.start(self) -> List<Count> { @places.map(place => place.start) }
+
 // Fires the steps in turn with ordinary counters, and returns each place's count. Returns none if
 // one of them can't fire.
 pub fn Net.replay(self, route: [Size]) -> List<Count>? {
-  var counts: List<Count> = @places.map(place => place.start)
+  var counts = @start()
   for index in route {
     step = @steps[index]
     if not step.can_fire(counts) { return none }
-    for arc in step.inputs { counts[arc.place] -= arc.count }
-    for arc in step.outputs { counts[arc.place] += arc.count }
+    step.fire(edit counts)
   }
 
   counts
 }
 
+pub fn Net.is_stuck(self, counts: [Count]) -> Bool { not @steps.any(step => step.can_fire(counts)) }
+
 pub fn Net.is_deadlock(self, counts: [Count]) -> Bool {
-  not @steps.any(step => step.can_fire(counts))
+  @is_stuck(counts)
     and not @finishes.any(
       finish => finish.counts.all(tokens => counts[tokens.place] == tokens.count)
     )
@@ -42,6 +45,12 @@ pub fn Net.is_deadlock(self, counts: [Count]) -> Bool {
 
 pub fn Step.can_fire(self, counts: [Count]) -> Bool {
   @inputs.all(arc => counts[arc.place] >= arc.count)
+}
+
+// Fires a step that can fire.
+pub fn Step.fire(self, edit counts: [Count]) {
+  for arc in @inputs { counts[arc.place] -= arc.count }
+  for arc in @outputs { counts[arc.place] += arc.count }
 }
 
 // Returns an effect for each place whose count the step changes, in the order of the places.
