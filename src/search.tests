@@ -19,18 +19,36 @@ fn Search.list_states(self, block: Block) -> List<(Size, List<Int>)> {
   })
 }
 
-// Runs the search to its end. Also returns the states of each level's blocks, with their numbers.
-fn Search.run_and_watch(edit self, max_states: Int) -> (Outcome, List<(Size, List<Int>)>) {
-  var seen = List<(Size, List<Int>)>()
+// Builds the next level's first states from the moves that were kept. The search itself doesn't
+// build those that it passes over on the way to a deadlock that it has seen ahead.
+fn Search.list_waiting(self, max_states: Int) -> List<(Size, List<Int>)> {
+  count = min(@waiting, max_states - @explored)
+  if count == 0 { return [] }
+  var lineage: List<List<Block>> = if @keeps_states { [] } else { @lineage }
+  lineage.push(@level)
+
+  var block = Block {}, explorer = Explorer.new(@plan)
+  explorer.explore(@plan, lineage, @explored, count, edit block)
+  @list_states(block)
+}
+
+// Each list has states with their numbers.
+data Watched { waited: List<(Size, List<Int>)> = [], built: List<(Size, List<Int>)> = [] }
+
+// Runs the search to its end. Also returns the states that each level's moves led to, and those
+// that its blocks held.
+fn Search.run_and_watch(edit self, max_states: Int) -> (Outcome, Watched) {
+  var seen = Watched {}
   loop {
+    seen.waited.append(@list_waiting(max_states))
     result = @advance(max_states)
     for block in @level {
       if @keeps_states {
-        seen.append(@list_states(block))
+        seen.built.append(@list_states(block))
       } else {
         var again = Block {}, explorer = Explorer.new(@plan)
         explorer.explore(@plan, @lineage, block.first, block.size, edit again)
-        seen.append(@list_states(again))
+        seen.built.append(@list_states(again))
       }
     }
 
@@ -64,7 +82,10 @@ fn compare_search(take fresh: Search, net: Net, max_states: Int) -> Verdict {
   // The model is asked for one more state, to see whether there is one.
   expected = model.reachable(net, count + 1)
   expect count <= min(expected.size, max_states)
-  watched = seen.filter(((number, _)) => number < count)
+  expect seen.waited.first_items(count)
+    == List.filled_by(count, number => (Size(number), copy expected[number].counts))
+
+  watched = seen.built.filter(((number, _)) => number < count)
   for (number, counts) in watched { expect counts == expected[number].counts }
 
   // A state is only counted without being built once a deadlock has been seen ahead.
