@@ -27,3 +27,14 @@ pub data Findings {
 
 // Returns the number after its last child's.
 pub inline fn Block.children_end(self) -> Size { @first_child + @moves.size }
+
+// The block has no deadlock or overflow, and the lookout has dropped none of its moves.
+pub spec fn Findings.is_clear(self) -> Bool {
+  @deadlock is none and not @has_overflowed and not @leads_to_deadlock
+}
+
+pub spec fn differ_only_in_moves(a: [Block], b: [Block]) -> Bool {
+  a.size == b.size and every i in 0..a.size {
+    a[i].first == b[i].first and a[i].size == b[i].size and a[i].findings == b[i].findings
+  }
+}

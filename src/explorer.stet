@@ -38,6 +38,8 @@ pub fn Explorer.explore(
   size: Size,
   edit block: Block,
 ) {
+  claim block.first == first and block.size == size
+
   (block.first, block.size, block.findings) = (first, size, Findings {})
   block.moves.clear()
   block.states.reset(plan, size)
@@ -165,6 +167,8 @@ inline fn Explorer.find_deadlock(
 
 // If one of the block's moves leads to a deadlock, drops those after it. No move may overflow.
 pub simd fn Explorer.look_ahead(edit self, plan: Plan, edit block: Block) {
+  claim block.findings.leads_to_deadlock or block == old block
+
   block.states.fold_enabled(plan, edit @folded)
   var from = 0
   while find_risk(plan, block.moves[from..], @folded) is some(offset) {

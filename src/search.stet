@@ -3,7 +3,7 @@
 // It goes a level at a time, where a level is all the states at one distance from the start. They
 // keep the order in which a plain search would find them, so it gives the same answers.
 import parallel
-import ./block { Block, Found }
+import ./block { Block, Found, differ_only_in_moves }
 import ./explorer { Explorer }
 import ./keys { ShardBits }
 import ./net { Count, Net }
@@ -27,6 +27,8 @@ pub data Outcome { verdict: Verdict, explored: Size }
 pub fn explore(net: Net, max_states: Int?) -> Outcome {
   var search = Search.new(net, Tuning {})
   loop {
+    invariant search.is_balanced()
+
     if search.advance(max_states) is some(outcome) { return outcome }
   }
 }
@@ -47,15 +49,49 @@ type Search {
   finishes: Size = 0,
   last_size: Size = 1,  // How many states the latest level has.
   forecast: Forecast = :unknown,
+  ledger: ProofOnly<Ledger> = proof_only(Ledger { found: 1, explored_in_full: 0 }),
+}
+
+// These are added up from the blocks themselves, whatever the search has counted. `found` is the
+// start, and a state for each move that the sifting kept.
+spec data Ledger { found: Int, explored_in_full: Int }
+
+// Adds a level that has been sifted, and should have had the states from `first` up to `end`.
+spec fn Ledger.with_level(self, level: [Block], first: Int, end: Int) -> Ledger {
+  is_full = has_states(level, first, end) and every block in level { block.findings.is_clear() }
+  Ledger {
+    found: @found + level.sum(block => block.moves.size),
+    explored_in_full: @explored_in_full + if is_full { end - first } else { 0 },
+  }
+}
+
+// The blocks have each of the states from number `first` up to `end`, once.
+spec fn has_states(blocks: [Block], first: Int, end: Int) -> Bool {
+  (every i in 0..blocks.size { blocks[i].first == start_of(blocks, i, first) })
+    and start_of(blocks, blocks.size, first) == end
+}
+
+spec fn start_of(blocks: [Block], i: Int, first: Int) -> Int {
+  if 0 < i <= blocks.size { blocks[i - 1].first + blocks[i - 1].size } else { first }
+}
+
+// Each state that was found is waiting or has been explored in full, unless a deadlock is ahead.
+spec fn Search.is_balanced(self) -> Bool {
+  @ledger.found == @explored + @waiting
+    and (@forecast.is_grim() or @ledger.explored_in_full == @explored)
 }
 
 // What the lookout has seen of the next level.
 type Forecast = unknown | no_deadlock | has_deadlock | ends_in_deadlock
 
+fn Forecast.is_grim(self) -> Bool { self is :has_deadlock | :ends_in_deadlock }
+
 // How the blocks of one level are to be treated.
 data Orders { shard_bits: ShardBits?, looks_ahead: Bool, keeps_states: Bool }
 
 fn Search.new(net: Net, tuning: Tuning) -> Search {
+  claim result.is_balanced()
+
   plan = Plan.new(net, tuning)
   Search { plan, visited: Visited.new(plan) }
 }
@@ -63,8 +99,15 @@ fn Search.new(net: Net, tuning: Tuning) -> Search {
 // Explores the next level, a wave of blocks at a time, and returns the outcome if that ends the
 // search.
 fn Search.advance(edit self, max_states: Int?) -> Outcome? {
+  proved require @is_balanced()
+  claim if result is none { @is_balanced() }
+
+  // "No deadlock" means that every state found, in any level, has been explored in full.
   claim if result is some(outcome) and outcome.verdict is :deadlock_free(_) {
-    outcome.explored == @explored and every block in @level { block.moves.is_empty() }
+    @ledger.explored_in_full == @ledger.found
+      and outcome.explored == @ledger.found
+      and outcome.explored == @explored
+      and every block in @level { block.moves.is_empty() }
   }
 
   claim if result is some(outcome) and outcome.verdict is :out_of_states {
@@ -75,6 +118,7 @@ fn Search.advance(edit self, max_states: Int?) -> Outcome? {
   @lineage.push(@level.take())
   @reused = 0
 
+  spec first = @explored
   limit = max_states else Int.max_value()
   orders = @orders(limit)
   (@last_size, @keeps_states) = (@waiting, orders.keeps_states)
@@ -82,6 +126,10 @@ fn Search.advance(edit self, max_states: Int?) -> Outcome? {
 
   var forecast: Forecast = if orders.looks_ahead { :no_deadlock } else { :unknown }
   while @waiting > 0 {
+    invariant @ledger.found == @explored + @waiting
+    invariant @forecast.is_grim() or forecast.is_grim() or has_states(@level, first, @explored)
+    invariant forecast.is_grim() or every block in @level { block.findings.is_clear() }
+
     count = min(min(@waiting, limit - @explored), @plan.wave_size())
     if count == 0 {
       return @first_trouble() else Outcome { verdict: :out_of_states, explored: limit }
@@ -109,11 +157,13 @@ fn Search.advance(edit self, max_states: Int?) -> Outcome? {
   }
 
   // Moves were dropped on the lookout's word, so the search couldn't be completed if it was wrong.
-  if @forecast is :has_deadlock | :ends_in_deadlock { panic("the deadlock ahead wasn't there") }
+  if @forecast.is_grim() { panic("the deadlock ahead wasn't there") }
 
   @sift(orders)
+  @ledger = proof_only(@ledger.with_level(@level, first, @explored))
   @forecast = forecast
   if @waiting > 0 { return none }
+  if forecast.is_grim() { panic("the move to the deadlock ahead was lost") }
   Outcome { verdict: :deadlock_free(@finishes), explored: @explored }
 }
 
@@ -135,6 +185,10 @@ fn Search.orders(self, limit: Int) -> Orders {
 
 // Adds the next `count` states to the level, and explores them on all cores.
 fn Search.explore_wave(edit self, count: Size, orders: Orders) {
+  spec earlier = old @level
+  claim @level.size >= earlier.size and @level[..earlier.size] == earlier
+  claim has_states(@level[earlier.size..], @explored, @explored + count)
+
   size = @plan.block_size_for(count)
   (wave, blocks) = (@level.size, count.ceil_div(size))
   for _ in 0..blocks { @level.push(@spare.pop() else Block {}) }
@@ -148,6 +202,10 @@ fn Search.explore_wave(edit self, count: Size, orders: Orders) {
   edit sorted = @sorted[wave..]
   edit explorers = @explorers[..]
   parallel.each_index(blocks, k => {
+    invariant every i in 0..k {
+      level[i].first == first + i * size and level[i].size == min(size, count - i * size)
+    }
+
     edit block = level[k]
     if not orders.keeps_states { swap(edit block.states, edit explorers[k].loan) }
     explorers[k].explore(plan, lineage, first + k * size, min(size, count - k * size), edit block)
@@ -176,9 +234,12 @@ fn Search.pass(edit self, count: Size) {
 
 // Keeps the level's moves that lead to new states, which make up the next level.
 fn Search.sift(edit self, orders: Orders) {
+  claim @waiting == old @waiting + @level.sum(block => block.moves.size)
   claim if @waiting == 0 {
     every block in @level { block.moves.is_empty() }
   }
+
+  claim differ_only_in_moves(@level, old @level)
 
   match orders.shard_bits {
     some(bits) => @visited.sift(@plan, edit @level, @sorted[..@level.size], bits)
