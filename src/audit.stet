@@ -2,6 +2,7 @@
 // packed code, so a slip there would have to be made here too to get past.
 import random
 import ./net { Count, Net, Step }
+import ./runs
 import ./search { Outcome, Overflow }
 
 // Work is counted in places copied and arcs read. This much takes a millisecond or two.
@@ -9,6 +10,13 @@ const budget = 500_000
 
 // Returns false if the outcome is shown to be wrong.
 pub fn accepts(net: Net, outcome: Outcome) -> Bool {
+  proved require net.is_valid()
+  claim if result and outcome.verdict is :deadlock(route) { runs.ends_in_deadlock(net, route) }
+  claim if result and outcome.verdict is :overflow(at) {
+    runs.is_run(net, at.route + [at.step])
+      and runs.count_after(net, at.route + [at.step], at.place) > at.capacity
+  }
+
   match outcome.verdict {
     :deadlock(route) => net.replay(route) is some(counts) and net.is_deadlock(counts)
     :overflow(overflow) => is_real(net, overflow)
@@ -24,6 +32,9 @@ pub fn accepts(net: Net, outcome: Outcome) -> Bool {
 // After the route, the step has to be able to fire, and take the place from within the capacity to
 // beyond it.
 fn is_real(net: Net, overflow: Overflow) -> Bool {
+  proved require net.is_valid()
+
+  proof runs.one_more_step(net, overflow.route, overflow.step)
   counts = net.replay(overflow.route) else return false
   step = net.steps[overflow.step]
   room = overflow.capacity - counts[overflow.place]

@@ -39,6 +39,8 @@ fn Problem.message(self) -> Text {
 }
 
 pub fn parse(text: Str) -> Net {
+  claim if succeeds { result.is_valid() }
+
   var reader = Reader {}
   for index, line in text.trim_prefix("\u{feff}").lines() {
     (content, _) = line.cut('#')
@@ -55,6 +57,8 @@ type Reader {
   place_by_name: Map<Text, Size> = Map(),
   step_names: Set<Text> = Set(),
 }
+  claim @net.is_valid()
+  claim every _, place in @place_by_name { place < @net.places.size }
 
 fn Reader.read_line(edit self, line: Str) {
   keyword = line.words().first() else return
@@ -111,6 +115,8 @@ fn Reader.read_finish(edit self, text: Str) {
 
 // Reads one side of a step, such as "tank, 2 malt".
 fn Reader.parse_arcs(self, text: Str) -> List<Tokens> {
+  claim if succeeds { net.are_valid(result, @net.places.size) }
+
   var arcs = List<Tokens>()
   if text.is_blank() { return arcs }
   for item in text.split(',') {
@@ -134,6 +140,8 @@ fn Reader.find_place(self, name: Str) -> Size {
 }
 
 fn Reader.check_distinct(self, list: [Tokens]) {
+  claim if succeeds { net.are_distinct(list) }
+
   var seen = Set<Size>()
   for tokens in list {
     if seen.has(tokens.place) { fail Problem.listed_twice(@net.places[tokens.place].name) }

@@ -13,6 +13,7 @@ pub table Answer | exit_code: u8 {
 pub data Report { answer: Answer, text: Text }
 
 pub fn analyze(net: Net, max_states: Int?) -> Report {
+  proved require net.is_valid()
   claim audit.accepts returned true
 
   outcome = search.explore(net, max_states)
@@ -43,6 +44,8 @@ pub fn analyze(net: Net, max_states: Int?) -> Report {
 }
 
 fn describe_deadlock(net: Net, route: Route) -> Text {
+  proved require net.is_valid()
+
   counts = net.replay(route) else panic("the audit followed the route")
   "Deadlock {describe_route(net, route)}Tokens left: {describe_tokens(net, counts)}\n"
 }

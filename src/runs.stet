@@ -1,0 +1,77 @@
+// What a net does, in the words that the claims use. None of this is built into the program.
+//
+// A state is named by a route that leads to it, and its counts have no limits.
+import ./net { Net }
+
+pub spec fn needs(net: Net, step: Int, place: Int) -> Int {
+  claim result >= 0
+
+  if 0 <= step < net.steps.size { net.steps[step].needs(place) } else { 0 }
+}
+
+pub spec fn gain(net: Net, step: Int, place: Int) -> Int {
+  claim result >= -needs(net, step, place)
+
+  if 0 <= step < net.steps.size { net.steps[step].gain(place) } else { 0 }
+}
+
+pub spec fn count_after(net: Net, route: [Int], place: Int) -> Int {
+  start = if 0 <= place < net.places.size { net.places[place].start } else { 0 }
+  start + route.sum(step => gain(net, step, place))
+}
+
+pub spec fn is_enabled(net: Net, route: [Int], step: Int) -> Bool {
+  0 <= step < net.steps.size and every place in 0..net.places.size {
+    count_after(net, route, place) >= needs(net, step, place)
+  }
+}
+
+// Each of the route's steps can fire in its turn.
+pub spec fn is_run(net: Net, route: [Int]) -> Bool {
+  claim if result {
+    every step in route { 0 <= step < net.steps.size }
+  }
+
+  last = route.last() else return true
+  is_run(net, route[..route.size - 1]) and is_enabled(net, route[..route.size - 1], last)
+}
+
+pub spec fn is_same_state(net: Net, a: [Int], b: [Int]) -> Bool {
+  every place in 0..net.places.size { count_after(net, a, place) == count_after(net, b, place) }
+}
+
+pub spec fn is_stuck(net: Net, route: [Int]) -> Bool {
+  every step in 0..net.steps.size { not is_enabled(net, route, step) }
+}
+
+pub spec fn is_finish(net: Net, route: [Int]) -> Bool {
+  any finish in net.finishes {
+    every tokens in finish.counts { count_after(net, route, tokens.place) == tokens.count }
+  }
+}
+
+pub spec fn ends_in_deadlock(net: Net, route: [Int]) -> Bool {
+  is_run(net, route) and is_stuck(net, route) and not is_finish(net, route)
+}
+
+pub spec fn leads_to(net: Net, route: [Int], counts: [Int]) -> Bool {
+  counts.size == net.places.size
+    and every place in 0..net.places.size { counts[place] == count_after(net, route, place) }
+}
+
+pub proof fn one_more_step(net: Net, route: [Int], step: Int) {
+  claim is_run(net, route + [step]) == (is_run(net, route) and is_enabled(net, route, step))
+  claim every place in 0..net.places.size {
+    count_after(net, route + [step], place)
+      == count_after(net, route, place) + gain(net, step, place)
+  }
+}
+
+pub proof fn counts_are_never_negative(net: Net, route: [Int], place: Int) {
+  require is_run(net, route), 0 <= place < net.places.size
+  claim count_after(net, route, place) >= 0
+
+  if route.size > 0 {
+    counts_are_never_negative(net, route[..route.size - 1], place)
+  }
+}
