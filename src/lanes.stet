@@ -5,6 +5,8 @@
 // lane at once, and leaves a flag for each. Below, `guards` is the mask of a word's guard bits.
 import ./net { Count }
 
+part proofs/lanes
+
 const word_bits = 64
 
 // The count is in the `bits` bits from `shift` up, and the guard is the next bit.
@@ -102,9 +104,41 @@ pub data Position { word: Size, lane: Lane }
 // `guards` has a mask for each word of a state.
 pub data Layout { positions: List<Position>, guards: List<u64> }
 
+// The lanes are fenced and in order, and each guard bit belongs to one of them.
+pub spec fn Layout.is_valid(self) -> Bool {
+  (every position in @positions {
+    position.word < @guards.size and is_fenced(position.lane, @guards[position.word])
+  })
+    and (every j in 0..@positions.size {
+      every i in 0..j {
+        is_before(@positions[i], @positions[j].word, @positions[j].lane.shift)
+      }
+    })
+    and has_no_stray_guards(@positions, @guards)
+}
+
+spec fn has_no_stray_guards(positions: [Position], guards: [u64]) -> Bool {
+  every word in 0..guards.size {
+    every bit in 0..64 {
+      not has_bit(guards[word], bit) or any position in positions {
+        position.word == word and position.lane.shift + position.lane.bits == bit
+      }
+    }
+  }
+}
+
+// Returns what a place's lane holds, if it's in that word of a state, and otherwise 0.
+pub spec fn Layout.read(self, place: Int, word: Int, bits: u64) -> Int {
+  if 0 <= place < @positions.size and @positions[place].word == word {
+    @positions[place].lane.read(bits)
+  } else {
+    0
+  }
+}
+
 // Gives each count the narrowest lane that holds it, in order. No lane crosses between words.
 pub fn lay_out(largest_counts: [Count]) -> Layout {
-  claim result.positions.size == largest_counts.size
+  claim result.positions.size == largest_counts.size and result.is_valid()
   claim every i, position in result.positions { largest_counts[i] <= position.lane.capacity() }
   claim every position in result.positions {
     position.word < result.guards.size and is_fenced(position.lane, result.guards[position.word])
@@ -120,6 +154,8 @@ pub fn lay_out(largest_counts: [Count]) -> Layout {
   for count in largest_counts {
     invariant every done in positions { is_before(done, guards.size - 1, shift) }
     invariant every done in positions { is_fenced(done.lane, guards[done.word]) }
+
+    invariant has_no_stray_guards(positions, guards)
 
     // This is what fences the next lane from below.
     invariant ends_at(guards[guards.size - 1], shift)
@@ -142,6 +178,7 @@ pub fn lay_out(largest_counts: [Count]) -> Layout {
       }
     }
 
+    proof guard_is_one_bit(guards[position.word], position.lane)
     guards[position.word] |= position.lane.guard()
     positions.push(position)
     shift += bits + 1

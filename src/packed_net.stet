@@ -1,6 +1,9 @@
 // A net whose states are packed into words, and whose steps work on whole words.
 import ./lanes { Layout }
-import ./net { Count, Finish, Net, Step }
+import ./net { Count, Finish, Net, Step, Tokens }
+import ./runs
+
+part proofs/packed_net
 
 // What a step does to one word of a state.
 pub data Change { word: Size, needs: u64, gives: u64, guards: u64 }
@@ -18,10 +21,47 @@ pub type PackedNet {
   pub readonly steps: List<PackedStep>,
 }
 
+// The start and each step have the net's counts in their lanes, and no guard bits set.
+pub spec fn PackedNet.is_packing_of(self, net: Net) -> Bool {
+  net.is_valid()
+    and @layout.is_valid()
+    and @layout.positions.size == net.places.size
+    and @finishes == net.finishes
+    and @is_state(@start, net, [])
+    and @steps.size == net.steps.size
+    and every i in 0..@steps.size { @steps[i].is_packing_of(net.steps[i], @layout) }
+}
+
+// The words have the counts that the route leads to, and no guard bits set.
+pub spec fn PackedNet.is_state(self, state: [u64], net: Net, route: [Int]) -> Bool {
+  is_clean(@layout, state) and every place, at in @layout.positions {
+    at.word < state.size and at.lane.read(state[at.word]) == runs.count_after(net, route, place)
+  }
+}
+
+// Each count that the route leads to fits in its lane.
+pub spec fn PackedNet.fits(self, net: Net, route: [Int]) -> Bool {
+  every place, at in @layout.positions { runs.count_after(net, route, place) <= at.lane.capacity() }
+}
+
+spec fn is_clean(layout: Layout, state: [u64]) -> Bool {
+  state.size == layout.guards.size and every i in 0..state.size { state[i] & layout.guards[i] == 0 }
+}
+
 pub fn PackedNet.new(net: Net) -> PackedNet {
+  proved require net.is_valid()
+  claim result.is_packing_of(net)
+  claim every i, place in net.places { result.capacity(i) >= place.room }
+
   layout = lanes.lay_out(largest_counts(net))
   var start = List.filled(layout.guards.size, u64(0))
   for place, position in layout.positions {
+    invariant is_clean(layout, start)
+    invariant every other, at in layout.positions {
+      at.lane.read(start[at.word]) == if other < place { net.places[other].start } else { 0 }
+    }
+
+    proof lanes.writes_one_lane(layout, place, start[position.word], net.places[place].start)
     start[position.word] |= position.lane.holding(net.places[place].start)
   }
 
@@ -31,6 +71,9 @@ pub fn PackedNet.new(net: Net) -> PackedNet {
 
 // Returns the largest number that the net mentions for each place, which its lane has to hold.
 fn largest_counts(net: Net) -> List<Count> {
+  claim result.size == net.places.size
+  claim every i, place in net.places { result[i] >= max(place.start, place.room) }
+
   var largest: List<Count> = net.places.map(place => max(place.start, place.room))
   mentions = net.steps.flat_map(step => step.inputs + step.outputs)
     + net.finishes.flat_map(finish => finish.counts)
@@ -42,8 +85,22 @@ fn largest_counts(net: Net) -> List<Count> {
 }
 
 fn pack_step(step: Step, layout: Layout) -> PackedStep {
+  proved require layout.is_valid() and step.is_valid(layout.positions.size)
+  claim result.is_packing_of(step, layout)
+
   var changes = Map<Size, Change>()
   for index, arc in step.inputs + step.outputs {
+    spec inputs = step.inputs[..min(index, step.inputs.size)]
+    spec outputs = step.outputs[..max(index - step.inputs.size, 0)]
+
+    invariant every word, change in changes {
+      change.word == word and change.packs(inputs, outputs, layout)
+    }
+
+    invariant every place, at in layout.positions {
+      changes.has(at.word) or is_untouched(place, inputs, outputs)
+    }
+
     position = layout.positions[arc.place]
     unchanged = Change {
       word: position.word,
@@ -54,6 +111,12 @@ fn pack_step(step: Step, layout: Layout) -> PackedStep {
 
     edit change = changes.get_or_insert(position.word, unchanged)
     tokens = position.lane.holding(arc.count)
+    proof if index < step.inputs.size {
+      packs_next_arc(layout, step.inputs, index, change.needs)
+    } else {
+      packs_next_arc(layout, step.outputs, index - step.inputs.size, change.gives)
+    }
+
     if index < step.inputs.size { change.needs |= tokens } else { change.gives |= tokens }
   }
 
@@ -73,6 +136,14 @@ pub inline fn Change.gain(self) -> u64 { lanes.exchange(0, @needs, @gives) }
 // Tests whether a count would outgrow its lane, in a word that covers the change's needs.
 pub inline fn Change.overflows(self, word: u64) -> Bool { (word +% @gain()) & @guards != 0 }
 
+// Each word of `next` is the state's, plus the step's gain for that word.
+pub spec fn PackedStep.leads(self, state: [u64], next: [u64]) -> Bool {
+  next.size == state.size
+    and every word in 0..state.size { next[word] == state[word] +% @gain(word) }
+}
+
+pub spec fn PackedStep.gain(self, word: Int) -> u64 { gain_of(@changes, word) }
+
 // Returns the number of words in a state.
 pub fn PackedNet.width(self) -> Size { @start.size }
 
@@ -87,8 +158,19 @@ pub fn PackedNet.counts(self, state: [u64]) -> List<Count> {
 
 pub fn PackedNet.capacity(self, place: Size) -> Count { @layout.positions[place].lane.capacity() }
 
+pub spec fn PackedNet.matches_finish(self, state: [u64]) -> Bool {
+  any finish in @finishes {
+    every tokens in finish.counts {
+      @layout.positions.get(tokens.place) is some(at)
+        and at.lane.read(state.get(at.word) else 0) == tokens.count
+    }
+  }
+}
+
 // Tests a state in which no step can fire.
 pub fn PackedNet.is_finish(self, state: [u64]) -> Bool {
+  claim result == @matches_finish(state)
+
   @finishes.any(finish => finish.counts.all(tokens => @count(state, tokens.place) == tokens.count))
 }
 
@@ -105,15 +187,36 @@ pub fn PackedNet.outgrown_place(self, state: [u64]) -> Size? {
   @layout.positions.find_where(position => state[position.word] & position.lane.guard() != 0)
 }
 
+pub spec fn PackedStep.is_covered(self, state: [u64]) -> Bool {
+  every change in @inputs {
+    change.word < state.size and lanes.covers(state[change.word], change.needs, change.guards)
+  }
+}
+
 pub inline fn PackedStep.can_fire(self, state: [u64]) -> Bool {
+  claim result == @is_covered(state)
+
   @inputs.all(change => change.is_covered(state))
 }
 
 // Fires a step that can fire. Returns false if a count outgrew its lane, which leaves that lane's
 // guard bit set.
 pub inline fn PackedStep.fire(self, edit state: [u64]) -> Bool {
+  claim if @has_distinct_words() {
+    @leads(old state, state)
+      and result == every change in @changes { state[change.word] & change.guards == 0 }
+  }
+
   var carries: u64 = 0
-  for change in @changes {
+  for done, change in @changes {
+    invariant if @has_distinct_words() {
+      (every word in 0..state.size {
+        state[word] == (old state)[word] +% gain_of(@changes[..done], word)
+      })
+        and (carries == 0)
+          == every earlier in @changes[..done] { state[earlier.word] & earlier.guards == 0 }
+    }
+
     state[change.word] = lanes.exchange(state[change.word], change.needs, change.gives)
     carries |= state[change.word] & change.guards
   }
@@ -124,4 +227,55 @@ pub inline fn PackedStep.fire(self, edit state: [u64]) -> Bool {
 // Takes a state that this step led to back to the one that it was fired in.
 pub fn PackedStep.undo(self, edit state: [u64]) {
   for change in @changes { state[change.word] -%= change.gain() }
+}
+
+// The subtractions let a step fire exactly when ordinary counters would.
+pub proof fn test_is_right(packed: PackedNet, net: Net, state: [u64], route: [Int], step: Int) {
+  require packed.is_packing_of(net), packed.is_state(state, net, route), 0 <= step < net.steps.size
+
+  claim packed.steps[step].is_covered(state) == runs.is_enabled(net, route, step)
+
+  inputs_compare_counts(packed.layout, packed.steps[step], net.steps[step], state)
+}
+
+// The additions give the counts that ordinary counters would. If any don't fit, just those lanes
+// are flagged, and the others still have the right counts.
+pub proof fn firing_is_right(
+  packed: PackedNet,
+  net: Net,
+  state: [u64],
+  route: [Int],
+  step: Int,
+  next: [u64],
+) {
+  require packed.is_packing_of(net), packed.is_state(state, net, route)
+  require runs.is_enabled(net, route, step), packed.steps[step].leads(state, next)
+
+  spec longer = route + [step]
+  claim every place, at in packed.layout.positions {
+    if runs.count_after(net, longer, place) <= at.lane.capacity() {
+      next[at.word] & at.lane.guard() == 0
+        and at.lane.read(next[at.word]) == runs.count_after(net, longer, place)
+    } else {
+      next[at.word] & at.lane.guard() != 0
+    }
+  } by {
+    runs.one_more_step(net, route, step)
+    test_is_right(packed, net, state, route, step)
+    lane_gets_its_gain(packed.layout, packed.steps[step], net.steps[step], state, place)
+  }
+
+  claim packed.is_state(next, net, longer) == packed.fits(net, longer) by {
+    clean_unless_flagged(packed.layout, next)
+  }
+
+  claim is_clean(packed.layout, next) == packed.fits(net, longer) by {
+    clean_unless_flagged(packed.layout, next)
+  }
+}
+
+pub proof fn finish_is_right(packed: PackedNet, net: Net, state: [u64], route: [Int]) {
+  require packed.is_packing_of(net), packed.is_state(state, net, route)
+
+  claim packed.matches_finish(state) == runs.is_finish(net, route)
 }

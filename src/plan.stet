@@ -40,6 +40,8 @@ pub data Plan {
 } where 0 < step_bits < 32, block_size > 0
 
 pub fn Plan.new(net: Net, tuning: Tuning) -> Plan {
+  proved require net.is_valid()
+
   packed = PackedNet.new(net)
   tally = Tally.of(net)
   step_bits = max(u64(net.steps.size).bit_width(), 1)

@@ -25,6 +25,8 @@ pub data Outcome { verdict: Verdict, explored: Size }
 
 // Explores states until there's a verdict, or `max_states` have been explored.
 pub fn explore(net: Net, max_states: Int?) -> Outcome {
+  proved require net.is_valid()
+
   var search = Search.new(net, Tuning {})
   loop {
     invariant search.is_balanced()
@@ -90,6 +92,7 @@ fn Forecast.is_grim(self) -> Bool { self is :has_deadlock | :ends_in_deadlock }
 data Orders { shard_bits: ShardBits?, looks_ahead: Bool, keeps_states: Bool }
 
 fn Search.new(net: Net, tuning: Tuning) -> Search {
+  proved require net.is_valid()
   claim result.is_balanced()
 
   plan = Plan.new(net, tuning)
