@@ -4,29 +4,156 @@
 // `b` earlier than the one after `a`. Then it tries `b a` earlier than `a b`. The two lead to the
 // same state, so there's no need to try `b` after `a`, as long as `a` can follow `b` whenever `b`
 // can follow `a`. Unlike a partial-order reduction, this skips no state and changes no route.
-import ./net { Effect, Net }
+import ./net { Effect, Net, Step, unlisted_count_is_zero }
+import ./order { Walk }
+import ./runs
+
+part proofs/sleep
+
+// The step drains no place that's borrowed, and no earlier step has the same effects.
+pub spec fn can_sleep(net: Net, step: Int) -> Bool {
+  (every place in 0..net.places.size {
+    runs.gain(net, step, place) >= 0 or not is_lent(net, net.steps.size, place)
+  })
+    and every earlier in 0..step {
+      any place in 0..net.places.size {
+        runs.gain(net, earlier, place) != runs.gain(net, step, place)
+      }
+    }
+}
+
+// One of the first `steps` steps takes from the place, and gives some back.
+spec fn is_lent(net: Net, steps: Int, place: Int) -> Bool {
+  any step in 0..steps {
+    runs.needs(net, step, place) > 0 and runs.gain(net, step, place) > -runs.needs(net, step, place)
+  }
+}
 
 // Returns a flag for each step.
 pub fn may_sleep(net: Net) -> List<Bool> {
+  proved require net.is_valid()
+  claim result.size == net.steps.size
+  claim every step, flag in result { not flag or can_sleep(net, step) }
+
   // Two steps that take from one place can swap, since either order needs the sum of what they
   // take. That doesn't hold if one of them gives some back.
   var is_borrowed = List.filled(net.places.size, false)
-  for step in net.steps {
+  for done, step in net.steps {
+    invariant every place in 0..net.places.size {
+      is_borrowed[place] or not is_lent(net, done, place)
+    }
+
     outputs = Set.of(step.outputs.map(arc => arc.place))
     for arc in step.inputs {
       if outputs.has(arc.place) { is_borrowed[arc.place] = true }
+    }
+
+    prove every place in 0..net.places.size {
+      is_borrowed[place] or step.needs(place) == 0 or step.gain(place) == -step.needs(place)
+    } by {
+      if outputs.has(place) {
+        unlisted_count_is_zero(step.inputs, place)
+      } else {
+        unlisted_count_is_zero(step.outputs, place)
+      }
     }
   }
 
   // The search takes a step whose state isn't new to have lost to an earlier state's move. One with
   // an earlier step's effects may have lost to that step in the same state, and so has to be tried.
   var seen = Set<List<Effect>>(), flags = List<Bool>()
-  for step in net.steps {
+  for done, step in net.steps {
+    invariant flags.size == done and every i, flag in flags { not flag or can_sleep(net, i) }
+    invariant every i in 0..done {
+      any list in seen { net.steps[i].has_effects(list, net.places.size) }
+    }
+
     effects = step.effects()
+    prove every i in 0..done {
+      seen.has(effects)
+        or any place in 0..net.places.size { net.steps[i].gain(place) != step.gain(place) }
+    } by {
+      prove every list in seen {
+        if net.steps[i].has_effects(list, net.places.size) { list == effects }
+      } by {
+        effects_are_unique(net.steps[i], step, list, effects, net.places.size)
+      }
+    }
+
     drains_borrowed = effects.any(effect => effect.gain < 0 and is_borrowed[effect.place])
     flags.push(not drains_borrowed and not seen.has(effects))
     seen.add(effects)
   }
 
   flags
+}
+
+// A step that's asleep after `step` would only have led to a state that an earlier route finds.
+pub proof fn sleeper_finds_nothing_new(net: Net, parent: [Int], step: Int, sleeper: Int) {
+  require can_sleep(net, sleeper), runs.is_enabled(net, parent, sleeper)
+  require sleeper < step or not order.is_first(net, parent + [sleeper])
+  claim not order.is_first(net, parent + [step] + [sleeper])
+
+  spec route = parent + [step] + [sleeper]
+  if runs.is_run(net, route) {
+    can_go_first(net, parent, step, sleeper)
+    runs.one_more_step(net, parent + [sleeper], step)
+    if sleeper < step {
+      order.longer_keeps_order(parent, parent, sleeper, step)
+      order.longer_keeps_order(parent + [sleeper], parent + [step], step, sleeper)
+      order.beaten_is_not_first(net, parent + [sleeper] + [step], route)
+    } else {
+      prove every rival: Walk {
+        if order.beats(net, rival.steps, parent + [sleeper]) { not order.is_first(net, route) }
+      } by {
+        rival_is_earlier(net, rival.steps, parent, step, sleeper)
+        order.longer_keeps_order(rival.steps, parent + [step], step, sleeper)
+        runs.one_more_step(net, rival.steps, step)
+        order.beaten_is_not_first(net, rival.steps + [step], route)
+      }
+    }
+  }
+}
+
+// This is the rule that `States.put_to_sleep` follows, given the routes that the search has kept.
+spec fn is_asleep(net: Net, kept: [Walk], route: [Int], sleeper: Int) -> Bool {
+  step = route.last() else return false
+  parent = route[..route.size - 1]
+  can_sleep(net, sleeper)
+    and runs.is_enabled(net, parent, sleeper)
+    and (sleeper < step or not kept.has(Walk { steps: parent + [sleeper] }))
+}
+
+// A search has kept the start, and up to that depth, each move from a route that it kept. It may
+// only leave out one that's asleep, or that leads to the same state as an earlier route.
+spec fn is_search(net: Net, kept: [Walk], depth: Int) -> Bool {
+  kept.has(Walk { steps: [] }) and every route in kept {
+    every step in 0..net.steps.size {
+      route.steps.size >= depth
+        or kept.has(Walk { steps: route.steps + [step] })
+        or is_asleep(net, kept, route.steps, step)
+        or not order.is_first(net, route.steps + [step])
+    }
+  }
+}
+
+// Such a search finds every state that's within its depth, by a route that's as short as any.
+pub proof fn search_skips_no_state(net: Net, kept: [Walk], depth: Int, route: [Int]) {
+  require is_search(net, kept, depth), runs.is_run(net, route), route.size <= depth
+  claim is_found(net, kept, route)
+
+  order.state_has_first_route(net, route)
+  prove every first: Walk {
+    if order.is_first(net, first.steps) and first.steps.size <= depth { kept.has(first) }
+  } by {
+    first_route_is_kept(net, kept, depth, first.steps)
+  }
+}
+
+spec fn is_found(net: Net, kept: [Walk], route: [Int]) -> Bool {
+  any found in kept {
+    order.is_first(net, found.steps)
+      and runs.is_same_state(net, found.steps, route)
+      and found.steps.size <= route.size
+  }
 }

@@ -1,0 +1,90 @@
+// The order in which a breadth-first search tries routes. None of this is built into the program.
+import ./net { Net }
+import ./runs { is_run, is_same_state }
+
+// A route of any length, for claims about all of them.
+pub spec data Walk { steps: List<Int> }
+
+// Shorter routes come first, and then those whose steps come earliest in the file.
+pub spec fn is_earlier(a: [Int], b: [Int]) -> Bool {
+  claim if result { a.size <= b.size and a != b }
+
+  if a.size != b.size or a.size == 0 { return a.size < b.size }
+  last = a.size - 1
+  is_earlier(a[..last], b[..last]) or (a[..last] == b[..last] and a[last] < b[last])
+}
+
+// No earlier route leads to the same state. So this is the one that a plain search keeps.
+pub spec fn is_first(net: Net, route: [Int]) -> Bool {
+  is_run(net, route) and every other: Walk { not beats(net, other.steps, route) }
+}
+
+pub spec fn beats(net: Net, a: [Int], b: [Int]) -> Bool {
+  is_run(net, a) and is_same_state(net, a, b) and is_earlier(a, b)
+}
+
+pub proof fn beaten_is_not_first(net: Net, a: [Int], b: [Int]) {
+  require beats(net, a, b)
+  claim not is_first(net, b)
+
+  prove beats(net, Walk { steps: a }.steps, b)
+}
+
+pub proof fn longer_keeps_order(a: [Int], b: [Int], x: Int, y: Int) {
+  claim is_earlier(a + [x], b + [y]) == (is_earlier(a, b) or (a == b and x < y))
+}
+
+pub proof fn first_has_first_parent(net: Net, route: [Int], step: Int) {
+  require is_first(net, route + [step])
+  claim is_first(net, route)
+
+  runs.one_more_step(net, route, step)
+  prove every other: Walk { not beats(net, other.steps, route) } by {
+    runs.one_more_step(net, other.steps, step)
+    longer_keeps_order(other.steps, route, step, step)
+    beaten_is_not_first(net, other.steps + [step], route + [step])
+  }
+}
+
+// Every state that can be reached has a first route, which is as short as any.
+pub proof fn state_has_first_route(net: Net, route: [Int]) {
+  require is_run(net, route)
+  decreases rank(net, route)
+  claim has_first_route(net, route)
+
+  if is_first(net, route) {
+    prove is_first(net, Walk { steps: route }.steps)
+  } else {
+    prove every other: Walk {
+      if beats(net, other.steps, route) { has_first_route(net, route) }
+    } by {
+      earlier_has_lower_rank(net, other.steps, route)
+      state_has_first_route(net, other.steps)
+    }
+  }
+}
+
+pub spec fn has_first_route(net: Net, route: [Int]) -> Bool {
+  any first: Walk {
+    is_first(net, first.steps)
+      and is_same_state(net, first.steps, route)
+      and first.steps.size <= route.size
+  }
+}
+
+// How many lists of steps are earlier than this one.
+spec fn rank(net: Net, route: [Int]) -> Int {
+  claim result >= 0
+
+  last = route.last() else return 0
+  rank(net, route[..route.size - 1]) * net.steps.size + max(last, 0) + 1
+}
+
+proof fn earlier_has_lower_rank(net: Net, a: [Int], b: [Int]) {
+  require is_run(net, a), is_run(net, b), is_earlier(a, b)
+  claim rank(net, a) < rank(net, b)
+
+  if a.size > 0 and a[..a.size - 1] != b[..b.size - 1] {
+    earlier_has_lower_rank(net, a[..a.size - 1], b[..b.size - 1])
+  }
+}

@@ -1,0 +1,68 @@
+part of sleep
+
+proof fn effects_are_unique(a: Step, b: Step, of_a: [Effect], of_b: [Effect], places: Int) {
+  require a.has_effects(of_a, places), b.has_effects(of_b, places)
+  require every place in 0..places { a.gain(place) == b.gain(place) }
+  claim of_a == of_b
+
+  prove every effect in of_a { of_b.has(effect) }
+  prove every effect in of_b { of_a.has(effect) }
+
+  same_members_sorted(of_a, of_b, (x, y) => x.place < y.place)
+}
+
+// If `sleeper` can fire both before and after `step`, then `step` can wait for it.
+proof fn can_go_first(net: Net, parent: [Int], step: Int, sleeper: Int) {
+  require can_sleep(net, sleeper), runs.is_run(net, parent + [step] + [sleeper])
+  require runs.is_enabled(net, parent, sleeper)
+  claim runs.is_run(net, parent + [sleeper] + [step])
+  claim runs.is_same_state(net, parent + [sleeper] + [step], parent + [step] + [sleeper])
+
+  runs.one_more_step(net, parent, step)
+  runs.one_more_step(net, parent + [step], sleeper)
+  runs.one_more_step(net, parent, sleeper)
+  runs.one_more_step(net, parent + [sleeper], step)
+  prove every place in 0..net.places.size {
+    runs.count_after(net, parent + [sleeper], place) >= runs.needs(net, step, place)
+  } by {
+    runs.counts_are_never_negative(net, parent + [sleeper], place)
+  }
+}
+
+// A route that beats the parent's move by `sleeper` has to branch off before the parent's end.
+proof fn rival_is_earlier(net: Net, rival: [Int], parent: [Int], step: Int, sleeper: Int) {
+  require can_sleep(net, sleeper), order.beats(net, rival, parent + [sleeper])
+  claim order.is_earlier(rival, parent + [step])
+
+  if rival.last() is some(last) {
+    spec before = rival[..rival.size - 1]
+    prove rival == before + [last]
+    order.longer_keeps_order(before, parent, last, sleeper)
+    order.longer_keeps_order(before, parent, last, step)
+    runs.one_more_step(net, parent, last)
+    runs.one_more_step(net, parent, sleeper)
+  }
+}
+
+proof fn first_route_is_kept(net: Net, kept: [Walk], depth: Int, route: [Int]) {
+  require is_search(net, kept, depth), order.is_first(net, route), route.size <= depth
+  decreases route.size
+  claim kept.has(Walk { steps: route })
+
+  if route.last() is some(step) {
+    spec from = route[..route.size - 1]
+    prove route == from + [step]
+    order.first_has_first_parent(net, from, step)
+    runs.one_more_step(net, from, step)
+    first_route_is_kept(net, kept, depth, from)
+    if is_asleep(net, kept, from, step) {
+      spec parent = from[..from.size - 1]
+      prove from == parent + [from[from.size - 1]]
+      if order.is_first(net, parent + [step]) {
+        first_route_is_kept(net, kept, depth, parent + [step])
+      }
+
+      sleeper_finds_nothing_new(net, parent, from[from.size - 1], step)
+    }
+  }
+}
