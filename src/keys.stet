@@ -13,6 +13,8 @@ const spread: u64 = 0x9e37_79b9_7f4a_7c15
 pub data Keys { gains: List<u64>, are_exact: Bool }
 
 pub fn Keys.new(net: Net, packed: PackedNet, known_tally: Tally?) -> Keys {
+  proved require if known_tally is some(tally) { tally.is_of(net) }
+
   var rng = random.new(1)
   some(tally) = known_tally else {
     weights = net.places.map(_ => rng.next())
@@ -37,6 +39,8 @@ fn gain(effects: [Effect], weights: [u64]) -> u64 {
 // The witnesses' places determine the whole state, so their counts are made the digits of one
 // number. Returns none if that doesn't fit in a word.
 fn exact_gains(net: Net, packed: PackedNet, tally: Tally) -> List<u64>? {
+  proved require tally.is_of(net)
+
   var largest_gains = List.filled(net.places.size, 0)
   for effects in tally.effects {
     for Effect { place, gain } in effects { largest_gains[place] = max(largest_gains[place], gain) }

@@ -3,7 +3,9 @@ import ./keys { Keys }
 import ./lines
 import ./lookout { Lookout }
 import ./net { Net }
+import ./order { Walk }
 import ./packed_net { PackedNet }
+import ./runs
 import ./screen { Screen }
 import ./sleep
 import ./tally { Tally }
@@ -41,6 +43,7 @@ pub data Plan {
 
 pub fn Plan.new(net: Net, tuning: Tuning) -> Plan {
   proved require net.is_valid()
+  claim if result.never_overflows { always_fits(net, result.net) }
 
   packed = PackedNet.new(net)
   tally = Tally.of(net)
@@ -64,7 +67,17 @@ pub fn Plan.new(net: Net, tuning: Tuning) -> Plan {
   }
 }
 
+// No route, however long, leads to a count that outgrows its lane.
+pub spec fn always_fits(net: Net, packed: PackedNet) -> Bool {
+  every route: Walk {
+    not runs.is_run(net, route.steps) or packed.fits(net, route.steps)
+  }
+}
+
 fn never_overflows(net: Net, packed: PackedNet, tally: Tally) -> Bool {
+  proved require tally.is_of(net) and packed.is_packing_of(net)
+  claim if result { always_fits(net, packed) }
+
   for place, ceiling in lines.ceilings(net, tally, lines.find(net, tally)) {
     if (ceiling else return false) > packed.capacity(place) { return false }
   }
