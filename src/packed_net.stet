@@ -39,6 +39,10 @@ pub spec fn PackedNet.is_state(self, state: [u64], net: Net, route: [Int]) -> Bo
   }
 }
 
+pub spec fn PackedNet.limit(self, place: Int) -> Int {
+  if @layout.positions.get(place) is some(at) { at.lane.capacity() } else { 0 }
+}
+
 // Each count that the route leads to fits in its lane.
 pub spec fn PackedNet.fits(self, net: Net, route: [Int]) -> Bool {
   every place, at in @layout.positions { runs.count_after(net, route, place) <= at.lane.capacity() }
@@ -51,7 +55,7 @@ spec fn is_clean(layout: Layout, state: [u64]) -> Bool {
 pub fn PackedNet.new(net: Net) -> PackedNet {
   proved require net.is_valid()
   claim result.is_packing_of(net)
-  claim every i, place in net.places { result.capacity(i) >= place.room }
+  claim every i, place in net.places { result.limit(i) >= place.room }
 
   layout = lanes.lay_out(largest_counts(net))
   var start = List.filled(layout.guards.size, u64(0))
