@@ -66,6 +66,9 @@ pub proof fn addition_never_spills(word: u64, needs: u64, gives: u64, guards: u6
   spec count = lane.read(word) - lane.read(needs) + lane.read(gives)
   claim (exchange(word, needs, gives) & lane.guard() != 0) == (count > lane.capacity())
   claim if count <= lane.capacity() { lane.read(exchange(word, needs, gives)) == count }
+  claim if count > lane.capacity() {
+    lane.read(exchange(word, needs, gives)) == count - lane.capacity() - 1
+  }
 
   subtraction_stays_in_lane(word, needs, guards, lane)
   addition_stays_in_lane(word -% needs, gives, guards, lane)
@@ -96,6 +99,9 @@ proof fn addition_stays_in_lane(word: u64, gives: u64, guards: u64, lane: Lane) 
   spec count = lane.read(word) + lane.read(gives)
   claim ((word +% gives) & lane.guard() != 0) == (count > lane.capacity()) by bits
   claim if count <= lane.capacity() { lane.read(word +% gives) == count } by bits
+  claim if count > lane.capacity() {
+    lane.read(word +% gives) == count - lane.capacity() - 1
+  } by bits
 }
 
 // Where a count is kept in a state of several words.

@@ -48,6 +48,9 @@ pub spec fn PackedNet.fits(self, net: Net, route: [Int]) -> Bool {
   every place, at in @layout.positions { runs.count_after(net, route, place) <= at.lane.capacity() }
 }
 
+// No guard bit is set.
+pub spec fn PackedNet.is_clear(self, state: [u64]) -> Bool { is_clean(@layout, state) }
+
 spec fn is_clean(layout: Layout, state: [u64]) -> Bool {
   state.size == layout.guards.size and every i in 0..state.size { state[i] & layout.guards[i] == 0 }
 }
@@ -179,6 +182,8 @@ pub fn PackedNet.is_finish(self, state: [u64]) -> Bool {
 }
 
 pub inline fn PackedNet.has_overflowed(self, state: [u64]) -> Bool {
+  claim if state.size == @layout.guards.size { result == not @is_clear(state) }
+
   for i, guards in @layout.guards {
     if state[i] & guards != 0 { return true }
   }
@@ -262,6 +267,8 @@ pub proof fn firing_is_right(
         and at.lane.read(next[at.word]) == runs.count_after(net, longer, place)
     } else {
       next[at.word] & at.lane.guard() != 0
+        and at.lane.read(next[at.word])
+          == runs.count_after(net, longer, place) - at.lane.capacity() - 1
     }
   } by {
     runs.one_more_step(net, route, step)
@@ -282,4 +289,106 @@ pub proof fn finish_is_right(packed: PackedNet, net: Net, state: [u64], route: [
   require packed.is_packing_of(net), packed.is_state(state, net, route)
 
   claim packed.matches_finish(state) == runs.is_finish(net, route)
+}
+
+// The words that the additions leave, after each of the route's steps.
+pub spec fn PackedNet.words_after(self, route: [Int]) -> [u64] {
+  claim result.size == @start.size
+
+  last = route.last() else return @start
+  before = @words_after(route[..route.size - 1])
+  step = @steps.get(last) else return before
+  range_list(0, before.size).map(word => before[word] +% step.gain(word))
+}
+
+// The route can be followed, and no count outgrows its lane on the way.
+pub spec fn PackedNet.can_follow(self, net: Net, route: [Int]) -> Bool {
+  claim if result { runs.is_run(net, route) and @fits(net, route) }
+
+  runs.is_run(net, route)
+    and @fits(net, route)
+    and (route.is_empty() or @can_follow(net, route[..route.size - 1]))
+}
+
+// The same, except that the last step may overflow. The search makes only such routes.
+pub spec fn PackedNet.can_try(self, net: Net, route: [Int]) -> Bool {
+  runs.is_run(net, route) and @can_follow(net, route[..max(route.size - 1, 0)])
+}
+
+pub proof fn words_are_right(packed: PackedNet, net: Net, route: [Int]) {
+  require packed.is_packing_of(net), packed.can_try(net, route)
+  decreases route.size
+
+  spec words = packed.words_after(route)
+  claim packed.is_clear(words) == packed.can_follow(net, route)
+  claim packed.fits(net, route) == packed.can_follow(net, route)
+  claim if packed.is_clear(words) { packed.is_state(words, net, route) }
+  claim every place, at in packed.layout.positions {
+    runs.count_after(net, route, place)
+      == at.lane.read(words[at.word])
+        + if words[at.word] & at.lane.guard() == 0 { 0 } else { at.lane.capacity() + 1 }
+  }
+
+  if route.last() is some(step) {
+    spec before = route[..route.size - 1]
+    prove route == before + [step]
+    words_are_right(packed, net, before)
+    words_follow_step(packed, before, step)
+    firing_is_right(packed, net, packed.words_after(before), before, step, words)
+  } else {
+    clean_unless_flagged(packed.layout, words)
+  }
+}
+
+// Equal words mean equal counts, even in a lane that has just overflowed.
+pub proof fn words_tell_state(packed: PackedNet, net: Net, a: [Int], b: [Int]) {
+  require packed.is_packing_of(net), packed.can_try(net, a), packed.can_try(net, b)
+  require packed.words_after(a) == packed.words_after(b)
+  claim runs.is_same_state(net, a, b)
+
+  words_are_right(packed, net, a)
+  words_are_right(packed, net, b)
+}
+
+// The subtractions and the finishes agree with ordinary counters, wherever a route leads.
+pub proof fn tests_are_right(packed: PackedNet, net: Net, route: [Int]) {
+  require packed.is_packing_of(net), packed.can_follow(net, route)
+
+  spec words = packed.words_after(route)
+  claim every i, step in packed.steps { step.is_covered(words) == runs.is_enabled(net, route, i) }
+  claim packed.is_jammed(words) == runs.ends_in_deadlock(net, route)
+
+  words_are_right(packed, net, route)
+  finish_is_right(packed, net, words, route)
+  prove every i, step in packed.steps {
+    step.is_covered(words) == runs.is_enabled(net, route, i)
+  } by {
+    test_is_right(packed, net, words, route, i)
+  }
+}
+
+pub spec fn PackedNet.is_jammed(self, state: [u64]) -> Bool {
+  (every step in @steps { not step.is_covered(state) }) and not @matches_finish(state)
+}
+
+// Every bit of the state is in the union.
+pub spec fn is_within(state: [u64], union: [u64]) -> Bool {
+  state.size == union.size and every i, word in state { word | union[i] == union[i] }
+}
+
+pub proof fn union_covers_steps(packed: PackedNet, net: Net, state: [u64], union: [u64]) {
+  require packed.is_packing_of(net), is_within(state, union), packed.is_clear(union)
+  claim packed.is_clear(state)
+  claim every step in packed.steps {
+    every change in step.inputs {
+      not lanes.covers(state[change.word], change.needs, change.guards)
+        or lanes.covers(union[change.word], change.needs, change.guards)
+    }
+  } by {
+    part_of_union(state[change.word], union[change.word], change.needs, change.guards)
+  }
+
+  prove every i, word in state { word & packed.layout.guards[i] == 0 } by {
+    part_of_union(word, union[i], 0, packed.layout.guards[i])
+  }
 }

@@ -157,7 +157,8 @@ pub proof fn exchange_keeps_lanes_apart(
 
   spec count = lane.read(bits) - lane.read(needs) + lane.read(gives)
   claim (exchange(bits, needs, gives) & lane.guard() != 0) == (count > lane.capacity())
-  claim if count <= lane.capacity() { lane.read(exchange(bits, needs, gives)) == count }
+  claim lane.read(exchange(bits, needs, gives))
+    == if count <= lane.capacity() { count } else { count - lane.capacity() - 1 }
 
   prove (bits | needs | gives) & guards == 0 by bits
   addition_never_spills(bits, needs, gives, guards, lane)

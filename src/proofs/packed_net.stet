@@ -111,7 +111,8 @@ proof fn lane_gets_its_gain(
   spec next = state[at.word] +% packed.gain(at.word)
   spec count = at.lane.read(state[at.word]) + step.gain(place)
   claim (next & at.lane.guard() != 0) == (count > at.lane.capacity())
-  claim if count <= at.lane.capacity() { at.lane.read(next) == count }
+  claim at.lane.read(next)
+    == if count <= at.lane.capacity() { count } else { count - at.lane.capacity() - 1 }
 
   inputs_compare_counts(layout, packed, step, state)
   if packed.changes.find_where(change => change.word == at.word) is some(i) {
@@ -136,4 +137,19 @@ proof fn clean_unless_flagged(layout: Layout, state: [u64]) {
   } by {
     lanes.flags_belong_to_lanes(layout, word, state[word])
   }
+}
+
+pub proof fn words_follow_step(packed: PackedNet, route: [Int], step: Int) {
+  require 0 <= step < packed.steps.size
+  claim packed.steps[step].leads(packed.words_after(route), packed.words_after(route + [step]))
+}
+
+proof fn part_of_union(word: u64, union: u64, needs: u64, guards: u64) {
+  require word | union == union, union & guards == 0, needs & guards == 0
+  claim word & guards == 0 by bits
+  claim if lanes.covers(word, needs, guards) { lanes.covers(union, needs, guards) }
+
+  prove (word | union | needs) & guards == 0 by bits
+
+  if lanes.covers(word, needs, guards) { lanes.union_covers(word, union, needs, guards) }
 }
