@@ -2,6 +2,7 @@
 // packed code, so a slip there would have to be made here too to get past.
 import random
 import ./net { Count, Net, Step }
+import ./recount
 import ./runs
 import ./search { Outcome, Overflow }
 
@@ -17,11 +18,23 @@ pub fn accepts(net: Net, outcome: Outcome) -> Bool {
       and runs.count_after(net, at.route + [at.step], at.place) > at.capacity
   }
 
+  // On a small net, nothing is taken on the search's word.
+  claim if result and outcome.verdict is :deadlock_free(_) and is_small(net, outcome.explored) {
+    recount.has_no_deadlock(net)
+  }
+
+  claim if result and outcome.verdict is :deadlock(route) and is_small(net, outcome.explored) {
+    recount.has_no_deadlock_nearer(net, route.size)
+  }
+
   match outcome.verdict {
-    :deadlock(route) => net.replay(route) is some(counts) and net.is_deadlock(counts)
+    :deadlock(route) => net.replay(route) is some(counts)
+      and net.is_deadlock(counts)
+      and (not is_small(net, outcome.explored)
+        or recount.explore(net, outcome.explored) == :deadlock(outcome.explored, route.size))
     :overflow(overflow) => is_real(net, overflow)
     :deadlock_free(finishes) => if is_small(net, outcome.explored) {
-      is_complete(net, outcome.explored, finishes)
+      recount.explore(net, outcome.explored) == :complete(outcome.explored, finishes)
     } else {
       not wanders_into_deadlock(net, budget + outcome.explored / 16)
     }
@@ -49,29 +62,6 @@ fn is_small(net: Net, states: Size) -> Bool {
 }
 
 fn work_to_try(step: Step) -> Int { 1 + step.inputs.size + step.outputs.size }
-
-// Searches again, and tests that there are just that many states and finishes, and no deadlock.
-fn is_complete(net: Net, states: Size, finishes: Size) -> Bool {
-  var found: List<List<Count>> = [net.start()], seen = Set<List<Count>>(), at = 0
-  seen.add(net.start())
-  while at < found.size {
-    counts = copy found[at]
-    if found.size > states or net.is_deadlock(counts) { return false }
-    for step in net.steps {
-      if not step.can_fire(counts) { continue }
-      var next = copy counts
-      step.fire(edit next)
-      if not seen.has(next) {
-        seen.add(next)
-        found.push(next)
-      }
-    }
-
-    at += 1
-  }
-
-  found.size == states and found.count(counts => net.is_stuck(counts)) == finishes
-}
 
 // Fires steps at random, from the start and then again, until it has done that much work. A jam
 // never clears, so a walk that passes near one tends to end in it. But a rare one can be missed.

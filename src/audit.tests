@@ -10,8 +10,8 @@ const kegs = """
   finish beer = 1
   """
 
-fn accepts_verdict(text: Str, verdict: search.Verdict) -> Bool {
-  accepts(net_file.parse(text), Outcome { verdict, explored: 1 })
+fn accepts_verdict(text: Str, verdict: search.Verdict, explored: Size = 4) -> Bool {
+  accepts(net_file.parse(text), Outcome { verdict, explored })
 }
 
 test "a deadlock's route has to be followed to its end, and stop there" {
@@ -19,6 +19,23 @@ test "a deadlock's route has to be followed to its end, and stop there" {
   expect not accepts_verdict(kegs, :deadlock([0, 0]))
   expect not accepts_verdict(kegs, :deadlock([0, 0, 0, 0]))
   expect not accepts_verdict("{kegs}\nfinish kegs = 3", :deadlock([0, 0, 0]))
+}
+
+test "a route is replayed even if the search was too large to repeat" {
+  expect accepts_verdict(kegs, :deadlock([0, 0, 0]), 1_000_000)
+  expect not accepts_verdict(kegs, :deadlock([0, 0]), 1_000_000)
+}
+
+test "a small net's route has to be a shortest one" {
+  text = "place a = 1\nplace b\nstep detour: a -> b\nstep arrive: b ->\nstep direct: a ->"
+  expect accepts_verdict(text, :deadlock([2]), 3)
+  expect not accepts_verdict(text, :deadlock([0, 1]), 3)
+  expect not accepts_verdict(text, :deadlock([2]), each(2, 4))
+}
+
+test "the real search's outcome is always accepted" (seed: u64, is_plant: Bool) {
+  net = if is_plant { model.random_plant(seed) } else { model.random_net(seed) }
+  expect accepts(net, search.explore(net, 300))
 }
 
 test "an overflow has to happen at the step and the place that it names" {

@@ -52,6 +52,16 @@ pub spec fn Step.needs(self, place: Int) -> Int { count_in(@inputs, place) }
 
 pub spec fn Step.gain(self, place: Int) -> Int { count_in(@outputs, place) - @needs(place) }
 
+pub spec fn Step.is_enabled(self, counts: [Int]) -> Bool {
+  every place in 0..counts.size { counts[place] >= @needs(place) }
+}
+
+pub spec fn Net.is_jammed(self, counts: [Int]) -> Bool {
+  (every step in @steps { not step.is_enabled(counts) }) and every finish in @finishes {
+    any tokens in finish.counts { (counts.get(tokens.place) else 0) != tokens.count }
+  }
+}
+
 pub fn Net.start(self) -> List<Count> {
   claim runs.leads_to(self, [], result)
 
@@ -82,6 +92,8 @@ pub fn Net.replay(self, route: [Size]) -> List<Count>? {
 pub fn Net.is_stuck(self, counts: [Count]) -> Bool { not @steps.any(step => step.can_fire(counts)) }
 
 pub fn Net.is_deadlock(self, counts: [Count]) -> Bool {
+  claim if @is_valid() and counts.size == @places.size { result == @is_jammed(counts) }
+
   @is_stuck(counts)
     and not @finishes.any(
       finish => finish.counts.all(tokens => counts[tokens.place] == tokens.count)
