@@ -38,6 +38,7 @@ pub fn Explorer.explore(
   size: Size,
   edit block: Block,
 ) {
+  proved require plan.is_consistent()
   claim block.first == first and block.size == size
 
   (block.first, block.size, block.findings) = (first, size, Findings {})
@@ -61,6 +62,8 @@ fn Explorer.build(
   edit states: States,
   wants_sleep: Bool,
 ) {
+  proved require plan.is_consistent()
+
   parents = lineage[lineage.size - 1]
   var at = 0
   for parent in parents[parents.partition_point(block => block.children_end() <= first)..] {
@@ -100,6 +103,8 @@ fn Explorer.rebuild(
   count: Size,
   edit stand_in: StandIn,
 ) {
+  proved require plan.is_consistent()
+
   (low, high) = (plan.state_of(moves[0]), plan.state_of(moves[count - 1]))
   stand_in.states.reset(plan, high + 1 - low)
   @build(plan, lineage, first + low, edit stand_in.states, wants_sleep: false)

@@ -32,6 +32,19 @@ pub spec fn PackedNet.is_packing_of(self, net: Net) -> Bool {
     and every i in 0..@steps.size { @steps[i].is_packing_of(net.steps[i], @layout) }
 }
 
+// What the loops over words rely on, whichever net this is.
+pub spec fn PackedNet.is_well_formed(self) -> Bool {
+  @start.size == @layout.guards.size and every step in @steps {
+    step.has_distinct_words()
+      and step.inputs == step.changes.filter(change => change.needs != 0)
+      and every change in step.changes {
+        change.word < @start.size
+          and change.guards == @layout.guards[change.word]
+          and change.needs & change.guards == 0
+      }
+  }
+}
+
 // The words have the counts that the route leads to, and no guard bits set.
 pub spec fn PackedNet.is_state(self, state: [u64], net: Net, route: [Int]) -> Bool {
   is_clean(@layout, state) and every place, at in @layout.positions {
@@ -57,7 +70,7 @@ spec fn is_clean(layout: Layout, state: [u64]) -> Bool {
 
 pub fn PackedNet.new(net: Net) -> PackedNet {
   proved require net.is_valid()
-  claim result.is_packing_of(net)
+  claim result.is_packing_of(net) and result.is_well_formed()
   claim every i, place in net.places { result.limit(i) >= place.room }
 
   layout = lanes.lay_out(largest_counts(net))

@@ -4,7 +4,7 @@ import ./lines
 import ./lookout { Lookout }
 import ./net { Net }
 import ./order { Walk }
-import ./packed_net { PackedNet }
+import ./packed_net { PackedNet, gain_of }
 import ./runs
 import ./screen { Screen }
 import ./sleep
@@ -41,8 +41,25 @@ pub data Plan {
   gains: List<u64>?,
 } where 0 < step_bits < 32, block_size > 0
 
+// The tables say what the packed steps do.
+pub spec fn Plan.is_consistent(self) -> Bool {
+  @net.is_well_formed()
+    and @mask_words == @net.steps.size.ceil_div(64)
+    and if @gains is some(table) { has_gains(@net, table, @net.steps.size) } else { true }
+}
+
+// The table has the gains of the first `steps` steps.
+spec fn has_gains(net: PackedNet, table: [u64], steps: Int) -> Bool {
+  table.size == net.start.size * net.steps.size and every word in 0..net.start.size {
+    every index, step in net.steps {
+      table[word * net.steps.size + index] == if index < steps { step.gain(word) } else { 0 }
+    }
+  }
+}
+
 pub fn Plan.new(net: Net, tuning: Tuning) -> Plan {
   proved require net.is_valid()
+  claim result.net.is_packing_of(net) and result.is_consistent()
   claim if result.never_overflows { always_fits(net, result.net) }
 
   packed = PackedNet.new(net)
@@ -92,9 +109,23 @@ fn mask_of(flags: [Bool]) -> List<u64> {
 }
 
 fn gains(net: PackedNet) -> List<u64> {
+  claim has_gains(net, result, net.steps.size)
+
   var table = List.filled(net.width() * net.steps.size, u64(0))
   for index, step in net.steps {
-    for change in step.changes { table[change.word * net.steps.size + index] = change.gain() }
+    invariant has_gains(net, table, index)
+
+    spec before = table
+    for done, change in step.changes {
+      invariant every word in 0..net.start.size {
+        every other in 0..net.steps.size {
+          at = word * net.steps.size + other
+          table[at] == if other == index { gain_of(step.changes[..done], word) } else { before[at] }
+        }
+      }
+
+      table[change.word * net.steps.size + index] = change.gain()
+    }
   }
 
   table

@@ -7,7 +7,7 @@
 // order. Those steps are *asleep*, and aren't tried. src/sleep.stet says which they are.
 import masks
 import ./lanes
-import ./packed_net { Change }
+import ./packed_net { Change, gain_of }
 import ./plan { Move, Plan }
 import ./scratch
 
@@ -27,8 +27,38 @@ pub type States {
   // have a bit for each step that's asleep instead.
   enabled: List<u64> = [],
 }
+  claim @size.round_up(span) <= @stride
 
 pub fn States.new() -> States { States {} }
+
+pub spec fn States.word(self, column: Int, index: Int) -> u64 {
+  @words.get(column * @stride + index) else 0
+}
+
+pub spec fn States.state(self, plan: Plan, index: Int) -> [u64] {
+  range_list(0, plan.net.start.size).map(column => @word(column, index))
+}
+
+// In that column, the states from index `at` on are the parents' plus their steps' gains.
+pub spec fn States.has_children(
+  self,
+  plan: Plan,
+  column: Int,
+  at: Int,
+  parents: States,
+  moves: [Move],
+) -> Bool {
+  every i, move in moves {
+    plan.net.steps.get(plan.step_of(move)) is some(step)
+      and @word(column, at + i) == parents.word(column, plan.state_of(move)) +% step.gain(column)
+  }
+}
+
+pub spec fn States.starts_like(self, other: States, plan: Plan, count: Int) -> Bool {
+  every column in 0..plan.net.start.size {
+    every index in 0..count { @word(column, index) == other.word(column, index) }
+  }
+}
 
 // Makes room for new states, which the caller then has to fill in.
 pub fn States.reset(edit self, plan: Plan, size: Size) {
@@ -47,6 +77,10 @@ pub fn States.put_start(edit self, plan: Plan) {
 
 // Fills in the states from index `at` on, by making moves in the parent states.
 pub simd fn States.fire(edit self, plan: Plan, at: Size, parents: States, moves: [Move]) {
+  proved require plan.is_consistent() and at + moves.size <= @size
+  claim every column in 0..plan.net.start.size { @has_children(plan, column, at, parents, moves) }
+  claim @starts_like(old self, plan, at)
+
   (width, steps) = (plan.net.width(), plan.net.steps.size)
   some(gains) = plan.gains else return @fire_sparsely(plan, at, parents, moves)
 
@@ -65,6 +99,10 @@ pub simd fn States.fire(edit self, plan: Plan, at: Size, parents: States, moves:
   }
 
   for column in 0..width - 1 by 2 {
+    invariant every done in 0..column { @has_children(plan, done, at, parents, moves) }
+    invariant width % 2 == 0 or @has_children(plan, width - 1, at, parents, moves)
+    invariant @starts_like(old self, plan, at)
+
     middle = (column + 1) * @stride
     add_two_gains(
       plan,
@@ -82,17 +120,67 @@ pub simd fn States.fire(edit self, plan: Plan, at: Size, parents: States, moves:
 
 // This is for a net that's too large to have a table of gains.
 fn States.fire_sparsely(edit self, plan: Plan, at: Size, parents: States, moves: [Move]) {
+  proved require plan.is_consistent() and at + moves.size <= @size
+  claim every column in 0..plan.net.start.size { @has_children(plan, column, at, parents, moves) }
+  claim @starts_like(old self, plan, at)
+
   add_gains(plan, moves, parents.keys, plan.keys.gains, edit @keys[at..])
   for column in 0..plan.net.width() {
+    invariant @starts_like(old self, plan, at)
+    invariant every done in 0..column {
+      every i, move in moves {
+        @word(done, at + i) == parents.word(done, plan.state_of(move))
+      }
+    }
+
     before = parents.words.chunk(column, parents.stride)
     edit after = @words[column * @stride + at..][..moves.size]
     for i, move in moves { after[i] = before[plan.state_of(move)] }
   }
 
   for i, move in moves {
-    for change in plan.net.steps[plan.step_of(move)].changes {
-      @words[change.word * @stride + at + i] +%= change.gain()
+    invariant @starts_like(old self, plan, at)
+    invariant every column in 0..plan.net.start.size {
+      @has_children(plan, column, at, parents, moves[..i]) and every j in i..moves.size {
+        @word(column, at + j) == parents.word(column, plan.state_of(moves[j]))
+      }
     }
+
+    @add_step(plan, at + i, plan.step_of(move))
+  }
+}
+
+inline fn States.add_step(edit self, plan: Plan, index: Size, step: Size) {
+  proved require plan.is_consistent() and index < @size
+  claim step < plan.net.steps.size and every column in 0..plan.net.start.size {
+    every other in 0..@size {
+      @word(column, other)
+        == (old self).word(column, other)
+          +% if other == index { plan.net.steps[step].gain(column) } else { 0 }
+    }
+  }
+
+  changes = plan.net.steps[step].changes
+  for done, change in changes {
+    invariant every column in 0..plan.net.start.size {
+      every other in 0..@size {
+        @word(column, other)
+          == (old self).word(column, other)
+            +% if other == index { gain_of(changes[..done], column) } else { 0 }
+      }
+    }
+
+    @words[change.word * @stride + index] +%= change.gain()
+  }
+}
+
+// Each item is that of the move's state, plus the gain of its step.
+spec fn has_sums(plan: Plan, moves: [Move], before: [u64], gains: [u64], after: [u64]) -> Bool {
+  every i, move in moves {
+    i < after.size
+      and plan.state_of(move) < before.size
+      and plan.step_of(move) < gains.size
+      and after[i] == before[plan.state_of(move)] +% gains[plan.step_of(move)]
   }
 }
 
@@ -115,6 +203,10 @@ inline fn add_two_gains(
   edit second: [u64],
 ) {
   require first.size >= moves.size, second.size >= moves.size
+  claim has_sums(plan, moves, before.0, gains.0, first)
+  claim has_sums(plan, moves, before.1, gains.1, second)
+  claim first[moves.size..] == (old first)[moves.size..]
+  claim second[moves.size..] == (old second)[moves.size..]
 
   // Both columns have room for every state. Cut to one size, they share a guard.
   size = min(before.0.size, before.1.size)

@@ -37,7 +37,7 @@ spec fn is_untouched(place: Int, inputs: [Tokens], outputs: [Tokens]) -> Bool {
   net.count_in(inputs, place) == 0 and net.count_in(outputs, place) == 0
 }
 
-spec fn gain_of(changes: [Change], word: Int) -> u64 {
+pub spec fn gain_of(changes: [Change], word: Int) -> u64 {
   claim if (every change in changes { change.word != word }) { result == 0 }
   claim result == 0 or any change in changes { change.word == word and result == change.gain() }
 
