@@ -61,6 +61,8 @@ pub spec fn PackedNet.fits(self, net: Net, route: [Int]) -> Bool {
   every place, at in @layout.positions { runs.count_after(net, route, place) <= at.lane.capacity() }
 }
 
+pub spec fn PackedNet.guards(self, word: Int) -> u64 { @layout.guards.get(word) else 0 }
+
 // No guard bit is set.
 pub spec fn PackedNet.is_clear(self, state: [u64]) -> Bool { is_clean(@layout, state) }
 
@@ -213,6 +215,15 @@ pub spec fn PackedStep.is_covered(self, state: [u64]) -> Bool {
   every change in @inputs {
     change.word < state.size and lanes.covers(state[change.word], change.needs, change.guards)
   }
+}
+
+pub spec fn PackedNet.allows(self, state: [u64], step: Int) -> Bool {
+  0 <= step < @steps.size and @steps[step].is_covered(state)
+}
+
+// It's that word of the mask of the steps that can fire in the state.
+pub spec fn PackedNet.is_mask(self, mask: u64, state: [u64], column: Int) -> Bool {
+  every k in 0..64 { has_bit(mask, k) == @allows(state, 64 * column + k) }
 }
 
 pub inline fn PackedStep.can_fire(self, state: [u64]) -> Bool {
@@ -389,8 +400,8 @@ pub spec fn is_within(state: [u64], union: [u64]) -> Bool {
   state.size == union.size and every i, word in state { word | union[i] == union[i] }
 }
 
-pub proof fn union_covers_steps(packed: PackedNet, net: Net, state: [u64], union: [u64]) {
-  require packed.is_packing_of(net), is_within(state, union), packed.is_clear(union)
+pub proof fn union_covers_steps(packed: PackedNet, state: [u64], union: [u64]) {
+  require packed.is_well_formed(), is_within(state, union), packed.is_clear(union)
   claim packed.is_clear(state)
   claim every step in packed.steps {
     every change in step.inputs {

@@ -44,6 +44,7 @@ pub data Plan {
 // The tables say what the packed steps do.
 pub spec fn Plan.is_consistent(self) -> Bool {
   @net.is_well_formed()
+    and @screen.is_of(@net)
     and @mask_words == @net.steps.size.ceil_div(64)
     and if @gains is some(table) { has_gains(@net, table, @net.steps.size) } else { true }
 }
