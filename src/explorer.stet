@@ -2,10 +2,12 @@
 //
 // A *lineage* is the levels that lead up to a new one, oldest first. The oldest has its states, and
 // any others have only their moves, by which their states can be built again a few at a time.
+import ./bits
 import ./block { Block, Findings, Found }
 import ./move_list { MoveLister }
+import ./packed_net
 import ./plan { Move, Plan }
-import ./states { States, span }
+import ./states { States, jam_has_empty_mask, span }
 
 // This is all scratch space, which is kept so that it needn't be allocated for each block.
 pub type Explorer {
@@ -21,11 +23,27 @@ pub type Explorer {
 // Some of a block's states that have been built again, and its moves with their indexes to match.
 type StandIn { states: States = States.new(), moves: List<Move> = [] }
 
+pub spec fn Explorer.suits(self, plan: Plan) -> Bool {
+  plan.is_consistent()
+    and @state.size == plan.net.start.size
+    and @candidates.size == plan.mask_words
+    and @awake.size == span * plan.mask_words
+}
+
 pub fn Explorer.new(plan: Plan) -> Explorer {
+  claim if plan.is_consistent() { result.suits(plan) }
+
   Explorer {
     state: copy plan.net.start,
     candidates: List.filled(plan.mask_words, 0),
     awake: List.filled(span * plan.mask_words, 0),
+  }
+}
+
+// None of the first `count` states has a guard bit set, or is a deadlock.
+spec fn are_safe(plan: Plan, states: States, count: Int) -> Bool {
+  every index in 0..count {
+    states.is_tested(plan, index) and not plan.net.is_jammed(states.state(plan, index))
   }
 }
 
@@ -38,8 +56,10 @@ pub fn Explorer.explore(
   size: Size,
   edit block: Block,
 ) {
-  proved require plan.is_consistent()
+  proved require @suits(plan)
   claim block.first == first and block.size == size
+  claim @suits(plan)
+  claim if block.findings.is_clear() { are_safe(plan, block.states, size) }
 
   (block.first, block.size, block.findings) = (first, size, Findings {})
   block.moves.clear()
@@ -62,7 +82,8 @@ fn Explorer.build(
   edit states: States,
   wants_sleep: Bool,
 ) {
-  proved require plan.is_consistent()
+  proved require @suits(plan)
+  claim @suits(plan)
 
   parents = lineage[lineage.size - 1]
   var at = 0
@@ -103,7 +124,8 @@ fn Explorer.rebuild(
   count: Size,
   edit stand_in: StandIn,
 ) {
-  proved require plan.is_consistent()
+  proved require @suits(plan)
+  claim @suits(plan)
 
   (low, high) = (plan.state_of(moves[0]), plan.state_of(moves[count - 1]))
   stand_in.states.reset(plan, high + 1 - low)
@@ -116,11 +138,22 @@ fn Explorer.rebuild(
 }
 
 simd fn Explorer.find_all_enabled(edit self, plan: Plan, edit states: States) {
+  proved require @suits(plan)
+  claim @suits(plan)
+
   for from in 0..states.size by span { @find_enabled(plan, from, edit states) }
 }
 
 // Tests the span that starts at `from`. It leaves the union of those states in `state`.
 inline fn Explorer.find_enabled(edit self, plan: Plan, from: Size, edit states: States) {
+  proved require @suits(plan) and from % span == 0 and from < states.size
+  claim states.has_tested(old states, plan, from, @candidates, plan.mask_words, @awake)
+  claim every index in from..min(from + span, states.size) {
+    if plan.net.is_clear(@state) { states.is_tested(plan, index) }
+  } by {
+    packed_net.union_covers_steps(plan.net, states.state(plan, index), @state)
+  }
+
   to = min(from + span, states.size)
   states.unite(from, to, edit @state)
   plan.screen.find_enabled(@state, edit @candidates)
@@ -129,7 +162,15 @@ inline fn Explorer.find_enabled(edit self, plan: Plan, from: Size, edit states: 
 
 // Lists the steps that can fire and are awake, in each state up to the first deadlock.
 simd fn Explorer.list_moves(edit self, plan: Plan, edit block: Block) {
+  proved require @suits(plan)
+  claim @suits(plan)
+  claim if block.findings.is_clear() { are_safe(plan, block.states, block.states.size) }
+
   for from in 0..block.states.size by span {
+    invariant if block.findings.is_clear() {
+      are_safe(plan, block.states, min(from, block.states.size))
+    }
+
     to = min(from + span, block.states.size)
     @find_enabled(plan, from, edit block.states)
     if plan.net.has_overflowed(@state) { block.findings.has_overflowed = true }
@@ -148,6 +189,10 @@ simd fn Explorer.list_moves(edit self, plan: Plan, edit block: Block) {
   }
 }
 
+spec fn goes_on_or_finishes(plan: Plan, states: States, index: Int) -> Bool {
+  not states.has_empty_mask(plan, index) or plan.net.matches_finish(states.state(plan, index))
+}
+
 // Counts the finishes up to the first deadlock. Returns that one's index, and leaves it in `state`.
 inline fn Explorer.find_deadlock(
   edit self,
@@ -156,9 +201,29 @@ inline fn Explorer.find_deadlock(
   to: Size,
   edit block: Block,
 ) -> Size? {
+  proved require @suits(plan) and to <= block.states.size
+  claim if result is none {
+    every index in from..to {
+      if block.states.is_tested(plan, index) {
+        not plan.net.is_jammed(block.states.state(plan, index))
+      }
+    }
+  } by {
+    if plan.net.is_jammed(block.states.state(plan, index)) {
+      jam_has_empty_mask(block.states, plan, index)
+    }
+  }
+
   for at in from..to by 64 {
+    invariant every index in from..min(at, to) { goes_on_or_finishes(plan, block.states, index) }
+
     var stuck = block.states.stuck(plan, at)
     while stuck != 0 {
+      invariant every index in at..min(at + 64, to) {
+        has_bit(stuck, index - at) or goes_on_or_finishes(plan, block.states, index)
+      }
+
+      proof bits.takes_lowest(stuck)
       index = at + stuck.trailing_zeros()
       block.states.read(index, edit @state)
       if not plan.net.is_finish(@state) { return index }

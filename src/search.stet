@@ -54,6 +54,7 @@ type Search {
   ledger: ProofOnly<Ledger> = proof_only(Ledger { found: 1, explored_in_full: 0 }),
 }
   claim @plan.is_consistent()
+  claim every explorer in @explorers { explorer.suits(@plan) }
 
 // These are added up from the blocks themselves, whatever the search has counted. `found` is the
 // start, and a state for each move that the sifting kept.

@@ -6,6 +6,7 @@
 // Most steps that can fire lead to a state that was found earlier, by the same steps in another
 // order. Those steps are *asleep*, and aren't tried. src/sleep.stet says which they are.
 import masks
+import ./bits
 import ./lanes
 import ./packed_net { Change, gain_of }
 import ./plan { Move, Plan }
@@ -36,7 +37,34 @@ pub spec fn States.word(self, column: Int, index: Int) -> u64 {
 }
 
 pub spec fn States.state(self, plan: Plan, index: Int) -> [u64] {
+  claim result.size == plan.net.start.size
+  claim every column, word in result { word == @word(column, index) }
+
   range_list(0, plan.net.start.size).map(column => @word(column, index))
+}
+
+pub spec fn States.mask(self, column: Int, index: Int) -> u64 {
+  @enabled.get(column * @stride + index) else 0
+}
+
+// The state has no guard bit set, and its mask has just the steps that can fire in it.
+pub spec fn States.is_tested(self, plan: Plan, index: Int) -> Bool {
+  plan.net.is_clear(@state(plan, index)) and every column in 0..plan.mask_words {
+    plan.net.is_mask(@mask(column, index), @state(plan, index), column)
+  }
+}
+
+pub spec fn States.has_empty_mask(self, plan: Plan, index: Int) -> Bool {
+  every column in 0..plan.mask_words { @mask(column, index) == 0 }
+}
+
+pub proof fn jam_has_empty_mask(states: States, plan: Plan, index: Int) {
+  require states.is_tested(plan, index), plan.net.is_jammed(states.state(plan, index))
+  claim states.has_empty_mask(plan, index)
+
+  prove every column in 0..plan.mask_words { states.mask(column, index) == 0 } by {
+    bits.of_zero(states.mask(column, index))
+  }
 }
 
 // In that column, the states from index `at` on are the parents' plus their steps' gains.
@@ -260,10 +288,51 @@ pub simd fn States.put_to_sleep(
 
 // Writes the union of some states, each of whose lanes holds at least as much as in any of them.
 pub inline fn States.unite(self, from: Size, to: Size, edit union: [u64]) {
-  for column, edit bits in union {
+  proved require to <= @size
+  claim every index in from..to {
+    every column, word in union { @word(column, index) | word == word }
+  }
+
+  for column, edit merged in union {
+    invariant every index in from..to {
+      every done in 0..column { @word(done, index) | union[done] == union[done] }
+    }
+
     var so_far: u64 = 0
-    for word in @words.chunk(column, @stride)[from..to] { so_far |= word }
-    bits = so_far
+    for i, word in @words.chunk(column, @stride)[from..to] {
+      invariant every index in from..from + i { @word(column, index) | so_far == so_far }
+
+      so_far |= word
+    }
+
+    merged = so_far
+  }
+}
+
+// The first `columns` columns have been tested in the span, and no other mask has changed.
+pub spec fn States.has_tested(
+  self,
+  before: States,
+  plan: Plan,
+  from: Int,
+  candidates: [u64],
+  columns: Int,
+  awake: [u64],
+) -> Bool {
+  every column, might in candidates {
+    every index in 0..@size {
+      (mask, asleep) = (@mask(column, index), before.mask(column, index))
+      if column < columns and from <= index < from + span {
+        (every k in 0..64 {
+          has_bit(mask, k)
+            == (has_bit(might, k) and plan.net.allows(before.state(plan, index), 64 * column + k))
+        })
+          and awake.get(column * span + index - from)
+            == mask & ~(asleep & (plan.may_sleep.get(column) else 0))
+      } else {
+        mask == asleep
+      }
+    }
   }
 }
 
@@ -276,7 +345,12 @@ pub inline fn States.find_enabled(
   candidates: [u64],
   edit awake: [u64],
 ) {
+  proved require plan.is_consistent() and from % span == 0 and from < @size
+  claim @has_tested(old self, plan, from, candidates, candidates.size, awake)
+
   for column, mask in candidates {
+    invariant @has_tested(old self, plan, from, candidates, column, awake)
+
     // In a very large net, this is so for most columns.
     if mask == 0 {
       count = min(span, @size - from)
@@ -285,31 +359,96 @@ pub inline fn States.find_enabled(
       continue
     }
 
-    var enabled = [[u64(0); row]; span / row], rest = mask
-    while rest != 0 {
-      inputs = plan.net.steps[64 * column + rest.trailing_zeros()].inputs[..]
-      bit = rest & (0 -% rest)
-      rest ^= bit
+    var enabled = [[u64(0); row]; span / row]
+    @test_column(plan, from, column, mask, edit enabled)
+    wake(
+      enabled,
+      plan.may_sleep[column],
+      edit @enabled[column * @stride + from..][..span],
+      edit awake[column * span..][..span],
+    )
+  }
+}
 
-      // Most steps get a copy of the loop that has their number of words built in.
-      match inputs.size {
-        1 => @mark_covered(from, inputs, 1, bit, edit enabled)
-        2 => @mark_covered(from, inputs, 2, bit, edit enabled)
-        3 => @mark_covered(from, inputs, 3, bit, edit enabled)
-        else => @mark_covered(from, inputs, inputs.size, bit, edit enabled)
+// A word for each state of a span.
+type Rows = [[u64; row]; span / row]
+
+// Sets the bits of the candidates that can fire in each state of the span.
+inline fn States.test_column(
+  self,
+  plan: Plan,
+  from: Size,
+  column: Size,
+  candidates: u64,
+  edit enabled: Rows,
+) {
+  proved require plan.is_consistent() and every i in 0..span { enabled[i / row][i % row] == 0 }
+  claim every i in 0..span {
+    every k in 0..64 {
+      has_bit(enabled[i / row][i % row], k)
+        == (has_bit(candidates, k) and plan.net.allows(@state(plan, from + i), 64 * column + k))
+    }
+  }
+
+  var rest = candidates
+  while rest != 0 {
+    invariant every k in 0..64 { not has_bit(rest, k) or has_bit(candidates, k) }
+    invariant every i in 0..span {
+      every k in 0..64 {
+        has_bit(enabled[i / row][i % row], k)
+          == (has_bit(candidates, k)
+            and not has_bit(rest, k)
+            and plan.net.allows(@state(plan, from + i), 64 * column + k))
       }
     }
 
-    may_sleep = plan.may_sleep[column]
-    edit stored = @enabled[column * @stride + from..][..span]
-    edit out = awake[column * span..][..span]
-    for r in 0..span / row {
-      for k in 0..row {
-        out[r * row + k] = enabled[r][k] & ~(stored[r * row + k] & may_sleep)
-      }
+    proof bits.takes_lowest(rest)
+    spec lowest = rest.trailing_zeros()
+    spec before = enabled
+    inputs = plan.net.steps[64 * column + rest.trailing_zeros()].inputs[..]
+    bit = rest & (0 -% rest)
+    rest ^= bit
 
-      for k in 0..row { stored[r * row + k] = enabled[r][k] }
+    // Most steps get a copy of the loop that has their number of words built in.
+    match inputs.size {
+      1 => @mark_covered(from, inputs, 1, bit, edit enabled)
+      2 => @mark_covered(from, inputs, 2, bit, edit enabled)
+      3 => @mark_covered(from, inputs, 3, bit, edit enabled)
+      else => @mark_covered(from, inputs, inputs.size, bit, edit enabled)
     }
+
+    prove every i in 0..span {
+      every k in 0..64 {
+        has_bit(enabled[i / row][i % row], k)
+          == (has_bit(before[i / row][i % row], k)
+            or (k == lowest and plan.net.allows(@state(plan, from + i), 64 * column + k)))
+      }
+    } by {
+      bits.sets_one(before[i / row][i % row], lowest)
+    }
+  }
+}
+
+// Stores the masks of the steps that can fire, in place of those of the steps that are asleep.
+inline fn wake(enabled: Rows, may_sleep: u64, edit stored: [u64], edit awake: [u64]) {
+  proved require stored.size == span and awake.size == span
+  claim every i in 0..span {
+    stored[i] == enabled[i / row][i % row]
+      and awake[i] == stored[i] & ~((old stored)[i] & may_sleep)
+  }
+
+  for r in 0..span / row {
+    for k in 0..row {
+      awake[r * row + k] = enabled[r][k] & ~(stored[r * row + k] & may_sleep)
+    }
+
+    for k in 0..row { stored[r * row + k] = enabled[r][k] }
+  }
+}
+
+spec fn States.covers(self, index: Int, inputs: [Change]) -> Bool {
+  every input in inputs {
+    lanes.covers(@word(input.word, index), input.needs, input.guards)
   }
 }
 
@@ -320,11 +459,29 @@ inline fn States.mark_covered(
   inputs: [Change],
   count: Size,
   bit: u64,
-  edit enabled: [[u64; row]; span / row],
+  edit enabled: Rows,
 ) {
+  proved require count == inputs.size
+  claim every r in 0..span / row {
+    every k in 0..row {
+      enabled[r][k]
+        == (old enabled)[r][k] | if @covers(from + r * row + k, inputs) { bit } else { 0 }
+    }
+  }
+
   for r in 0..span / row {
+    invariant every other in 0..span / row {
+      every k in 0..row {
+        enabled[other][k]
+          == (old enabled)[other][k]
+            | if other < r and @covers(from + other * row + k, inputs) { bit } else { 0 }
+      }
+    }
+
     var short = [u64(0); row]
     for i in 0..count {
+      invariant every k in 0..row { (short[k] == 0) == @covers(from + r * row + k, inputs[..i]) }
+
       input = inputs[i]
       words = @words[input.word * @stride + from..][..span]
       for k in 0..row {
@@ -340,31 +497,60 @@ inline fn States.mark_covered(
 
 // Returns a bit for each of the 64 states from `at` on, which is set if no step can fire in it.
 pub inline fn States.stuck(self, plan: Plan, at: Size) -> u64 {
+  claim every k in 0..64 {
+    has_bit(result, k) == (at + k < @size and @has_empty_mask(plan, at + k))
+  }
+
   var unions = [u64(0); 64]
   for column in 0..plan.mask_words {
+    invariant every k in 0..64 {
+      (unions[k] == 0) == every done in 0..column { @mask(done, at + k) == 0 }
+    }
+
     enabled = @enabled[column * @stride + at..][..64]
     for k in 0..64 { unions[k] |= enabled[k] }
   }
 
-  masks.bitmask_x64(k => unions[k] == 0) & (u64.max_value() >> max(at + 64 - @size, 0))
+  stuck = masks.bitmask_x64(k => unions[k] == 0)
+  proof bits.drops_highest(stuck, max(at + 64 - @size, 0))
+  stuck & (u64.max_value() >> max(at + 64 - @size, 0))
+}
+
+// Each bit of a state's union is in one of the first `columns` words of its mask.
+pub spec fn States.has_folded(self, folded: [u64], columns: Int) -> Bool {
+  every index, union in folded {
+    every k in 0..64 {
+      not has_bit(union, k) or any column in 0..columns { has_bit(@mask(column, index), k) }
+    }
+  }
 }
 
 // Writes the union of the words of each state's mask of steps that can fire.
 pub inline fn States.fold_enabled(self, plan: Plan, edit folded: List<u64>) {
+  claim @has_folded(folded, max(plan.mask_words, 1))
+
   folded.clear()
   folded.extend(@enabled[..@size])
   for column in 1..plan.mask_words {
+    invariant @has_folded(folded, column)
+
     enabled = @enabled[column * @stride..][..folded.size]
     for i, edit union in folded { union |= enabled[i] }
   }
 }
 
 pub inline fn States.read(self, index: Size, edit state: [u64]) {
+  claim every column, word in state { word == @word(column, index) }
+
   for column, edit word in state { word = @words[column * @stride + index] }
 }
 
 // Reads the state that a move leads to. It has a guard bit set if the move overflows.
 pub inline fn States.read_child(self, plan: Plan, move: Move, edit state: [u64]) {
+  claim if plan.is_consistent() and state.size == plan.net.start.size {
+    plan.net.steps[plan.step_of(move)].leads(@state(plan, plan.state_of(move)), state)
+  }
+
   @read(plan.state_of(move), edit state)
   _ = plan.net.steps[plan.step_of(move)].fire(edit state)
 }
