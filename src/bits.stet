@@ -43,3 +43,8 @@ pub proof fn drops_highest(mask: u64, count: Int) {
     }
   } by bits
 }
+
+pub proof fn counts_lowest(mask: u64) {
+  claim mask.count_ones()
+    == if mask == 0 { 0 } else { (mask & (mask -% 1)).count_ones() + 1 } by bits
+}

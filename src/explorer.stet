@@ -57,6 +57,7 @@ pub fn Explorer.explore(
   edit block: Block,
 ) {
   proved require @suits(plan)
+  proved require plan.can_number(size)
   claim block.first == first and block.size == size
   claim @suits(plan)
   claim if block.findings.is_clear() { are_safe(plan, block.states, size) }
@@ -163,6 +164,7 @@ inline fn Explorer.find_enabled(edit self, plan: Plan, from: Size, edit states: 
 // Lists the steps that can fire and are awake, in each state up to the first deadlock.
 simd fn Explorer.list_moves(edit self, plan: Plan, edit block: Block) {
   proved require @suits(plan)
+  proved require plan.can_number(block.states.size)
   claim @suits(plan)
   claim if block.findings.is_clear() { are_safe(plan, block.states, block.states.size) }
 
@@ -201,7 +203,8 @@ inline fn Explorer.find_deadlock(
   to: Size,
   edit block: Block,
 ) -> Size? {
-  proved require @suits(plan) and to <= block.states.size
+  proved require @suits(plan) and to == min(from + span, block.states.size)
+  claim if result is some(index) { from <= index < to }
   claim if result is none {
     every index in from..to {
       if block.states.is_tested(plan, index) {
@@ -217,8 +220,11 @@ inline fn Explorer.find_deadlock(
   for at in from..to by 64 {
     invariant every index in from..min(at, to) { goes_on_or_finishes(plan, block.states, index) }
 
+    prove at == from or at == from + 64
+    prove to == min(from + span, block.states.size)
     var stuck = block.states.stuck(plan, at)
     while stuck != 0 {
+      invariant every k in 0..64 { not has_bit(stuck, k) or at + k < to }
       invariant every index in at..min(at + 64, to) {
         has_bit(stuck, index - at) or goes_on_or_finishes(plan, block.states, index)
       }

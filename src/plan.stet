@@ -45,6 +45,8 @@ pub data Plan {
 pub spec fn Plan.is_consistent(self) -> Bool {
   @net.is_well_formed()
     and @screen.is_of(@net)
+    and @net.steps.size < 1 << @step_bits
+    and @can_number(@block_size)
     and @mask_words == @net.steps.size.ceil_div(64)
     and if @gains is some(table) { has_gains(@net, table, @net.steps.size) } else { true }
 }
@@ -143,9 +145,41 @@ pub fn Plan.wave_size(self) -> Size { @tuning.wave_blocks * @block_size }
 
 // Returns a size that cuts a wave of `count` states into equal blocks.
 pub fn Plan.block_size_for(self, count: Size) -> Size {
-  claim result > 0
+  claim 0 < result <= @block_size
 
   min(max(max(count.ceil_div(@tuning.wave_blocks), @tuning.min_block_size), 1), @block_size)
+}
+
+pub spec fn Plan.code(self, state: Int, step: Int) -> Int { state * (1 << @step_bits) + step }
+
+// The moves of that many states all fit in a Move.
+pub spec fn Plan.can_number(self, states: Int) -> Bool { @code(states, 0) <= 1 << 32 }
+
+pub proof fn move_has_code(plan: Plan, move: Move) {
+  claim move == plan.code(plan.state_of(move), plan.step_of(move))
+  claim plan.step_of(move) < 1 << plan.step_bits
+}
+
+pub proof fn code_reads_back(plan: Plan, move: Move, state: Int, step: Int) {
+  require move == plan.code(state, step), 0 <= step < 1 << plan.step_bits
+  claim plan.state_of(move) == state and plan.step_of(move) == step
+
+  move_has_code(plan, move)
+}
+
+pub spec fn Plan.has_move(self, moves: [Move], state: Int, step: Int) -> Bool {
+  any move in moves { @state_of(move) == state and @step_of(move) == step }
+}
+
+// Moves go by their states, and then by their steps.
+pub spec fn Plan.is_before(self, a: Move, b: Move) -> Bool {
+  @state_of(a) < @state_of(b) or (@state_of(a) == @state_of(b) and @step_of(a) < @step_of(b))
+}
+
+pub spec fn Plan.are_in_order(self, moves: [Move]) -> Bool {
+  every j in 0..moves.size {
+    every i in 0..j { @is_before(moves[i], moves[j]) }
+  }
 }
 
 pub inline fn Plan.move(self, state: Size, step: Size) -> Move { u32((state << @step_bits) | step) }
