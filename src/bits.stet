@@ -11,6 +11,10 @@ pub proof fn of_union(a: u64, b: u64) {
   claim every k in 0..64 { has_bit(a | b, k) == (has_bit(a, k) or has_bit(b, k)) } by bits
 }
 
+pub proof fn of_intersection(a: u64, b: u64) {
+  claim every k in 0..64 { has_bit(a & b, k) == (has_bit(a, k) and has_bit(b, k)) } by bits
+}
+
 pub proof fn of_difference(a: u64, b: u64) {
   claim every k in 0..64 { has_bit(a & ~b, k) == (has_bit(a, k) and not has_bit(b, k)) } by bits
 }

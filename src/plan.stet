@@ -1,5 +1,6 @@
 // The tables that a search works from. They're made once for a net, and only read after that.
-import ./keys { Keys }
+import ./bits
+import ./keys { Keys, tell_states_apart }
 import ./lines
 import ./lookout { Lookout }
 import ./net { Net }
@@ -24,6 +25,7 @@ pub data Tuning {
 pub type Move = u32
 
 pub data Plan {
+  source: ProofOnly<Net>,
   net: PackedNet,
   tuning: Tuning,
   tally: Tally?,
@@ -47,8 +49,24 @@ pub spec fn Plan.is_consistent(self) -> Bool {
     and @screen.is_of(@net)
     and @net.steps.size < 1 << @step_bits
     and @can_number(@block_size)
+    and (every k in 0..64 { not has_bit(@holes.get(64 * @mask_words + k) else 0, k) })
     and @mask_words == @net.steps.size.ceil_div(64)
     and if @gains is some(table) { has_gains(@net, table, @net.steps.size) } else { true }
+}
+
+// All that the search takes for granted about the net is true.
+pub spec fn Plan.is_sound(self) -> Bool {
+  @is_consistent()
+    and @net.is_packing_of(@source)
+    and @lookout.is_of(@source)
+    and (if @tally is some(known) { known.is_of(@source) } else { not @keys.are_exact })
+    and (not @keys.are_exact or tell_states_apart(@source, @net, @keys.gains))
+    and (not @never_overflows or always_fits(@source, @net))
+    and every column, mask in @may_sleep {
+      every k in 0..64 {
+        not has_bit(mask, k) or sleep.can_sleep(@source, 64 * column + k)
+      }
+    }
 }
 
 // The table has the gains of the first `steps` steps.
@@ -62,7 +80,7 @@ spec fn has_gains(net: PackedNet, table: [u64], steps: Int) -> Bool {
 
 pub fn Plan.new(net: Net, tuning: Tuning) -> Plan {
   proved require net.is_valid()
-  claim result.net.is_packing_of(net) and result.is_consistent()
+  claim result.source == net and result.is_sound()
   claim if result.never_overflows { always_fits(net, result.net) }
 
   packed = PackedNet.new(net)
@@ -71,6 +89,7 @@ pub fn Plan.new(net: Net, tuning: Tuning) -> Plan {
   mask_words = net.steps.size.ceil_div(64)
   block_size = max(tuning.block_words / (packed.width() + mask_words + 1), tuning.min_block_size)
   Plan {
+    source: proof_only(net),
     net: packed,
     tuning,
     tally,
@@ -105,9 +124,24 @@ fn never_overflows(net: Net, packed: PackedNet, tally: Tally) -> Bool {
   true
 }
 
+// The mask has no bit whose flag isn't set.
+spec fn has_only(mask: [u64], flags: [Bool]) -> Bool {
+  every column, word in mask {
+    every k in 0..64 { not has_bit(word, k) or flags.get(64 * column + k) == true }
+  }
+}
+
 fn mask_of(flags: [Bool]) -> List<u64> {
+  claim has_only(result, flags)
+
   var mask = List.filled(flags.size.ceil_div(64), u64(0))
-  for i, flag in flags { mask[i / 64] |= u64(Int(flag)) << (i % 64) }
+  for i, flag in flags {
+    invariant has_only(mask, flags)
+
+    proof bits.sets_one(mask[i / 64], i % 64)
+    if flag { mask[i / 64] |= u64(1) << (i % 64) }
+  }
+
   mask
 }
 

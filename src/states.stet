@@ -251,6 +251,27 @@ inline fn add_two_gains(
   }
 }
 
+// Each step in that word of a mask could fire in the parent, and none of the moves makes it there.
+pub spec fn States.passes_over(
+  self,
+  plan: Plan,
+  parent: Int,
+  moves: [Move],
+  column: Int,
+  asleep: u64,
+) -> Bool {
+  every k in 0..64 {
+    not has_bit(asleep, k)
+      or (has_bit(@mask(column, parent), k) and not plan.has_move(moves, parent, 64 * column + k))
+  }
+}
+
+pub spec fn States.has_first_masks_of(self, other: States, plan: Plan, count: Int) -> Bool {
+  every column in 0..plan.mask_words {
+    every index in 0..count { @mask(column, index) == other.mask(column, index) }
+  }
+}
+
 // Notes which steps are asleep in the states that the first `count` moves lead to. `moves` has to
 // go on to the last of their parents' other moves.
 //
@@ -264,22 +285,50 @@ pub simd fn States.put_to_sleep(
   moves: [Move],
   count: Size,
 ) {
+  proved require plan.is_consistent() and at + count <= @size
+  claim @has_first_masks_of(old self, plan, at)
+  claim if plan.are_in_order(moves) {
+    every column in 0..plan.mask_words {
+      every i, move in moves[..count] {
+        parents.passes_over(plan, plan.state_of(move), moves[i..], column, @mask(column, at + i))
+      }
+    }
+  }
+
+  spec is_ordered = plan.are_in_order(moves)
   last = plan.state_of(moves[count - 1])
   for column in 0..plan.mask_words {
+    invariant @has_first_masks_of(old self, plan, at)
+    invariant not is_ordered or every done in 0..column {
+      every i, move in moves[..count] {
+        parents.passes_over(plan, plan.state_of(move), moves[i..], done, @mask(done, at + i))
+      }
+    }
+
     before = parents.enabled.chunk(column, parents.stride)
     edit after = @enabled.chunk(column, @stride)[at..at + count]
 
     others = plan.other_steps(column)
     var asleep = before[last], family = last
-    for move in moves[count..] {
+    for i, move in moves[count..] {
+      invariant parents.passes_over(plan, last, moves[count..count + i], column, asleep)
+
       if plan.state_of(move) != last { break }
+      proof bits.of_intersection(asleep, others.get(plan.step_of(move)) else 0)
       asleep &= others[plan.step_of(move)]
     }
 
     for i, move in reverse moves[..count] {
+      invariant family == plan.state_of(moves[min(i, count - 1)])
+      invariant not is_ordered or parents.passes_over(plan, family, moves[i..], column, asleep)
+      invariant not is_ordered or every j in i..count {
+        parents.passes_over(plan, plan.state_of(moves[j]), moves[j..], column, after[j])
+      }
+
       index = plan.state_of(move)
       enabled = before[index]
       if index != family { asleep = enabled }
+      proof bits.of_intersection(asleep, others.get(plan.step_of(move)) else 0)
       asleep &= others[plan.step_of(move)]
       (after[i], family) = (asleep, index)
     }
