@@ -1,13 +1,19 @@
 // A piece of a level, which is one core's work at a time: some states, and the moves out of them.
-import ./plan { Move }
+import ./order { Walk }
+import ./plan { Move, Plan }
+import ./runs
 import ./states { States }
 
 // A state, with its number in the order that states are found.
 pub data Found { number: Size, state: List<u64>, key: u64 }
 
+// The route by which the search came to each of some states. Only the proofs keep these.
+pub type Routes = ProofOnly<List<Walk>>
+
 pub data Block {
   first: Size = 0,  // The first state's number.
   size: Size = 0,
+  routes: Routes = proof_only([]),
   states: States = States.new(),  // Empty if the level doesn't keep its states.
 
   // These are in the order that a plain search would try them. Once the level has been sifted, each
@@ -28,13 +34,62 @@ pub data Findings {
 // Returns the number after its last child's.
 pub inline fn Block.children_end(self) -> Size { @first_child + @moves.size }
 
+pub fn Findings.has_trouble(self) -> Bool { @has_overflowed or @deadlock is not none }
+
 // The block has no deadlock or overflow, and the lookout has dropped none of its moves.
 pub spec fn Findings.is_clear(self) -> Bool {
   @deadlock is none and not @has_overflowed and not @leads_to_deadlock
 }
 
-pub spec fn differ_only_in_moves(a: [Block], b: [Block]) -> Bool {
-  a.size == b.size and every i in 0..a.size {
-    a[i].first == b[i].first and a[i].size == b[i].size and a[i].findings == b[i].findings
+// The routes can be followed, and the moves can be made after them.
+pub spec fn Block.is_sound(self, plan: Plan) -> Bool {
+  (every route in @routes { plan.net.can_follow(plan.source, route.steps) })
+    and plan.are_in_order(@moves)
+    and every move in @moves {
+      plan.state_of(move) < @routes.size
+        and runs.is_enabled(plan.source, plan.route_before(move, @routes), plan.step_of(move))
+    }
+}
+
+pub spec fn Block.has_its_states(self, plan: Plan) -> Bool {
+  @states.have_routes(plan, @routes) and @states.have_true_masks(plan, @routes.size)
+}
+
+// Those of the parents' children that are numbered from `first` on have these routes.
+pub spec fn lead_to(plan: Plan, parents: [Block], first: Int, routes: [Walk]) -> Bool {
+  every parent in parents {
+    every i, move in parent.moves {
+      if routes.get(parent.first_child + i - first) is some(route) {
+        route.steps == plan.route_after(move, parent.routes)
+      }
+    }
+  }
+}
+
+// Each level leads to the next, and the oldest has its states.
+pub spec fn is_lineage(plan: Plan, lineage: [List<Block>]) -> Bool {
+  lineage.size > 0 and every age, level in lineage {
+    every block in level {
+      block.is_sound(plan)
+        and if age == 0 {
+          block.has_its_states(plan)
+        } else {
+          lead_to(plan, lineage[age - 1], block.first, block.routes)
+        }
+    }
+  }
+}
+
+pub spec fn can_build(plan: Plan, lineage: [List<Block>], first: Int, routes: [Walk]) -> Bool {
+  plan.is_sound()
+    and is_lineage(plan, lineage)
+    and lead_to(plan, lineage[lineage.size - 1], first, routes)
+}
+
+// The blocks are as they were, except that some moves may have been dropped.
+pub spec fn are_thinned(plan: Plan, after: [Block], before: [Block]) -> Bool {
+  after.size == before.size and every i, block in after {
+    identical(block, Block { ..before[i], moves: block.moves })
+      and plan.are_among(block.moves, before[i].moves)
   }
 }

@@ -3,11 +3,15 @@
 // A *lineage* is the levels that lead up to a new one, oldest first. The oldest has its states, and
 // any others have only their moves, by which their states can be built again a few at a time.
 import ./bits
-import ./block { Block, Findings, Found }
-import ./move_list { MoveLister }
+import ./block { Block, Findings, Found, Routes, can_build }
+import ./move_list { Masks, MoveLister }
+import ./order { Walk }
 import ./packed_net
-import ./plan { Move, Plan }
+import ./plan { Move, Plan, code_reads_back, move_has_code }
+import ./runs
 import ./states { States, jam_has_empty_mask, span }
+
+part proofs/explorer
 
 // This is all scratch space, which is kept so that it needn't be allocated for each block.
 pub type Explorer {
@@ -21,7 +25,11 @@ pub type Explorer {
 }
 
 // Some of a block's states that have been built again, and its moves with their indexes to match.
-type StandIn { states: States = States.new(), moves: List<Move> = [] }
+type StandIn {
+  states: States = States.new(),
+  routes: Routes = proof_only([]),
+  moves: List<Move> = [],
+}
 
 pub spec fn Explorer.suits(self, plan: Plan) -> Bool {
   plan.is_consistent()
@@ -54,24 +62,36 @@ pub fn Explorer.explore(
   lineage: [List<Block>],
   first: Size,
   size: Size,
+  routes: Routes,
   edit block: Block,
 ) {
+  proved require can_build(plan, lineage, first, routes) and routes.size == size
+  proved require every route in routes { plan.net.can_try(plan.source, route.steps) }
+  proved require first > 0 or (size == 1 and routes[0].steps.is_empty())
   proved require @suits(plan)
   proved require plan.can_number(size)
   claim block.first == first and block.size == size
   claim @suits(plan)
-  claim if block.findings.is_clear() { are_safe(plan, block.states, size) }
+  claim block.routes == routes and not block.findings.leads_to_deadlock
+  claim if block.findings.is_clear() {
+    block.is_sound(plan)
+      and block.has_its_states(plan)
+      and every route in routes { not runs.ends_in_deadlock(plan.source, route.steps) }
+  }
 
   (block.first, block.size, block.findings) = (first, size, Findings {})
+  block.routes = routes
   block.moves.clear()
   block.states.reset(plan, size)
   if first == 0 {
     block.states.put_start(plan)
   } else {
-    @build(plan, lineage, first, edit block.states, wants_sleep: true)
+    @build(plan, lineage, first, routes, edit block.states, wants_sleep: true)
   }
 
+  prove block.states.have_routes(plan, routes)
   @list_moves(plan, edit block)
+  proof if block.findings.is_clear() { tests_tell_of_routes(plan, block.states, routes) }
 }
 
 // Fills in the states from number `first` on, which belong to the level after the lineage.
@@ -80,26 +100,33 @@ fn Explorer.build(
   plan: Plan,
   lineage: [List<Block>],
   first: Size,
+  routes: Routes,
   edit states: States,
   wants_sleep: Bool,
 ) {
+  proved require can_build(plan, lineage, first, routes) and routes.size == states.size
   proved require @suits(plan)
   claim @suits(plan)
+  claim states.size == old states.size and states.have_routes(plan, routes)
 
   parents = lineage[lineage.size - 1]
   var at = 0
   for parent in parents[parents.partition_point(block => block.children_end() <= first)..] {
+    invariant 0 <= at <= states.size and states.have_routes(plan, routes[..at])
+
     moves = parent.moves[first + at - parent.first_child..]
     count = min(moves.size, states.size - at)
     if count == 0 { continue }
 
+    spec children = routes[at..at + count]
+    prove are_children(plan, parent.routes, moves, children)
     if lineage.size == 1 {
-      states.fire(plan, at, parent.states, moves[..count])
+      fire(plan, parent.states, parent.routes, moves[..count], routes, at, edit states)
       if wants_sleep { states.put_to_sleep(plan, at, parent.states, moves, count) }
     } else {
       var stand_in = @stand_ins.pop() else StandIn {}
-      @rebuild(plan, lineage[..lineage.size - 1], parent.first, moves, count, edit stand_in)
-      states.fire(plan, at, stand_in.states, stand_in.moves[..count])
+      @rebuild(plan, lineage[..lineage.size - 1], parent, moves, count, edit stand_in)
+      fire(plan, stand_in.states, stand_in.routes, stand_in.moves[..count], routes, at, edit states)
       if wants_sleep {
         @find_all_enabled(plan, edit stand_in.states)
         states.put_to_sleep(plan, at, stand_in.states, stand_in.moves, count)
@@ -115,34 +142,96 @@ fn Explorer.build(
   panic("there's a move for each state that's waiting")
 }
 
-// Builds the states that the first `count` moves are made in. Their block starts at number `first`.
+// Makes the moves, to fill in the states from index `at` on.
+inline fn fire(
+  plan: Plan,
+  parents: States,
+  parent_routes: Routes,
+  moves: [Move],
+  routes: Routes,
+  at: Size,
+  edit states: States,
+) {
+  proved require plan.is_consistent() and at + moves.size <= states.size == routes.size
+  proved require parents.have_routes(plan, parent_routes) and states.have_routes(plan, routes[..at])
+  proved require are_children(plan, parent_routes, moves, routes[at..at + moves.size])
+  claim states.have_routes(plan, routes[..at + moves.size])
+
+  states.fire(plan, at, parents, moves)
+  prove every index in at..at + moves.size {
+    states.has_route(plan, index, routes[index].steps)
+  } by {
+    spec move = moves[index - at]
+    prove parents.has_route(plan, plan.state_of(move), plan.route_before(move, parent_routes))
+    prove routes[index].steps == plan.route_after(move, parent_routes)
+    packed_net.words_follow_step(
+      plan.net,
+      plan.route_before(move, parent_routes),
+      plan.step_of(move),
+    )
+  }
+}
+
+// Builds the parent's states that the first `count` moves are made in.
 fn Explorer.rebuild(
   edit self,
   plan: Plan,
   lineage: [List<Block>],
-  first: Size,
+  parent: Block,
   moves: [Move],
   count: Size,
   edit stand_in: StandIn,
 ) {
-  proved require @suits(plan)
-  claim @suits(plan)
+  proved require @suits(plan) and can_build(plan, lineage, parent.first, parent.routes)
+  proved require plan.are_in_order(moves)
+  proved require every move in moves { plan.state_of(move) < parent.routes.size }
+  claim @suits(plan) and stand_in.states.size == stand_in.routes.size
+  claim stand_in.states.have_routes(plan, stand_in.routes)
+  claim stand_in.stands_for(plan, parent.routes, moves, count)
 
   (low, high) = (plan.state_of(moves[0]), plan.state_of(moves[count - 1]))
+  stand_in.routes = proof_only(parent.routes[low..high + 1])
   stand_in.states.reset(plan, high + 1 - low)
-  @build(plan, lineage, first + low, edit stand_in.states, wants_sleep: false)
+  @build(
+    plan,
+    lineage,
+    parent.first + low,
+    stand_in.routes,
+    edit stand_in.states,
+    wants_sleep: false,
+  )
+  renumber(plan, moves, low, high, edit stand_in.moves)
+}
+
+// Copies the moves of the states up to `high`, with indexes that count from `low`.
+inline fn renumber(plan: Plan, moves: [Move], low: Size, high: Size, edit copies: List<Move>) {
+  proved require plan.are_in_order(moves)
+  claim copies.size <= moves.size
+  claim every i, move in moves { (i < copies.size) == (plan.state_of(move) <= high) }
+  claim every i, move in copies {
+    plan.state_of(move) == plan.state_of(moves[i]) - low
+      and plan.step_of(move) == plan.step_of(moves[i])
+  } by {
+    move_has_code(plan, moves[i])
+    code_reads_back(plan, move, plan.state_of(moves[i]) - low, plan.step_of(moves[i]))
+  }
 
   offset = plan.move(low, 0)
-  stand_in.moves.clear()
-  stand_in.moves.extend(moves[..moves.partition_point(move => plan.state_of(move) <= high)])
-  for edit move in stand_in.moves { move -= offset }
+  copies.clear()
+  copies.extend(moves[..moves.partition_point(move => plan.state_of(move) <= high)])
+  for edit move in copies { move -= offset }
 }
 
 simd fn Explorer.find_all_enabled(edit self, plan: Plan, edit states: States) {
   proved require @suits(plan)
   claim @suits(plan)
+  claim states.have_true_masks(plan, states.size)
 
-  for from in 0..states.size by span { @find_enabled(plan, from, edit states) }
+  for from in 0..states.size by span {
+    invariant states.have_true_masks(plan, min(from, states.size))
+
+    @find_enabled(plan, from, edit states)
+  }
 }
 
 // Tests the span that starts at `from`. It leaves the union of those states in `state`.
@@ -164,21 +253,45 @@ inline fn Explorer.find_enabled(edit self, plan: Plan, from: Size, edit states: 
 // Lists the steps that can fire and are awake, in each state up to the first deadlock.
 simd fn Explorer.list_moves(edit self, plan: Plan, edit block: Block) {
   proved require @suits(plan)
-  proved require plan.can_number(block.states.size)
+  proved require plan.can_number(block.states.size) and block.moves.is_empty()
   claim @suits(plan)
   claim if block.findings.is_clear() { are_safe(plan, block.states, block.states.size) }
+  claim if block.findings.is_clear() {
+    are_awake_moves(plan, old block.states, block.states.size, block.moves)
+  }
 
   for from in 0..block.states.size by span {
+    invariant if block.findings.is_clear() {
+      are_awake_moves(plan, old block.states, min(from, block.states.size), block.moves)
+    }
+
+    invariant every index in from..block.states.size {
+      every column in 0..plan.mask_words {
+        block.states.mask(column, index) == (old block.states).mask(column, index)
+      }
+    }
+
     invariant if block.findings.is_clear() {
       are_safe(plan, block.states, min(from, block.states.size))
     }
 
     to = min(from + span, block.states.size)
+    spec untested = block.states
     @find_enabled(plan, from, edit block.states)
+    spec masks = Masks { columns: @awake, stride: span, first: from }
+    proof if plan.net.is_clear(@state) {
+      tests_leave_awake(plan, old block.states, untested, block.states, @candidates, masks)
+    }
+
     if plan.net.has_overflowed(@state) { block.findings.has_overflowed = true }
 
     deadlock = @find_deadlock(plan, from, to, edit block)
+    spec earlier = block.moves
     @lister.list(plan, @awake, span, from, (deadlock else to) - from, edit block.moves)
+    proof if block.findings.is_clear() and deadlock is none {
+      span_adds_its_moves(plan, old block.states, masks, to, earlier, block.moves)
+    }
+
     if deadlock is some(index) {
       block.findings.deadlock = Found {
         number: block.first + index,
@@ -243,7 +356,8 @@ inline fn Explorer.find_deadlock(
 
 // If one of the block's moves leads to a deadlock, drops those after it. No move may overflow.
 pub simd fn Explorer.look_ahead(edit self, plan: Plan, edit block: Block) {
-  claim block.findings.leads_to_deadlock or block == old block
+  claim block.findings.leads_to_deadlock or identical(block, old block)
+  claim plan.are_among(block.moves, old block.moves)
 
   block.states.fold_enabled(plan, edit @folded)
   var from = 0

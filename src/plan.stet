@@ -205,6 +205,15 @@ pub spec fn Plan.has_move(self, moves: [Move], state: Int, step: Int) -> Bool {
   any move in moves { @state_of(move) == state and @step_of(move) == step }
 }
 
+// `routes` lead to the states of the move's block.
+pub spec fn Plan.route_before(self, move: Move, routes: [Walk]) -> [Int] {
+  if routes.get(@state_of(move)) is some(route) { route.steps } else { [] }
+}
+
+pub spec fn Plan.route_after(self, move: Move, routes: [Walk]) -> [Int] {
+  @route_before(move, routes) + [@step_of(move)]
+}
+
 // Moves go by their states, and then by their steps.
 pub spec fn Plan.is_before(self, a: Move, b: Move) -> Bool {
   @state_of(a) < @state_of(b) or (@state_of(a) == @state_of(b) and @step_of(a) < @step_of(b))
@@ -214,6 +223,11 @@ pub spec fn Plan.are_in_order(self, moves: [Move]) -> Bool {
   every j in 0..moves.size {
     every i in 0..j { @is_before(moves[i], moves[j]) }
   }
+}
+
+// No move has been added, or put out of order.
+pub spec fn Plan.are_among(self, kept: [Move], moves: [Move]) -> Bool {
+  (every move in kept { moves.has(move) }) and (@are_in_order(kept) or not @are_in_order(moves))
 }
 
 pub inline fn Plan.move(self, state: Size, step: Size) -> Move { u32((state << @step_bits) | step) }

@@ -3,14 +3,18 @@
 // It goes a level at a time, where a level is all the states at one distance from the start. They
 // keep the order in which a plain search would find them, so it gives the same answers.
 import parallel
-import ./block { Block, Found, differ_only_in_moves }
+import ./block { Block, Found, Routes, are_thinned, can_build, is_lineage, lead_to }
 import ./explorer { Explorer }
 import ./keys { ShardBits }
 import ./net { Count, Net }
+import ./order { Walk }
 import ./plan { Move, Plan, Tuning }
 import ./route { Route }
+import ./runs
 import ./shards { Shards }
 import ./visited { Visited }
+
+part proofs/search
 
 // After the route, firing `step` would put more than `capacity` tokens in `place`.
 pub data Overflow { route: Route, step: Size, place: Size, capacity: Count }
@@ -29,7 +33,7 @@ pub fn explore(net: Net, max_states: Int?) -> Outcome {
 
   var search = Search.new(net, Tuning {})
   loop {
-    invariant search.is_balanced()
+    invariant search.is_balanced() and search.is_between_levels()
 
     if search.advance(max_states) is some(outcome) { return outcome }
   }
@@ -52,8 +56,9 @@ type Search {
   last_size: Size = 1,  // How many states the latest level has.
   forecast: Forecast = :unknown,
   ledger: ProofOnly<Ledger> = proof_only(Ledger { found: 1, explored_in_full: 0 }),
+  roster: ProofOnly<Roster> = proof_only(Roster { first: 0, routes: [Walk { steps: [] }] }),
 }
-  claim @plan.is_consistent()
+  claim @plan.is_sound()
   claim every explorer in @explorers { explorer.suits(@plan) }
 
 // These are added up from the blocks themselves, whatever the search has counted. `found` is the
@@ -95,7 +100,7 @@ data Orders { shard_bits: ShardBits?, looks_ahead: Bool, keeps_states: Bool }
 
 fn Search.new(net: Net, tuning: Tuning) -> Search {
   proved require net.is_valid()
-  claim result.is_balanced()
+  claim result.is_balanced() and result.is_between_levels()
 
   plan = Plan.new(net, tuning)
   Search { plan, visited: Visited.new(plan) }
@@ -104,8 +109,8 @@ fn Search.new(net: Net, tuning: Tuning) -> Search {
 // Explores the next level, a wave of blocks at a time, and returns the outcome if that ends the
 // search.
 fn Search.advance(edit self, max_states: Int?) -> Outcome? {
-  proved require @is_balanced()
-  claim if result is none { @is_balanced() }
+  proved require @is_balanced() and @is_between_levels()
+  claim if result is none { @is_balanced() and @is_between_levels() }
 
   // "No deadlock" means that every state found, in any level, has been explored in full.
   claim if result is some(outcome) and outcome.verdict is :deadlock_free(_) {
@@ -131,6 +136,7 @@ fn Search.advance(edit self, max_states: Int?) -> Outcome? {
 
   var forecast: Forecast = if orders.looks_ahead { :no_deadlock } else { :unknown }
   while @waiting > 0 {
+    invariant @can_go_on() and every block in @level { @has_built(block) }
     invariant @ledger.found == @explored + @waiting
     invariant @forecast.is_grim() or forecast.is_grim() or has_states(@level, first, @explored)
     invariant forecast.is_grim() or every block in @level { block.findings.is_clear() }
@@ -142,9 +148,8 @@ fn Search.advance(edit self, max_states: Int?) -> Outcome? {
 
     wave = @level.size
     @explore_wave(count, orders)
-    if @level[wave..].any(
-      block => block.findings.has_overflowed or block.findings.deadlock is not none
-    ) {
+    proof wave_follows_on(@level, wave, first, @explored, @explored + count)
+    if @level[wave..].any(block => block.findings.has_trouble()) {
       return @first_trouble() else panic("a state that overflowed was reached by some move")
     }
 
@@ -165,6 +170,8 @@ fn Search.advance(edit self, max_states: Int?) -> Outcome? {
   if @forecast.is_grim() { panic("the deadlock ahead wasn't there") }
 
   @sift(orders)
+  proof children_can_be_tried(@plan, @level)
+  @number_children()
   @ledger = proof_only(@ledger.with_level(@level, first, @explored))
   @forecast = forecast
   if @waiting > 0 { return none }
@@ -190,9 +197,12 @@ fn Search.orders(self, limit: Int) -> Orders {
 
 // Adds the next `count` states to the level, and explores them on all cores.
 fn Search.explore_wave(edit self, count: Size, orders: Orders) {
+  proved require @can_go_on() and 0 < count <= @waiting and orders.keeps_states == @keeps_states
+
   spec earlier = old @level
   claim @level.size >= earlier.size and @level[..earlier.size] == earlier
   claim has_states(@level[earlier.size..], @explored, @explored + count)
+  claim every block in @level[earlier.size..] { block.findings.has_trouble() or @has_built(block) }
 
   size = @plan.block_size_for(count)
   (wave, blocks) = (@level.size, count.ceil_div(size))
@@ -204,6 +214,7 @@ fn Search.explore_wave(edit self, count: Size, orders: Orders) {
   lineage = @lineage[..]
   first = @explored
   edit level = @level[wave..]
+  roster = @roster
   edit sorted = @sorted[wave..]
   edit explorers = @explorers[..]
   parallel.each_index(blocks, k => {
@@ -211,23 +222,66 @@ fn Search.explore_wave(edit self, count: Size, orders: Orders) {
       level[i].first == first + i * size and level[i].size == min(size, count - i * size)
     }
 
-    edit block = level[k]
-    if not orders.keeps_states { swap(edit block.states, edit explorers[k].loan) }
-    explorers[k].explore(plan, lineage, first + k * size, min(size, count - k * size), edit block)
-    if orders.looks_ahead { explorers[k].look_ahead(plan, edit block) }
-    if orders.shard_bits is some(bits) {
-      sorted[k].sort(plan, block.moves, block.states.keys, bits)
+    invariant every i in 0..k {
+      level[i].findings.has_trouble() or roster.has_block(plan, level[i], orders.keeps_states)
     }
 
-    if not orders.keeps_states {
-      swap(edit block.states, edit explorers[k].loan)
-      block.moves.shrink_to_fit()
-    }
+    (from, block_size) = (first + k * size, min(size, count - k * size))
+    prove k * size < count
+    routes = share_of(roster, from, block_size)
+    prove lead_to(plan, lineage[lineage.size - 1], from, routes)
+    explore_block(
+      plan,
+      lineage,
+      orders,
+      from,
+      block_size,
+      routes,
+      edit explorers[k],
+      edit level[k],
+      edit sorted[k],
+    )
   })
+}
+
+// This is one core's work at a time.
+inline fn explore_block(
+  plan: Plan,
+  lineage: [List<Block>],
+  orders: Orders,
+  first: Size,
+  size: Size,
+  routes: Routes,
+  edit explorer: Explorer,
+  edit block: Block,
+  edit sorted: Shards,
+) {
+  proved require explorer.suits(plan) and plan.can_number(size) and routes.size == size
+  proved require can_build(plan, lineage, first, routes)
+  proved require every route in routes { plan.net.can_try(plan.source, route.steps) }
+  proved require first > 0 or (size == 1 and routes[0].steps.is_empty())
+  claim explorer.suits(plan)
+  claim block.first == first and block.size == size and block.routes == routes
+  claim block.findings.has_trouble()
+    or (block.is_sound(plan) and (block.has_its_states(plan) or not orders.keeps_states))
+
+  if not orders.keeps_states { swap(edit block.states, edit explorer.loan) }
+  explorer.explore(plan, lineage, first, size, routes, edit block)
+  if orders.looks_ahead { explorer.look_ahead(plan, edit block) }
+  if orders.shard_bits is some(bits) { sorted.sort(plan, block.moves, block.states.keys, bits) }
+
+  if not orders.keeps_states {
+    swap(edit block.states, edit explorer.loan)
+    block.moves.shrink_to_fit()
+  }
 }
 
 // Counts the next states as explored, and sets aside the parents that are no longer needed.
 fn Search.pass(edit self, count: Size) {
+  proved require @can_go_on()
+  claim @can_go_on()
+  claim @explored == old @explored + count and @waiting == old @waiting - count
+
   (@explored, @waiting) = (@explored + count, @waiting - count)
   if not @keeps_states { return }
 
@@ -239,19 +293,37 @@ fn Search.pass(edit self, count: Size) {
 
 // Keeps the level's moves that lead to new states, which make up the next level.
 fn Search.sift(edit self, orders: Orders) {
-  claim @waiting == old @waiting + @level.sum(block => block.moves.size)
-  claim if @waiting == 0 {
-    every block in @level { block.moves.is_empty() }
-  }
-
-  claim differ_only_in_moves(@level, old @level)
+  claim are_thinned(@plan, @level, old @level)
 
   match orders.shard_bits {
     some(bits) => @visited.sift(@plan, edit @level, @sorted[..@level.size], bits)
     none => @visited.sift_in_turn(@plan, edit @level)
   }
+}
 
+// Numbers the states that the level's moves lead to, and leaves them waiting.
+fn Search.number_children(edit self) {
+  proved require @waiting == 0
+  claim @waiting == @level.sum(block => block.moves.size)
+  claim if @waiting == 0 {
+    every block in @level { block.moves.is_empty() }
+  }
+
+  claim are_renumbered(@level, old @level)
+  claim @roster.first == @explored and @roster.routes == children(@plan, old @level)
+  claim @roster.routes.size == @waiting and lead_to(@plan, @level, @explored, @roster.routes)
+
+  spec before = @level
+  @roster = proof_only(Roster { first: @explored, routes: children(@plan, @level) })
   for i in 0..@level.size {
+    invariant are_renumbered(@level, before) and @waiting == children(@plan, before[..i]).size
+    invariant @waiting == @level[..i].sum(block => block.moves.size)
+    invariant every block in @level[..i] {
+      block.first_child + block.moves.size <= @explored + @waiting
+    }
+
+    invariant lead_to(@plan, @level[..i], @explored, children(@plan, before[..i]))
+
     @level[i].first_child = @explored + @waiting
     @waiting += @level[i].moves.size
   }
@@ -260,6 +332,8 @@ fn Search.sift(edit self, orders: Orders) {
 // Returns the overflow or deadlock that a plain search would meet first. A move is only checked for
 // overflow as it's made, so before the search stops, it has to check those that are still waiting.
 fn Search.first_trouble(self) -> Outcome? {
+  claim if result is some(outcome) { outcome.verdict is :deadlock(_) | :overflow(_) }
+
   if @first_overflow(@lineage[@lineage.size - 1]) is some(outcome) { return outcome }
   for i, block in @level {
     deadlock = block.findings.deadlock else continue
@@ -271,6 +345,8 @@ fn Search.first_trouble(self) -> Outcome? {
 }
 
 fn Search.first_overflow(self, blocks: [Block]) -> Outcome? {
+  claim if result is some(outcome) { outcome.verdict is :overflow(_) }
+
   plan = @plan
   if plan.never_overflows { return none }
   moves = parallel.map(

@@ -28,7 +28,7 @@ fn Search.list_waiting(self, max_states: Int) -> List<(Size, List<Int>)> {
   lineage.push(@level)
 
   var block = Block {}, explorer = Explorer.new(@plan)
-  explorer.explore(@plan, lineage, @explored, count, edit block)
+  explorer.explore(@plan, lineage, @explored, count, proof_only([]), edit block)
   @list_states(block)
 }
 
@@ -47,7 +47,7 @@ fn Search.run_and_watch(edit self, max_states: Int) -> (Outcome, Watched) {
         seen.built.append(@list_states(block))
       } else {
         var again = Block {}, explorer = Explorer.new(@plan)
-        explorer.explore(@plan, @lineage, block.first, block.size, edit again)
+        explorer.explore(@plan, @lineage, block.first, block.size, block.routes, edit again)
         seen.built.append(@list_states(again))
       }
     }

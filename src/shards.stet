@@ -89,6 +89,8 @@ pub inline fn Shards.keep_new(
   bits: ShardBits,
   flags_at: fn(Size) -> Size,
 ) {
+  claim every plan: Plan { plan.are_among(moves, old moves) }
+
   var starts = [Size(0); 256]
   for shard in 0..1 << bits {
     starts[shard] = flags_at(shard)
@@ -97,8 +99,11 @@ pub inline fn Shards.keep_new(
 
   var kept = 0
   for i, ticket in @tickets[..moves.size] {
+    invariant 0 <= kept <= i and moves[i..] == (old moves)[i..]
+    invariant every plan: Plan { plan.are_among(moves[..kept], (old moves)[..i]) }
+
     moves[kept] = moves[i]
-    kept += is_new[starts[shard_of(ticket, bits)] + Int(ticket >> bits)]
+    kept += is_new[starts[shard_of(ticket, bits)] + Int(ticket >> bits)] & 1
   }
 
   moves.truncate(kept)

@@ -7,7 +7,9 @@
 // order. Those steps are *asleep*, and aren't tried. src/sleep.stet says which they are.
 import masks
 import ./bits
+import ./keys { key_after }
 import ./lanes
+import ./order { Walk }
 import ./packed_net { Change, gain_of }
 import ./plan { Move, Plan }
 import ./scratch
@@ -47,6 +49,12 @@ pub spec fn States.mask(self, column: Int, index: Int) -> u64 {
   @enabled.get(column * @stride + index) else 0
 }
 
+// This is for a state that hasn't been tested yet.
+pub spec fn States.is_asleep(self, plan: Plan, index: Int, step: Int) -> Bool {
+  has_bit(@mask(step / 64, index), step % 64)
+    and has_bit(plan.may_sleep.get(step / 64) else 0, step % 64)
+}
+
 // The state has no guard bit set, and its mask has just the steps that can fire in it.
 pub spec fn States.is_tested(self, plan: Plan, index: Int) -> Bool {
   plan.net.is_clear(@state(plan, index)) and every column in 0..plan.mask_words {
@@ -64,6 +72,28 @@ pub proof fn jam_has_empty_mask(states: States, plan: Plan, index: Int) {
 
   prove every column in 0..plan.mask_words { states.mask(column, index) == 0 } by {
     bits.of_zero(states.mask(column, index))
+  }
+}
+
+// The routes lead to the first states, and give their keys.
+pub spec fn States.have_routes(self, plan: Plan, routes: [Walk]) -> Bool {
+  every index, route in routes { @has_route(plan, index, route.steps) }
+}
+
+pub spec fn States.has_route(self, plan: Plan, index: Int, route: [Int]) -> Bool {
+  (every column, word in plan.net.words_after(route) { @word(column, index) == word })
+    and @keys.get(index) == key_after(plan.keys.gains, route)
+}
+
+// Each step in the masks of the first `count` states can fire.
+pub spec fn States.have_true_masks(self, plan: Plan, count: Int) -> Bool {
+  every index in 0..count {
+    every column in 0..plan.mask_words {
+      every k in 0..64 {
+        not has_bit(@mask(column, index), k)
+          or plan.net.allows(@state(plan, index), 64 * column + k)
+      }
+    }
   }
 }
 
@@ -98,6 +128,10 @@ pub fn States.reset(edit self, plan: Plan, size: Size) {
 }
 
 pub fn States.put_start(edit self, plan: Plan) {
+  proved require @size > 0
+  claim @has_route(plan, 0, [])
+  claim every column in 0..plan.mask_words { @mask(column, 0) == 0 }
+
   @keys[0] = 0
   for column, word in plan.net.start { @words[column * @stride] = word }
   for column in 0..plan.mask_words { @enabled[column * @stride] = 0 }
@@ -108,6 +142,8 @@ pub simd fn States.fire(edit self, plan: Plan, at: Size, parents: States, moves:
   proved require plan.is_consistent() and at + moves.size <= @size
   claim every column in 0..plan.net.start.size { @has_children(plan, column, at, parents, moves) }
   claim @starts_like(old self, plan, at)
+  claim at <= @keys.size and @keys[..at] == (old @keys)[..at]
+  claim has_sums(plan, moves, parents.keys, plan.keys.gains, @keys[at..])
 
   (width, steps) = (plan.net.width(), plan.net.steps.size)
   some(gains) = plan.gains else return @fire_sparsely(plan, at, parents, moves)
@@ -151,6 +187,8 @@ fn States.fire_sparsely(edit self, plan: Plan, at: Size, parents: States, moves:
   proved require plan.is_consistent() and at + moves.size <= @size
   claim every column in 0..plan.net.start.size { @has_children(plan, column, at, parents, moves) }
   claim @starts_like(old self, plan, at)
+  claim at <= @keys.size and @keys[..at] == (old @keys)[..at]
+  claim has_sums(plan, moves, parents.keys, plan.keys.gains, @keys[at..])
 
   add_gains(plan, moves, parents.keys, plan.keys.gains, edit @keys[at..])
   for column in 0..plan.net.width() {
@@ -203,7 +241,7 @@ inline fn States.add_step(edit self, plan: Plan, index: Size, step: Size) {
 }
 
 // Each item is that of the move's state, plus the gain of its step.
-spec fn has_sums(plan: Plan, moves: [Move], before: [u64], gains: [u64], after: [u64]) -> Bool {
+pub spec fn has_sums(plan: Plan, moves: [Move], before: [u64], gains: [u64], after: [u64]) -> Bool {
   every i, move in moves {
     i < after.size
       and plan.state_of(move) < before.size
@@ -214,6 +252,7 @@ spec fn has_sums(plan: Plan, moves: [Move], before: [u64], gains: [u64], after: 
 
 inline fn add_gains(plan: Plan, moves: [Move], before: [u64], gains: [u64], edit after: [u64]) {
   require after.size >= moves.size
+  claim has_sums(plan, moves, before, gains, after)
 
   for i, move in moves {
     before.prefetch(plan.state_of(move) + prefetch_distance)

@@ -4,7 +4,7 @@
 // so of several moves that lead to one state, the one that's kept is the plain search's.
 import parallel
 import ./archive { Archive }
-import ./block { Block, Found, differ_only_in_moves }
+import ./block { Block, Found, are_thinned }
 import ./keys { ShardBits }
 import ./plan { Plan }
 import ./route { Route }
@@ -53,7 +53,7 @@ pub simd fn Visited.sift(
   bits: ShardBits,
 ) {
   require sorted.size == level.size
-  claim differ_only_in_moves(level, old level)
+  claim are_thinned(plan, level, old level)
 
   // A lone move can only repeat an earlier level's state, and with a tally it can't do that.
   if plan.tally is not none and level.size == 1 and level[0].moves.size <= 1 { return }
@@ -100,7 +100,7 @@ fn Visited.flag_new(edit self, plan: Plan, level: [Block], sorted: [Shards], sha
 
 // Does the same as `sift` for a level that wasn't sorted, in a net with no tally.
 pub fn Visited.sift_in_turn(edit self, plan: Plan, edit level: [Block]) {
-  claim differ_only_in_moves(level, old level)
+  claim are_thinned(plan, level, old level)
 
   for edit block in level {
     block.moves.retain(move => {
