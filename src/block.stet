@@ -51,6 +51,29 @@ pub spec fn Block.is_sound(self, plan: Plan) -> Bool {
     }
 }
 
+// It has every move that a plain search would keep.
+pub spec fn Block.is_complete(self, plan: Plan) -> Bool {
+  every index, route in @routes {
+    every step in 0..plan.net.steps.size {
+      not order.is_first(plan.source, route.steps + [step]) or plan.has_move(@moves, index, step)
+    }
+  }
+}
+
+pub spec fn are_complete(plan: Plan, level: [Block]) -> Bool {
+  every block in level { block.is_complete(plan) }
+}
+
+pub spec fn Block.has_no_deadlock(self, plan: Plan) -> Bool {
+  every route in @routes { not runs.ends_in_deadlock(plan.source, route.steps) }
+}
+
+pub spec fn Block.leads_to_no_deadlock(self, plan: Plan) -> Bool {
+  every move in @moves {
+    not runs.ends_in_deadlock(plan.source, plan.route_after(move, @routes))
+  }
+}
+
 pub spec fn Block.has_its_states(self, plan: Plan) -> Bool {
   @states.have_routes(plan, @routes) and @states.have_true_masks(plan, @routes.size)
 }

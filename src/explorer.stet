@@ -3,12 +3,14 @@
 // A *lineage* is the levels that lead up to a new one, oldest first. The oldest has its states, and
 // any others have only their moves, by which their states can be built again a few at a time.
 import ./bits
-import ./block { Block, Findings, Found, Routes, can_build }
+import ./block { Block, Findings, Found, Routes, are_complete, can_build }
+import ./lookout
 import ./move_list { Masks, MoveLister }
 import ./order { Walk }
 import ./packed_net
 import ./plan { Move, Plan, code_reads_back, move_has_code }
 import ./runs
+import ./sleep
 import ./states { States, jam_has_empty_mask, span }
 
 part proofs/explorer
@@ -74,9 +76,11 @@ pub fn Explorer.explore(
   claim @suits(plan)
   claim block.routes == routes and not block.findings.leads_to_deadlock
   claim if block.findings.is_clear() {
-    block.is_sound(plan)
-      and block.has_its_states(plan)
-      and every route in routes { not runs.ends_in_deadlock(plan.source, route.steps) }
+    block.is_sound(plan) and block.has_its_states(plan) and block.has_no_deadlock(plan)
+  }
+
+  claim if block.findings.is_clear() and are_complete(plan, lineage[lineage.size - 1]) {
+    block.is_complete(plan)
   }
 
   (block.first, block.size, block.findings) = (first, size, Findings {})
@@ -90,8 +94,16 @@ pub fn Explorer.explore(
   }
 
   prove block.states.have_routes(plan, routes)
+  prove if are_complete(plan, lineage[lineage.size - 1]) {
+    sleep_soundly(plan, block.states, routes)
+  }
+
+  spec built = block.states
   @list_moves(plan, edit block)
   proof if block.findings.is_clear() { tests_tell_of_routes(plan, block.states, routes) }
+  proof if block.findings.is_clear() and are_complete(plan, lineage[lineage.size - 1]) {
+    awake_moves_are_enough(plan, built, block)
+  }
 }
 
 // Fills in the states from number `first` on, which belong to the level after the lineage.
@@ -109,10 +121,14 @@ fn Explorer.build(
   claim @suits(plan)
   claim states.size == old states.size and states.have_routes(plan, routes)
 
+  spec can_trust = wants_sleep and are_complete(plan, lineage[lineage.size - 1])
+  claim if can_trust { sleep_soundly(plan, states, routes) }
+
   parents = lineage[lineage.size - 1]
   var at = 0
   for parent in parents[parents.partition_point(block => block.children_end() <= first)..] {
     invariant 0 <= at <= states.size and states.have_routes(plan, routes[..at])
+    invariant if can_trust { sleep_soundly(plan, states, routes[..at]) }
 
     moves = parent.moves[first + at - parent.first_child..]
     count = min(moves.size, states.size - at)
@@ -120,55 +136,101 @@ fn Explorer.build(
 
     spec children = routes[at..at + count]
     prove are_children(plan, parent.routes, moves, children)
+    proof if can_trust {
+      later_moves_are_kept(plan, parent, first + at - parent.first_child, count)
+    }
+
     if lineage.size == 1 {
-      fire(plan, parent.states, parent.routes, moves[..count], routes, at, edit states)
-      if wants_sleep { states.put_to_sleep(plan, at, parent.states, moves, count) }
+      add_children(
+        plan,
+        parent.states,
+        parent.routes,
+        moves,
+        count,
+        routes,
+        at,
+        edit states,
+        wants_sleep,
+      )
     } else {
       var stand_in = @stand_ins.pop() else StandIn {}
       @rebuild(plan, lineage[..lineage.size - 1], parent, moves, count, edit stand_in)
-      fire(plan, stand_in.states, stand_in.routes, stand_in.moves[..count], routes, at, edit states)
-      if wants_sleep {
-        @find_all_enabled(plan, edit stand_in.states)
-        states.put_to_sleep(plan, at, stand_in.states, stand_in.moves, count)
+      if wants_sleep { @find_all_enabled(plan, edit stand_in.states) }
+      proof if can_trust {
+        stand_in_has_later_moves(plan, stand_in, parent.routes, moves, count)
       }
 
+      add_children(
+        plan,
+        stand_in.states,
+        stand_in.routes,
+        stand_in.moves,
+        count,
+        routes,
+        at,
+        edit states,
+        wants_sleep,
+      )
       @stand_ins.push(stand_in)
     }
 
     at += count
+    prove if can_trust { sleep_soundly(plan, states, routes[..at]) }
     if at == states.size { return }
   }
 
   panic("there's a move for each state that's waiting")
 }
 
-// Makes the moves, to fill in the states from index `at` on.
-inline fn fire(
+// Makes the first `count` moves, to fill in the states from index `at` on.
+fn add_children(
   plan: Plan,
   parents: States,
   parent_routes: Routes,
   moves: [Move],
+  count: Size,
   routes: Routes,
   at: Size,
   edit states: States,
+  wants_sleep: Bool,
 ) {
-  proved require plan.is_consistent() and at + moves.size <= states.size == routes.size
+  proved require plan.is_sound() and at + count <= states.size == routes.size
   proved require parents.have_routes(plan, parent_routes) and states.have_routes(plan, routes[..at])
-  proved require are_children(plan, parent_routes, moves, routes[at..at + moves.size])
-  claim states.have_routes(plan, routes[..at + moves.size])
+  proved require not wants_sleep or parents.have_true_masks(plan, parent_routes.size)
+  proved require are_children(plan, parent_routes, moves, routes[at..at + count])
+  claim states.have_routes(plan, routes[..at + count])
 
-  states.fire(plan, at, parents, moves)
-  prove every index in at..at + moves.size {
-    states.has_route(plan, index, routes[index].steps)
+  spec can_trust = wants_sleep and has_later_moves(plan, parent_routes, moves, count)
+  claim if can_trust and sleep_soundly(plan, old states, routes[..at]) {
+    sleep_soundly(plan, states, routes[..at + count])
+  }
+
+  states.fire(plan, at, parents, moves[..count])
+  prove every index in at..at + count { states.has_route(plan, index, routes[index].steps) } by {
+    spec move = moves[index - at]
+    spec route = plan.route_before(move, parent_routes)
+    prove parents.has_route(plan, plan.state_of(move), route)
+    prove routes[index].steps == plan.route_after(move, parent_routes)
+    packed_net.words_follow_step(plan.net, route, plan.step_of(move))
+  }
+
+  if wants_sleep { states.put_to_sleep(plan, at, parents, moves, count) }
+  prove every index in at..at + count {
+    every step in 0..plan.net.steps.size {
+      if can_trust and states.is_asleep(plan, index, step) {
+        not order.is_first(plan.source, routes[index].steps + [step])
+      }
+    }
   } by {
     spec move = moves[index - at]
-    prove parents.has_route(plan, plan.state_of(move), plan.route_before(move, parent_routes))
-    prove routes[index].steps == plan.route_after(move, parent_routes)
-    packed_net.words_follow_step(
-      plan.net,
-      plan.route_before(move, parent_routes),
-      plan.step_of(move),
+    prove parents.passes_over(
+      plan,
+      plan.state_of(move),
+      moves[index - at..],
+      step / 64,
+      states.mask(step / 64, index),
     )
+    sleeper_is_needless(plan, parents, parent_routes, moves, count, index - at, step)
   }
 }
 
@@ -359,12 +421,29 @@ pub simd fn Explorer.look_ahead(edit self, plan: Plan, edit block: Block) {
   claim block.findings.leads_to_deadlock or identical(block, old block)
   claim plan.are_among(block.moves, old block.moves)
 
+  spec can_trust = old @suits(plan) and can_look_ahead(plan, old block)
+  claim if can_trust and not block.findings.leads_to_deadlock { block.leads_to_no_deadlock(plan) }
+
   block.states.fold_enabled(plan, edit @folded)
+  prove every move in block.moves {
+    if can_trust and not is_risk(plan, move, @folded) { not is_fatal(plan, block, move) }
+  } by {
+    only_risks_are_fatal(plan, block, move, @folded)
+  }
+
   var from = 0
   while find_risk(plan, block.moves[from..], @folded) is some(offset) {
+    invariant if can_trust {
+      every move in block.moves[..from] { not is_fatal(plan, block, move) }
+    }
+
     from += offset + 1
     block.states.read_child(plan, block.moves[from - 1], edit @state)
     plan.screen.find_enabled(@state, edit @candidates)
+    proof if can_trust and is_fatal(plan, block, block.moves[from - 1]) {
+      child_tells_if_fatal(plan, block, block.moves[from - 1], @state, @candidates)
+    }
+
     if @candidates.all(mask => mask == 0) and not plan.net.is_finish(@state) {
       block.moves.truncate(from)
       block.findings.leads_to_deadlock = true
@@ -375,5 +454,10 @@ pub simd fn Explorer.look_ahead(edit self, plan: Plan, edit block: Block) {
 
 // Returns the position of the first move that the lookout can't rule out.
 simd fn find_risk(plan: Plan, moves: [Move], folded: [u64]) -> Int? {
+  claim if result is some(at) { 0 <= at < moves.size }
+  claim every i, move in moves {
+    i >= (result else moves.size) or not is_risk(plan, move, folded)
+  }
+
   moves.find_where(move => plan.lookout.may_jam(plan.step_of(move), folded[plan.state_of(move)]))
 }

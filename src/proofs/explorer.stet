@@ -121,3 +121,147 @@ proof fn tests_tell_of_routes(plan: Plan, states: States, routes: [Walk]) {
     packed_net.tests_are_right(plan.net, plan.source, route.steps)
   }
 }
+
+// A plain search would keep no move that's asleep.
+spec fn sleep_soundly(plan: Plan, states: States, routes: [Walk]) -> Bool {
+  every index, route in routes {
+    every step in 0..plan.net.steps.size {
+      not states.is_asleep(plan, index, step)
+        or not order.is_first(plan.source, route.steps + [step])
+    }
+  }
+}
+
+// Each of the first `count` moves is followed by its state's later ones that a plain search keeps.
+spec fn has_later_moves(plan: Plan, routes: [Walk], moves: [Move], count: Int) -> Bool {
+  count <= moves.size and plan.are_in_order(moves) and every i in 0..count {
+    route = plan.route_before(moves[i], routes)
+    plan.net.can_follow(plan.source, route)
+      and every step in plan.step_of(moves[i])..plan.net.steps.size {
+        not order.is_first(plan.source, route + [step])
+          or plan.has_move(moves[i..], plan.state_of(moves[i]), step)
+      }
+  }
+}
+
+proof fn later_moves_are_kept(plan: Plan, block: Block, from: Int, count: Int) {
+  require block.is_sound(plan),
+    block.is_complete(plan),
+    0 <= from <= from + count <= block.moves.size
+  claim has_later_moves(plan, block.routes, block.moves[from..], count)
+}
+
+proof fn stand_in_has_later_moves(
+  plan: Plan,
+  stand_in: StandIn,
+  routes: [Walk],
+  moves: [Move],
+  count: Int,
+) {
+  require stand_in.stands_for(plan, routes, moves, count),
+    has_later_moves(plan, routes, moves, count)
+  claim has_later_moves(plan, stand_in.routes, stand_in.moves, count)
+}
+
+proof fn sleeper_is_needless(
+  plan: Plan,
+  parents: States,
+  routes: [Walk],
+  moves: [Move],
+  count: Int,
+  i: Int,
+  sleeper: Int,
+) {
+  require plan.is_sound(), has_later_moves(plan, routes, moves, count), 0 <= i < count
+  require parents.have_routes(plan, routes), parents.have_true_masks(plan, routes.size)
+
+  spec index = plan.state_of(moves[i])
+
+  require index < routes.size,
+    0 <= sleeper < plan.net.steps.size,
+    sleep.can_sleep(plan.source, sleeper)
+  require has_bit(parents.mask(sleeper / 64, index), sleeper % 64)
+  require not plan.has_move(moves[i..], index, sleeper)
+
+  claim not order.is_first(plan.source, plan.route_after(moves[i], routes) + [sleeper])
+
+  spec route = routes[index].steps
+  prove parents.state(plan, index) == plan.net.words_after(route)
+  prove plan.net.allows(parents.state(plan, index), sleeper)
+  packed_net.tests_are_right(plan.net, plan.source, route)
+  sleep.sleeper_finds_nothing_new(plan.source, route, plan.step_of(moves[i]), sleeper)
+}
+
+proof fn awake_moves_are_enough(plan: Plan, built: States, block: Block) {
+  require sleep_soundly(plan, built, block.routes)
+  require are_awake_moves(plan, built, block.routes.size, block.moves)
+  require every index, route in block.routes {
+    every step in 0..plan.net.steps.size {
+      plan.net.allows(built.state(plan, index), step)
+        == runs.is_enabled(plan.source, route.steps, step)
+    }
+  }
+
+  claim block.is_complete(plan)
+
+  prove every index, route in block.routes {
+    every step in 0..plan.net.steps.size {
+      if order.is_first(plan.source, route.steps + [step]) { is_awake(plan, built, index, step) }
+    }
+  } by {
+    runs.one_more_step(plan.source, route.steps, step)
+  }
+}
+
+spec fn can_look_ahead(plan: Plan, block: Block) -> Bool {
+  plan.is_sound() and plan.never_overflows and block.is_sound(plan) and block.has_its_states(plan)
+}
+
+spec fn is_fatal(plan: Plan, block: Block, move: Move) -> Bool {
+  runs.ends_in_deadlock(plan.source, plan.route_after(move, block.routes))
+}
+
+spec fn is_risk(plan: Plan, move: Move, folded: [u64]) -> Bool {
+  plan.lookout.suspects(plan.step_of(move), folded.get(plan.state_of(move)) else 0)
+}
+
+proof fn only_risks_are_fatal(plan: Plan, block: Block, move: Move, folded: [u64]) {
+  require can_look_ahead(plan, block), block.moves.has(move), not is_risk(plan, move, folded)
+  require block.states.has_folded(folded, max(plan.mask_words, 1))
+  claim not is_fatal(plan, block, move)
+
+  spec index = plan.state_of(move)
+  spec route = plan.route_before(move, block.routes)
+  spec enabled = folded.get(index) else 0
+  prove block.states.state(plan, index) == plan.net.words_after(route)
+  packed_net.tests_are_right(plan.net, plan.source, route)
+  prove every column in 0..max(plan.mask_words, 1) {
+    every k in 0..64 {
+      not has_bit(block.states.mask(column, index), k)
+        or runs.is_enabled(plan.source, route, 64 * column + k)
+    }
+  }
+
+  runs.one_more_step(plan.source, route, plan.step_of(move))
+  lookout.misses_no_deadlock(plan.lookout, plan.source, route, plan.step_of(move), enabled)
+}
+
+proof fn child_tells_if_fatal(plan: Plan, block: Block, move: Move, child: [u64], enabled: [u64]) {
+  require can_look_ahead(plan, block), block.moves.has(move), is_fatal(plan, block, move)
+  require plan.net.steps[plan.step_of(move)].leads(
+    block.states.state(plan, plan.state_of(move)),
+    child,
+  )
+  require not plan.net.is_clear(child)
+    or every column, mask in enabled { plan.net.is_mask(mask, child, column) }
+  claim not plan.net.matches_finish(child) and every mask in enabled { mask == 0 }
+
+  spec route = plan.route_before(move, block.routes)
+  spec longer = Walk { steps: route + [plan.step_of(move)] }
+  packed_net.words_follow_step(plan.net, route, plan.step_of(move))
+  prove child == plan.net.words_after(longer.steps)
+  prove plan.net.fits(plan.source, longer.steps)
+  packed_net.words_are_right(plan.net, plan.source, longer.steps)
+  packed_net.tests_are_right(plan.net, plan.source, longer.steps)
+  prove every mask in enabled { mask == 0 } by { bits.of_zero(mask) }
+}
