@@ -236,6 +236,10 @@ pub inline fn Plan.state_of(self, move: Move) -> Size { Int(move) >> @step_bits 
 
 pub inline fn Plan.step_of(self, move: Move) -> Size { Int(move) & ((1 << @step_bits) - 1) }
 
+pub spec fn Plan.key_of(self, move: Move, state_keys: [u64]) -> u64 {
+  (state_keys.get(@state_of(move)) else 0) +% (@keys.gains.get(@step_of(move)) else 0)
+}
+
 // Returns the key of the state that a move leads to, given the keys of its block's states.
 pub inline fn Plan.key_after(self, move: Move, state_keys: [u64]) -> u64 {
   state_keys[@state_of(move)] +% @keys.gains[@step_of(move)]

@@ -4,6 +4,8 @@ import ./keys { ShardBits }
 import ./plan { Move, Plan }
 import ./scratch
 
+part proofs/shards
+
 // A move's shard is in the low bits, under its position in that shard. With the position worked out
 // once, the later loops have no counters to update, which would make each pass wait for the last.
 type Ticket = u32
@@ -15,6 +17,32 @@ pub type Shards {
 
   bounds: List<u32> = [],      // Where each shard starts, and then where the last ends.
   tickets: List<Ticket> = [],  // One for each move, in the original order.
+
+  pub readonly members: ProofOnly<List<List<Move>>> = proof_only([]),  // The moves of each shard.
+}
+
+// Each move's ticket says where it is among the members, which are stored in their order.
+pub spec fn Shards.is_sorting_of(self, plan: Plan, moves: [Move], bits: ShardBits) -> Bool {
+  @members.size == 1 << bits and @has_tickets(moves, bits) and every shard, list in @members {
+    plan.are_among(list, moves)
+      and @start(shard + 1) == @start(shard) + list.size
+      and (plan.keys.are_exact
+        or every rank, move in list { @sorted_moves.get(@start(shard) + rank) == move })
+  }
+}
+
+pub spec fn Shards.has_tickets(self, moves: [Move], bits: ShardBits) -> Bool {
+  every i, move in moves {
+    @tickets.get(i) is some(ticket)
+      and @members.get(Int(ticket) % (1 << bits)) is some(list)
+      and list.get(Int(ticket) / (1 << bits)) == move
+  }
+}
+
+pub spec fn Shards.start(self, shard: Int) -> Int { @bounds.get(shard) else 0 }
+
+pub spec fn Shards.key(self, shard: Int, rank: Int) -> u64 {
+  @sorted_keys.get(@start(shard) + rank) else 0
 }
 
 pub fn Shards.new() -> Shards { Shards {} }
@@ -40,20 +68,18 @@ pub inline fn Shards.prefetch(self, shard: Size) {
 
 // `state_keys` has the key of each state that the moves are made in.
 pub simd fn Shards.sort(edit self, plan: Plan, moves: [Move], state_keys: [u64], bits: ShardBits) {
-  scratch.make_room(edit @tickets, moves.size, 0)
-  edit tickets = @tickets[..moves.size]
-  var next = [Ticket(0); 256]
-  for shard in 0..1 << bits { next[shard] = u32(shard) }
-  for i, move in moves {
-    shard = keys.shard_of(plan.key_after(move, state_keys), bits)
-    tickets[i] = next[shard]
-    next[shard] += u32(1) << bits
+  claim @is_sorting_of(plan, moves, bits)
+  claim plan.tally is none or every shard, list in @members {
+    every rank, move in list { @key(shard, rank) == plan.key_of(move, state_keys) }
   }
 
+  spec sorter = Sorter { plan, state_keys, bits }
+  @members = proof_only(range_list(0, 1 << bits).map(shard => sorter.members(moves, shard)))
+  scratch.make_room(edit @tickets, moves.size, 0)
   @bounds.grow_to(257, 0)
-  edit bounds = @bounds[..257]
-  for shard in 0..1 << bits { bounds[shard + 1] = bounds[shard] + (next[shard] >> bits) }
+  issue_tickets(plan, moves, state_keys, bits, edit @tickets[..moves.size], edit @bounds[..257])
 
+  (tickets, bounds) = (@tickets[..moves.size], @bounds[..257])
   if plan.tally is not none {
     scratch.make_room(edit @sorted_keys, moves.size, 0)
     edit sorted = @sorted_keys[..]
@@ -61,6 +87,13 @@ pub simd fn Shards.sort(edit self, plan: Plan, moves: [Move], state_keys: [u64],
     // Other cores read this memory last. Clearing it takes it back in order, which is quicker.
     sorted[..moves.size].fill(0)
     for i, move in moves {
+      invariant every shard in 0..1 << bits {
+        every rank, member in sorter.members(moves[..i], shard) {
+          sorted.get(bounds[shard] + rank) == plan.key_of(member, state_keys)
+        }
+      }
+
+      proof place_is_free(sorter, moves, tickets, bounds, i)
       sorted[position(tickets[i], bits, bounds)] = plan.key_after(move, state_keys)
     }
   }
@@ -68,7 +101,56 @@ pub simd fn Shards.sort(edit self, plan: Plan, moves: [Move], state_keys: [u64],
   if not plan.keys.are_exact {
     scratch.make_room(edit @sorted_moves, moves.size, 0)
     edit sorted = @sorted_moves[..]
-    for i, move in moves { sorted[position(tickets[i], bits, bounds)] = move }
+    for i, move in moves {
+      invariant every shard in 0..1 << bits {
+        every rank, member in sorter.members(moves[..i], shard) {
+          sorted.get(bounds[shard] + rank) == member
+        }
+      }
+
+      proof place_is_free(sorter, moves, tickets, bounds, i)
+      sorted[position(tickets[i], bits, bounds)] = move
+    }
+  }
+
+  prove every i, move in moves {
+    sorter.members(moves, Int(tickets[i]) % (1 << bits)).get(Int(tickets[i]) / (1 << bits)) == move
+  } by {
+    place_is_free(sorter, moves, tickets, bounds, i)
+  }
+}
+
+// Gives each move its ticket, and works out where the shards start.
+inline fn issue_tickets(
+  plan: Plan,
+  moves: [Move],
+  state_keys: [u64],
+  bits: ShardBits,
+  edit tickets: [Ticket],
+  edit bounds: [u32],
+) {
+  spec sorter = Sorter { plan, state_keys, bits }
+
+  proved require tickets.size == moves.size and bounds.size == 257
+  claim sorter.has_tickets(moves, tickets, moves.size)
+    and sorter.has_bounds(moves, bounds, 1 << bits)
+
+  var next = [Ticket(0); 256]
+  for shard in 0..1 << bits { next[shard] = u32(shard) }
+  for i, move in moves {
+    invariant sorter.has_tickets(moves, tickets, i)
+    invariant every shard in 0..1 << bits { next[shard] == sorter.next_ticket(moves[..i], shard) }
+
+    shard = keys.shard_of(plan.key_after(move, state_keys), bits)
+    tickets[i] = next[shard]
+    next[shard] += u32(1) << bits
+  }
+
+  for shard in 0..1 << bits {
+    invariant sorter.has_bounds(moves, bounds, shard)
+
+    proof ticket_reads_back(next[shard], bits, shard, sorter.members(moves, shard).size)
+    bounds[shard + 1] = bounds[shard] + (next[shard] >> bits)
   }
 }
 
@@ -80,20 +162,42 @@ inline fn position(ticket: Ticket, bits: ShardBits, starts: [u32]) -> Int {
   Int(starts[shard_of(ticket, bits)]) + Int(ticket >> bits)
 }
 
+pub spec fn Shards.is_unflagged(
+  self,
+  move: Move,
+  is_new: [u8],
+  flags_at: [Size],
+  stride: Int,
+) -> Bool {
+  any shard, list in @members {
+    any rank, member in list {
+      member == move and is_new.get((flags_at.get(shard * stride) else 0) + rank) == 0
+    }
+  }
+}
+
 // Drops the moves that aren't new, given the list that was sorted. Each shard has a run of flags in
-// `is_new`, and `flags_at` says where that begins.
+// `is_new`, and `flags_at` says where that begins, in every `stride`th item.
 pub inline fn Shards.keep_new(
   self,
   edit moves: List<Move>,
   is_new: [u8],
   bits: ShardBits,
-  flags_at: fn(Size) -> Size,
+  flags_at: [Size],
+  stride: Size,
 ) {
   claim every plan: Plan { plan.are_among(moves, old moves) }
+  claim if @has_tickets(old moves, bits) {
+    every move in old moves {
+      moves.has(move) or @is_unflagged(move, is_new, flags_at, stride)
+    }
+  }
 
   var starts = [Size(0); 256]
   for shard in 0..1 << bits {
-    starts[shard] = flags_at(shard)
+    invariant every done in 0..shard { starts[done] == flags_at.get(done * stride) }
+
+    starts[shard] = flags_at[shard * stride]
     is_new.prefetch(starts[shard])
   }
 
@@ -101,9 +205,16 @@ pub inline fn Shards.keep_new(
   for i, ticket in @tickets[..moves.size] {
     invariant 0 <= kept <= i and moves[i..] == (old moves)[i..]
     invariant every plan: Plan { plan.are_among(moves[..kept], (old moves)[..i]) }
+    invariant if @has_tickets(old moves, bits) {
+      every move in (old moves)[..i] {
+        moves[..kept].has(move) or @is_unflagged(move, is_new, flags_at, stride)
+      }
+    }
+
+    proof ticket_reads_back(ticket, bits, Int(ticket) % (1 << bits), Int(ticket) / (1 << bits))
 
     moves[kept] = moves[i]
-    kept += is_new[starts[shard_of(ticket, bits)] + Int(ticket >> bits)] & 1
+    kept += Int(is_new[starts[shard_of(ticket, bits)] + Int(ticket >> bits)] != 0)
   }
 
   moves.truncate(kept)

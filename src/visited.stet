@@ -60,7 +60,7 @@ pub simd fn Visited.sift(
 
   @flag_new(plan, level, sorted, 1 << bits)
   level.parallel_each((i, edit block) => {
-    sorted[i].keep_new(edit block.moves, @is_new, bits, shard => @flags_at[shard * sorted.size + i])
+    sorted[i].keep_new(edit block.moves, @is_new, bits, @flags_at[i..], sorted.size)
   })
 }
 
