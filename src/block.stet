@@ -34,6 +34,17 @@ pub data Findings {
 // Returns the number after its last child's.
 pub inline fn Block.children_end(self) -> Size { @first_child + @moves.size }
 
+// Reads the state that a move leads to. It has a guard bit set if the move overflows.
+pub inline fn Block.read_child(self, plan: Plan, move: Move, edit state: [u64]) {
+  claim if plan.is_consistent()
+      and state.size == plan.net.start.size
+      and @states.has_route(plan, plan.state_of(move), plan.route_before(move, @routes)) {
+    state == plan.net.words_after(plan.route_after(move, @routes))
+  }
+
+  @states.read_child(plan, move, edit state)
+}
+
 pub fn Findings.has_trouble(self) -> Bool { @has_overflowed or @deadlock is not none }
 
 // The block has no deadlock or overflow, and the lookout has dropped none of its moves.

@@ -26,9 +26,16 @@ pub spec fn Shards.is_sorting_of(self, plan: Plan, moves: [Move], bits: ShardBit
   @members.size == 1 << bits and @has_tickets(moves, bits) and every shard, list in @members {
     plan.are_among(list, moves)
       and @start(shard + 1) == @start(shard) + list.size
-      and (plan.keys.are_exact
-        or every rank, move in list { @sorted_moves.get(@start(shard) + rank) == move })
+      and (plan.keys.are_exact or @has_moves(shard))
   }
+}
+
+pub spec fn Shards.members_of(self, shard: Int) -> [Move] {
+  if 0 <= shard < @members.size { @members[shard] } else { [] }
+}
+
+pub spec fn Shards.has_moves(self, shard: Int) -> Bool {
+  every rank, move in @members_of(shard) { @sorted_moves.get(@start(shard) + rank) == move }
 }
 
 pub spec fn Shards.has_tickets(self, moves: [Move], bits: ShardBits) -> Bool {
@@ -54,11 +61,18 @@ pub inline fn Shards.count(self, first: Size, end: Size) -> Size {
 
 // A net with exact keys doesn't have these, since its keys are all that the sieve needs.
 pub inline fn Shards.moves(self, shard: Size) -> [Move] {
+  claim if @has_moves(shard) and @start(shard + 1) == @start(shard) + @members_of(shard).size {
+    result == @members_of(shard)
+  }
+
   @sorted_moves[Int(@bounds[shard])..Int(@bounds[shard + 1])]
 }
 
 // Returns the keys of the states that the shard's moves lead to. Only a net with a tally has them.
 pub inline fn Shards.keys(self, shard: Size) -> [u64] {
+  claim result.size == @start(shard + 1) - @start(shard)
+  claim every rank, key in result { key == @key(shard, rank) }
+
   @sorted_keys[Int(@bounds[shard])..Int(@bounds[shard + 1])]
 }
 

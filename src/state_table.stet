@@ -8,8 +8,15 @@ const prefetch_distance = 16
 // three quarters full. A slot's low bits, as many as it takes to pick a slot, hold a state's number
 // plus one. The rest come from the state's hash, so most other states are ruled out unread. A match
 // is always confirmed by comparing the states themselves.
-pub type StateTable { width: Size, words: List<u64>, slots: List<u64>, pub readonly size: Size }
-  where width > 0, slots.size > 0
+pub type StateTable {
+  width: Size,
+  words: List<u64>,
+  slots: List<u64>,
+  pub readonly size: Size,
+  pub readonly added: ProofOnly<List<List<u64>>> = proof_only([]),
+} where width > 0, slots.size > 0
+  claim @added.size == @size and @words.size == @size * @width
+  claim every number, state in @added { state == @words[number * @width..(number + 1) * @width] }
 
 // `width` is the number of words in a state.
 pub fn StateTable.new(width: Size) -> StateTable {
@@ -19,6 +26,8 @@ pub fn StateTable.new(width: Size) -> StateTable {
 }
 
 pub inline fn StateTable.state(self, number: Size) -> [u64] {
+  claim number < @size and result == @added[number]
+
   @words[number * @width..(number + 1) * @width]
 }
 
@@ -30,11 +39,16 @@ pub fn StateTable.find(self, state: [u64]) -> Size? {
 
 // Adds the state unless it's there already, and returns whether it was new.
 pub inline fn StateTable.add(edit self, state: [u64]) -> Bool {
+  require state.size == @width
+  claim result or (old @added).has(state)
+  claim @added == if result { old @added + [state] } else { old @added }
+
   code = hash(state)
   slot = @find_slot(state, code)
   if @slots[slot] != empty { return false }
   @slots[slot] = @entry(code, @size)
   @words.extend(state)
+  @added = proof_only(@added + [state])
   @size += 1
   if @size > @slots.size / 4 * 3 { @grow() }
   true
@@ -56,6 +70,8 @@ pub inline fn StateTable.prefetch(self, state: [u64]) {
 
 // Returns the slot that has the state, or else the empty one where it belongs.
 inline fn StateTable.find_slot(self, state: [u64], code: u64) -> Int {
+  claim 0 <= result < @slots.size and (@slots[result] == empty or @added.has(state))
+
   var slot = Int(code & @mask())
   loop {
     entry = @slots[slot]
