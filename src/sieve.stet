@@ -2,9 +2,12 @@
 // and a shard is small enough that all of it stays in the core's cache.
 import ./archive { Archive }
 import ./block { Block }
+import ./keys { key_after }
+import ./order { Walk }
 import ./plan { Move, Plan }
 import ./scratch
 import ./shards { Shards }
+import ./sifting { are_ready, candidates, drops_only_repeats, look_alike, routes_after }
 
 const prefetch_distance = 4
 
@@ -30,8 +33,17 @@ pub simd fn Sieve.flag_new(
   shard: Size,
   edit is_new: [u8],
 ) {
+  spec is_ready = are_ready(plan, level, sorted, shard) and plan.tally is not none
+  claim if is_ready {
+    drops_only_repeats(plan, [], candidates(plan, level, sorted, shard, level.size), is_new)
+  }
+
   @keys.clear()
   for i, block in sorted {
+    invariant if is_ready {
+      are_keys(plan, candidates(plan, level, sorted, shard, i), @keys)
+    }
+
     if i + prefetch_distance < sorted.size { sorted[i + prefetch_distance].prefetch(shard) }
     @keys.extend(block.keys(shard))
   }
@@ -45,16 +57,43 @@ pub simd fn Sieve.flag_new(
   }
 }
 
+spec fn are_keys(plan: Plan, routes: [Walk], found: [u64]) -> Bool {
+  found.size == routes.size
+    and every i, route in routes { found[i] == key_after(plan.keys.gains, route.steps) }
+}
+
+// Key `i` points to itself, or to an earlier one that's equal to it.
+spec fn is_settled(all: [u64], firsts: [u32], i: Int) -> Bool {
+  firsts.get(i) is some(first) and first <= i < 1 << 32 and all.get(first) == all.get(i)
+}
+
+// The first `count` items are in order, and list each key that isn't settled.
+spec fn Sieve.has_left(self, count: Int) -> Bool {
+  0 <= count <= @unsettled.size and is_rising(@unsettled[..count]) and every i in 0..@keys.size {
+    is_settled(@keys, @firsts, i) or any n in 0..count { @unsettled[n] == i }
+  }
+}
+
+spec fn is_rising(list: [u32]) -> Bool {
+  every j in 0..list.size {
+    every i in 0..j { list[i] < list[j] }
+  }
+}
+
 // This is a hash table without probing, and so without branches that are hard to predict. Each slot
 // goes to the first key that wants it. A different key that wants it waits for the next round,
 // which has another hash.
 inline fn Sieve.find_firsts(edit self) {
+  claim every i in 0..@keys.size { is_settled(@keys, @firsts, i) }
+
   scratch.make_room(edit @firsts, @keys.size, 0)
   scratch.make_room(edit @unsettled, @keys.size, 0)
 
   var factor = u64(0xd6e8_feb8_6659_fd93), count = @keys.size
   count = @settle(true, count, factor)
   while count > 0 {
+    invariant @has_left(count)
+
     factor *%= 0xd6e8_feb8_6659_fd93
     count = @settle(false, count, factor)
   }
@@ -63,29 +102,75 @@ inline fn Sieve.find_firsts(edit self) {
 // Runs one round, on all the keys or else the first `count` that are unsettled. Returns how many
 // are left.
 inline fn Sieve.settle(edit self, is_first_round: Bool, count: Size, factor: u64) -> Size {
+  proved require if is_first_round { count == @keys.size } else { @has_left(count) }
+  claim @has_left(result)
+
+  // The positions of this round's keys.
+  spec round: List<Int> = if is_first_round {
+    range_list(0, count)
+  } else {
+    @unsettled[..count].map(i => Int(i))
+  }
+
   bits = u64(count).bit_width() + 1
   scratch.make_room(edit @slots, 1 << bits, 0)
-  keys = @keys[..]
+  all = @keys[..]
   edit slots = @slots[..]
-  edit firsts = @firsts[..keys.size]
-  edit unsettled = @unsettled[..keys.size]
+  edit firsts = @firsts[..all.size]
+  edit unsettled = @unsettled[..all.size]
 
   // The slots aren't cleared, since only those that have just been written are read.
   for n in reverse 0..count {
+    invariant every m in n..count {
+      round[m] < all.size
+        and slots.get(slot_of(all[round[m]], factor, bits)) is some(first)
+        and first <= round[m]
+    }
+
     i = if is_first_round { n } else { Int(unsettled[n]) }
-    slots[Int((keys[i] *% factor) >> (64 - bits))] = u32(i)
+    slots[slot_of(all[i], factor, bits)] = u32(i)
   }
 
   var left = 0
   for n in 0..count {
+    invariant 0 <= left <= n and left <= unsettled.size and is_rising(unsettled[..left])
+    invariant is_first_round or every m in n..count { unsettled.get(m) == u32(round[m]) }
+    invariant every i in unsettled[..left] { i <= round[n - 1] }
+    invariant every i in 0..all.size {
+      is_settled(all, firsts, i)
+        or (any m in 0..left { unsettled[m] == i })
+        or any m in n..count { round[m] == i }
+    }
+
     i = if is_first_round { n } else { Int(unsettled[n]) }
-    first = slots[Int((keys[i] *% factor) >> (64 - bits))]
+    first = slots[slot_of(all[i], factor, bits)]
     firsts[i] = first
     unsettled[left] = u32(i)
-    left += Int(keys[first] != keys[i])
+    left += Int(all[first] != all[i])
   }
 
   left
+}
+
+inline fn slot_of(key: u64, factor: u64, bits: Int) -> Int { Int((key *% factor) >> (64 - bits)) }
+
+spec fn are_origins(plan: Plan, level: [Block], routes: [Walk], origins: [Origin]) -> Bool {
+  origins.size == routes.size and every i, origin in origins {
+    level.get(origin.block) is some(block)
+      and block.states.has_route(
+        plan,
+        plan.state_of(origin.move),
+        plan.route_before(origin.move, block.routes),
+      )
+      and routes[i].steps == plan.route_after(origin.move, block.routes)
+  }
+}
+
+spec fn is_like_first(plan: Plan, routes: [Walk], firsts: [u32], i: Int) -> Bool {
+  0 <= i < routes.size
+    and firsts.get(i) is some(first)
+    and first < routes.size
+    and look_alike(plan, routes[first], routes[i])
 }
 
 // Tests whether the moves with equal keys really do lead to equal states.
@@ -97,20 +182,51 @@ fn Sieve.are_repeats_real(
   shard: Size,
   is_new: [u8],
 ) -> Bool {
+  spec routes = candidates(plan, level, sorted, shard, level.size)
+  spec is_ready = are_ready(plan, level, sorted, shard) and not plan.keys.are_exact
+  claim if is_ready and result {
+    every i, flag in is_new { flag != 0 or is_like_first(plan, routes, @firsts, i) }
+  }
+
   @origins.clear()
   for i, block in sorted {
-    for move in block.moves(shard) { @origins.push(Origin { block: u32(i), move }) }
+    invariant if is_ready {
+      are_origins(plan, level, candidates(plan, level, sorted, shard, i), @origins)
+    }
+
+    for done, move in block.moves(shard) {
+      invariant if is_ready {
+        earlier = candidates(plan, level, sorted, shard, i)
+        are_origins(
+          plan,
+          level,
+          earlier + routes_after(plan, level[i], block.members_of(shard))[..done],
+          @origins,
+        )
+      }
+
+      @origins.push(Origin { block: u32(i), move })
+    }
   }
 
   var count = 0
   for i, flag in is_new {
+    invariant 0 <= count <= @unsettled.size
+    invariant every j in 0..i {
+      is_new[j] != 0 or any n in 0..count { @unsettled[n] == j }
+    }
+
     @unsettled[count] = u32(i)
-    count += 1 - Int(flag)
+    count += Int(flag == 0)
   }
 
   repeats = @unsettled[..count]
   var state = copy plan.net.start, other = copy plan.net.start
   for n, i in repeats {
+    invariant if is_ready {
+      every j in repeats[..n] { is_like_first(plan, routes, @firsts, j) }
+    }
+
     if repeats.get(n + prefetch_distance) is some(later) {
       for origin in [@origins[later], @origins[@firsts[later]]] {
         level[origin.block].states.prefetch(plan.state_of(origin.move), state.size)
@@ -118,8 +234,8 @@ fn Sieve.are_repeats_real(
     }
 
     (repeat, first) = (@origins[i], @origins[@firsts[i]])
-    level[repeat.block].states.read_child(plan, repeat.move, edit state)
-    level[first.block].states.read_child(plan, first.move, edit other)
+    level[repeat.block].read_child(plan, repeat.move, edit state)
+    level[first.block].read_child(plan, first.move, edit other)
     if state != other { return false }
   }
 
