@@ -88,3 +88,15 @@ proof fn earlier_has_lower_rank(net: Net, a: [Int], b: [Int]) {
     earlier_has_lower_rank(net, a[..a.size - 1], b[..b.size - 1])
   }
 }
+
+pub spec fn are_rising(routes: [Walk]) -> Bool {
+  every j in 0..routes.size {
+    every i in 0..j { is_earlier(routes[i].steps, routes[j].steps) }
+  }
+}
+
+pub spec fn come_before(earlier: [Walk], later: [Walk]) -> Bool {
+  every a in earlier {
+    every b in later { is_earlier(a.steps, b.steps) }
+  }
+}

@@ -51,6 +51,7 @@ type Search {
   sorted: List<Shards> = [],       // The moves of each of the latest level's blocks.
   explorers: List<Explorer> = [],  // One for each block of a wave.
   waiting: Size = 1,               // How many states the next level has.
+  depth: Size = 0,                 // How many steps those are from the start.
   explored: Size = 0,
   finishes: Size = 0,
   last_size: Size = 1,  // How many states the latest level has.
@@ -174,6 +175,7 @@ fn Search.advance(edit self, max_states: Int?) -> Outcome? {
   @number_children()
   @ledger = proof_only(@ledger.with_level(@level, first, @explored))
   @forecast = forecast
+  @depth += 1
   if @waiting > 0 { return none }
   if forecast.is_grim() { panic("the move to the deadlock ahead was lost") }
   Outcome { verdict: :deadlock_free(@finishes), explored: @explored }
@@ -296,8 +298,8 @@ fn Search.sift(edit self, orders: Orders) {
   claim are_thinned(@plan, @level, old @level)
 
   match orders.shard_bits {
-    some(bits) => @visited.sift(@plan, edit @level, @sorted[..@level.size], bits)
-    none => @visited.sift_in_turn(@plan, edit @level)
+    some(bits) => @visited.sift(@plan, edit @level, @sorted[..@level.size], bits, @depth)
+    none => @visited.sift_in_turn(@plan, edit @level, @depth)
   }
 }
 
