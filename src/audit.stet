@@ -20,11 +20,11 @@ pub fn accepts(net: Net, outcome: Outcome) -> Bool {
 
   // On a small net, nothing is taken on the search's word.
   claim if result and outcome.verdict is :deadlock_free(_) and is_small(net, outcome.explored) {
-    recount.has_no_deadlock(net)
+    runs.has_no_deadlock(net)
   }
 
   claim if result and outcome.verdict is :deadlock(route) and is_small(net, outcome.explored) {
-    recount.has_no_deadlock_nearer(net, route.size)
+    runs.has_no_deadlock_nearer(net, route.size)
   }
 
   match outcome.verdict {

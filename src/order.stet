@@ -100,3 +100,90 @@ pub spec fn come_before(earlier: [Walk], later: [Walk]) -> Bool {
     every b in later { is_earlier(a.steps, b.steps) }
   }
 }
+
+// The list has every first route of that many steps, as a plain search's level does.
+pub spec fn has_firsts(net: Net, routes: [Walk], depth: Int) -> Bool {
+  every route: Walk {
+    route.steps.size != depth or not is_first(net, route.steps) or routes.has(route)
+  }
+}
+
+pub spec fn are_safe(net: Net, routes: [Walk]) -> Bool {
+  every route in routes { not runs.ends_in_deadlock(net, route.steps) }
+}
+
+spec fn has_first_deadlock(net: Net, depth: Int) -> Bool {
+  any first: Walk {
+    first.steps.size <= depth
+      and is_first(net, first.steps)
+      and runs.ends_in_deadlock(net, first.steps)
+  }
+}
+
+proof fn deadlock_has_first_route(net: Net, route: [Int]) {
+  require net.is_valid(), runs.ends_in_deadlock(net, route)
+  claim has_first_deadlock(net, route.size)
+
+  state_has_first_route(net, route)
+  prove every first: Walk {
+    if is_run(net, first.steps) and is_same_state(net, first.steps, route) {
+      runs.ends_in_deadlock(net, first.steps)
+    }
+  } by {
+    same_state_is_as_stuck(net, first.steps, route)
+  }
+}
+
+proof fn same_state_is_as_stuck(net: Net, a: [Int], b: [Int]) {
+  require net.is_valid(), is_same_state(net, a, b)
+  claim every step in 0..net.steps.size {
+    runs.is_enabled(net, a, step) == runs.is_enabled(net, b, step)
+  }
+
+  claim runs.is_finish(net, a) == runs.is_finish(net, b)
+}
+
+pub proof fn safe_level_clears_its_depth(net: Net, routes: [Walk], depth: Int) {
+  require net.is_valid(), runs.has_no_deadlock_nearer(net, depth)
+  require has_firsts(net, routes, depth), are_safe(net, routes)
+  claim runs.has_no_deadlock_nearer(net, depth + 1)
+
+  prove every route: Walk {
+    if runs.ends_in_deadlock(net, route.steps) { has_first_deadlock(net, route.steps.size) }
+  } by {
+    deadlock_has_first_route(net, route.steps)
+  }
+}
+
+pub proof fn empty_level_ends_search(net: Net, depth: Int) {
+  require net.is_valid(),
+    runs.has_no_deadlock_nearer(net, depth),
+    has_firsts(net, [], depth),
+    depth >= 0
+  claim runs.has_no_deadlock(net)
+
+  prove every route: Walk {
+    if is_first(net, route.steps) { route.steps.size < depth }
+  } by {
+    first_route_is_nearer(net, route.steps, depth)
+  }
+
+  prove every route: Walk {
+    if runs.ends_in_deadlock(net, route.steps) { has_first_deadlock(net, route.steps.size) }
+  } by {
+    deadlock_has_first_route(net, route.steps)
+  }
+}
+
+proof fn first_route_is_nearer(net: Net, route: [Int], depth: Int) {
+  require has_firsts(net, [], depth), depth >= 0, is_first(net, route)
+  claim route.size < depth
+
+  prove is_first(net, Walk { steps: route }.steps)
+
+  if route.last() is some(step) {
+    prove route == route[..route.size - 1] + [step]
+    first_has_first_parent(net, route[..route.size - 1], step)
+    first_route_is_nearer(net, route[..route.size - 1], depth)
+  }
+}

@@ -1,7 +1,7 @@
 // Searches a small net again, one state at a time and with ordinary counters, for the audit.
 import ./net { Count, Net, Step }
 import ./order { Walk }
-import ./runs
+import ./runs { has_no_deadlock, has_no_deadlock_nearer }
 
 part proofs/recount
 
@@ -12,16 +12,6 @@ pub type Finding =
 
 // A state, and how many steps it took to get there.
 data Reached { counts: List<Count>, distance: Size }
-
-pub spec fn has_no_deadlock(net: Net) -> Bool {
-  every route: Walk { not runs.ends_in_deadlock(net, route.steps) }
-}
-
-pub spec fn has_no_deadlock_nearer(net: Net, distance: Int) -> Bool {
-  every route: Walk {
-    route.steps.size >= distance or not runs.ends_in_deadlock(net, route.steps)
-  }
-}
 
 // Stops at the first deadlock, or after exploring `max_states`.
 pub fn explore(net: Net, max_states: Size) -> Finding {

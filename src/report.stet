@@ -2,6 +2,7 @@
 import ./audit
 import ./net { Count, Net }
 import ./route { Route }
+import ./runs
 import ./search { Overflow }
 
 pub table Answer | exit_code: u8 {
@@ -15,6 +16,7 @@ pub data Report { answer: Answer, text: Text }
 pub fn analyze(net: Net, max_states: Int?) -> Report {
   proved require net.is_valid()
   claim audit.accepts returned true
+  claim if result.answer is :deadlock_free { runs.has_no_deadlock(net) }
 
   outcome = search.explore(net, max_states)
   if not audit.accepts(net, outcome) { panic("ordinary counters don't bear out the search") }
@@ -45,6 +47,9 @@ pub fn analyze(net: Net, max_states: Int?) -> Report {
 
 fn describe_deadlock(net: Net, route: Route) -> Text {
   proved require net.is_valid()
+
+  // Only a real deadlock is ever described, and only by a shortest route.
+  proved require runs.ends_in_deadlock(net, route) and runs.has_no_deadlock_nearer(net, route.size)
 
   counts = net.replay(route) else panic("the audit followed the route")
   "Deadlock {describe_route(net, route)}Tokens left: {describe_tokens(net, counts)}\n"

@@ -2,6 +2,7 @@
 //
 // A state is named by a route that leads to it, and its counts have no limits.
 import ./net { Net }
+import ./order { Walk }
 
 pub spec fn needs(net: Net, step: Int, place: Int) -> Int {
   claim result >= 0
@@ -52,6 +53,16 @@ pub spec fn is_finish(net: Net, route: [Int]) -> Bool {
 
 pub spec fn ends_in_deadlock(net: Net, route: [Int]) -> Bool {
   is_run(net, route) and is_stuck(net, route) and not is_finish(net, route)
+}
+
+pub spec fn has_no_deadlock(net: Net) -> Bool {
+  every route: Walk { not ends_in_deadlock(net, route.steps) }
+}
+
+pub spec fn has_no_deadlock_nearer(net: Net, distance: Int) -> Bool {
+  every route: Walk {
+    route.steps.size >= distance or not ends_in_deadlock(net, route.steps)
+  }
 }
 
 pub spec fn leads_to(net: Net, route: [Int], counts: [Int]) -> Bool {

@@ -3,7 +3,7 @@
 // It goes a level at a time, where a level is all the states at one distance from the start. They
 // keep the order in which a plain search would find them, so it gives the same answers.
 import parallel
-import ./block { Block, Found, Routes, are_thinned, can_build, is_lineage, lead_to }
+import ./block { Block, Found, Routes, are_complete, are_thinned, can_build, is_lineage, lead_to }
 import ./explorer { Explorer }
 import ./keys { ShardBits }
 import ./net { Count, Net }
@@ -12,6 +12,7 @@ import ./plan { Move, Plan, Tuning }
 import ./route { Route }
 import ./runs
 import ./shards { Shards }
+import ./sifting
 import ./visited { Visited }
 
 part proofs/search
@@ -30,12 +31,19 @@ pub data Outcome { verdict: Verdict, explored: Size }
 // Explores states until there's a verdict, or `max_states` have been explored.
 pub fn explore(net: Net, max_states: Int?) -> Outcome {
   proved require net.is_valid()
+  claim if result.verdict is :deadlock_free(_) { runs.has_no_deadlock(net) }
+  claim if result.verdict is :deadlock(route) { runs.has_no_deadlock_nearer(net, route.size) }
 
   var search = Search.new(net, Tuning {})
   loop {
-    invariant search.is_balanced() and search.is_between_levels()
+    invariant search.is_balanced() and search.is_between_levels() and search.is_on_course()
 
-    if search.advance(max_states) is some(outcome) { return outcome }
+    outcome = search.advance(max_states) else continue
+    if outcome.verdict is :deadlock(route) and route.size != search.depth {
+      panic("a deadlock's route has a step for each level before its own")
+    }
+
+    return outcome
   }
 }
 
@@ -91,6 +99,16 @@ spec fn Search.is_balanced(self) -> Bool {
     and (@forecast.is_grim() or @ledger.explored_in_full == @explored)
 }
 
+// No deadlock has been passed. Unless one is ahead, no state of a plain search has been missed.
+spec fn Search.is_on_course(self) -> Bool {
+  runs.has_no_deadlock_nearer(@plan.source, @depth)
+    and (@forecast is not :no_deadlock or order.are_safe(@plan.source, @roster.routes))
+    and (@forecast.is_grim()
+      or (order.has_firsts(@plan.source, @roster.routes, @depth)
+        and sifting.are_tries(@plan, @roster.routes, @depth)
+        and @visited.is_within(@plan, @depth)))
+}
+
 // What the lookout has seen of the next level.
 type Forecast = unknown | no_deadlock | has_deadlock | ends_in_deadlock
 
@@ -101,17 +119,21 @@ data Orders { shard_bits: ShardBits?, looks_ahead: Bool, keeps_states: Bool }
 
 fn Search.new(net: Net, tuning: Tuning) -> Search {
   proved require net.is_valid()
-  claim result.is_balanced() and result.is_between_levels()
+  claim result.is_balanced() and result.is_between_levels() and result.is_on_course()
+  claim result.plan.source == net
 
   plan = Plan.new(net, tuning)
   Search { plan, visited: Visited.new(plan) }
 }
 
-// Explores the next level, a wave of blocks at a time, and returns the outcome if that ends the
-// search.
+// Explores the next level, and returns the outcome if that ends the search.
 fn Search.advance(edit self, max_states: Int?) -> Outcome? {
-  proved require @is_balanced() and @is_between_levels()
-  claim if result is none { @is_balanced() and @is_between_levels() }
+  proved require @is_balanced() and @is_between_levels() and @is_on_course()
+  claim if result is none { @is_balanced() and @is_between_levels() and @is_on_course() }
+  claim runs.has_no_deadlock_nearer(@plan.source, @depth)
+  claim if result is some(outcome) and outcome.verdict is :deadlock_free(_) {
+    runs.has_no_deadlock(@plan.source)
+  }
 
   // "No deadlock" means that every state found, in any level, has been explored in full.
   claim if result is some(outcome) and outcome.verdict is :deadlock_free(_) {
@@ -129,18 +151,49 @@ fn Search.advance(edit self, max_states: Int?) -> Outcome? {
   @lineage.push(@level.take())
   @reused = 0
 
-  spec first = @explored
   limit = max_states else Int.max_value()
   orders = @orders(limit)
   (@last_size, @keeps_states) = (@waiting, orders.keeps_states)
   if @forecast is :ends_in_deadlock { @pass(min(@waiting - 1, limit - @explored)) }
 
   var forecast: Forecast = if orders.looks_ahead { :no_deadlock } else { :unknown }
+  if @explore_level(orders, limit, edit forecast) is some(outcome) { return outcome }
+
+  // Moves were dropped on the lookout's word, so the search couldn't be completed if it was wrong.
+  if @forecast.is_grim() { panic("the deadlock ahead wasn't there") }
+
+  @close_level(orders, forecast)
+  if @waiting > 0 { return none }
+  if forecast.is_grim() { panic("the move to the deadlock ahead was lost") }
+  proof order.empty_level_ends_search(@plan.source, @depth)
+  Outcome { verdict: :deadlock_free(@finishes), explored: @explored }
+}
+
+// Explores the states that are waiting, a wave of blocks at a time. `forecast` is for the level
+// after them.
+fn Search.explore_level(
+  edit self,
+  orders: Orders,
+  limit: Int,
+  edit forecast: Forecast,
+) -> Outcome? {
+  proved require @can_go_on() and @is_on_course() and @can_follow(orders)
+  proved require @level.is_empty() and (@forecast.is_grim() or @explored == @roster.first)
+  claim if result is none {
+    @waiting == 0 and @can_go_on() and @has_explored(orders, forecast)
+  }
+
+  claim forecast == old forecast or forecast.is_grim()
+  claim if result is some(outcome) {
+    outcome.verdict is :deadlock(_) | :overflow(_)
+      or (outcome.verdict is :out_of_states
+        and outcome.explored == limit == @explored
+        and @waiting > 0)
+  }
+
   while @waiting > 0 {
-    invariant @can_go_on() and every block in @level { @has_built(block) }
-    invariant @ledger.found == @explored + @waiting
-    invariant @forecast.is_grim() or forecast.is_grim() or has_states(@level, first, @explored)
-    invariant forecast.is_grim() or every block in @level { block.findings.is_clear() }
+    invariant @can_go_on() and @has_explored(orders, forecast)
+    invariant forecast == old forecast or forecast.is_grim()
 
     count = min(min(@waiting, limit - @explored), @plan.wave_size())
     if count == 0 {
@@ -149,11 +202,13 @@ fn Search.advance(edit self, max_states: Int?) -> Outcome? {
 
     wave = @level.size
     @explore_wave(count, orders)
-    proof wave_follows_on(@level, wave, first, @explored, @explored + count)
+    proof wave_follows_on(@level, wave, @roster.first, @explored, @explored + count)
     if @level[wave..].any(block => block.findings.has_trouble()) {
       return @first_trouble() else panic("a state that overflowed was reached by some move")
     }
 
+    proof blocks_have_every_route(@roster, @level[wave..], @explored, @explored + count)
+    prove if not @forecast.is_grim() { @roster.is_safe_up_to(@plan, @explored + count) }
     @finishes += @level[wave..].sum(block => block.findings.finishes)
     @pass(count)
     fatal = @level[wave..].find_where(block => block.findings.leads_to_deadlock) else continue
@@ -167,21 +222,36 @@ fn Search.advance(edit self, max_states: Int?) -> Outcome? {
     }
   }
 
-  // Moves were dropped on the lookout's word, so the search couldn't be completed if it was wrong.
-  if @forecast.is_grim() { panic("the deadlock ahead wasn't there") }
+  none
+}
 
+// Turns the moves of a level that has been explored into the states that are waiting.
+fn Search.close_level(edit self, orders: Orders, forecast: Forecast) {
+  proved require @can_go_on() and @is_on_course() and @can_follow(orders)
+  proved require @waiting == 0 and @has_explored(orders, forecast) and not @forecast.is_grim()
+  proved require orders.looks_ahead or forecast is not :no_deadlock
+  proved require @ledger.found == @explored and @ledger.explored_in_full == @roster.first
+  claim @is_balanced() and @is_between_levels() and @is_on_course() and @forecast == forecast
+  claim if @waiting == 0 {
+    every block in @level { block.moves.is_empty() }
+  }
+
+  proof order.safe_level_clears_its_depth(@plan.source, @roster.routes, @depth)
+  proof if not forecast.is_grim() { blocks_make_a_level(@plan, @roster, @level, @depth) }
+  spec unsifted = @level
   @sift(orders)
   proof children_can_be_tried(@plan, @level)
+  proof if not forecast.is_grim() { children_make_next_level(@plan, unsifted, @level, @depth) }
+  spec first = @roster.first
   @number_children()
   @ledger = proof_only(@ledger.with_level(@level, first, @explored))
   @forecast = forecast
   @depth += 1
-  if @waiting > 0 { return none }
-  if forecast.is_grim() { panic("the move to the deadlock ahead was lost") }
-  Outcome { verdict: :deadlock_free(@finishes), explored: @explored }
 }
 
 fn Search.orders(self, limit: Int) -> Orders {
+  claim result.suit(@plan)
+
   is_growing = F64(@waiting) >= @plan.tuning.fast_growth * F64(@last_size)
 
   // If a count could overflow, that might come before the deadlock, so every move has to be made.
@@ -199,12 +269,20 @@ fn Search.orders(self, limit: Int) -> Orders {
 
 // Adds the next `count` states to the level, and explores them on all cores.
 fn Search.explore_wave(edit self, count: Size, orders: Orders) {
-  proved require @can_go_on() and 0 < count <= @waiting and orders.keeps_states == @keeps_states
+  proved require @can_go_on() and 0 < count <= @waiting and @can_follow(orders)
 
   spec earlier = old @level
   claim @level.size >= earlier.size and @level[..earlier.size] == earlier
   claim has_states(@level[earlier.size..], @explored, @explored + count)
   claim every block in @level[earlier.size..] { block.findings.has_trouble() or @has_built(block) }
+  claim @sorted.size >= old @sorted.size
+  claim every i in 0..min(earlier.size, old @sorted.size) {
+    identical(@sorted[i], (old @sorted)[i])
+  }
+
+  claim @forecast.is_grim() or every i in earlier.size..@level.size {
+    not @level[i].findings.is_clear() or @is_ready_to_sift(orders, i)
+  }
 
   size = @plan.block_size_for(count)
   (wave, blocks) = (@level.size, count.ceil_div(size))
@@ -226,6 +304,12 @@ fn Search.explore_wave(edit self, count: Size, orders: Orders) {
 
     invariant every i in 0..k {
       level[i].findings.has_trouble() or roster.has_block(plan, level[i], orders.keeps_states)
+    }
+
+    invariant every i in 0..k {
+      if level[i].findings.is_clear() and are_complete(plan, lineage[lineage.size - 1]) {
+        sorted.get(i) is some(shards) and orders.are_met(plan, level[i], shards)
+      }
     }
 
     (from, block_size) = (first + k * size, min(size, count - k * size))
@@ -259,13 +343,20 @@ inline fn explore_block(
   edit sorted: Shards,
 ) {
   proved require explorer.suits(plan) and plan.can_number(size) and routes.size == size
-  proved require can_build(plan, lineage, first, routes)
+  proved require can_build(plan, lineage, first, routes) and orders.suit(plan)
   proved require every route in routes { plan.net.can_try(plan.source, route.steps) }
   proved require first > 0 or (size == 1 and routes[0].steps.is_empty())
   claim explorer.suits(plan)
   claim block.first == first and block.size == size and block.routes == routes
-  claim block.findings.has_trouble()
-    or (block.is_sound(plan) and (block.has_its_states(plan) or not orders.keeps_states))
+  claim if not block.findings.has_trouble() {
+    block.is_sound(plan)
+      and block.has_no_deadlock(plan)
+      and (block.has_its_states(plan) or not orders.keeps_states)
+  }
+
+  claim if block.findings.is_clear() and are_complete(plan, lineage[lineage.size - 1]) {
+    orders.are_met(plan, block, sorted)
+  }
 
   if not orders.keeps_states { swap(edit block.states, edit explorer.loan) }
   explorer.explore(plan, lineage, first, size, routes, edit block)
@@ -296,6 +387,9 @@ fn Search.pass(edit self, count: Size) {
 // Keeps the level's moves that lead to new states, which make up the next level.
 fn Search.sift(edit self, orders: Orders) {
   claim are_thinned(@plan, @level, old @level)
+  claim if (old self).can_sift(orders) {
+    are_complete(@plan, @level) and @visited.is_within(@plan, @depth + 1)
+  }
 
   match orders.shard_bits {
     some(bits) => @visited.sift(@plan, edit @level, @sorted[..@level.size], bits, @depth)
