@@ -293,8 +293,8 @@ fn Search.explore_wave(edit self, count: Size, orders: Orders) {
   plan = @plan
   lineage = @lineage[..]
   first = @explored
-  edit level = @level[wave..]
   roster = @roster
+  edit level = @level[wave..]
   edit sorted = @sorted[wave..]
   edit explorers = @explorers[..]
   parallel.each_index(blocks, k => {

@@ -9,6 +9,8 @@ import ./scratch
 import ./shards { Shards }
 import ./sifting { are_ready, candidates, drops_only_repeats, look_alike, routes_after }
 
+part proofs/sieve
+
 const prefetch_distance = 4
 
 // A move, and the position of its block in the level.
@@ -54,29 +56,6 @@ pub simd fn Sieve.flag_new(
 
   if not plan.keys.are_exact and not @are_repeats_real(plan, level, sorted, shard, is_new) {
     flag_by_state(plan, level, sorted, shard, edit is_new)
-  }
-}
-
-spec fn are_keys(plan: Plan, routes: [Walk], found: [u64]) -> Bool {
-  found.size == routes.size
-    and every i, route in routes { found[i] == key_after(plan.keys.gains, route.steps) }
-}
-
-// Key `i` points to itself, or to an earlier one that's equal to it.
-spec fn is_settled(all: [u64], firsts: [u32], i: Int) -> Bool {
-  firsts.get(i) is some(first) and first <= i < 1 << 32 and all.get(first) == all.get(i)
-}
-
-// The first `count` items are in order, and list each key that isn't settled.
-spec fn Sieve.has_left(self, count: Int) -> Bool {
-  0 <= count <= @unsettled.size and is_rising(@unsettled[..count]) and every i in 0..@keys.size {
-    is_settled(@keys, @firsts, i) or any n in 0..count { @unsettled[n] == i }
-  }
-}
-
-spec fn is_rising(list: [u32]) -> Bool {
-  every j in 0..list.size {
-    every i in 0..j { list[i] < list[j] }
   }
 }
 
@@ -153,25 +132,6 @@ inline fn Sieve.settle(edit self, is_first_round: Bool, count: Size, factor: u64
 }
 
 inline fn slot_of(key: u64, factor: u64, bits: Int) -> Int { Int((key *% factor) >> (64 - bits)) }
-
-spec fn are_origins(plan: Plan, level: [Block], routes: [Walk], origins: [Origin]) -> Bool {
-  origins.size == routes.size and every i, origin in origins {
-    level.get(origin.block) is some(block)
-      and block.states.has_route(
-        plan,
-        plan.state_of(origin.move),
-        plan.route_before(origin.move, block.routes),
-      )
-      and routes[i].steps == plan.route_after(origin.move, block.routes)
-  }
-}
-
-spec fn is_like_first(plan: Plan, routes: [Walk], firsts: [u32], i: Int) -> Bool {
-  0 <= i < routes.size
-    and firsts.get(i) is some(first)
-    and first < routes.size
-    and look_alike(plan, routes[first], routes[i])
-}
 
 // Tests whether the moves with equal keys really do lead to equal states.
 fn Sieve.are_repeats_real(
