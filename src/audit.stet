@@ -47,7 +47,6 @@ pub fn accepts(net: Net, outcome: Outcome) -> Bool {
 fn is_real(net: Net, overflow: Overflow) -> Bool {
   proved require net.is_valid()
 
-  proof runs.one_more_step(net, overflow.route, overflow.step)
   counts = net.replay(overflow.route) else return false
   step = net.steps[overflow.step]
   room = overflow.capacity - counts[overflow.place]

@@ -7,27 +7,6 @@ pub proof fn sets_one(mask: u64, at: Int) {
   } by bits
 }
 
-pub proof fn of_union(a: u64, b: u64) {
-  claim every k in 0..64 { has_bit(a | b, k) == (has_bit(a, k) or has_bit(b, k)) } by bits
-}
-
-pub proof fn of_intersection(a: u64, b: u64) {
-  claim every k in 0..64 { has_bit(a & b, k) == (has_bit(a, k) and has_bit(b, k)) } by bits
-}
-
-pub proof fn of_difference(a: u64, b: u64) {
-  claim every k in 0..64 { has_bit(a & ~b, k) == (has_bit(a, k) and not has_bit(b, k)) } by bits
-}
-
-pub proof fn has_lowest(mask: u64) {
-  require mask != 0
-  claim has_bit(mask, mask.trailing_zeros()) by bits
-}
-
-pub proof fn of_zero(mask: u64) {
-  claim (mask == 0) == every k in 0..64 { not has_bit(mask, k) } by bits
-}
-
 pub proof fn takes_lowest(mask: u64) {
   require mask != 0
   claim mask & (0 -% mask) == u64(1) << mask.trailing_zeros() by bits
@@ -38,14 +17,6 @@ pub proof fn takes_lowest(mask: u64) {
 
   claim every k in 0..64 { not has_bit(mask, k) or k >= mask.trailing_zeros() } by bits
   claim has_bit(mask, mask.trailing_zeros()) by bits
-}
-
-pub proof fn drops_highest(mask: u64, count: Int) {
-  claim if 0 <= count < 64 {
-    every k in 0..64 {
-      has_bit(mask & (u64.max_value() >> count), k) == (has_bit(mask, k) and k < 64 - count)
-    }
-  } by bits
 }
 
 pub proof fn counts_lowest(mask: u64) {

@@ -93,7 +93,6 @@ pub fn Explorer.explore(
     @build(plan, lineage, first, routes, edit block.states, wants_sleep: true)
   }
 
-  prove block.states.have_routes(plan, routes)
   prove if are_complete(plan, lineage[lineage.size - 1]) {
     sleep_soundly(plan, block.states, routes)
   }
@@ -206,13 +205,7 @@ fn add_children(
   }
 
   states.fire(plan, at, parents, moves[..count])
-  prove every index in at..at + count { states.has_route(plan, index, routes[index].steps) } by {
-    spec move = moves[index - at]
-    spec route = plan.route_before(move, parent_routes)
-    prove parents.has_route(plan, plan.state_of(move), route)
-    prove routes[index].steps == plan.route_after(move, parent_routes)
-    packed_net.words_follow_step(plan.net, route, plan.step_of(move))
-  }
+  prove every index in at..at + count { states.has_route(plan, index, routes[index].steps) }
 
   if wants_sleep { states.put_to_sleep(plan, at, parents, moves, count) }
   prove every index in at..at + count {
@@ -274,7 +267,6 @@ inline fn renumber(plan: Plan, moves: [Move], low: Size, high: Size, edit copies
     plan.state_of(move) == plan.state_of(moves[i]) - low
       and plan.step_of(move) == plan.step_of(moves[i])
   } by {
-    move_has_code(plan, moves[i])
     code_reads_back(plan, move, plan.state_of(moves[i]) - low, plan.step_of(moves[i]))
   }
 
@@ -289,11 +281,7 @@ simd fn Explorer.find_all_enabled(edit self, plan: Plan, edit states: States) {
   claim @suits(plan)
   claim states.have_true_masks(plan, states.size)
 
-  for from in 0..states.size by span {
-    invariant states.have_true_masks(plan, min(from, states.size))
-
-    @find_enabled(plan, from, edit states)
-  }
+  for from in 0..states.size by span { @find_enabled(plan, from, edit states) }
 }
 
 // Tests the span that starts at `from`. It leaves the union of those states in `state`.
@@ -323,18 +311,10 @@ simd fn Explorer.list_moves(edit self, plan: Plan, edit block: Block) {
   }
 
   for from in 0..block.states.size by span {
-    invariant if block.findings.is_clear() {
-      are_awake_moves(plan, old block.states, min(from, block.states.size), block.moves)
-    }
-
     invariant every index in from..block.states.size {
       every column in 0..plan.mask_words {
         block.states.mask(column, index) == (old block.states).mask(column, index)
       }
-    }
-
-    invariant if block.findings.is_clear() {
-      are_safe(plan, block.states, min(from, block.states.size))
     }
 
     to = min(from + span, block.states.size)
@@ -393,10 +373,7 @@ inline fn Explorer.find_deadlock(
   }
 
   for at in from..to by 64 {
-    invariant every index in from..min(at, to) { goes_on_or_finishes(plan, block.states, index) }
-
     prove at == from or at == from + 64
-    prove to == min(from + span, block.states.size)
     var stuck = block.states.stuck(plan, at)
     while stuck != 0 {
       invariant every k in 0..64 { not has_bit(stuck, k) or at + k < to }

@@ -62,12 +62,7 @@ fn gain(effects: [Effect], weights: [u64]) -> u64 {
   claim wraps_to(weigh_effects(effects, weights), result)
 
   var sum: u64 = 0
-  for done, effect in effects {
-    invariant wraps_to(weigh_effects(effects[..done], weights), sum)
-
-    sum +%= weights[effect.place] *% u64.wrap(effect.gain)
-    proof product_wraps(weights[effect.place], effect.gain)
-  }
+  for effect in effects { sum +%= weights[effect.place] *% u64.wrap(effect.gain) }
 
   sum
 }
@@ -94,8 +89,6 @@ fn exact_gains(net: Net, packed: PackedNet, tally: Tally) -> List<u64>? {
     if line.batches is some(batches) and batches <= 1 {
       spec before = Weights { of_steps: gains, of_places: weights }
       for done, witness in line.witnesses {
-        invariant counts_progress(before.of_steps, gains, unit, line.witnesses[..done])
-
         spec earlier = gains
         gains[witness.step] += unit
         proof counts_one_more(before.of_steps, earlier, unit, line.witnesses, done)
@@ -107,8 +100,7 @@ fn exact_gains(net: Net, packed: PackedNet, tally: Tally) -> List<u64>? {
       continue
     }
 
-    for done, witness in line.witnesses {
-      invariant told == lines.witnesses_of(all_lines[..n]) + line.witnesses[..done]
+    for witness in line.witnesses {
       invariant Weights { of_steps: gains, of_places: weights }.has_digits(net, packed, unit, told)
 
       place = witness.place
@@ -149,11 +141,7 @@ fn largest_gains(net: Net, tally: Tally) -> List<Int> {
   }
 
   var largest = List.filled(net.places.size, 0)
-  for done, effects in tally.effects {
-    invariant every place, most in largest {
-      most >= 0 and every step in 0..done { runs.gain(net, step, place) <= most }
-    }
-
+  for effects in tally.effects {
     spec before = largest
     for i, Effect { place, gain } in effects {
       invariant every other, most in largest { most >= before[other] }

@@ -162,7 +162,6 @@ pub fn lay_out(largest_counts: [Count]) -> Layout {
 
   var positions = List<Position>(), guards: List<u64> = [0], shift = 0
   for count in largest_counts {
-    invariant every done in positions { is_before(done, guards.size - 1, shift) }
     invariant every done in positions { is_fenced(done.lane, guards[done.word]) }
 
     invariant has_no_stray_guards(positions, guards)
@@ -188,7 +187,6 @@ pub fn lay_out(largest_counts: [Count]) -> Layout {
       }
     }
 
-    proof guard_is_one_bit(guards[position.word], position.lane)
     guards[position.word] |= position.lane.guard()
     positions.push(position)
     shift += bits + 1

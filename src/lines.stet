@@ -27,8 +27,6 @@ pub fn find(net: Net, tally: Tally) -> List<Line> {
 
   var changers = List.filled(net.places.size, 0)
   for step, effects in tally.effects {
-    invariant every place, count in changers { count == count_changers(net, place, step) }
-
     for done, effect in effects {
       invariant every place, count in changers {
         count

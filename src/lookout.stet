@@ -39,19 +39,12 @@ pub fn Lookout.new(net: Net) -> Lookout {
       invariant every place, mask in users { has_users(net, place, index, mask) }
       invariant every earlier in step.inputs[..done] { has_bit(users[earlier.place], index % 64) }
 
-      proof bits.sets_one(users[arc.place], index % 64)
       users[arc.place] |= u64(1) << (index % 64)
-    }
-
-    prove every place, mask in users { step.needs(place) == 0 or has_bit(mask, index % 64) } by {
-      unlisted_count_is_zero(step.inputs, place)
     }
   }
 
   var threats = List.filled(net.steps.size, u64(0))
   for index, step in net.steps {
-    invariant every earlier in 0..index { has_threats(net, earlier, threats[earlier]) }
-
     effects = step.effects()
     for done, effect in effects {
       invariant every earlier in 0..index { has_threats(net, earlier, threats[earlier]) }
@@ -59,7 +52,6 @@ pub fn Lookout.new(net: Net) -> Lookout {
         earlier.gain >= 0 or has_users(net, earlier.place, net.steps.size, threats[index])
       }
 
-      proof bits.of_union(threats[index], users[effect.place])
       if effect.gain < 0 { threats[index] |= users[effect.place] }
     }
   }
@@ -93,19 +85,10 @@ pub proof fn misses_no_deadlock(lookout: Lookout, net: Net, route: [Int], step: 
   require not lookout.suspects(step, enabled)
   claim not runs.is_stuck(net, route + [step])
 
-  runs.one_more_step(net, route, step)
   spec spared = enabled & ~lookout.threats[step]
-  bits.has_lowest(spared)
-  bits.of_difference(enabled, lookout.threats[step])
   prove every other in 0..net.steps.size {
     if other % 64 == spared.trailing_zeros() and runs.is_enabled(net, route, other) {
       runs.is_enabled(net, route + [step], other)
-    }
-  } by {
-    prove every place in 0..net.places.size {
-      runs.count_after(net, route + [step], place) >= 0
-    } by {
-      runs.counts_are_never_negative(net, route + [step], place)
     }
   }
 }

@@ -171,7 +171,6 @@ inline fn decode(masks: [u64], bases: [Move], count: Size, edit moves: [Move]) {
         decode_one(some_masks[k], some_bases[k], edit moves[end..end + size])
       }
 
-      prove starts_with(moves[end..], codes_of(some_masks[k], some_bases[k]))
       end += size
     }
   }
@@ -215,7 +214,6 @@ inline fn decode_one(mask: u64, base: Move, edit moves: [Move]) {
   var rest = mask
   for done, edit move in moves {
     invariant codes_of(rest, base) == codes_of(mask, base)[done..]
-    invariant starts_with(moves, codes_of(mask, base)[..done])
 
     move = base + u32(rest.trailing_zeros())
     rest &= rest -% 1

@@ -80,7 +80,6 @@ pub fn Net.replay(self, route: [Size]) -> List<Count>? {
   for done, index in route {
     invariant runs.is_run(self, route[..done]) and runs.leads_to(self, route[..done], counts)
 
-    proof runs.one_more_step(self, route[..done], index)
     step = @steps[index]
     if not step.can_fire(counts) { return none }
     step.fire(edit counts)
@@ -105,7 +104,6 @@ pub fn Step.can_fire(self, counts: [Count]) -> Bool {
     result == every place in 0..counts.size { counts[place] >= @needs(place) }
   }
 
-  proof if @is_valid(counts.size) { needs_are_listed(self, counts) }
   @inputs.all(arc => counts[arc.place] >= arc.count)
 }
 
@@ -150,10 +148,6 @@ pub fn Step.effects(self) -> List<Effect> {
 
   var gains = Map<Size, Int>()
   for done, arc in @inputs {
-    invariant every place, _ in gains {
-      any other in @inputs { other.place == place }
-    }
-
     invariant if are_distinct(@inputs) {
       every place: Size {
         (gains.get(place) else 0) == -count_in(@inputs[..done], place)

@@ -26,8 +26,6 @@ pub spec fn beats(net: Net, a: [Int], b: [Int]) -> Bool {
 pub proof fn beaten_is_not_first(net: Net, a: [Int], b: [Int]) {
   require beats(net, a, b)
   claim not is_first(net, b)
-
-  prove beats(net, Walk { steps: a }.steps, b)
 }
 
 pub proof fn longer_keeps_order(a: [Int], b: [Int], x: Int, y: Int) {
@@ -38,11 +36,8 @@ pub proof fn first_has_first_parent(net: Net, route: [Int], step: Int) {
   require is_first(net, route + [step])
   claim is_first(net, route)
 
-  runs.one_more_step(net, route, step)
   prove every other: Walk { not beats(net, other.steps, route) } by {
     runs.one_more_step(net, other.steps, step)
-    longer_keeps_order(other.steps, route, step, step)
-    beaten_is_not_first(net, other.steps + [step], route + [step])
   }
 }
 
@@ -52,9 +47,7 @@ pub proof fn state_has_first_route(net: Net, route: [Int]) {
   decreases rank(net, route)
   claim has_first_route(net, route)
 
-  if is_first(net, route) {
-    prove is_first(net, Walk { steps: route }.steps)
-  } else {
+  if not is_first(net, route) {
     prove every other: Walk {
       if beats(net, other.steps, route) { has_first_route(net, route) }
     } by {
@@ -125,22 +118,6 @@ proof fn deadlock_has_first_route(net: Net, route: [Int]) {
   claim has_first_deadlock(net, route.size)
 
   state_has_first_route(net, route)
-  prove every first: Walk {
-    if is_run(net, first.steps) and is_same_state(net, first.steps, route) {
-      runs.ends_in_deadlock(net, first.steps)
-    }
-  } by {
-    same_state_is_as_stuck(net, first.steps, route)
-  }
-}
-
-proof fn same_state_is_as_stuck(net: Net, a: [Int], b: [Int]) {
-  require net.is_valid(), is_same_state(net, a, b)
-  claim every step in 0..net.steps.size {
-    runs.is_enabled(net, a, step) == runs.is_enabled(net, b, step)
-  }
-
-  claim runs.is_finish(net, a) == runs.is_finish(net, b)
 }
 
 pub proof fn safe_level_clears_its_depth(net: Net, routes: [Walk], depth: Int) {
@@ -179,10 +156,7 @@ proof fn first_route_is_nearer(net: Net, route: [Int], depth: Int) {
   require has_firsts(net, [], depth), depth >= 0, is_first(net, route)
   claim route.size < depth
 
-  prove is_first(net, Walk { steps: route }.steps)
-
   if route.last() is some(step) {
-    prove route == route[..route.size - 1] + [step]
     first_has_first_parent(net, route[..route.size - 1], step)
     first_route_is_nearer(net, route[..route.size - 1], depth)
   }

@@ -355,12 +355,8 @@ pub proof fn words_are_right(packed: PackedNet, net: Net, route: [Int]) {
 
   if route.last() is some(step) {
     spec before = route[..route.size - 1]
-    prove route == before + [step]
     words_are_right(packed, net, before)
-    words_follow_step(packed, before, step)
     firing_is_right(packed, net, packed.words_after(before), before, step, words)
-  } else {
-    clean_unless_flagged(packed.layout, words)
   }
 }
 
@@ -383,7 +379,6 @@ pub proof fn tests_are_right(packed: PackedNet, net: Net, route: [Int]) {
   claim packed.is_jammed(words) == runs.ends_in_deadlock(net, route)
 
   words_are_right(packed, net, route)
-  finish_is_right(packed, net, words, route)
   prove every i, step in packed.steps {
     step.is_covered(words) == runs.is_enabled(net, route, i)
   } by {
@@ -410,9 +405,5 @@ pub proof fn union_covers_steps(packed: PackedNet, state: [u64], union: [u64]) {
     }
   } by {
     part_of_union(state[change.word], union[change.word], change.needs, change.guards)
-  }
-
-  prove every i, word in state { word & packed.layout.guards[i] == 0 } by {
-    part_of_union(word, union[i], 0, packed.layout.guards[i])
   }
 }

@@ -136,9 +136,6 @@ fn mask_of(flags: [Bool]) -> List<u64> {
 
   var mask = List.filled(flags.size.ceil_div(64), u64(0))
   for i, flag in flags {
-    invariant has_only(mask, flags)
-
-    proof bits.sets_one(mask[i / 64], i % 64)
     if flag { mask[i / 64] |= u64(1) << (i % 64) }
   }
 
@@ -150,8 +147,6 @@ fn gains(net: PackedNet) -> List<u64> {
 
   var table = List.filled(net.width() * net.steps.size, u64(0))
   for index, step in net.steps {
-    invariant has_gains(net, table, index)
-
     spec before = table
     for done, change in step.changes {
       invariant every word in 0..net.start.size {
@@ -197,8 +192,6 @@ pub proof fn move_has_code(plan: Plan, move: Move) {
 pub proof fn code_reads_back(plan: Plan, move: Move, state: Int, step: Int) {
   require move == plan.code(state, step), 0 <= step < 1 << plan.step_bits
   claim plan.state_of(move) == state and plan.step_of(move) == step
-
-  move_has_code(plan, move)
 }
 
 pub spec fn Plan.has_move(self, moves: [Move], state: Int, step: Int) -> Bool {

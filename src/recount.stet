@@ -22,6 +22,7 @@ pub fn explore(net: Net, max_states: Size) -> Finding {
   var queue = Queue { found: [], seen: Set() }, at: Size = 0
   queue.add(Reached { counts: net.start(), distance: 0 })
   while at < queue.found.size {
+    // So a route can only leave the explored states by way of one that's still in the queue.
     invariant is_explored(net, queue.found, at)
     invariant if at < queue.found.size { is_in_order(queue.found, queue.found[at].distance + 1) }
 
@@ -75,12 +76,7 @@ fn Queue.add_children(edit self, net: Net, parent: Reached) {
   claim every state in @found { state.counts.size == net.places.size }
   claim every step in net.steps { has_child(@found, parent, step) }
 
-  for done, step in net.steps {
-    invariant @found.size >= old @found.size and @found[..old @found.size] == old @found
-    invariant is_in_order(@found, parent.distance + 1)
-    invariant every state in @found { state.counts.size == net.places.size }
-    invariant every earlier in net.steps[..done] { has_child(@found, parent, earlier) }
-
+  for step in net.steps {
     if not step.can_fire(parent.counts) { continue }
     var counts = copy parent.counts
     step.fire(edit counts)

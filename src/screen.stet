@@ -79,7 +79,6 @@ pub inline fn Screen.find_enabled(self, state: [u64], edit enabled: [u64]) {
 
     word = state[demand.word]
     short = masks.bitmask_x16(k => not lanes.covers(word, demand.needs[k], demand.guards))
-    proof clears_group(enabled.get(demand.column) else 0, short, demand.shift)
     enabled[demand.column] &= ~(u64(short) << demand.shift)
   }
 }

@@ -36,6 +36,7 @@ pub fn explore(net: Net, max_states: Int?) -> Outcome {
 
   var search = Search.new(net, Tuning {})
   loop {
+    // This is what each level hands on to the next.
     invariant search.is_balanced() and search.is_between_levels() and search.is_on_course()
 
     outcome = search.advance(max_states) else continue
@@ -193,7 +194,6 @@ fn Search.explore_level(
 
   while @waiting > 0 {
     invariant @can_go_on() and @has_explored(orders, forecast)
-    invariant forecast == old forecast or forecast.is_grim()
 
     count = min(min(@waiting, limit - @explored), @plan.wave_size())
     if count == 0 {
@@ -313,7 +313,6 @@ fn Search.explore_wave(edit self, count: Size, orders: Orders) {
     }
 
     (from, block_size) = (first + k * size, min(size, count - k * size))
-    prove k * size < count
     routes = share_of(roster, from, block_size)
     prove lead_to(plan, lineage[lineage.size - 1], from, routes)
     explore_block(
@@ -413,7 +412,6 @@ fn Search.number_children(edit self) {
   @roster = proof_only(Roster { first: @explored, routes: children(@plan, @level) })
   for i in 0..@level.size {
     invariant are_renumbered(@level, before) and @waiting == children(@plan, before[..i]).size
-    invariant @waiting == @level[..i].sum(block => block.moves.size)
     invariant every block in @level[..i] {
       block.first_child + block.moves.size <= @explored + @waiting
     }

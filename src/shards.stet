@@ -219,13 +219,6 @@ pub inline fn Shards.keep_new(
   for i, ticket in @tickets[..moves.size] {
     invariant 0 <= kept <= i and moves[i..] == (old moves)[i..]
     invariant every plan: Plan { plan.are_among(moves[..kept], (old moves)[..i]) }
-    invariant if @has_tickets(old moves, bits) {
-      every move in (old moves)[..i] {
-        moves[..kept].has(move) or @is_unflagged(move, is_new, flags_at, stride)
-      }
-    }
-
-    proof ticket_reads_back(ticket, bits, Int(ticket) % (1 << bits), Int(ticket) / (1 << bits))
 
     moves[kept] = moves[i]
     kept += Int(is_new[starts[shard_of(ticket, bits)] + Int(ticket >> bits)] != 0)

@@ -113,7 +113,6 @@ inline fn Sieve.settle(edit self, is_first_round: Bool, count: Size, factor: u64
   var left = 0
   for n in 0..count {
     invariant 0 <= left <= n and left <= unsettled.size and is_rising(unsettled[..left])
-    invariant is_first_round or every m in n..count { unsettled.get(m) == u32(round[m]) }
     invariant every i in unsettled[..left] { i <= round[n - 1] }
     invariant every i in 0..all.size {
       is_settled(all, firsts, i)
@@ -171,7 +170,6 @@ fn Sieve.are_repeats_real(
 
   var count = 0
   for i, flag in is_new {
-    invariant 0 <= count <= @unsettled.size
     invariant every j in 0..i {
       is_new[j] != 0 or any n in 0..count { @unsettled[n] == j }
     }

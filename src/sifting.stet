@@ -103,25 +103,12 @@ pub proof fn moves_are_tries(plan: Plan, block: Block, moves: [Move], depth: Int
   require is_at_depth(plan, block, depth), plan.are_among(moves, block.moves)
   claim are_tries(plan, routes_after(plan, block, moves), depth + 1)
 
-  prove every move in moves {
-    plan.net.can_try(plan.source, plan.route_after(move, block.routes))
-  } by {
-    runs.one_more_step(plan.source, plan.route_before(move, block.routes), plan.step_of(move))
-  }
-
   prove every a in moves {
     every b in moves {
       if plan.is_before(a, b) {
         order.is_earlier(plan.route_after(a, block.routes), plan.route_after(b, block.routes))
       }
     }
-  } by {
-    order.longer_keeps_order(
-      plan.route_before(a, block.routes),
-      plan.route_before(b, block.routes),
-      plan.step_of(a),
-      plan.step_of(b),
-    )
   }
 }
 
@@ -133,13 +120,6 @@ pub proof fn moves_follow_blocks(plan: Plan, level: [Block], depth: Int, j: Int)
         order.is_earlier(plan.route_after(a, level[i].routes), plan.route_after(b, level[j].routes))
       }
     }
-  } by {
-    order.longer_keeps_order(
-      plan.route_before(a, level[i].routes),
-      plan.route_before(b, level[j].routes),
-      plan.step_of(a),
-      plan.step_of(b),
-    )
   }
 }
 
@@ -219,6 +199,4 @@ pub proof fn repeat_is_not_first(plan: Plan, earlier: Walk, route: Walk) {
   if plan.net.words_after(earlier.steps) == plan.net.words_after(route.steps) {
     packed_net.words_tell_state(plan.net, plan.source, earlier.steps, route.steps)
   }
-
-  order.beaten_is_not_first(plan.source, earlier.steps, route.steps)
 }

@@ -50,12 +50,6 @@ pub fn may_sleep(net: Net) -> List<Bool> {
 
     prove every place in 0..net.places.size {
       is_borrowed[place] or step.needs(place) == 0 or step.gain(place) == -step.needs(place)
-    } by {
-      if outputs.has(place) {
-        unlisted_count_is_zero(step.inputs, place)
-      } else {
-        unlisted_count_is_zero(step.outputs, place)
-      }
     }
   }
 
@@ -97,17 +91,16 @@ pub proof fn sleeper_finds_nothing_new(net: Net, parent: [Int], step: Int, sleep
   spec route = parent + [step] + [sleeper]
   if runs.is_run(net, route) {
     can_go_first(net, parent, step, sleeper)
-    runs.one_more_step(net, parent + [sleeper], step)
     if sleeper < step {
       order.longer_keeps_order(parent, parent, sleeper, step)
-      order.longer_keeps_order(parent + [sleeper], parent + [step], step, sleeper)
+
+      // The same two steps come earlier in the other order.
       order.beaten_is_not_first(net, parent + [sleeper] + [step], route)
     } else {
       prove every rival: Walk {
         if order.beats(net, rival.steps, parent + [sleeper]) { not order.is_first(net, route) }
       } by {
         rival_is_earlier(net, rival.steps, parent, step, sleeper)
-        order.longer_keeps_order(rival.steps, parent + [step], step, sleeper)
         runs.one_more_step(net, rival.steps, step)
         order.beaten_is_not_first(net, rival.steps + [step], route)
       }

@@ -69,10 +69,6 @@ pub spec fn States.has_empty_mask(self, plan: Plan, index: Int) -> Bool {
 pub proof fn jam_has_empty_mask(states: States, plan: Plan, index: Int) {
   require states.is_tested(plan, index), plan.net.is_jammed(states.state(plan, index))
   claim states.has_empty_mask(plan, index)
-
-  prove every column in 0..plan.mask_words { states.mask(column, index) == 0 } by {
-    bits.of_zero(states.mask(column, index))
-  }
 }
 
 // The routes lead to the first states, and give their keys.
@@ -165,7 +161,6 @@ pub simd fn States.fire(edit self, plan: Plan, at: Size, parents: States, moves:
   for column in 0..width - 1 by 2 {
     invariant every done in 0..column { @has_children(plan, done, at, parents, moves) }
     invariant width % 2 == 0 or @has_children(plan, width - 1, at, parents, moves)
-    invariant @starts_like(old self, plan, at)
 
     middle = (column + 1) * @stride
     add_two_gains(
@@ -337,7 +332,6 @@ pub simd fn States.put_to_sleep(
   spec is_ordered = plan.are_in_order(moves)
   last = plan.state_of(moves[count - 1])
   for column in 0..plan.mask_words {
-    invariant @has_first_masks_of(old self, plan, at)
     invariant not is_ordered or every done in 0..column {
       every i, move in moves[..count] {
         parents.passes_over(plan, plan.state_of(move), moves[i..], done, @mask(done, at + i))
@@ -353,7 +347,6 @@ pub simd fn States.put_to_sleep(
       invariant parents.passes_over(plan, last, moves[count..count + i], column, asleep)
 
       if plan.state_of(move) != last { break }
-      proof bits.of_intersection(asleep, others.get(plan.step_of(move)) else 0)
       asleep &= others[plan.step_of(move)]
     }
 
@@ -367,7 +360,6 @@ pub simd fn States.put_to_sleep(
       index = plan.state_of(move)
       enabled = before[index]
       if index != family { asleep = enabled }
-      proof bits.of_intersection(asleep, others.get(plan.step_of(move)) else 0)
       asleep &= others[plan.step_of(move)]
       (after[i], family) = (asleep, index)
     }
@@ -382,10 +374,6 @@ pub inline fn States.unite(self, from: Size, to: Size, edit union: [u64]) {
   }
 
   for column, edit merged in union {
-    invariant every index in from..to {
-      every done in 0..column { @word(done, index) | union[done] == union[done] }
-    }
-
     var so_far: u64 = 0
     for i, word in @words.chunk(column, @stride)[from..to] {
       invariant every index in from..from + i { @word(column, index) | so_far == so_far }
@@ -558,14 +546,6 @@ inline fn States.mark_covered(
   }
 
   for r in 0..span / row {
-    invariant every other in 0..span / row {
-      every k in 0..row {
-        enabled[other][k]
-          == (old enabled)[other][k]
-            | if other < r and @covers(from + other * row + k, inputs) { bit } else { 0 }
-      }
-    }
-
     var short = [u64(0); row]
     for i in 0..count {
       invariant every k in 0..row { (short[k] == 0) == @covers(from + r * row + k, inputs[..i]) }
@@ -600,7 +580,6 @@ pub inline fn States.stuck(self, plan: Plan, at: Size) -> u64 {
   }
 
   stuck = masks.bitmask_x64(k => unions[k] == 0)
-  proof bits.drops_highest(stuck, max(at + 64 - @size, 0))
   stuck & (u64.max_value() >> max(at + 64 - @size, 0))
 }
 

@@ -42,11 +42,6 @@ pub proof fn state_has_one_level(net: Net, tally: Tally, a: [Int], b: [Int]) {
   witnesses_tell_firings(net, tally, a, b, tally.witnesses.size)
   length_follows_firings(net, tally, a)
   length_follows_firings(net, tally, b)
-  sum_same(
-    tally.witnesses,
-    witness => a.count_of(witness.step),
-    witness => b.count_of(witness.step),
-  )
 }
 
 pub fn Tally.of(net: Net) -> Tally? {
@@ -71,8 +66,6 @@ pub fn Tally.of(net: Net) -> Tally? {
   var unknown = changers.map(list => list.size), is_known = List.filled(net.steps.size, false)
   var ready = Deque<Witness>(), witnesses = List<Witness>()
   for list in reverse changers {
-    invariant every witness in ready { is_ready(net, witness, is_known) }
-
     if list.size == 1 { offer(edit ready, list[0], true) }
   }
 
@@ -82,19 +75,10 @@ pub fn Tally.of(net: Net) -> Tally? {
     invariant every place, list in changers { count_unknown(list, is_known) <= unknown[place] }
 
     if is_known[witness.step] { continue }
-    prove every place, list in changers {
-      count_unknown(list, is_known.with_item_at(witness.step, true))
-          + Int(runs.gain(net, witness.step, place) != 0)
-        <= unknown[place]
-    } by {
-      one_more_is_known(list, is_known, witness.step)
-    }
 
     is_known[witness.step] = true
     witnesses.push(witness)
     for done, effect in effects[witness.step] {
-      invariant every other in ready { is_ready(net, other, is_known) }
-      invariant every place, list in changers { count_unknown(list, is_known) <= unknown[place] }
       invariant every i in done..effects[witness.step].size {
         count_unknown(changers[effects[witness.step][i].place], is_known)
           < unknown[effects[witness.step][i].place]

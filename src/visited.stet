@@ -112,7 +112,7 @@ fn Visited.flag_new(
   shards = 1 << bits
   edit workers = @workers[..min(@workers.size, shards)]
   share = shards / workers.size
-  prove if is_ready { workers.size * share == shards } by { cases bits }
+  prove if is_ready { workers.size * share == shards }
 
   // The workers' flags are the same distance apart, so that each can edit its own.
   var room = 0
@@ -125,10 +125,6 @@ fn Visited.flag_new(
   edit is_new = @is_new[..]
   edit flags_at = @flags_at[..]
   parallel.each_index(workers.size, k => {
-    invariant if is_ready {
-      every i, worker in workers { are_near(plan, worker.archive.states(), depth + Int(i < k)) }
-    }
-
     invariant if is_ready {
       k * room <= is_new.size and every shard in 0..k * share {
         flags_shard(plan, level, sorted, shard, is_new[..k * room], 0, flags_at, shard)
@@ -234,7 +230,6 @@ inline fn Worker.flag_shard(
   }
 
   proof if is_ready {
-    prove sifting.are_ready(plan, level, sorted, shard)
     sifting.candidates_are_tries(plan, level, sorted, job.bits, job.depth, shard, level.size)
     repeats_are_not_first(plan, known, routes, flags, job.depth)
   }

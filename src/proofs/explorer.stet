@@ -85,8 +85,6 @@ proof fn tests_leave_awake(
     spec asleep = before.mask(step / 64, masks.first + offset)
     spec may_sleep = plan.may_sleep.get(step / 64) else 0
     prove masks.word(offset, step / 64) == enabled & ~(asleep & may_sleep)
-    bits.of_intersection(asleep, may_sleep)
-    bits.of_difference(enabled, asleep & may_sleep)
   }
 }
 
@@ -118,7 +116,6 @@ proof fn tests_tell_of_routes(plan: Plan, states: States, routes: [Walk]) {
   } by {
     prove states.state(plan, index) == plan.net.words_after(route.steps)
     packed_net.words_are_right(plan.net, plan.source, route.steps)
-    packed_net.tests_are_right(plan.net, plan.source, route.steps)
   }
 }
 
@@ -203,14 +200,6 @@ proof fn awake_moves_are_enough(plan: Plan, built: States, block: Block) {
   }
 
   claim block.is_complete(plan)
-
-  prove every index, route in block.routes {
-    every step in 0..plan.net.steps.size {
-      if order.is_first(plan.source, route.steps + [step]) { is_awake(plan, built, index, step) }
-    }
-  } by {
-    runs.one_more_step(plan.source, route.steps, step)
-  }
 }
 
 spec fn can_look_ahead(plan: Plan, block: Block) -> Bool {
@@ -258,10 +247,7 @@ proof fn child_tells_if_fatal(plan: Plan, block: Block, move: Move, child: [u64]
 
   spec route = plan.route_before(move, block.routes)
   spec longer = Walk { steps: route + [plan.step_of(move)] }
-  packed_net.words_follow_step(plan.net, route, plan.step_of(move))
   prove child == plan.net.words_after(longer.steps)
-  prove plan.net.fits(plan.source, longer.steps)
   packed_net.words_are_right(plan.net, plan.source, longer.steps)
   packed_net.tests_are_right(plan.net, plan.source, longer.steps)
-  prove every mask in enabled { mask == 0 } by { bits.of_zero(mask) }
 }

@@ -59,7 +59,6 @@ proof fn key_is_number(net: Net, weights: Weights, gains: [u64], route: [Int]) {
 
   if route.last() is some(step) {
     spec before = route[..route.size - 1]
-    prove route == before + [step]
     key_is_number(net, weights, gains, before)
     step_adds_its_weight(weights.of_steps, before, step)
     tokens_add_their_weight(net, weights.of_places, before, step)
@@ -102,13 +101,6 @@ spec fn weigh_effects(effects: [Effect], weights: [u64]) -> Int {
   effects.sum(effect => (weights.get(effect.place) else 0) * effect.gain)
 }
 
-proof fn product_wraps(weight: u64, gain: Int) {
-  require Int.min_value() <= gain <= Int.max_value()
-  claim wraps_to(weight * gain, weight *% u64.wrap(gain))
-
-  prove gain >= 0 or weight * u64.wrap(gain) == weight * gain + weight * (1 << 64)
-}
-
 // The number is less than `unit`, and tells all that those witnesses do.
 spec fn Weights.has_digits(
   self,
@@ -124,21 +116,6 @@ spec fn Weights.has_digits(
           or @number(net, a.steps) != @number(net, b.steps)
           or every witness in witnesses { witness.agrees(net, a.steps, b.steps) }
       })
-  }
-}
-
-proof fn digit_is_told(
-  low_a: Int,
-  low_b: Int,
-  digit_a: Int,
-  digit_b: Int,
-  unit: Int,
-  largest: Int,
-) {
-  require 0 <= low_a < unit, 0 <= low_b < unit, 0 <= digit_a <= largest
-  claim 0 <= low_a + unit * digit_a < unit * (largest + 1)
-  claim if low_a + unit * digit_a == low_b + unit * digit_b {
-    low_a == low_b and digit_a == digit_b
   }
 }
 
@@ -166,33 +143,6 @@ proof fn adds_digit(
   }
 
   claim after.has_digits(net, packed, unit * (largest + 1), earlier + more)
-
-  prove every a: Walk {
-    if is_at_most_one_past(net, packed, a.steps) {
-      0 <= after.number(net, a.steps) < unit * (largest + 1)
-    }
-  } by {
-    digit_is_told(before.number(net, a.steps), 0, digit(a), 0, unit, largest)
-  }
-
-  prove every a: Walk {
-    every b: Walk {
-      if is_at_most_one_past(net, packed, a.steps)
-          and is_at_most_one_past(net, packed, b.steps)
-          and after.number(net, a.steps) == after.number(net, b.steps) {
-        before.number(net, a.steps) == before.number(net, b.steps) and digit(a) == digit(b)
-      }
-    }
-  } by {
-    digit_is_told(
-      before.number(net, a.steps),
-      before.number(net, b.steps),
-      digit(a),
-      digit(b),
-      unit,
-      largest,
-    )
-  }
 }
 
 proof fn raises_one_weight(weights: [u64], at: Int, unit: u64, amount: fn(Int) -> Int) {
@@ -243,25 +193,8 @@ proof fn count_is_a_digit(
           == before.number(net, a.steps) + unit * runs.count_after(net, a.steps, place)
     }
   } by {
-    runs.counts_are_never_negative(net, a.steps, place)
     raises_one_weight(before.of_places, place, unit, other => runs.count_after(net, a.steps, other))
-    if a.steps.last() is some(step) {
-      prove a.steps == a.steps[..a.steps.size - 1] + [step]
-      runs.one_more_step(net, a.steps[..a.steps.size - 1], step)
-    }
   }
-
-  adds_digit(
-    net,
-    packed,
-    before,
-    after,
-    unit,
-    largest,
-    earlier,
-    [witness],
-    a => runs.count_after(net, a.steps, place),
-  )
 }
 
 // How many of those steps the route has fired.
@@ -293,8 +226,6 @@ proof fn counts_one_more(before: [u64], after: [u64], unit: u64, witnesses: [Wit
         + unit * progress(witnesses[..done + 1], a.steps)
   } by {
     raises_one_weight(after, step, unit, other => a.steps.count_of(other))
-    prove progress(witnesses[..done + 1], a.steps)
-      == progress(witnesses[..done], a.steps) + a.steps.count_of(step)
   }
 }
 
@@ -384,7 +315,6 @@ proof fn digits_tell_state(
   } by {
     key_is_number(net, weights, gains, a.steps)
     key_is_number(net, weights, gains, b.steps)
-    prove weights.number(net, a.steps) == weights.number(net, b.steps)
     witnesses_tell_state(net, tally, a.steps, b.steps)
   }
 }

@@ -1,46 +1,12 @@
 // These carry the facts about one lane over to a whole word of a layout.
 part of lanes
 
-proof fn guard_is_one_bit(word: u64, lane: Lane) {
-  claim every bit in 0..64 {
-    has_bit(word | lane.guard(), bit) == (has_bit(word, bit) or bit == lane.shift + lane.bits)
-  } by bits
-
-  claim (word & lane.guard() != 0) == has_bit(word, lane.shift + lane.bits) by bits
-}
-
 // Some guard bit is set exactly when some lane's is.
 pub proof fn flags_belong_to_lanes(layout: Layout, word: Int, bits: u64) {
   require layout.is_valid(), 0 <= word < layout.guards.size
   claim (bits & layout.guards[word] != 0) == any position in layout.positions {
     position.word == word and bits & position.lane.guard() != 0
   }
-
-  prove every position in layout.positions {
-    if position.word == word and bits & position.lane.guard() != 0 {
-      bits & layout.guards[word] != 0
-    }
-  } by {
-    guard_is_among_guards(bits, layout.guards[word], position.lane)
-  }
-
-  if bits & layout.guards[word] != 0 {
-    lowest_common_bit(bits, layout.guards[word])
-    prove every position in layout.positions {
-      (bits & position.lane.guard() != 0) == has_bit(bits, position.lane.shift + position.lane.bits)
-    } by {
-      guard_is_one_bit(bits, position.lane)
-    }
-  }
-}
-
-proof fn guard_is_among_guards(bits: u64, guards: u64, lane: Lane) {
-  claim if is_fenced(lane, guards) and bits & lane.guard() != 0 { bits & guards != 0 } by bits
-}
-
-proof fn lowest_common_bit(a: u64, b: u64) {
-  require a & b != 0
-  claim has_bit(a, (a & b).trailing_zeros()) and has_bit(b, (a & b).trailing_zeros()) by bits
 }
 
 // Writing to an empty lane sets no guard bit, and changes no other lane.
@@ -60,8 +26,6 @@ pub proof fn writes_one_lane(layout: Layout, place: Int, bits: u64, count: Count
     if other != place and layout.positions[other].word == at.word {
       other_lane_is_untouched(bits, at.lane, count, layout.positions[other].lane)
     }
-
-    lane_reads_back(bits, at.lane, count, layout.guards[at.word])
   }
 
   lane_reads_back(bits, at.lane, count, layout.guards[at.word])
@@ -128,8 +92,6 @@ pub proof fn covers_compares_every_lane(layout: Layout, word: Int, bits: u64, ne
     layout.read(place, word, bits) >= layout.read(place, word, needs)
   }
 
-  prove (bits | needs) & guards == 0 by bits
-  prove short_lanes(bits, needs, guards) & guards == short_lanes(bits, needs, guards) by bits
   flags_belong_to_lanes(layout, word, short_lanes(bits, needs, guards))
   prove every place in 0..layout.positions.size {
     if layout.positions[place].word == word {
@@ -160,6 +122,5 @@ pub proof fn exchange_keeps_lanes_apart(
   claim lane.read(exchange(bits, needs, gives))
     == if count <= lane.capacity() { count } else { count - lane.capacity() - 1 }
 
-  prove (bits | needs | gives) & guards == 0 by bits
   addition_never_spills(bits, needs, gives, guards, lane)
 }

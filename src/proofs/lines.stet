@@ -55,7 +55,6 @@ proof fn count_follows_changers(net: Net, route: [Int], place: Int, a: Int, b: I
       + if a == b { 0 } else { moved(net, route, b, place) }
 
   if route.last() is some(step) {
-    prove route == route[..route.size - 1] + [step]
     count_follows_changers(net, route[..route.size - 1], place, a, b)
   }
 }
@@ -126,13 +125,11 @@ proof fn batches_add_at_most(net: Net, witnesses: [Witness], route: [Int], place
   if witnesses.size > 1 {
     spec earlier = witnesses[..witnesses.size - 1]
     spec last = witnesses[witnesses.size - 1]
-    spec stopped = route.count_of(earlier[earlier.size - 1].step) - passed
     batches_add_at_most(net, earlier, route, place, peak)
     prove added_by(net, witnesses, route, place)
       == added_by(net, earlier, route, place) + passed * runs.gain(net, last.step, place)
     prove total_of(net, witnesses, place)
       == total_of(net, earlier, place) + runs.gain(net, last.step, place)
-    prove stopped * total_of(net, earlier, place) <= stopped * peak
   }
 }
 
@@ -154,11 +151,8 @@ proof fn line_keeps_allowance(net: Net, line: Line, route: [Int], place: Int) {
   claim added_by(net, line.witnesses, route, place) <= allowance(net, line, place)
 
   spec peak = peak_of(net, line.witnesses, place)
-  spec passed = route.count_of(line.witnesses[line.witnesses.size - 1].step)
   line_fires_in_order(net, line, route)
   batches_add_at_most(net, line.witnesses, route, place, peak)
-  prove passed * total_of(net, line.witnesses, place) <= passed * peak
-  prove added_by(net, line.witnesses, route, place) <= route.count_of(line.witnesses[0].step) * peak
 }
 
 proof fn lines_keep_allowance(net: Net, lines: [Line], route: [Int], place: Int) {

@@ -127,8 +127,6 @@ proof fn moves_are_listed(masks: Masks, plan: Plan, count: Int, moves: [Move]) {
   prove every move in moves {
     move == plan.code(plan.state_of(move), plan.step_of(move))
       and plan.step_of(move) < 1 << plan.step_bits
-  } by {
-    move_has_code(plan, move)
   }
 
   prove every move in moves {
@@ -139,7 +137,5 @@ proof fn moves_are_listed(masks: Masks, plan: Plan, count: Int, moves: [Move]) {
         }
       }
     }
-  } by {
-    code_reads_back(plan, move, masks.first + index, step)
   }
 }

@@ -92,8 +92,6 @@ proof fn inputs_compare_counts(layout: Layout, packed: PackedStep, step: Step, s
 
   prove every change in packed.changes {
     change.needs != 0 or lanes.covers(state[change.word], change.needs, change.guards)
-  } by {
-    lanes.covers_compares_every_lane(layout, change.word, state[change.word], change.needs)
   }
 }
 
@@ -130,13 +128,6 @@ proof fn clean_unless_flagged(layout: Layout, state: [u64]) {
 
   claim is_clean(layout, state)
     == every at in layout.positions { state[at.word] & at.lane.guard() == 0 }
-
-  prove every word in 0..state.size {
-    (state[word] & layout.guards[word] != 0)
-      == any at in layout.positions { at.word == word and state[word] & at.lane.guard() != 0 }
-  } by {
-    lanes.flags_belong_to_lanes(layout, word, state[word])
-  }
 }
 
 pub proof fn words_follow_step(packed: PackedNet, route: [Int], step: Int) {
@@ -148,8 +139,4 @@ proof fn part_of_union(word: u64, union: u64, needs: u64, guards: u64) {
   require word | union == union, union & guards == 0, needs & guards == 0
   claim word & guards == 0 by bits
   claim if lanes.covers(word, needs, guards) { lanes.covers(union, needs, guards) }
-
-  prove (word | union | needs) & guards == 0 by bits
-
-  if lanes.covers(word, needs, guards) { lanes.union_covers(word, union, needs, guards) }
 }

@@ -50,14 +50,5 @@ proof fn demands_test_steps(screen: Screen, net: PackedNet, state: [u64]) {
 
   prove every demand in screen.demands {
     lanes.covers(state.get(demand.word) else 0, 0, demand.guards)
-  } by {
-    lanes.any_word_covers_nothing(state.get(demand.word) else 0, demand.guards)
   }
-}
-
-proof fn clears_group(mask: u64, short: u16, shift: Shift) {
-  claim every k in 0..64 {
-    has_bit(mask & ~(u64(short) << shift), k)
-      == (has_bit(mask, k) and not has_bit(short, k - shift))
-  } by bits
 }

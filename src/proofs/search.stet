@@ -128,11 +128,6 @@ proof fn blocks_have_every_route(roster: Roster, blocks: [Block], first: Int, en
     not (first <= roster.first + i < end) or any block in blocks { block.routes.has(route) }
   } by {
     blocks_are_apart(blocks, first, end)
-    prove every block in blocks {
-      if block.first <= roster.first + i < block.first + block.size {
-        block.routes[roster.first + i - block.first] == route
-      }
-    }
   }
 }
 
@@ -155,7 +150,6 @@ proof fn blocks_make_a_level(plan: Plan, roster: Roster, level: [Block], depth: 
 
   claim is_whole_level(plan, level, depth)
 
-  blocks_are_apart(level, roster.first, end)
   blocks_have_every_route(roster, level, roster.first, end)
 }
 
@@ -180,14 +174,7 @@ proof fn children_can_be_tried(plan: Plan, level: [Block]) {
   require every block in level { block.is_sound(plan) }
   claim every child in children(plan, level) { plan.net.can_try(plan.source, child.steps) }
 
-  if level.last() is some(last) {
-    children_can_be_tried(plan, level[..level.size - 1])
-    prove every move in last.moves {
-      plan.net.can_try(plan.source, plan.route_after(move, last.routes))
-    } by {
-      runs.one_more_step(plan.source, plan.route_before(move, last.routes), plan.step_of(move))
-    }
-  }
+  if level.last() is some(last) { children_can_be_tried(plan, level[..level.size - 1]) }
 }
 
 proof fn children_are_tries(plan: Plan, level: [Block], depth: Int) {
@@ -230,7 +217,6 @@ proof fn children_make_next_level(plan: Plan, unsifted: [Block], level: [Block],
     order.are_safe(plan.source, routes)
   }
 
-  prove is_whole_level(plan, level, depth)
   children_are_tries(plan, level, depth)
   prove every route: Walk {
     if route.steps.size == depth + 1 and order.is_first(plan.source, route.steps) {
@@ -240,7 +226,6 @@ proof fn children_make_next_level(plan: Plan, unsifted: [Block], level: [Block],
     spec parent = Walk { steps: route.steps[..depth] }
     prove route.steps == parent.steps + [route.steps[depth]]
     order.first_has_first_parent(plan.source, parent.steps, route.steps[depth])
-    prove any block in level { block.routes.has(parent) }
     prove every block in level {
       if block.routes.has(parent) { routes.has(route) }
     } by {

@@ -36,7 +36,7 @@ spec fn Sorter.has_bounds(self, moves: [Move], bounds: [u32], count: Int) -> Boo
 proof fn ticket_reads_back(ticket: Ticket, bits: ShardBits, shard: Int, rank: Int) {
   require ticket == rank * (1 << bits) + shard, 0 <= shard < 1 << bits
   claim shard_of(ticket, bits) == shard and ticket >> bits == rank by { cases bits }
-  claim Int(ticket) % (1 << bits) == shard and Int(ticket) / (1 << bits) == rank by { cases bits }
+  claim Int(ticket) % (1 << bits) == shard and Int(ticket) / (1 << bits) == rank
 }
 
 proof fn members_keep_their_rank(sorter: Sorter, moves: [Move], shard: Int, count: Int) {
@@ -64,8 +64,6 @@ proof fn place_is_free(sorter: Sorter, moves: [Move], tickets: [Ticket], bounds:
   claim sorter.members(moves, shard).get(rank) == moves[i]
   claim every other in 0..1 << sorter.bits {
     bounds[other] + sorter.members(moves[..i], other).size <= bounds[other + 1]
-  } by {
-    members_keep_their_rank(sorter, moves, other, i)
   }
 
   ticket_reads_back(tickets[i], sorter.bits, shard, rank)

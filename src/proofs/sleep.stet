@@ -6,9 +6,6 @@ proof fn effects_are_unique(a: Step, b: Step, of_a: [Effect], of_b: [Effect], pl
   claim of_a == of_b
 
   prove every effect in of_a { of_b.has(effect) }
-  prove every effect in of_b { of_a.has(effect) }
-
-  same_members_sorted(of_a, of_b, (x, y) => x.place < y.place)
 }
 
 // If `sleeper` can fire both before and after `step`, then `step` can wait for it.
@@ -22,11 +19,6 @@ proof fn can_go_first(net: Net, parent: [Int], step: Int, sleeper: Int) {
   runs.one_more_step(net, parent + [step], sleeper)
   runs.one_more_step(net, parent, sleeper)
   runs.one_more_step(net, parent + [sleeper], step)
-  prove every place in 0..net.places.size {
-    runs.count_after(net, parent + [sleeper], place) >= runs.needs(net, step, place)
-  } by {
-    runs.counts_are_never_negative(net, parent + [sleeper], place)
-  }
 }
 
 // A route that beats the parent's move by `sleeper` has to branch off before the parent's end.
@@ -51,13 +43,10 @@ proof fn first_route_is_kept(net: Net, kept: [Walk], depth: Int, route: [Int]) {
 
   if route.last() is some(step) {
     spec from = route[..route.size - 1]
-    prove route == from + [step]
     order.first_has_first_parent(net, from, step)
-    runs.one_more_step(net, from, step)
     first_route_is_kept(net, kept, depth, from)
     if is_asleep(net, kept, from, step) {
       spec parent = from[..from.size - 1]
-      prove from == parent + [from[from.size - 1]]
       if order.is_first(net, parent + [step]) {
         first_route_is_kept(net, kept, depth, parent + [step])
       }

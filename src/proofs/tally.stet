@@ -44,26 +44,10 @@ spec fn are_known(net: Net, witnesses: [Witness], is_known: [Bool]) -> Bool {
     }
 }
 
-proof fn one_more_is_known(list: [Witness], is_known: [Bool], step: Int) {
-  require is_unknown(is_known, step)
-
-  spec found = if (any witness in list { witness.step == step }) { 1 } else { 0 }
-  claim count_unknown(list, is_known.with_item_at(step, true)) + found
-    <= count_unknown(list, is_known)
-
-  if list.size > 0 { one_more_is_known(list[..list.size - 1], is_known, step) }
-}
-
 proof fn last_unknown_is_ready(net: Net, list: [Witness], place: Int, is_known: [Bool]) {
   require lists_changers(net, list, place, net.steps.size), count_unknown(list, is_known) <= 1
   claim every witness in list {
     not is_unknown(is_known, witness.step) or is_ready(net, witness, is_known)
-  }
-
-  prove every j in 0..list.size {
-    every i in 0..j {
-      not is_unknown(is_known, list[i].step) or not is_unknown(is_known, list[j].step)
-    }
   }
 }
 
@@ -82,7 +66,6 @@ pub proof fn count_follows_firings(net: Net, tally: Tally, route: [Int], place: 
     spec before = route[..route.size - 1]
     prove route == before + [step]
     count_follows_firings(net, tally, before, place)
-    runs.one_more_step(net, before, step)
     if tally.witnesses.find_where(witness => witness.step == step) is some(at) {
       sum_differs_at(
         tally.witnesses,
@@ -154,7 +137,6 @@ pub proof fn witnesses_tell_state(net: Net, tally: Tally, a: [Int], b: [Int]) {
     runs.count_after(net, a, place) == runs.count_after(net, b, place)
   } by {
     count_follows_firings(net, tally, a, place)
-    count_follows_firings(net, tally, b, place)
     sum_same(
       tally.witnesses,
       witness => moved(net, a, witness.step, place),
