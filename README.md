@@ -21,6 +21,7 @@ Finds the shortest route to a deadlock in a brewery, such as two batches that ea
 | 2 | The command line or the net is wrong, or can't be read |
 | 3 | There's no verdict: a count outgrew its lane, or `--max-states` was reached |
 | 4 | The output couldn't be written |
+| 101 | The program caught a fault of its own, and gives no verdict |
 | 102 | Memory ran out |
 
 ## Writing a net
@@ -62,16 +63,36 @@ These times are from four cores with AVX-512, on a shared machine where they var
 Two kinds of net get no help from the cores. One with a single state in each level takes about half a microsecond a state. And working out a route can take nearly a microsecond for each state explored, if a step that's listed early has to come late.
 
 ## What's proved and what's tested
-**Proved,** for every word and every width of lane:
-- Each place gets a lane of its own, between guard bits, that holds the number it was sized for.
-- The subtraction flags a lane exactly when it has too few tokens.
-- The addition flags a lane exactly when its new count doesn't fit. A lane that isn't flagged has the right count, even if its neighbour overflowed.
-- A word that has enough tokens for a step still has enough when it's merged with another by OR. The search uses that to rule a step out for many states at once.
-- The search only says "no deadlock" when its last level has no moves left. It only says that it reached its limit if it has counted that many states and more are waiting. That no move is wrongly left out or dropped is only tested.
+The claims are about the net as it was read, with counters that have no limits. src/runs.stet says what a route, a finish and a deadlock are.
 
-**Checked on every run:** before a deadlock is printed, its route is replayed with ordinary counters, and has to end in a deadlock.
+**Proved,** for every net, however the search cuts up its work:
+- **If the verdict is "No deadlock", no route of any length leads to one.** The search has then explored every state that it found.
+- **If a deadlock is printed, no shorter route leads to one.** This uses one check at run time: that the route has as many steps as the search has finished levels.
+- Each level has every state that a plain search has at that distance, until a deadlock is seen ahead.
+- Every state that the search goes on from can really be reached, and has the counts that ordinary counters would have. They all fit their lanes, and it isn't a deadlock.
+- Each place gets a lane of its own, which holds its `room`. A step's subtractions let it fire exactly when ordinary counters would. Its additions flag a lane exactly when the new count doesn't fit, and a lane that isn't flagged has the right count, even if its neighbour overflowed.
+- The search only says that it reached its limit if it has counted that many states and more are waiting.
+- No report is printed until the search has ended.
+
+The first two are claims on `explore` in src/search.stet. They cover the vector code and the shards. The reasons for the search's shortcuts are proved too:
+
+| Fact | Where |
+|-|-|
+| A sleeping step skips no state, and makes no route longer | src/sleep.stet |
+| A state with a tally repeats only in its own level | src/tally.stet |
+| Exact keys differ for different states, even one step past a lane's end | src/keys.stet |
+| No place passes its ceiling, so a net that's said never to overflow never does | src/lines.stet, src/plan.stet |
+| The lookout misses no deadlock | src/lookout.stet, src/explorer.stet |
+| Dropping repeats keeps every move that a plain search keeps | src/visited.stet |
+
+The proofs don't say that a search ends, or that it never panics.
+
+**Checked on every run,** with ordinary counters, before anything is printed (src/audit.stet). If a check fails, the program panics and gives no verdict.
+- A deadlock's route is replayed, and has to end in a deadlock, and not in a proper finish.
+- An overflow's route is replayed, and its step has to take that place past the capacity that's reported.
+- A verdict on a small net has to match a second, plain search, which also counts its states and finishes. Small means a millisecond or two of work, which is a few hundred states of a sample brewery. On a larger net, "No deadlock" has to survive some random walks, which could miss a rare jam.
 
 **Only tested:**
-- Packing a net's steps into those words, acting on the flags, and all five of the methods above. On hundreds of generated nets, cut into blocks of many sizes, the search finds the same states in the same order as a plain search with ordinary counters (src/model.tests). It agrees on overflows, finishes, the number of states explored and the route. States that are passed over on the way to a deadlock that was seen early are only compared by their number.
-- Telling states apart when their keys or hashes are equal.
-- Reading nets, the sample, the reports and the exit codes, apart from 102. test/large.sh runs the built program on millions of states, and on 1, 3 and 8 cores.
+- That no state is counted twice, the number of finishes, which of several equally short routes is printed, and that the overflow which is reported is the first one, with its lane's capacity. On hundreds of generated nets, cut into blocks of many sizes, the search agrees on all of those with a plain search (src/model.tests). Their states are compared one by one and in order, even those that are passed over on the way to a deadlock that was seen early.
+- Reading nets, the sample, the wording of the reports and the exit codes, apart from 101 and 102. test/large.sh runs the built program on millions of states, and on 1, 3 and 8 cores.
+- A search that runs out of memory prints no verdict. The exit code for that, 102, comes from Stet's runtime, and has only been seen by hand.
