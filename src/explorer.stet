@@ -8,7 +8,7 @@ import ./lookout
 import ./move_list { Masks, MoveLister }
 import ./order { Walk }
 import ./packed_net
-import ./plan { Move, Plan, code_reads_back, move_has_code }
+import ./plan { Move, Plan, code_reads_back }
 import ./runs
 import ./sleep
 import ./states { States, jam_has_empty_mask, span }

@@ -79,10 +79,6 @@ pub proof fn one_addition_exchanges(word: u64, needs: u64, gives: u64) {
   claim word +% exchange(0, needs, gives) == exchange(word, needs, gives) by bits
 }
 
-pub proof fn any_word_covers_nothing(word: u64, guards: u64) {
-  claim if word & guards == 0 { covers(word, 0, guards) } by bits
-}
-
 // So a step that can't fire in the union of some states can't fire in any of them.
 pub proof fn union_covers(word: u64, other: u64, needs: u64, guards: u64) {
   require (word | other | needs) & guards == 0, covers(word, needs, guards)

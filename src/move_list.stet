@@ -1,6 +1,6 @@
 // Turns masks of steps into a list of moves, without a branch for each step.
 import ./bits
-import ./plan { Move, Plan, code_reads_back, move_has_code }
+import ./plan { Move, Plan, code_reads_back }
 
 part proofs/move_list
 

@@ -184,11 +184,6 @@ pub spec fn Plan.code(self, state: Int, step: Int) -> Int { state * (1 << @step_
 // The moves of that many states all fit in a Move.
 pub spec fn Plan.can_number(self, states: Int) -> Bool { @code(states, 0) <= 1 << 32 }
 
-pub proof fn move_has_code(plan: Plan, move: Move) {
-  claim move == plan.code(plan.state_of(move), plan.step_of(move))
-  claim plan.step_of(move) < 1 << plan.step_bits
-}
-
 pub proof fn code_reads_back(plan: Plan, move: Move, state: Int, step: Int) {
   require move == plan.code(state, step), 0 <= step < 1 << plan.step_bits
   claim plan.state_of(move) == state and plan.step_of(move) == step

@@ -130,11 +130,6 @@ proof fn clean_unless_flagged(layout: Layout, state: [u64]) {
     == every at in layout.positions { state[at.word] & at.lane.guard() == 0 }
 }
 
-pub proof fn words_follow_step(packed: PackedNet, route: [Int], step: Int) {
-  require 0 <= step < packed.steps.size
-  claim packed.steps[step].leads(packed.words_after(route), packed.words_after(route + [step]))
-}
-
 proof fn part_of_union(word: u64, union: u64, needs: u64, guards: u64) {
   require word | union == union, union & guards == 0, needs & guards == 0
   claim word & guards == 0 by bits
