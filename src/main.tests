@@ -89,6 +89,15 @@ test "bad input exits with 2" with scenarios {
   })
 }
 
+// An editor that ends a line at a lone CR shows `spill` as a step, and it leads to a deadlock.
+test "a step isn't lost in the comment above it" with scenarios {
+  net = "place a = 1\nstep stir: a -> a\n# This may jam.\rstep spill: a ->\n"
+  with_tool(() => {
+    expect run_command("check -", input: net)
+      == refusal("line 3: a line has to end with LF or CR LF, but this one ends with U+000D")
+  })
+}
+
 test "a report that can't be delivered exits with 4" with scenarios {
   with_tool(() => {
     process = start_command("check two.net")
