@@ -1,3 +1,6 @@
+import random
+import ./model
+
 // Returns the message for a line that follows the declarations of a place and a step.
 fn complaint(line: Str) -> Text {
   _ = parse("place a\nstep s: a ->\n{line}") catch e { return e.message() }
@@ -41,6 +44,64 @@ test "every form of every line is read" {
 
 test "a byte-order mark, tabs and CR LF change nothing" {
   expect parse("\u{feff}place\ta = 1\r\n\tstep s:\ta ->\r\n") == parse("place a = 1\nstep s: a ->")
+}
+
+// Returns the lines of the net's file. It numbers the steps, since a plant may repeat a name.
+fn write_lines(edit net: Net) -> List<Text> {
+  for i, edit step in net.steps { step.name = "s{i}" }
+
+  var lines: List<Text> =
+    net.places.map(place => "place {place.name} = {place.start} room {place.room}")
+  for step in net.steps {
+    (inputs, outputs) = (write_arcs(net, step.inputs), write_arcs(net, step.outputs))
+    lines.push("step {step.name}: {inputs} -> {outputs}")
+  }
+
+  for finish in net.finishes {
+    counts = finish.counts.map(tokens => "{net.places[tokens.place].name} = {tokens.count}")
+    lines.push("finish {counts.join(", ")}")
+  }
+
+  lines
+}
+
+fn write_arcs(net: Net, arcs: [Tokens]) -> Text {
+  arcs.map(arc => "{arc.count} {net.places[arc.place].name}").join(", ")
+}
+
+// These are all of Unicode's mandatory line breaks.
+const line_endings: List<Text> = [
+  "\n",
+  "\r\n",
+  "\r",
+  "\u{b}",
+  "\u{c}",
+  "\u{85}",
+  "\u{2028}",
+  "\u{2029}",
+]
+
+test "a net is read in full or refused, however its lines end" (seed: u64, is_plant: Bool) {
+  var net = if is_plant { model.random_plant(seed) } else { model.random_net(seed) }
+  lines = write_lines(edit net)
+  comments: List<Text> = ["", " # Gärtank", "#", "\t# step s: -> # place b", "\n# A note"]
+
+  var rng = random.new(seed)
+  for ending in line_endings {
+    odd_line = rng.below(lines.size)
+    var text = ""
+    for i, line in lines {
+      text.add("{line}{comments[rng.below(comments.size)]}")
+      text.add(if i == odd_line { ending } else { "\n" })
+    }
+
+    parsed = parse(text) catch _ {
+      expect not ending.ends_with("\n") and odd_line < lines.size - 1
+      continue
+    }
+
+    expect parsed == net
+  }
 }
 
 test "a net needs a step" { expect parse(each("", "place a")) fails :no_steps }
