@@ -19,4 +19,4 @@
 - A state that matches a `finish` line is still explored further if a step can fire in it.
 - A net with no steps is refused, so that an empty file isn't reported as a deadlock.
 - Two places can't share a name, and nor can two steps. A place can't be listed twice on one side of a step or in one `finish` line, and a step can't move 0 tokens.
-- A net is UTF-8. A byte-order mark and CR LF line endings are accepted.
+- A net is UTF-8. A byte-order mark and CR LF line endings are accepted. Any other line break in the middle of a line, such as a lone CR, is refused, even in a comment.

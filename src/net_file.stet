@@ -3,6 +3,7 @@ import unicode
 import ./net { Count, Finish, Net, Place, Step, Tokens }
 
 pub type Problem =
+  | bad_line_ending(Char)
   | unknown_keyword(Text)
   | bad_place
   | bad_step
@@ -25,6 +26,10 @@ pub fn ParseError.message(self) -> Text {
 
 fn Problem.message(self) -> Text {
   match self {
+    :bad_line_ending(c) => {
+      code = Int(c).hex(4).upper_ascii()
+      "a line has to end with LF or CR LF, but this one ends with U+{code}"
+    }
     :unknown_keyword(word) => "expected place, step or finish, but found '{word}'"
     :bad_place => "expected 'place NAME [= COUNT] [room COUNT]'"
     :bad_step => "expected 'step NAME: [COUNT] PLACE, ... -> [COUNT] PLACE, ...'"
@@ -43,8 +48,9 @@ pub fn parse(text: Str) -> Net {
 
   var reader = Reader {}
   for index, line in text.trim_prefix("\u{feff}").lines() {
-    (content, _) = line.cut('#')
-    reader.read_line(content.trim()) catch problem { fail ParseError.bad_line(index + 1, problem) }
+    reader.read_line(unicode.trim(line)) catch problem {
+      fail ParseError.bad_line(index + 1, problem)
+    }
   }
 
   // Such a net would be stuck from the start, but an empty file is likelier to be an accident.
@@ -61,8 +67,10 @@ type Reader {
   claim every _, place in @place_by_name { place < @net.places.size }
 
 fn Reader.read_line(edit self, line: Str) {
-  keyword = line.words().first() else return
-  rest = line.trim_prefix(keyword)
+  check_is_one_line(line)
+  (content, _) = line.cut('#')
+  keyword = content.words().first() else return
+  rest = content.trim_prefix(keyword)
   match keyword {
     "place" => @read_place(rest)
     "step" => @read_step(rest)
@@ -146,6 +154,16 @@ fn Reader.check_distinct(self, list: [Tokens]) {
   for tokens in list {
     if seen.has(tokens.place) { fail Problem.listed_twice(@net.places[tokens.place].name) }
     seen.add(tokens.place)
+  }
+}
+
+// Some editors start a new line at these and some don't, so there's no telling whether what follows
+// one is part of a comment.
+fn check_is_one_line(line: Str) {
+  for c in line.chars {
+    if c is '\r' | '\u{b}' | '\u{c}' | '\u{85}' | '\u{2028}' | '\u{2029}' {
+      fail Problem.bad_line_ending(c)
+    }
   }
 }
 

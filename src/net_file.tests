@@ -46,6 +46,10 @@ test "a byte-order mark, tabs and CR LF change nothing" {
   expect parse("\u{feff}place\ta = 1\r\n\tstep s:\ta ->\r\n") == parse("place a = 1\nstep s: a ->")
 }
 
+test "a stray line break with nothing to hide is accepted" {
+  expect parse("place a # A note\r\r\n\u{c}\n\rstep s: a -> #\r") == parse("place a\nstep s: a ->")
+}
+
 // Returns the lines of the net's file. It numbers the steps, since a plant may repeat a name.
 fn write_lines(edit net: Net) -> List<Text> {
   for i, edit step in net.steps { step.name = "s{i}" }
