@@ -35,3 +35,6 @@ expect_text err 'no such file or folder'
 
 expect_exit 0 "$PROGRAM" --help
 expect_text out usage
+
+to_full_disk() { "$PROGRAM" "$@" > /dev/full; }
+expect_exit 4 to_full_disk --help
