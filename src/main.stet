@@ -34,7 +34,11 @@ SampleOptions is cli.Cli
 
 fn main() -> u8 {
   cores.use_huge_pages()  // They make a large search up to a tenth faster, for some more memory.
-  command = cli.read<Command>("brewjam") catch e { return cli.report(e) }
+  command = cli.read<Command>("brewjam", prints_help: false) catch e {
+    if e.reason is not :help { return cli.report(e) }
+    return print(e.help.map(line => "{line}\n").join(""), 0)
+  }
+
   match command {
     :check(file, options) => {
       bytes = io.reader_or_stdin(file.path()).read_all() catch e { return refuse("{e}") }
