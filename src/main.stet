@@ -55,6 +55,7 @@ fn main() -> u8 {
 fn check(text: Str, max_states: Int?) -> u8 {
   // A search that's stopped, as by a lack of memory, has printed no verdict.
   claim before io.write_stdout(_) { report.analyze returned _ }
+  claim never uses Stdout except [io.write_stdout]
 
   net = net_file.parse(text) catch e { return refuse(e.message()) }
   found = report.analyze(net, max_states)
