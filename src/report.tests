@@ -1,0 +1,21 @@
+import tasks
+import ./net_file
+
+fn analyze_in_seconds(text: Str) -> Report {
+  net = net_file.parse(text)
+  tasks.isolated(tasks.Limits { cpu: :total(3s) }, () => analyze(net, none))
+}
+
+// The tap can be closed with any amount left.
+fn tap(pints: Size) -> Text {
+  "place beer = {pints}\nplace tap = 1\nstep pour: beer, tap -> tap\nstep close: tap ->\n"
+}
+
+test "a net with a finish line for each amount is searched in seconds" {
+  set_time_limit(120s)
+  var text = tap(30_000)
+  for left in 0..=30_000 { text.add("finish tap = 0, beer = {left}\n") }
+
+  expect analyze_in_seconds(text).text
+    == "No deadlock. The search is complete, with 60,002 states and 30,001 proper finishes.\n"
+}
