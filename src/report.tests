@@ -19,3 +19,21 @@ test "a net with a finish line for each amount is searched in seconds" {
   expect analyze_in_seconds(text).text
     == "No deadlock. The search is complete, with 60,002 states and 30,001 proper finishes.\n"
 }
+
+// None of these adds a state or a move. Some nets are small enough for the audit to search again.
+test "a net is searched in seconds with 20,000 more lines of any kind" {
+  set_time_limit(120s)
+  (pints, line) = each(
+    (50, "place pN"),
+    (50, "step sN: 2 tap ->"),
+    (50, "place pN\nfinish pN = 1"),
+    (50, "finish beer = 100N"),
+    (15_000, "finish beer = 100000N"),
+    (30_000, "finish tap = 0, beer = 100000N"),
+  )
+
+  var text = tap(pints)
+  for n in 0..20_000 { text.add("{line.replace("N", "{n}")}\n") }
+  for left in 0..=pints { text.add("finish beer = {left}\n") }
+  expect analyze_in_seconds(text).answer is :deadlock_free
+}
