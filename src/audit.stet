@@ -6,7 +6,8 @@ import ./recount
 import ./runs
 import ./search { Outcome, Overflow }
 
-// Work is counted in places copied and arcs read. This much takes a millisecond or two.
+// Work is counted in places copied, and in arcs and finish counts read.
+// This much takes a millisecond or two.
 const budget = 500_000
 
 // Returns false if the outcome is shown to be wrong.
@@ -55,12 +56,15 @@ fn is_real(net: Net, overflow: Overflow) -> Bool {
 }
 
 // Tests whether a plain search of that many states would be within the budget, even if every step
-// could fire in each of them.
+// could fire in each of them, and every finish had to be read.
 fn is_small(net: Net, states: Size) -> Bool {
-  states <= budget / (1 + net.steps.sum(step => work_to_try(step) + net.places.size))
+  work_to_fire = net.steps.sum(step => work_to_try(step) + net.places.size)
+  states <= budget / (1 + work_to_fire + work_to_match(net))
 }
 
 fn work_to_try(step: Step) -> Int { 1 + step.inputs.size + step.outputs.size }
+
+fn work_to_match(net: Net) -> Int { net.finishes.sum(finish => finish.counts.size) }
 
 // Fires steps at random, from the start and then again, until it has done that much work. A jam
 // never clears, so a walk that passes near one tends to end in it. But a rare one can be missed.
@@ -72,6 +76,7 @@ fn wanders_into_deadlock(net: Net, work: Int) -> Bool {
     for length in 1..=longest {
       if not fire_any(net, edit rng, edit counts, edit left) {
         if net.is_deadlock(counts) { return true }
+        left -= work_to_match(net)
         break
       }
 

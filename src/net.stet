@@ -62,6 +62,8 @@ pub spec fn Net.is_jammed(self, counts: [Int]) -> Bool {
   }
 }
 
+pub fn Finish.places(self) -> List<Size> { @counts.map(tokens => tokens.place) }
+
 pub fn Net.start(self) -> List<Count> {
   claim runs.leads_to(self, [], result)
 

@@ -1,4 +1,5 @@
 // A net whose states are packed into words, and whose steps work on whole words.
+import ./finishes { Finishes }
 import ./lanes { Layout }
 import ./net { Count, Finish, Net, Step, Tokens }
 import ./runs
@@ -16,7 +17,7 @@ pub type PackedStep {
 
 pub type PackedNet {
   layout: Layout,
-  finishes: List<Finish>,
+  finishes: Finishes,
   pub readonly start: List<u64>,
   pub readonly steps: List<PackedStep>,
 }
@@ -26,7 +27,7 @@ pub spec fn PackedNet.is_packing_of(self, net: Net) -> Bool {
   net.is_valid()
     and @layout.is_valid()
     and @layout.positions.size == net.places.size
-    and @finishes == net.finishes
+    and @finishes.all == net.finishes
     and @is_state(@start, net, [])
     and @steps.size == net.steps.size
     and every i in 0..@steps.size { @steps[i].is_packing_of(net.steps[i], @layout) }
@@ -88,7 +89,7 @@ pub fn PackedNet.new(net: Net) -> PackedNet {
   }
 
   steps = net.steps.map(step => pack_step(step, layout))
-  PackedNet { layout, finishes: net.finishes, start, steps }
+  PackedNet { layout, finishes: Finishes.new(net.finishes), start, steps }
 }
 
 // Returns the largest number that the net mentions for each place, which its lane has to hold.
@@ -181,11 +182,13 @@ pub fn PackedNet.counts(self, state: [u64]) -> List<Count> {
 pub fn PackedNet.capacity(self, place: Size) -> Count { @layout.positions[place].lane.capacity() }
 
 pub spec fn PackedNet.matches_finish(self, state: [u64]) -> Bool {
-  any finish in @finishes {
-    every tokens in finish.counts {
-      @layout.positions.get(tokens.place) is some(at)
-        and at.lane.read(state.get(at.word) else 0) == tokens.count
-    }
+  any finish in @finishes.all { @matches(state, finish) }
+}
+
+spec fn PackedNet.matches(self, state: [u64], finish: Finish) -> Bool {
+  every tokens in finish.counts {
+    @layout.positions.get(tokens.place) is some(at)
+      and at.lane.read(state.get(at.word) else 0) == tokens.count
   }
 }
 
@@ -193,7 +196,19 @@ pub spec fn PackedNet.matches_finish(self, state: [u64]) -> Bool {
 pub fn PackedNet.is_finish(self, state: [u64]) -> Bool {
   claim result == @matches_finish(state)
 
-  @finishes.any(finish => finish.counts.all(tokens => @count(state, tokens.place) == tokens.count))
+  @finishes.scanned.any(
+    finish => finish.counts.all(tokens => @count(state, tokens.place) == tokens.count)
+  ) or @finishes.shapes.any(places => @finishes.indexed.has(@finish_at(state, places)))
+}
+
+// Returns the only finish line about those places that the state would match.
+fn PackedNet.finish_at(self, state: [u64], places: [Size]) -> Finish {
+  claim @matches(state, result)
+  claim every finish in @finishes.indexed {
+    if finish.places() == places and @matches(state, finish) { finish == result }
+  }
+
+  Finish { counts: places.map(place => Tokens { place, count: @count(state, place) }) }
 }
 
 pub inline fn PackedNet.has_overflowed(self, state: [u64]) -> Bool {

@@ -62,3 +62,22 @@ test "a random walk agrees with ordinary counters" (seed: u64) {
     (state, counts) = (next, next_counts)
   }
 }
+
+test "a state is a finish just if it matches one of many lines" (seed: u64) {
+  var rng = random.new(seed), text = "place a = 9\nplace b = 9\nstep s: a ->\nstep t: b ->\n"
+  var listed = Set<List<Int>>()
+  for _ in 0..rng.below(100) {
+    (a, b) = (rng.below(10), rng.below(10))
+    counts = if rng.chance(0.5) { "a = {a}, b = {b}" } else { "b = {b}, a = {a}" }
+    text.add("finish {counts}\n")
+    listed.add([a, b])
+  }
+
+  packed = PackedNet.new(net_file.parse(text))
+  for taken in 0..100 {
+    var state = copy packed.start
+    for _ in 0..taken / 10 { expect packed.steps[0].fire(edit state) }
+    for _ in 0..taken % 10 { expect packed.steps[1].fire(edit state) }
+    expect packed.is_finish(state) == listed.has(packed.unpack(state))
+  }
+}
