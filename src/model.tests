@@ -25,6 +25,17 @@ pub fn is_deadlock(net: Net, counts: [Int]) -> Bool {
     )
 }
 
+// Returns the most that each place's lane should hold, by README.md's rule.
+pub fn capacities(net: Net) -> List<Int> {
+  var largest: List<Int> = net.places.map(place => max(1, max(place.start, place.room)))
+  arcs = net.steps.flat_map(step => step.inputs + step.outputs)
+  for tokens in arcs + net.finishes.flat_map(finish => finish.counts) {
+    largest[tokens.place] = max(largest[tokens.place], tokens.count)
+  }
+
+  largest.map(count => Int(u64.max_value() >> u64(count).leading_zeros()))
+}
+
 pub fn follow(net: Net, route: [Size]) -> List<Int>? {
   var counts = start(net)
   for step in route { counts = try after(net.steps[step], counts) }

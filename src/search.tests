@@ -7,8 +7,8 @@ fn verdict_of(text: Str, max_states: Int? = none) -> Verdict {
   explore(net_file.parse(text), max_states).verdict
 }
 
-fn Search.fits(self, counts: [Int]) -> Bool {
-  List.filled_by(counts.size, place => counts[place] <= @plan.net.capacity(place)).all(fits => fits)
+fn first_outgrown(counts: [Int], capacities: [Int]) -> Int? {
+  List.filled_by(counts.size, place => counts[place] > capacities[place]).find(true)
 }
 
 fn Search.list_states(self, block: Block) -> List<(Size, List<Int>)> {
@@ -94,6 +94,7 @@ fn compare_search(take fresh: Search, net: Net, max_states: Int) -> Verdict {
   }
 
   // The search went past no deadlock and no overflow.
+  capacities = model.capacities(net)
   explored = expected[..count]
   last = explored[explored.size - 1]
   passed = explored[..explored.size - Int(verdict is :deadlock(_) | :overflow(_))]
@@ -101,7 +102,7 @@ fn compare_search(take fresh: Search, net: Net, max_states: Int) -> Verdict {
     expect not model.is_deadlock(net, state.counts)
     expect net.steps
       .filter_map(step => model.after(step, state.counts))
-      .all(next => search.fits(next))
+      .all(next => first_outgrown(next, capacities) is none)
   }
 
   match verdict {
@@ -117,10 +118,11 @@ fn compare_search(take fresh: Search, net: Net, max_states: Int) -> Verdict {
     :overflow(overflow) => {
       expect model.follow(net, overflow.route) == last.counts and overflow.route == last.route
       next = model.after(net.steps[overflow.step], last.counts) else panic("the step can't fire")
-      expect next[overflow.place] > overflow.capacity
+      expect first_outgrown(next, capacities) == overflow.place
+      expect overflow.capacity == capacities[overflow.place]
       expect net.steps[..overflow.step]
         .filter_map(step => model.after(step, last.counts))
-        .all(earlier => search.fits(earlier))
+        .all(earlier => first_outgrown(earlier, capacities) is none)
     }
   }
 
