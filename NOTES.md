@@ -3,8 +3,12 @@
 ## Open questions about the spec
 - **Should the search go on after a count outgrows its lane?** The spec only says that it's
   reported. Today the search stops there with no verdict, and the planner gives the place more room.
+  That's so even if a deadlock is no further away. Going on without that state could still find one.
 - **Is it a deadlock if two batches are jammed while a third can still move?** Today it isn't, until
   the third has stopped too. So a net in which some step can repeat forever may hide such a jam.
+  The alternative is to report any state from which no proper finish can be reached.
+- **May a name have combining marks?** Today it's refused, which rules out most Hindi and Thai words,
+  and an ä that's stored as two characters. If it may, both forms of ä should be the same name.
 
 ## Rules that must always hold
 1. The states found are exactly those that a plain search with ordinary counters would find.

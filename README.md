@@ -22,7 +22,7 @@ Finds the shortest route to a deadlock in a brewery, such as two batches that ea
 | 3 | There's no verdict: a count outgrew its lane, or `--max-states` was reached |
 | 4 | The output couldn't be written |
 | 101 | The program caught a fault of its own, and gives no verdict |
-| 102 | Memory ran out |
+| 102 | The system refused more memory. It may kill the program instead |
 
 ## Writing a net
     place malt = 4              # It starts with 4 tokens.
@@ -60,7 +60,9 @@ These times are from four cores with AVX-512, on a shared machine where they var
 | `sample --batches 11 --careful` | 459 million | 8 s | 1.9 GB |
 | Ten careful batches that start again once they're kegged | 8 million | 0.6 s | 530 MB |
 
-Two kinds of net get no help from the cores. One with a single state in each level takes about half a microsecond a state. And working out a route can take nearly a microsecond for each state explored, if a step that's listed early has to come late.
+Two kinds of net get no help from the cores. One with a single state in each level takes about half a microsecond a state, and longer if many steps can fire in each. And working out a route can take nearly a microsecond for each state explored, and several times the search's memory, if a step that's listed early has to come late.
+
+`finish` lines that name the same places in the same order take one lookup, however many there are (src/finishes.stet). Otherwise they're read in turn, for each state in which no step can fire.
 
 ## What's proved and what's tested
 The claims are about the net as it was read, with counters that have no limits. src/runs.stet says what a route, a finish and a deadlock are.
@@ -85,7 +87,7 @@ The first two are claims on `explore` in src/search.stet. They cover the vector 
 | The lookout misses no deadlock | src/lookout.stet, src/explorer.stet |
 | Dropping repeats keeps every move that a plain search keeps | src/visited.stet |
 
-The proofs don't say that a search ends, or that it never panics.
+The proofs don't say that a search ends, or that it never panics. They stop at the verdict, before it's turned into words and an exit code.
 
 **Checked on every run,** with ordinary counters, before anything is printed (src/audit.stet). If a check fails, the program panics and gives no verdict.
 - A deadlock's route is replayed, and has to end in a deadlock, and not in a proper finish.
@@ -94,5 +96,6 @@ The proofs don't say that a search ends, or that it never panics.
 
 **Only tested:**
 - That no state is counted twice, the number of finishes, which of several equally short routes is printed, and that the overflow which is reported is the first one, with its lane's capacity. On hundreds of generated nets, cut into blocks of many sizes, the search agrees on all of those with a plain search (src/model.tests). Their states are compared one by one and in order, even those that are passed over on the way to a deadlock that was seen early.
-- Reading nets, the sample, the wording of the reports and the exit codes, apart from 101 and 102. test/large.sh runs the built program on millions of states, and on 1, 3 and 8 cores.
+- Reading nets, which includes writing out generated ones and reading them back.
+- The sample, the wording of the reports and the exit codes, apart from 101 and 102. test/large.sh runs the built program on millions of states, and on 1, 3 and 8 cores.
 - A search that runs out of memory prints no verdict. The exit code for that, 102, comes from Stet's runtime, and has only been seen by hand.
