@@ -93,6 +93,7 @@ pub fn Explorer.explore(
     @build(plan, lineage, first, routes, edit block.states, wants_sleep: true)
   }
 
+  // No step that a plain search would keep has been put to sleep.
   prove if are_complete(plan, lineage[lineage.size - 1]) {
     sleep_soundly(plan, block.states, routes)
   }

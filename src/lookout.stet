@@ -86,6 +86,8 @@ pub proof fn misses_no_deadlock(lookout: Lookout, net: Net, route: [Int], step: 
   claim not runs.is_stuck(net, route + [step])
 
   spec spared = enabled & ~lookout.threats[step]
+
+  // A step that this one doesn't threaten can still fire after it.
   prove every other in 0..net.steps.size {
     if other % 64 == spared.trailing_zeros() and runs.is_enabled(net, route, other) {
       runs.is_enabled(net, route + [step], other)

@@ -92,8 +92,6 @@ pub proof fn sleeper_finds_nothing_new(net: Net, parent: [Int], step: Int, sleep
   if runs.is_run(net, route) {
     can_go_first(net, parent, step, sleeper)
     if sleeper < step {
-      order.longer_keeps_order(parent, parent, sleeper, step)
-
       // The same two steps come earlier in the other order.
       order.beaten_is_not_first(net, parent + [sleeper] + [step], route)
     } else {

@@ -376,6 +376,7 @@ pub inline fn States.unite(self, from: Size, to: Size, edit union: [u64]) {
   for column, edit merged in union {
     var so_far: u64 = 0
     for i, word in @words.chunk(column, @stride)[from..to] {
+      // The union has every bit of the words so far.
       invariant every index in from..from + i { @word(column, index) | so_far == so_far }
 
       so_far |= word
