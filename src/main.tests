@@ -45,6 +45,26 @@ test "a complete search with no deadlock exits with 0" with scenarios {
   )
 }
 
+fn chilled_batches() -> Text {
+  "{two_batches.utf8_lossy()}place chiller = 1\nstep run_chiller: chiller -> chiller\n"
+}
+
+test "a net that has a finish line and never stops may hide a jam" with scenarios {
+  expect_report("check -", chilled_batches(), 0, """
+    No deadlock. The search is complete, with 6 states and 0 proper finishes.
+    Some step can always fire, which may hide a jam. Search again with --jams.
+    """)
+}
+
+test "a net with no finish line gets no hint about jams" with scenarios {
+  expect_report(
+    "check -",
+    "step idle: ->",
+    0,
+    "No deadlock. The search is complete, with 1 state and 0 proper finishes.",
+  )
+}
+
 test "a search that's cut short has no verdict" with scenarios {
   expect_report(
     "check - --max-states 1000",

@@ -25,10 +25,12 @@ pub fn analyze(net: Net, max_states: Int?) -> Report {
   match outcome.verdict {
     :deadlock_free(count) => {
       finishes = counted(count, "proper finish", "proper finishes")
-      Report {
-        answer: :deadlock_free,
-        text: "No deadlock. The search is complete, with {explored} and {finishes}.\n",
+      var text = "No deadlock. The search is complete, with {explored} and {finishes}.\n"
+      if count == 0 and not net.finishes.is_empty() {
+        text.add("Some step can always fire, which may hide a jam. Search again with --jams.\n")
       }
+
+      Report { answer: :deadlock_free, text }
     }
     :deadlock(route) => Report {
       answer: :deadlock,
