@@ -66,8 +66,8 @@ fn work_to_try(step: Step) -> Int { 1 + step.inputs.size + step.outputs.size }
 
 fn work_to_match(net: Net) -> Int { net.finishes.sum(finish => finish.counts.size) }
 
-// Fires steps at random, from the start and then again, until it has done that much work. A jam
-// never clears, so a walk that passes near one tends to end in it. But a rare one can be missed.
+// Fires steps at random, from the start and then again, until it has done that much work. A walk
+// that passes near a deadlock tends to end in it. But a rare one can be missed.
 fn wanders_into_deadlock(net: Net, work: Int) -> Bool {
   var rng = random.new(1), left = work, longest = 64
   while left > 0 {

@@ -11,7 +11,7 @@ import ./packed_net
 import ./plan { Move, Plan, code_reads_back }
 import ./runs
 import ./sleep
-import ./states { States, jam_has_empty_mask, span }
+import ./states { States, deadlock_has_empty_mask, span }
 
 part proofs/explorer
 
@@ -53,7 +53,7 @@ pub fn Explorer.new(plan: Plan) -> Explorer {
 // None of the first `count` states has a guard bit set, or is a deadlock.
 spec fn are_safe(plan: Plan, states: States, count: Int) -> Bool {
   every index in 0..count {
-    states.is_tested(plan, index) and not plan.net.is_jammed(states.state(plan, index))
+    states.is_tested(plan, index) and not plan.net.is_deadlocked(states.state(plan, index))
   }
 }
 
@@ -364,12 +364,12 @@ inline fn Explorer.find_deadlock(
   claim if result is none {
     every index in from..to {
       if block.states.is_tested(plan, index) {
-        not plan.net.is_jammed(block.states.state(plan, index))
+        not plan.net.is_deadlocked(block.states.state(plan, index))
       }
     }
   } by {
-    if plan.net.is_jammed(block.states.state(plan, index)) {
-      jam_has_empty_mask(block.states, plan, index)
+    if plan.net.is_deadlocked(block.states.state(plan, index)) {
+      deadlock_has_empty_mask(block.states, plan, index)
     }
   }
 
@@ -437,5 +437,7 @@ simd fn find_risk(plan: Plan, moves: [Move], folded: [u64]) -> Int? {
     i >= (result else moves.size) or not is_risk(plan, move, folded)
   }
 
-  moves.find_where(move => plan.lookout.may_jam(plan.step_of(move), folded[plan.state_of(move)]))
+  moves.find_where(
+    move => plan.lookout.may_deadlock(plan.step_of(move), folded[plan.state_of(move)])
+  )
 }

@@ -61,7 +61,7 @@ pub fn Lookout.new(net: Net) -> Lookout {
 
 // Returns false if the step is sure to leave some step able to fire. `enabled` is the union of the
 // words of the mask of steps that could fire before it.
-pub inline fn Lookout.may_jam(self, step: Size, enabled: u64) -> Bool {
+pub inline fn Lookout.may_deadlock(self, step: Size, enabled: u64) -> Bool {
   claim result == @suspects(step, enabled)
 
   enabled & ~@threats[step] == 0

@@ -11,7 +11,7 @@ test "it never rules out a step that leaves nothing able to fire" (seed: u64, is
 
     for index, step in net.steps {
       next = model.after(step, state.counts) else continue
-      if model.is_stuck(net, next) { expect lookout.may_jam(index, enabled) }
+      if model.is_stuck(net, next) { expect lookout.may_deadlock(index, enabled) }
     }
   }
 }

@@ -56,7 +56,7 @@ pub spec fn Step.is_enabled(self, counts: [Int]) -> Bool {
   every place in 0..counts.size { counts[place] >= @needs(place) }
 }
 
-pub spec fn Net.is_jammed(self, counts: [Int]) -> Bool {
+pub spec fn Net.is_deadlocked(self, counts: [Int]) -> Bool {
   (every step in @steps { not step.is_enabled(counts) }) and every finish in @finishes {
     any tokens in finish.counts { (counts.get(tokens.place) else 0) != tokens.count }
   }
@@ -93,7 +93,7 @@ pub fn Net.replay(self, route: [Size]) -> List<Count>? {
 pub fn Net.is_stuck(self, counts: [Count]) -> Bool { not @steps.any(step => step.can_fire(counts)) }
 
 pub fn Net.is_deadlock(self, counts: [Count]) -> Bool {
-  claim if @is_valid() and counts.size == @places.size { result == @is_jammed(counts) }
+  claim if @is_valid() and counts.size == @places.size { result == @is_deadlocked(counts) }
 
   @is_stuck(counts)
     and not @finishes.any(

@@ -391,7 +391,7 @@ pub proof fn tests_are_right(packed: PackedNet, net: Net, route: [Int]) {
 
   spec words = packed.words_after(route)
   claim every i, step in packed.steps { step.is_covered(words) == runs.is_enabled(net, route, i) }
-  claim packed.is_jammed(words) == runs.ends_in_deadlock(net, route)
+  claim packed.is_deadlocked(words) == runs.ends_in_deadlock(net, route)
 
   words_are_right(packed, net, route)
   prove every i, step in packed.steps {
@@ -401,7 +401,7 @@ pub proof fn tests_are_right(packed: PackedNet, net: Net, route: [Int]) {
   }
 }
 
-pub spec fn PackedNet.is_jammed(self, state: [u64]) -> Bool {
+pub spec fn PackedNet.is_deadlocked(self, state: [u64]) -> Bool {
   (every step in @steps { not step.is_covered(state) }) and not @matches_finish(state)
 }
 

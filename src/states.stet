@@ -66,8 +66,8 @@ pub spec fn States.has_empty_mask(self, plan: Plan, index: Int) -> Bool {
   every column in 0..plan.mask_words { @mask(column, index) == 0 }
 }
 
-pub proof fn jam_has_empty_mask(states: States, plan: Plan, index: Int) {
-  require states.is_tested(plan, index), plan.net.is_jammed(states.state(plan, index))
+pub proof fn deadlock_has_empty_mask(states: States, plan: Plan, index: Int) {
+  require states.is_tested(plan, index), plan.net.is_deadlocked(states.state(plan, index))
   claim states.has_empty_mask(plan, index)
 }
 

@@ -27,7 +27,7 @@ spec fn is_explored(net: Net, found: [Reached], count: Int) -> Bool {
     and runs.leads_to(net, [], found[0].counts)
     and (every state in found { state.counts.size == net.places.size })
     and every i in 0..count {
-      not net.is_jammed(found[i].counts)
+      not net.is_deadlocked(found[i].counts)
         and every step in net.steps { has_child(found, found[i], step) }
     }
 }
