@@ -192,7 +192,7 @@ spec fn PackedNet.matches(self, state: [u64], finish: Finish) -> Bool {
   }
 }
 
-// Tests a state in which no step can fire.
+// Tests whether the state matches a finish line, whether or not a step can fire in it.
 pub fn PackedNet.is_finish(self, state: [u64]) -> Bool {
   claim result == @matches_finish(state)
 
@@ -270,6 +270,14 @@ pub inline fn PackedStep.fire(self, edit state: [u64]) -> Bool {
   }
 
   carries == 0
+}
+
+// Tests whether the step gives back just what it takes.
+pub fn PackedStep.is_idle(self) -> Bool { @changes.all(change => change.gain() == 0) }
+
+// Tests whether the state has the step's outputs, as any state that it led to does.
+pub inline fn PackedStep.may_have_led_to(self, state: [u64]) -> Bool {
+  @changes.all(change => lanes.covers(state[change.word], change.gives, change.guards))
 }
 
 // Takes a state that this step led to back to the one that it was fired in.

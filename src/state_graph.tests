@@ -1,0 +1,82 @@
+import ./model
+import ./net_file
+import ./sample
+
+// Returns where a plain search of those states would stop.
+fn expected_stop(net: Net, states: [model.Reached], limit: Size) -> Stop? {
+  capacities = model.capacities(net)
+  for number, state in states.first_items(limit) {
+    for step in 0..net.steps.size {
+      next = model.after(net.steps[step], state.counts) else continue
+      for place, capacity in capacities {
+        if next[place] <= capacity { continue }
+        return :overflow(Overflow { route: state.route, step, place, capacity }, number + 1)
+      }
+    }
+  }
+
+  if states.size > limit { :out_of_states(limit) } else { none }
+}
+
+// Checks each state, route and move against the plain search, and returns what stopped it.
+fn compare_with_model(net: Net, limit: Size) -> Stop? {
+  states = model.reachable(net, limit + 1)
+  graph = explore(net, limit) catch stop {
+    expect expected_stop(net, states, limit) == stop
+    return stop
+  }
+
+  expect expected_stop(net, states, limit) is none and graph.size() == states.size
+  var numbers = Map<List<Int>, Size>(), scratch = graph.new_scratch()
+  for number, state in states {
+    expect graph.packed.counts(graph.table.state(number)).map(count => Int(count)) == state.counts
+    expect graph.route_to(number) == state.route
+    numbers[state.counts] = number
+  }
+
+  for index, step in net.steps {
+    var sources = Map<Size, Size>()
+    for from, state in states {
+      to = model.after(step, state.counts).map(next => numbers[next])
+      expect graph.after(from, index, edit scratch) == to
+      if to is some(number) { sources[number] = from }
+    }
+
+    for to in 0..states.size {
+      expect graph.before(to, index, edit scratch) == sources.get(to)
+    }
+  }
+
+  none
+}
+
+test "it has the plain search's states and moves" (seed: u64, is_plant: Bool, limit: u8) {
+  net = if is_plant { model.random_plant(seed) } else { model.random_net(seed) }
+  _ = compare_with_model(net, Int(limit) + 1)
+}
+
+test "it agrees with the plain search on nets that end in every way" {
+  stops = List.filled_by(300, seed => compare_with_model(model.random_net(u64(seed)), 100))
+  expect stops.count(stop => stop is none) >= 20
+  expect stops.count(stop => stop is some(:overflow(at, _)) and at.route.size >= 2) >= 20
+  expect stops.count(stop => stop is some(:out_of_states(_))) >= 20
+}
+
+test "a limit equal to the number of states is enough" {
+  net = net_file.parse(sample.brewery(2, 1, each(false, true)))
+  size = model.reachable(net, 1000).size
+  expect compare_with_model(net, size) is none
+  expect compare_with_model(net, size - 1) == :out_of_states(size - 1)
+}
+
+test "an overflow is still seen once no more states are being added" {
+  net = net_file.parse("""
+    place malt = 3
+    place kegs
+    step fill: malt -> kegs
+    step spill: malt ->
+    step dump: 3 malt ->
+    """)
+  expect compare_with_model(net, 1) == :out_of_states(1)
+  expect compare_with_model(net, 2) is some(:overflow(_, 2))
+}
