@@ -63,6 +63,27 @@ pub fn reachable(net: Net, limit: Int) -> List<Reached> {
   found
 }
 
+// Returns the fewest steps from each of the states to one that matches a finish line, given all of
+// the net's states. Those that it leaves out are the jams.
+pub fn steps_to_finish(net: Net, states: [Reached]) -> Map<List<Int>, Int> {
+  var distances = Map<List<Int>, Int>(), distance = 0
+  var level = states.filter(
+    state => net.finishes.any(
+      finish => finish.counts.all(tokens => state.counts[tokens.place] == tokens.count)
+    )
+  )
+  while not level.is_empty() {
+    for state in level { distances[state.counts] = distance }
+    distance += 1
+    level = states.filter(
+      state => not distances.has(state.counts)
+        and net.steps.any(step => after(step, state.counts) is some(next) and distances.has(next))
+    )
+  }
+
+  distances
+}
+
 // Makes a small net. Some of its lanes are tight, so that counts outgrow them, and some are very
 // wide, so that a state takes several words.
 pub fn random_net(seed: u64) -> Net {
