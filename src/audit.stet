@@ -45,7 +45,7 @@ pub fn accepts(net: Net, outcome: Outcome) -> Bool {
 
 // After the route, the step has to be able to fire, and take the place from within the capacity to
 // beyond it.
-fn is_real(net: Net, overflow: Overflow) -> Bool {
+pub fn is_real(net: Net, overflow: Overflow) -> Bool {
   proved require net.is_valid()
 
   counts = net.replay(overflow.route) else return false

@@ -7,7 +7,7 @@ import ./net_file
 import ./report
 import ./sample
 
-// Finds the shortest route to a deadlock in a brewery that's described as a Petri net.
+// Finds the shortest route to a deadlock or a jam in a brewery that's described as a Petri net.
 type Command =
   // search the net in a file, or in standard input for -
   | check(file: cli.FileOrDash, CheckOptions)
@@ -15,6 +15,7 @@ type Command =
   | sample(SampleOptions)
 
 data CheckOptions {
+  jams: Bool,             // look for states from which no finish can be reached
   max_states: Positive?,  // give up after exploring N states
 }
 
@@ -23,6 +24,7 @@ data SampleOptions {
   seed: u64 = 1,                // picks each batch's tanks and pipes
   careful: Bool,                // have each batch reserve the next tank as it takes a pipe
   print: Bool,                  // print the net instead of searching it
+  jams: Bool,                   // look for states from which no finish can be reached
   max_states: Positive?,        // give up after exploring N states
 }
 
@@ -43,22 +45,32 @@ fn main() -> u8 {
     :check(file, options) => {
       bytes = io.reader_or_stdin(file.path()).read_all() catch e { return refuse("{e}") }
       text = bytes.utf8() else return refuse("the net isn't UTF-8 text")
-      check(text, options.max_states)
+      check(text, options.max_states, options.jams)
     }
     :sample(options) => {
       text = sample.brewery(options.batches, options.seed, options.careful)
-      if options.print { print(text, 0) } else { check(text, options.max_states) }
+      if options.print { print(text, 0) } else { check(text, options.max_states, options.jams) }
     }
   }
 }
 
-fn check(text: Str, max_states: Int?) -> u8 {
+fn check(text: Str, max_states: Int?, finds_jams: Bool) -> u8 {
   // A search that's stopped, as by a lack of memory, has printed no verdict.
-  claim before io.write_stdout(_) { report.analyze returned _ }
+  claim before io.write_stdout(_) {
+    if finds_jams { report.analyze_jams returned _ } else { report.analyze returned _ }
+  }
+
   claim never uses Stdout except [io.write_stdout]
 
   net = net_file.parse(text) catch e { return refuse(e.message()) }
-  found = report.analyze(net, max_states)
+  if finds_jams and net.finishes.is_empty() { return refuse("--jams needs a finish line") }
+
+  found = if finds_jams {
+    report.analyze_jams(net, max_states)
+  } else {
+    report.analyze(net, max_states)
+  }
+
   print(found.text, found.answer.exit_code)
 }
 

@@ -67,7 +67,7 @@ test "a net with no finish line gets no hint about jams" with scenarios {
 
 test "a search that's cut short has no verdict" with scenarios {
   expect_report(
-    "check - --max-states 1000",
+    "check - --max-states 1000 {each("", "--jams")}",
     countdown,
     3,
     "No verdict. The search stopped at its limit of 1,000 states.",
@@ -131,16 +131,17 @@ test "a report that can't be delivered exits with 4" with scenarios {
 test "a search that runs out of memory prints nothing" with Stdout = FakeStdout.new() {
   set_time_limit(120s)
   sim.allow_panics(1)
+  (finds_jams, verdict) = each((false, "No deadlock."), (true, "No jam."))
   limits = tasks.Limits { memory: 4 << 20 }
   expect tasks.isolated(
     limits,
-    () => check(sample.brewery(11, 1, true), none),
+    () => check(sample.brewery(11, 1, true), none, finds_jams),
   ) fails tasks.StopReport { reason: :memory, .. }
   expect Stdout.out.is_empty()
 
   // The same limit is enough for a small search.
-  expect tasks.isolated(limits, () => check(sample.brewery(2, 1, true), none)) == 0
-  expect Stdout.out.starts_with("No deadlock.")
+  expect tasks.isolated(limits, () => check(sample.brewery(2, 1, true), none, finds_jams)) == 0
+  expect Stdout.out.starts_with(verdict)
 }
 
 test "a sample is searched just as its printed net would be" with scenarios {
@@ -157,5 +158,151 @@ test "a sample is searched just as its printed net would be" with scenarios {
 test "a sample has from 1 to 1,000 batches" with scenarios {
   with_tool(() => {
     expect run_command("sample --batches {each(0, 1001)}").exit_code == 2
+  })
+}
+
+test "a jam is found behind a step that repeats" with scenarios {
+  expect_report("check --jams -", chilled_batches(), 1, """
+    Jam after 1 step:
+      1. connect_stout
+    Tokens left: stout_holds_pipe, ale_in_fermenter, chiller
+    Safe instead: keg_ale
+    Risky steps: connect_stout
+    The search is complete, with 6 states and 1 jam.
+    """)
+}
+
+test "a plant that runs forever can name its idle state as its finish" with scenarios {
+  net = """
+    place pump = 1
+    place hose = 1
+    place ale_idle = 1
+    place ale_has_pump
+    place ale_moving
+    place stout_idle = 1
+    place stout_has_hose
+    place stout_moving
+    place washer = 1
+    place washing
+    step start_wash: washer -> washing
+    step end_wash: washing -> washer
+    step ale_take_pump: ale_idle, pump -> ale_has_pump
+    step ale_take_hose: ale_has_pump, hose -> ale_moving
+    step ale_done: ale_moving -> ale_idle, pump, hose
+    step stout_take_hose: stout_idle, hose -> stout_has_hose
+    step stout_take_pump: stout_has_hose, pump -> stout_moving
+    step stout_done: stout_moving -> stout_idle, pump, hose
+    finish ale_idle = 1, stout_idle = 1
+    """
+  expect_report("check --jams -", net, 1, """
+    Jam after 2 steps:
+      1. ale_take_pump
+      2. stout_take_hose
+    Tokens left: ale_has_pump, stout_has_hose, washer
+    Safe instead: ale_take_hose
+    Risky steps: ale_take_pump, stout_take_hose
+    The search is complete, with 12 states and 2 jams.
+    """)
+}
+
+test "a jam at the start has no safe or risky steps" with scenarios {
+  net = """
+    place malt = 3
+    place wort
+    place kegs
+    step mash: 2 malt -> wort
+    step keg: wort -> kegs
+    finish kegs = 2
+    """
+  expect_report("check --jams --max-states 3 -", net, 1, """
+    Jam at the start.
+    Tokens left: 3 malt
+    No finish can be reached at all.
+    The search is complete, with 3 states and 3 jams.
+    """)
+}
+
+test "no step is safe instead if the plant had already finished" with scenarios {
+  net = """
+    place wort = 1
+    place beer
+    place sour
+    step ferment: wort -> beer
+    step spoil: beer -> sour
+    step dump: sour ->
+    finish beer = 1
+    """
+  expect_report("check --jams -", net, 1, """
+    Jam after 2 steps:
+      1. ferment
+      2. spoil
+    Tokens left: sour
+    Safe instead: none
+    Risky steps: spoil
+    The search is complete, with 4 states and 2 jams.
+    """)
+}
+
+test "an overflow stops the search for jams, though it has passed a deadlock" with scenarios {
+  net = """
+    place wort = 1
+    place fermenting
+    place yeast
+    place beer
+    step dump: wort ->
+    step pitch: wort -> fermenting
+    step crop: fermenting -> fermenting, yeast
+    step rack: fermenting -> beer
+    finish beer = 1
+    """
+  expect_report("check --jams -", net, 3, """
+    Overflow after 2 steps:
+      1. pitch
+      2. crop
+    Step crop would put more in yeast than the 1 that its lane holds.
+    Declare that place with 'room 2' or more, and search again.
+    No verdict. The search stopped after 4 states.
+    """)
+}
+
+test "safe and risky steps are listed in the net's order" with scenarios {
+  net = """
+    place wort = 1
+    place beer
+    step spill: beer ->
+    step lager: wort -> beer
+    step dump: wort ->
+    step ale: wort -> beer
+    finish beer = 1
+    """
+  expect_report("check --jams -", net, 1, """
+    Jam after 1 step:
+      1. dump
+    Tokens left: none
+    Safe instead: lager, ale
+    Risky steps: spill, dump
+    The search is complete, with 3 states and 1 jam.
+    """)
+}
+
+test "a complete search with no jam exits with 0" with scenarios {
+  (arguments, net, states) = each(
+    ("sample --batches 4 --careful --jams", "", "2,152 states"),
+    ("check - --jams --max-states 1001", countdown, "1,001 states"),
+    ("check - --jams", "place a\nstep idle: ->\nfinish a = 0", "1 state"),
+  )
+  expect_report(arguments, net, 0, "No jam. The search is complete, with {states}.")
+}
+
+test "--jams needs a finish line" with scenarios {
+  net = "place chiller = 1\nstep run_chiller: chiller -> chiller\n"
+  with_tool(() => {
+    expect run_command("check --jams -", input: net) == refusal("--jams needs a finish line")
+  })
+}
+
+test "--print ignores --jams" with scenarios {
+  with_tool(() => {
+    expect run_command("sample --print --jams") == run_command("sample --print")
   })
 }

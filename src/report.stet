@@ -1,13 +1,17 @@
 // Searches a net, and words the result for the planner.
 import ./audit
+import ./jams { Jams }
 import ./net { Count, Net }
 import ./route { Route }
 import ./runs
 import ./search { Overflow }
+import ./state_graph { Stop }
 
 pub table Answer | exit_code: u8 {
   deadlock_free  | 0
   deadlock       | 1
+  jam_free       | 0
+  jam            | 1
   unknown        | 3
 }
 
@@ -36,15 +40,41 @@ pub fn analyze(net: Net, max_states: Int?) -> Report {
       answer: :deadlock,
       text: "{describe_deadlock(net, route)}Explored {explored}.\n",
     }
-    :overflow(overflow) => Report {
-      answer: :unknown,
-      text: "{describe_overflow(net, overflow)}No verdict. The search stopped after {explored}.\n",
-    }
-    :out_of_states => Report {
-      answer: :unknown,
-      text: "No verdict. The search stopped at its limit of {explored}.\n",
-    }
+    :overflow(overflow) => without_verdict(net, :overflow(overflow, outcome.explored))
+    :out_of_states => without_verdict(net, :out_of_states(outcome.explored))
   }
+}
+
+pub fn analyze_jams(net: Net, max_states: Int?) -> Report {
+  proved require net.is_valid()
+
+  survey = jams.survey(net, max_states) catch stop {
+    if stop is :overflow(overflow, _) and not audit.is_real(net, overflow) {
+      panic("ordinary counters don't bear out the overflow")
+    }
+
+    return without_verdict(net, stop)
+  }
+
+  complete = "The search is complete, with {counted(survey.states, "state", "states")}"
+  found = survey.jams else return Report { answer: :jam_free, text: "No jam. {complete}.\n" }
+  Report {
+    answer: :jam,
+    text: "{describe_jams(net, found)}{complete} and {counted(found.count, "jam", "jams")}.\n",
+  }
+}
+
+fn without_verdict(net: Net, stop: Stop) -> Report {
+  text = match stop {
+    :overflow(overflow, count) => {
+      explored = counted(count, "state", "states")
+      "{describe_overflow(net, overflow)}No verdict. The search stopped after {explored}.\n"
+    }
+    :out_of_states(count) =>
+      "No verdict. The search stopped at its limit of {counted(count, "state", "states")}.\n"
+  }
+
+  Report { answer: :unknown, text }
 }
 
 fn describe_deadlock(net: Net, route: Route) -> Text {
@@ -55,6 +85,21 @@ fn describe_deadlock(net: Net, route: Route) -> Text {
 
   counts = net.replay(route) else panic("the audit followed the route")
   "Deadlock {describe_route(net, route)}Tokens left: {describe_tokens(net, counts)}\n"
+}
+
+fn describe_jams(net: Net, found: Jams) -> Text {
+  proved require net.is_valid()
+
+  counts = net.replay(found.route) else panic("ordinary counters don't bear out the route")
+  text = "Jam {describe_route(net, found.route)}Tokens left: {describe_tokens(net, counts)}\n"
+  if found.route.is_empty() { return "{text}No finish can be reached at all.\n" }
+
+  (safe, risky) = (describe_steps(net, found.safe), describe_steps(net, found.risky))
+  "{text}Safe instead: {safe}\nRisky steps: {risky}\n"
+}
+
+fn describe_steps(net: Net, steps: [Size]) -> Text {
+  if steps.is_empty() { "none" } else { steps.map(step => net.steps[step].name).join(", ") }
 }
 
 fn describe_overflow(net: Net, overflow: Overflow) -> Text {
