@@ -1,9 +1,10 @@
 // Finds jams, which are the reachable states from which no route leads to a finish.
 //
 // It explores every state, and then searches backward from the finishes. What's left are the jams.
+import parallel
 import ./net { Net }
 import ./route { Route }
-import ./state_graph { Graph }
+import ./state_graph { Graph, WaveSize, for_wave }
 
 // Both lists of steps are in the net's order.
 pub data Jams {
@@ -16,9 +17,9 @@ pub data Jams {
 pub data Survey { states: Size, jams: Jams? }
 
 // Fails with a `state_graph.Stop` if the search can't be completed.
-pub fn survey(net: Net, max_states: Int?) -> Survey {
-  graph = state_graph.explore(net, max_states)
-  distances = distances_to_finish(graph)
+pub fn survey(net: Net, max_states: Int?, wave_size: WaveSize = 2048) -> Survey {
+  graph = state_graph.explore(net, max_states, wave_size)
+  distances = distances_to_finish(graph, wave_size)
   nearest = distances.find(jammed) else return Survey { states: graph.size(), jams: none }
   jams = Jams {
     count: distances.count(distance => distance == jammed),
@@ -39,27 +40,43 @@ type Distance = Int where it >= jammed
 
 const jammed = -1
 
-fn distances_to_finish(graph: Graph) -> List<Distance> {
-  var distances: List<Distance> = List.filled(graph.size(), jammed), queue = Deque<Size>()
+fn distances_to_finish(graph: Graph, wave_size: WaveSize) -> List<Distance> {
+  var distances: List<Distance> = List.filled(graph.size(), jammed), queue = List<Size>()
   for state in 0..graph.size() {
     if graph.is_finish(state) {
       distances[state] = 0
-      queue.push_back(state)
+      queue.push(state)
     }
   }
 
-  var scratch = graph.new_scratch()
-  while queue.pop_front() is some(to) {
-    for step in graph.moving_steps {
-      from = graph.before(to, step, edit scratch) else continue
-      if distances[from] == jammed {
-        distances[from] = distances[to] + 1
-        queue.push_back(from)
+  var done: Size = 0
+  while done < queue.size {
+    count = min(queue.size - done, wave_size)
+    wave = for_wave(count, i => unmarked_sources(graph, distances, queue[done + i]))
+    for i, sources in wave {
+      distance = distances[queue[done + i]] + 1
+      for from in sources {
+        if distances[from] != jammed { continue }
+        distances[from] = distance
+        queue.push(from)
       }
     }
+
+    done += count
   }
 
   distances
+}
+
+// Returns the states that are one step before this one, and have no distance yet.
+fn unmarked_sources(graph: Graph, distances: [Distance], to: Size) -> List<Size> {
+  var sources = List<Size>(), scratch = graph.new_scratch()
+  for step in graph.moving_steps {
+    from = graph.before(to, step, edit scratch) else continue
+    if distances[from] == jammed { sources.push(from) }
+  }
+
+  sources
 }
 
 // Returns the steps that begin a shortest route from the state to a finish. A finish has none.
@@ -74,16 +91,23 @@ fn safe_steps(graph: Graph, distances: [Distance], from: Size) -> List<Size> {
 }
 
 fn risky_steps(graph: Graph, distances: [Distance]) -> List<Size> {
-  var risky = List<Size>(), scratch = graph.new_scratch()
-  for step in graph.moving_steps {
-    for to, distance in distances {
-      if distance != jammed { continue }
-      if graph.before(to, step, edit scratch) is some(from) and distances[from] != jammed {
-        risky.push(step)
-        break
-      }
-    }
+  // Each test is long, and parallel.filter would leave so few to one core.
+  flags = parallel.map(graph.moving_steps, step => is_risky(graph, distances, step))
+  var risky = List<Size>()
+  for i, step in graph.moving_steps {
+    if flags[i] { risky.push(step) }
   }
 
   risky
+}
+
+fn is_risky(graph: Graph, distances: [Distance], step: Size) -> Bool {
+  var scratch = graph.new_scratch()
+  for to, distance in distances {
+    if distance != jammed { continue }
+    from = graph.before(to, step, edit scratch) else continue
+    if distances[from] != jammed { return true }
+  }
+
+  false
 }

@@ -52,6 +52,7 @@ fn net_with_finishes(seed: u64) -> Net {
 fn compare_with_model(net: Net) -> Survey? {
   found = survey(net, 150) catch _ { return none }
   expect found == expected_survey(net, model.reachable(net, 151))
+  for wave_size in [1, 3] { expect survey(net, 150, wave_size) == found }
   found
 }
 

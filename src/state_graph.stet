@@ -2,11 +2,16 @@
 //
 // States are numbered in the order that a plain breadth-first search finds them. The moves between
 // them aren't stored, but worked out when they're needed, so steps that repeat cost no memory.
+import parallel
 import ./net { Count, Net }
 import ./packed_net { PackedNet }
 import ./route { Route }
 import ./search { Overflow }
 import ./state_table { StateTable }
+
+// Most of the time goes on looking up neighbours, which the cores do for a wave of states at once.
+// No answer depends on its size, and the tests make it tiny.
+pub type WaveSize = Size where it > 0
 
 // Why there's no complete graph.
 pub type Stop = overflow(at: Overflow, explored: Size) | out_of_states(explored: Size)
@@ -22,16 +27,23 @@ pub type Graph {
 }
 
 // Explores every state, and fails at the first overflow, or if there are more than `max_states`.
-pub fn explore(net: Net, max_states: Int?) -> Graph {
+pub fn explore(net: Net, max_states: Int?, wave_size: WaveSize) -> Graph {
   limit = max_states else Int.max_value()
-  var graph = Graph.new(net), scratch = graph.new_scratch(), explored: Size = 0
+  var graph = Graph.new(net), explored: Size = 0
   while explored < graph.size() {
     if explored >= limit { fail Stop.out_of_states(explored) }
-    graph.add_children(explored, limit, edit scratch)
-    explored += 1
+    count = min(min(graph.size(), limit) - explored, wave_size)
+    wave = for_wave(count, i => graph.steps_to_unknown(explored + i))
+    for i, steps in wave { graph.add_children(explored + i, steps, limit) }
+    explored += count
   }
 
   graph
+}
+
+// Makes a list for each state of a wave, on all cores if there are enough to be worth it.
+pub inline fn for_wave(count: Size, list: pure fn(Int) -> List<Size>) -> List<List<Size>> {
+  if count < 64 { List.filled_by(count, list) } else { parallel.filled_by(count, list) }
 }
 
 fn Graph.new(net: Net) -> Graph {
@@ -47,9 +59,21 @@ fn Graph.new(net: Net) -> Graph {
   Graph { packed, moving_steps, table }
 }
 
-fn Graph.add_children(edit self, from: Size, limit: Int, edit next: [u64]) {
+// Returns the steps that can fire in the state, apart from those that lead to a known one.
+fn Graph.steps_to_unknown(self, from: Size) -> List<Size> {
+  state = @table.state(from)
+  var steps = List<Size>(), next = @new_scratch()
   for step in @moving_steps {
-    if not @packed.steps[step].can_fire(@table.state(from)) { continue }
+    if not @packed.steps[step].can_fire(state) { continue }
+    if @after(from, step, edit next) is none { steps.push(step) }
+  }
+
+  steps
+}
+
+fn Graph.add_children(edit self, from: Size, steps: [Size], limit: Int) {
+  var next = @new_scratch()
+  for step in steps {
     next.copy_from(@table.state(from))
     if not @packed.steps[step].fire(edit next) {
       fail Stop.overflow(@overflow(from, step, next), from + 1)

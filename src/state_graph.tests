@@ -19,9 +19,9 @@ fn expected_stop(net: Net, states: [model.Reached], limit: Size) -> Stop? {
 }
 
 // Checks each state, route and move against the plain search, and returns what stopped it.
-fn compare_with_model(net: Net, limit: Size) -> Stop? {
+fn compare_with_model(net: Net, limit: Size, wave_size: WaveSize = 3) -> Stop? {
   states = model.reachable(net, limit + 1)
-  graph = explore(net, limit) catch stop {
+  graph = explore(net, limit, wave_size) catch stop {
     expect expected_stop(net, states, limit) == stop
     return stop
   }
@@ -52,7 +52,7 @@ fn compare_with_model(net: Net, limit: Size) -> Stop? {
 
 test "it has the plain search's states and moves" (seed: u64, is_plant: Bool, limit: u8) {
   net = if is_plant { model.random_plant(seed) } else { model.random_net(seed) }
-  _ = compare_with_model(net, Int(limit) + 1)
+  _ = compare_with_model(net, Int(limit) + 1, 1 << Int(seed % 8))
 }
 
 test "it agrees with the plain search on nets that end in every way" {
@@ -60,6 +60,11 @@ test "it agrees with the plain search on nets that end in every way" {
   expect stops.count(stop => stop is none) >= 20
   expect stops.count(stop => stop is some(:overflow(at, _)) and at.route.size >= 2) >= 20
   expect stops.count(stop => stop is some(:out_of_states(_))) >= 20
+}
+
+test "it agrees with the plain search on waves that the cores share" {
+  set_time_limit(120s)
+  expect compare_with_model(net_file.parse(sample.brewery(4, 1, true)), 2152, 100) is none
 }
 
 test "a limit equal to the number of states is enough" {

@@ -86,3 +86,42 @@ expect_checksum '2890983228 1089' check idle.net
 # The lager's kegs outgrow their lane.
 sed 's/lager.kegs room 100/lager.kegs/; s/, lager.kegs = 100//' "$three_beers" > tight.net
 expect_checksum '278047762 620' check tight.net
+
+expect_jam_free() {
+  line="No jam. The search is complete, with $1 states."
+  shift
+  expect_report 0 "$line" "$line" "$@" --jams
+}
+
+expect_jam_free 2,441,770 sample --batches 8 --careful
+
+echo 'finish a0 = 1, b0 = 1' >> rings.net
+expect_jam_free 250,000 check rings.net
+
+echo 'finish beer = 1' >> long.net
+expect_report 1 'Jam after 2,000,000 steps:' \
+  'The search is complete, with 2,000,001 states and 1 jam.' check long.net --jams
+
+line='No verdict. The search stopped at its limit of 2,000 states.'
+expect_report 3 "$line" "$line" sample --batches 1000 --max-states 2000 --jams
+
+# Five tanks and a washer have 2 * 12^5 states, whatever 200 idle steps do. The first two tanks have
+# to keep 10 and 9, which they do in 2 * 3 of every 12 * 12 states. The others are jams.
+{
+  for i in 1 2 3 4 5; do printf 'place full%s = 11\nstep drain%s: full%s ->\n' $i $i $i; done
+  printf 'place washer = 1\nplace washing\n'
+  printf 'step wash: washer -> washing\nstep rinse: washing -> washer\n'
+  for i in $(seq 200); do echo "step idle$i: washer -> washer"; done
+  echo 'finish full1 = 10, full2 = 9, full5 = 0'
+} > washed.net
+report=$(cksum <<END
+Jam after 2 steps:
+  1. drain1
+  2. drain1
+Tokens left: 9 full1, 11 full2, 11 full3, 11 full4, 11 full5, washer
+Safe instead: drain2, drain5
+Risky steps: drain1, drain2
+The search is complete, with 497,664 states and 476,928 jams.
+END
+)
+expect_checksum "$report" check washed.net --jams
