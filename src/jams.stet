@@ -18,6 +18,8 @@ pub data Survey { states: Size, jams: Jams? }
 
 // Fails with a `state_graph.Stop` if the search can't be completed.
 pub fn survey(net: Net, max_states: Int?, wave_size: WaveSize = 2048) -> Survey {
+  proved require net.is_valid()
+
   graph = state_graph.explore(net, max_states, wave_size)
   distances = distances_to_finish(graph, wave_size)
   nearest = distances.find(jammed) else return Survey { states: graph.size(), jams: none }

@@ -28,6 +28,8 @@ pub type Graph {
 
 // Explores every state, and fails at the first overflow, or if there are more than `max_states`.
 pub fn explore(net: Net, max_states: Int?, wave_size: WaveSize) -> Graph {
+  proved require net.is_valid()
+
   limit = max_states else Int.max_value()
   var graph = Graph.new(net), explored: Size = 0
   while explored < graph.size() {
@@ -47,6 +49,8 @@ pub inline fn for_wave(count: Size, list: pure fn(Int) -> List<Size>) -> List<Li
 }
 
 fn Graph.new(net: Net) -> Graph {
+  proved require net.is_valid()
+
   packed = PackedNet.new(net)
   var table = StateTable.new(packed.width())
   _ = table.add(packed.start)
