@@ -273,16 +273,69 @@ pub inline fn PackedStep.fire(self, edit state: [u64]) -> Bool {
 }
 
 // Tests whether the step gives back just what it takes.
-pub fn PackedStep.is_idle(self) -> Bool { @changes.all(change => change.gain() == 0) }
+pub fn PackedStep.is_idle(self) -> Bool {
+  claim result == @has_no_gain()
+
+  @changes.all(change => change.gain() == 0)
+}
+
+pub spec fn PackedStep.has_no_gain(self) -> Bool {
+  every change in @changes { change.gain() == 0 }
+}
+
+pub spec fn PackedStep.is_delivered(self, state: [u64]) -> Bool {
+  every change in @changes {
+    change.word < state.size and lanes.covers(state[change.word], change.gives, change.guards)
+  }
+}
 
 // Tests whether the state has the step's outputs, as any state that it led to does.
 pub inline fn PackedStep.may_have_led_to(self, state: [u64]) -> Bool {
+  claim result == @is_delivered(state)
+
   @changes.all(change => lanes.covers(state[change.word], change.gives, change.guards))
 }
 
 // Takes a state that this step led to back to the one that it was fired in.
 pub fn PackedStep.undo(self, edit state: [u64]) {
-  for change in @changes { state[change.word] -%= change.gain() }
+  claim if @has_distinct_words() { @leads(state, old state) }
+
+  for done, change in @changes {
+    invariant if @has_distinct_words() {
+      every word in 0..state.size {
+        (old state)[word] == state[word] +% gain_of(@changes[..done], word)
+      }
+    }
+
+    state[change.word] -%= change.gain()
+  }
+}
+
+// Between two states that differ by a step's gain, it can fire in the first exactly when the second
+// has its outputs.
+pub proof fn undoing_is_right(packed: PackedNet, net: Net, state: [u64], step: Int, next: [u64]) {
+  require packed.is_packing_of(net), packed.is_clear(state), packed.is_clear(next)
+  require 0 <= step < packed.steps.size, packed.steps[step].leads(state, next)
+
+  claim packed.allows(state, step) == packed.steps[step].is_delivered(next)
+
+  inputs_compare_counts(packed.layout, packed.steps[step], net.steps[step], state)
+  prove every i, change in packed.steps[step].changes {
+    lanes.covers(state[change.word], change.needs, change.guards)
+      == lanes.covers(next[change.word], change.gives, change.guards)
+  } by {
+    change_gives_the_gain(packed.steps[step].changes, i)
+    lanes.exchange_can_be_undone(state[change.word], change.needs, change.gives, change.guards)
+  }
+}
+
+pub proof fn idle_step_stays(packed: PackedNet, net: Net, state: [u64], route: [Int], step: Int) {
+  require packed.is_packing_of(net), packed.is_state(state, net, route)
+  require runs.is_enabled(net, route, step), packed.steps[step].has_no_gain()
+
+  claim packed.is_state(state, net, route + [step])
+
+  firing_is_right(packed, net, state, route, step, state)
 }
 
 // The subtractions let a step fire exactly when ordinary counters would.

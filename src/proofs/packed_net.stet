@@ -135,3 +135,10 @@ proof fn part_of_union(word: u64, union: u64, needs: u64, guards: u64) {
   claim word & guards == 0 by bits
   claim if lanes.covers(word, needs, guards) { lanes.covers(union, needs, guards) }
 }
+
+pub proof fn no_carry_is_clear(packed: PackedNet, state: [u64], step: Int, next: [u64]) {
+  require packed.is_well_formed(), packed.is_clear(state), 0 <= step < packed.steps.size
+  require packed.steps[step].leads(state, next)
+  require every change in packed.steps[step].changes { next[change.word] & change.guards == 0 }
+  claim packed.is_clear(next)
+}
