@@ -47,6 +47,8 @@ pub fn analyze(net: Net, max_states: Int?) -> Report {
 
 pub fn analyze_jams(net: Net, max_states: Int?) -> Report {
   proved require net.is_valid()
+  claim if result.answer.exit_code == 0 { runs.has_no_jam(net) }
+  claim if result.answer.exit_code == 1 { not runs.has_no_jam(net) }
 
   survey = jams.survey(net, max_states) catch stop {
     if stop is :overflow(overflow, _) and not audit.is_real(net, overflow) {
@@ -88,7 +90,7 @@ fn describe_deadlock(net: Net, route: Route) -> Text {
 }
 
 fn describe_jams(net: Net, found: Jams) -> Text {
-  proved require net.is_valid()
+  proved require net.is_valid() and found.are_true_of(net)
 
   counts = net.replay(found.route) else panic("ordinary counters don't bear out the route")
   text = "Jam {describe_route(net, found.route)}Tokens left: {describe_tokens(net, counts)}\n"

@@ -65,6 +65,40 @@ pub spec fn has_no_deadlock_nearer(net: Net, distance: Int) -> Bool {
   }
 }
 
+// Some more steps, or none, lead on from the route to a state that matches a finish line.
+pub spec fn can_finish(net: Net, route: [Int]) -> Bool {
+  any rest: Walk {
+    is_run(net, route + rest.steps) and is_finish(net, route + rest.steps)
+  }
+}
+
+pub spec fn ends_in_jam(net: Net, route: [Int]) -> Bool {
+  is_run(net, route) and not can_finish(net, route)
+}
+
+pub spec fn has_no_jam(net: Net) -> Bool {
+  every route: Walk { not ends_in_jam(net, route.steps) }
+}
+
+pub spec fn has_no_jam_nearer(net: Net, distance: Int) -> Bool {
+  every route: Walk {
+    route.steps.size >= distance or not ends_in_jam(net, route.steps)
+  }
+}
+
+// The step can fire in place of the route's last one, and a finish can be reached after it.
+pub spec fn is_safe_instead(net: Net, route: [Int], step: Int) -> Bool {
+  if route.is_empty() { return false }
+  other = route[..route.size - 1] + [step]
+  is_run(net, other) and can_finish(net, other)
+}
+
+pub spec fn is_risky(net: Net, step: Int) -> Bool {
+  any route: Walk {
+    can_finish(net, route.steps) and ends_in_jam(net, route.steps + [step])
+  }
+}
+
 pub spec fn leads_to(net: Net, route: [Int], counts: [Int]) -> Bool {
   counts.size == net.places.size
     and every place in 0..net.places.size { counts[place] == count_after(net, route, place) }
