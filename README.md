@@ -1,5 +1,5 @@
 # brewjam
-Finds the shortest route to a deadlock in a brewery, such as two batches that each hold what the other is waiting for. It reads a Petri net, or makes up a sample brewery, and searches the reachable states breadth first.
+Finds the shortest route to a deadlock or a jam in a brewery, such as two batches that each hold what the other is waiting for. It reads a Petri net, or makes up a sample brewery, and searches the reachable states breadth first.
 
     $ stet build -o tmp/brewjam
     $ tmp/brewjam check examples/two-batches.net
@@ -13,11 +13,12 @@ Finds the shortest route to a deadlock in a brewery, such as two batches that ea
 - `check FILE` searches a net. `check -` reads it from standard input.
 - `sample` makes up a brewery with `--batches N` (1 to 1,000), whose tanks and pipes are picked by `--seed N`. With `--careful`, a batch reserves the next tank as it takes a pipe, and so never jams. `--print` prints the net instead of searching it.
 - Both take `--max-states N`, to give up after exploring that many. Otherwise only memory limits a search.
+- Both take `--jams`, to look for jams instead, as described below. `--print` ignores it.
 
 | Exit code | Meaning |
 |-|-|
-| 0 | There's no deadlock, and the search was complete |
-| 1 | There's a deadlock |
+| 0 | There's no deadlock (with `--jams`, no jam), and the search was complete |
+| 1 | There's a deadlock (with `--jams`, a jam) |
 | 2 | The command line or the net is wrong, or can't be read |
 | 3 | There's no verdict: a count outgrew its lane, or `--max-states` was reached |
 | 4 | The output couldn't be written |
@@ -35,10 +36,31 @@ Finds the shortest route to a deadlock in a brewery, such as two batches that ea
 
     finish wort = 2, malt = 0
 
-- **A place** is declared before it's used. A name is a letter, and then letters, digits, `_`, `.` or `-`. A count is from 0 to 2^63 - 1.
+- **A place** is declared before it's used. A name is a letter, and then letters, digits, `_`, `.` or `-`. It can't have combining marks, which rules out most Hindi and Thai words, and an ä that's stored as two characters. A count is from 0 to 2^63 - 1.
 - **A step** can fire when the places on its left have enough tokens. It takes those, and adds the ones on its right. Either side may be empty.
 - **A deadlock** is a state in which no step can fire, unless it's a proper finish. That means that it has exactly the counts of one `finish` line, whatever the other places hold. A net may have any number of those lines.
 - **A place's lane** has just enough bits for the largest number that the file mentions for that place. `room` is a way to mention a larger one, and never holds back a step. If a count outgrows its lane, the search stops, and prints the route there and the place that needs more room.
+
+## Finding jams
+A step that can always repeat, such as chilling or cleaning, means that there's no deadlock, even if two batches block each other for good. `--jams` finds those too. **A jam** is a reachable state from which no route, not even one of no steps, leads to a state that matches a `finish` line. A match counts even if steps can still fire in it, so a plant that runs forever can name its idle state as its finish. Every deadlock is a jam.
+
+    $ (cat examples/two-batches.net; echo 'place chiller = 1'
+       echo 'step run_chiller: chiller -> chiller') | tmp/brewjam check --jams -
+    Jam after 1 step:
+      1. connect_stout
+    Tokens left: stout_holds_pipe, ale_in_fermenter, chiller
+    Safe instead: keg_ale
+    Risky steps: connect_stout
+    The search is complete, with 6 states and 1 jam.
+
+- **The route** is a shortest one to a jam, so its last step is the point of no return.
+- **Safe instead** lists each step that begins a shortest route to a finish from the state before that. It says `none` if that state already matches one.
+- **Risky steps** lists each step that leads from any reachable state that isn't a jam into one that is. These need an interlock.
+- If the start is a jam, `No finish can be reached at all.` replaces both lists.
+
+The net needs a `finish` line. This search goes through every reachable state, so an overflow or `--max-states` leaves it with no verdict, even if it has passed a deadlock.
+
+Without `--jams`, if a net has a `finish` line but never stops, "No deadlock" is followed by `Some step can always fire, which may hide a jam. Search again with --jams.` **A jam can be hidden even when that line is absent,** as when one route finishes properly and another circles forever. Only "No jam" rules one out.
 
 ## How it works
 A state is one or more 64-bit words, and each lane in a word has a guard bit above it (src/lanes.stet). For each word that a step touches, one subtraction tests its inputs and one addition delivers its outputs.
@@ -62,12 +84,21 @@ These times are from four cores with AVX-512, on a shared machine where they var
 
 Two kinds of net get no help from the cores. One with a single state in each level takes about half a microsecond a state, and longer if many steps can fire in each. And working out a route can take nearly a microsecond for each state explored, and several times the search's memory, if a step that's listed early has to come late.
 
-`finish` lines that name the same places in the same order take one lookup, however many there are (src/finishes.stet). Otherwise they're read in turn, for each state in which no step can fire.
+`finish` lines that name the same places in the same order take one lookup, however many there are (src/finishes.stet). Otherwise they're read in turn, for each state in which no step can fire, or with `--jams` for every state.
+
+`--jams` has a search of its own, without those shortcuts. It keeps every state, packed (src/state_graph.stet), and then goes backward from the finishes by undoing steps (src/jams.stet). The states that it doesn't get to are the jams. It stores no moves but the first into each state, and the cores share its lookups.
+
+| Search with `--jams` | States | Time | Memory |
+|-|-|-|-|
+| `sample --batches 8 --careful` | 2.4 million | 2.4 s, or 6 s on one core | 175 MB |
+| The same, with 200 steps that change nothing | 2.4 million | 2.4 s | 175 MB |
+| The same, with a washer that goes round in two steps | 4.9 million | 6 s | 340 MB |
+| `check examples/three-beers.net` | 20 million | 16 s | 1.2 GB |
 
 ## What's proved and what's tested
-The claims are about the net as it was read, with counters that have no limits. src/runs.stet says what a route, a finish and a deadlock are.
+The claims are about the net as it was read, with counters that have no limits. src/runs.stet says what a route, a finish, a deadlock and a jam are.
 
-**Proved,** for every net, however the search cuts up its work:
+**Proved,** for every net, however the search cuts up its work. Without `--jams`:
 - **If the verdict is "No deadlock", no route of any length leads to one.** The search has then explored every state that it found.
 - **If a deadlock is printed, no shorter route leads to one.** This uses one check at run time: that the route has as many steps as the search has finished levels.
 - Each level has every state that a plain search has at that distance, until a deadlock is seen ahead.
@@ -87,15 +118,24 @@ The first two are claims on `explore` in src/search.stet. They cover the vector 
 | The lookout misses no deadlock | src/lookout.stet, src/explorer.stet |
 | Dropping repeats keeps every move that a plain search keeps | src/visited.stet |
 
+With `--jams` (see `survey` in src/jams.stet):
+- **If the verdict is "No jam", a finish can be reached from every reachable state,** and so there's no deadlock either. The search has then explored every one of those states.
+- **If a jam is printed, its route can be followed, no finish can be reached from its end, and no shorter route leads to a jam.**
+- **A step that's called safe can fire in place of the route's last step, and a finish can still be reached after it.**
+- The risky steps are exactly those that lead from a reachable state that isn't a jam into one that is.
+- No report is printed until the search has ended.
+
 The proofs don't say that a search ends, or that it never panics. They stop at the verdict, before it's turned into words and an exit code.
 
 **Checked on every run,** with ordinary counters, before anything is printed (src/audit.stet). If a check fails, the program panics and gives no verdict.
 - A deadlock's route is replayed, and has to end in a deadlock, and not in a proper finish.
 - An overflow's route is replayed, and its step has to take that place past the capacity that's reported.
-- A verdict on a small net has to match a second, plain search, which also counts its states and finishes. Small means a millisecond or two of work, which is a few hundred states of a sample brewery. On a larger net, "No deadlock" has to survive some random walks, which could miss a rare jam.
+- A jam's route is replayed, which gives the tokens that are left.
+- Without `--jams`, a verdict on a small net has to match a second, plain search, which also counts its states and finishes. Small means a millisecond or two of work, which is a few hundred states of a sample brewery. On a larger net, "No deadlock" has to survive some random walks, which could miss a rare deadlock.
 
 **Only tested:**
 - That no state is counted twice, the number of finishes, which of several equally short routes is printed, and that the overflow which is reported is the first one, with its lane's capacity. On hundreds of generated nets, cut into blocks of many sizes, the search agrees on all of those with a plain search (src/model.tests). Their states are compared one by one and in order, even those that are passed over on the way to a deadlock that was seen early.
+- With `--jams`: the numbers of states and jams, which of several equally short routes is printed, that the safe steps are just those that begin a shortest route to a finish, the order of both lists, and where an overflow or `--max-states` stops the search. These are compared with the plain search too.
 - Reading nets, which includes writing out generated ones and reading them back.
 - The sample, the wording of the reports and the exit codes, apart from 101 and 102. test/large.sh runs the built program on millions of states, and on 1, 3 and 8 cores.
 - A search that runs out of memory prints no verdict. The exit code for that, 102, comes from Stet's runtime, and has only been seen by hand.

@@ -306,3 +306,26 @@ test "--print ignores --jams" with scenarios {
     expect run_command("sample --print --jams") == run_command("sample --print")
   })
 }
+
+test "a jam can be hidden even when there's no hint" with scenarios {
+  net = """
+    place wort = 1
+    place sour
+    step sell: wort ->
+    step spoil: wort -> sour
+    step stir: sour -> sour
+    finish wort = 0, sour = 0
+    """
+  with_tool(() => {
+    expect run_command("check -", input: net).stdout
+      == "No deadlock. The search is complete, with 3 states and 1 proper finish.\n"
+    expect run_command("check - --jams", input: net).stdout.starts_with("Jam after 1 step:")
+  })
+}
+
+test "a name can't have a combining mark" with scenarios {
+  with_tool(() => {
+    expect run_command("check -", input: "place a\u{308}\nstep idle: ->").exit_code == 2
+    expect run_command("check -", input: "place \u{e4}\nstep idle: ->").exit_code == 0
+  })
+}
