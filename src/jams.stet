@@ -81,6 +81,7 @@ fn distances_to_finish(graph: Graph, wave_size: WaveSize) -> List<Distance> {
 
   var done: Size = 0
   while done < queue.size {
+    // No marked state is a jam, and every state that's one step before a done one is marked.
     invariant is_under_way(graph, distances, queue, done)
 
     count = min(queue.size - done, wave_size)
@@ -114,7 +115,6 @@ inline fn mark_sources(
 
   distance = distances[queue[at]] + 1
   for done, from in sources {
-    invariant is_queued(graph, distances, queue)
     invariant keeps_marks(old distances, distances) and (old queue).is_prefix_of(queue)
     invariant every earlier in sources[..done] { is_marked(distances, earlier) }
 
@@ -147,7 +147,6 @@ fn safe_steps(graph: Graph, distances: [Distance], from: Size) -> List<Size> {
   for step in graph.moving_steps {
     to = graph.after(from, step, edit scratch) else continue
     proof state_graph.move_extends_route(graph, from, graph.route(from), step, to)
-    proof mark_is_right(graph, distances, to, graph.route(from) + [step])
     if distances[to] != jammed and distances[to] < distances[from] { safe.push(step) }
   }
 

@@ -79,14 +79,6 @@ pub proof fn one_addition_exchanges(word: u64, needs: u64, gives: u64) {
   claim word +% exchange(0, needs, gives) == exchange(word, needs, gives) by bits
 }
 
-pub proof fn exchange_can_be_undone(word: u64, needs: u64, gives: u64, guards: u64) {
-  spec next = word +% exchange(0, needs, gives)
-
-  require word & guards == 0, needs & guards == 0, gives & guards == 0, next & guards == 0
-
-  claim covers(word, needs, guards) == covers(next, gives, guards) by bits
-}
-
 // So a step that can't fire in the union of some states can't fire in any of them.
 pub proof fn union_covers(word: u64, other: u64, needs: u64, guards: u64) {
   require (word | other | needs) & guards == 0, covers(word, needs, guards)

@@ -300,15 +300,7 @@ pub inline fn PackedStep.may_have_led_to(self, state: [u64]) -> Bool {
 pub fn PackedStep.undo(self, edit state: [u64]) {
   claim if @has_distinct_words() { @leads(state, old state) }
 
-  for done, change in @changes {
-    invariant if @has_distinct_words() {
-      every word in 0..state.size {
-        (old state)[word] == state[word] +% gain_of(@changes[..done], word)
-      }
-    }
-
-    state[change.word] -%= change.gain()
-  }
+  for change in @changes { state[change.word] -%= change.gain() }
 }
 
 // Between two states that differ by a step's gain, it can fire in the first exactly when the second
@@ -325,7 +317,6 @@ pub proof fn undoing_is_right(packed: PackedNet, net: Net, state: [u64], step: I
       == lanes.covers(next[change.word], change.gives, change.guards)
   } by {
     change_gives_the_gain(packed.steps[step].changes, i)
-    lanes.exchange_can_be_undone(state[change.word], change.needs, change.gives, change.guards)
   }
 }
 

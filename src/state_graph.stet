@@ -61,6 +61,7 @@ pub fn explore(net: Net, max_states: Int?, wave_size: WaveSize) -> Graph {
   limit = max_states else Int.max_value()
   var graph = Graph.new(net), explored: Size = 0
   while explored < graph.size() {
+    // Unless the limit has been passed, every move from an explored state stays in the graph.
     invariant graph.source == net and graph.is_under_way(explored, limit)
     invariant explored <= graph.size() and (explored == 0 or explored <= limit)
 
@@ -69,7 +70,6 @@ pub fn explore(net: Net, max_states: Int?, wave_size: WaveSize) -> Graph {
     wave = for_wave(count, i => graph.steps_to_unknown(explored + i))
     for i, steps in wave {
       invariant graph.source == net and graph.is_under_way(explored + i, limit)
-      invariant explored + count <= graph.size()
       invariant every k in 0..count {
         misses_nothing(graph.packed, graph.moving_steps, graph.table.added, explored + k, wave[k])
       }
@@ -157,14 +157,6 @@ fn Graph.add_children(edit self, from: Size, steps: [Size], limit: Int) {
     @add(next, Arrival { from, step })
   }
 
-  proof more_states_miss_nothing(
-    @packed,
-    @moving_steps,
-    old @table.added,
-    @table.added,
-    from,
-    steps,
-  )
   proof one_more_is_explored(self, from, limit)
 }
 

@@ -123,8 +123,6 @@ inline fn StateTable.find_slot(self, state: [u64], code: u64) -> Int {
 
   var slot = Int(code & @mask())
   loop {
-    invariant if is_table_size(@slots.size) { is_probed(@slots, code, slot) }
-
     // The state's own slot hasn't been passed.
     invariant if is_table_size(@slots.size) {
       every home in 0..@slots.size {
@@ -155,11 +153,7 @@ inline fn hash(state: [u64]) -> u64 {
   claim result == hash_of(state)
 
   var code = factor
-  for done, word in state {
-    invariant code == hash_of(state[..done])
-
-    code = mix(code ^ word)
-  }
+  for word in state { code = mix(code ^ word) }
 
   code
 }

@@ -163,11 +163,6 @@ proof fn unmarked_states_are_jams(graph: Graph, distances: [Distance], queue: [S
   }
 }
 
-proof fn mark_is_right(graph: Graph, distances: [Distance], state: Int, route: [Int]) {
-  require marks_jams(graph, distances), graph.is_at(state, route)
-  claim is_marked(distances, state) == runs.can_finish(graph.source, route)
-}
-
 proof fn first_unmarked_is_nearest_jam(graph: Graph, distances: [Distance]) {
   require graph.is_complete(), marks_jams(graph, distances)
   claim if distances.find(jammed) is some(first) {
@@ -183,11 +178,6 @@ proof fn first_unmarked_is_nearest_jam(graph: Graph, distances: [Distance]) {
     }
   } by {
     state_graph.route_stays_in_graph(graph, route.steps)
-    mark_is_right(graph, distances, graph.end_of(route.steps), route.steps)
-  }
-
-  if distances.find(jammed) is some(first) {
-    mark_is_right(graph, distances, first, graph.route(first))
   }
 }
 
@@ -203,11 +193,8 @@ proof fn risky_step_crosses(graph: Graph, distances: [Distance], step: Size) {
     }
   } by {
     spec from = graph.end_of(route.steps)
-    runs.one_more_step(graph.source, route.steps, step)
     state_graph.route_stays_in_graph(graph, route.steps)
     state_graph.step_stays_in_graph(graph, from, route.steps, step)
-    mark_is_right(graph, distances, from, route.steps)
-    mark_is_right(graph, distances, graph.next(from, step), route.steps + [step])
   }
 
   prove every to in 0..graph.size() {
@@ -220,8 +207,6 @@ proof fn risky_step_crosses(graph: Graph, distances: [Distance], step: Size) {
     }
   } by {
     state_graph.move_extends_route(graph, from, graph.route(from), step, to)
-    mark_is_right(graph, distances, from, graph.route(from))
-    mark_is_right(graph, distances, to, graph.route(from) + [step])
   }
 }
 
@@ -236,8 +221,5 @@ proof fn deadlocks_are_jams(net: Net) {
         not runs.is_stuck(net, route.steps)
       }
     }
-  } by {
-    start_of_run_is_run(net, route.steps + [rest.steps[0]], rest.steps[1..])
-    runs.one_more_step(net, route.steps, rest.steps[0])
   }
 }

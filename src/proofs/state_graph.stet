@@ -110,7 +110,6 @@ proof fn child_is_right(graph: Graph, from: Int, route: [Int], step: Int, next: 
 
   packed_net.test_is_right(graph.packed, graph.source, graph.table.added[from], route, step)
   packed_net.firing_is_right(graph.packed, graph.source, graph.table.added[from], route, step, next)
-  runs.one_more_step(graph.source, route, step)
 }
 
 proof fn sources_are_delivered(graph: Graph, step: Int, to: Int) {
@@ -124,7 +123,6 @@ proof fn sources_are_delivered(graph: Graph, step: Int, to: Int) {
       graph.packed.allows(states[from], step) == graph.packed.steps[step].is_delivered(states[to])
     }
   } by {
-    prove graph.is_at(from, graph.route(from)) and graph.is_at(to, graph.route(to))
     packed_net.undoing_is_right(graph.packed, graph.source, states[from], step, states[to])
   }
 }
@@ -132,8 +130,6 @@ proof fn sources_are_delivered(graph: Graph, step: Int, to: Int) {
 pub proof fn move_extends_route(graph: Graph, from: Int, route: [Int], step: Int, to: Int) {
   require graph.is_sound(), graph.is_at(from, route), graph.has_move(from, step, to)
   claim graph.is_at(to, route + [step])
-
-  prove graph.is_at(to, graph.route(to))
 
   child_is_right(graph, from, route, step, graph.table.added[to])
 }
@@ -178,10 +174,7 @@ pub proof fn route_stays_in_graph(graph: Graph, route: [Int]) {
   if route.last() is some(step) {
     spec before = route[..route.size - 1]
     route_stays_in_graph(graph, before)
-    prove before + [step] == route
     step_stays_in_graph(graph, graph.end_of(before), before, step)
-  } else {
-    prove graph.is_at(0, graph.route(0))
   }
 }
 

@@ -72,5 +72,4 @@ proof fn entry_is_added(slots: [u64], slot: Int, code: u64, number: Size, entry:
   }
 
   entry_has_both(slots.size, code, number, entry)
-  prove is_home(next, code, number, slot)
 }
