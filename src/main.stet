@@ -56,21 +56,13 @@ fn main() -> u8 {
 
 fn check(text: Str, max_states: Int?, finds_jams: Bool) -> u8 {
   // A search that's stopped, as by a lack of memory, has printed no verdict.
-  claim before io.write_stdout(_) {
-    if finds_jams { report.analyze_jams returned _ } else { report.analyze returned _ }
-  }
-
+  claim before io.write_stdout(_) { report.analyze(_, _, finds_jams) returned _ }
   claim never uses Stdout except [io.write_stdout]
 
   net = net_file.parse(text) catch e { return refuse(e.message()) }
   if finds_jams and net.finishes.is_empty() { return refuse("--jams needs a finish line") }
 
-  found = if finds_jams {
-    report.analyze_jams(net, max_states)
-  } else {
-    report.analyze(net, max_states)
-  }
-
+  found = report.analyze(net, max_states, finds_jams)
   print(found.text, found.answer.exit_code)
 }
 

@@ -17,10 +17,32 @@ pub table Answer | exit_code: u8 {
 
 pub data Report { answer: Answer, text: Text }
 
-pub fn analyze(net: Net, max_states: Int?) -> Report {
+// An exit code of 0 means that the net is free of what was looked for, and 1 that it isn't.
+pub spec fn Report.is_true_of(self, net: Net, finds_jams: Bool) -> Bool {
+  is_free = if finds_jams { runs.has_no_jam(net) } else { runs.has_no_deadlock(net) }
+  (@answer.exit_code != 0 or is_free) and (@answer.exit_code != 1 or not is_free)
+}
+
+pub fn analyze(net: Net, max_states: Int?, finds_jams: Bool = false) -> Report {
+  proved require net.is_valid()
+  claim finds_jams or audit.accepts returned true
+  claim result.is_true_of(net, finds_jams)
+
+  reach_verdict(net, max_states, finds_jams) catch stop { without_verdict(net, stop) }
+}
+
+// Fails with a `Stop` if the search ends without one.
+pub fn reach_verdict(net: Net, max_states: Int?, finds_jams: Bool) -> Report {
+  proved require net.is_valid()
+  claim if succeeds { result.is_true_of(net, finds_jams) }
+
+  if finds_jams { analyze_jams(net, max_states) } else { analyze_deadlocks(net, max_states) }
+}
+
+fn analyze_deadlocks(net: Net, max_states: Int?) -> Report {
   proved require net.is_valid()
   claim audit.accepts returned true
-  claim if result.answer is :deadlock_free { runs.has_no_deadlock(net) }
+  claim if succeeds and result.answer is :deadlock_free { runs.has_no_deadlock(net) }
 
   outcome = search.explore(net, max_states)
   if not audit.accepts(net, outcome) { panic("ordinary counters don't bear out the search") }
@@ -40,22 +62,22 @@ pub fn analyze(net: Net, max_states: Int?) -> Report {
       answer: :deadlock,
       text: "{describe_deadlock(net, route)}Explored {explored}.\n",
     }
-    :overflow(overflow) => without_verdict(net, :overflow(overflow, outcome.explored))
-    :out_of_states => without_verdict(net, :out_of_states(outcome.explored))
+    :overflow(overflow) => fail Stop.overflow(overflow, outcome.explored)
+    :out_of_states => fail Stop.out_of_states(outcome.explored)
   }
 }
 
-pub fn analyze_jams(net: Net, max_states: Int?) -> Report {
+fn analyze_jams(net: Net, max_states: Int?) -> Report {
   proved require net.is_valid()
-  claim if result.answer.exit_code == 0 { runs.has_no_jam(net) }
-  claim if result.answer.exit_code == 1 { not runs.has_no_jam(net) }
+  claim if succeeds and result.answer.exit_code == 0 { runs.has_no_jam(net) }
+  claim if succeeds and result.answer.exit_code == 1 { not runs.has_no_jam(net) }
 
   survey = jams.survey(net, max_states) catch stop {
     if stop is :overflow(overflow, _) and not audit.is_real(net, overflow) {
       panic("ordinary counters don't bear out the overflow")
     }
 
-    return without_verdict(net, stop)
+    fail stop
   }
 
   complete = "The search is complete, with {counted(survey.states, "state", "states")}"
@@ -66,7 +88,9 @@ pub fn analyze_jams(net: Net, max_states: Int?) -> Report {
   }
 }
 
-fn without_verdict(net: Net, stop: Stop) -> Report {
+pub fn without_verdict(net: Net, stop: Stop) -> Report {
+  claim result.answer is :unknown
+
   text = match stop {
     :overflow(overflow, count) => {
       explored = counted(count, "state", "states")
