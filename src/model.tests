@@ -84,6 +84,20 @@ pub fn steps_to_finish(net: Net, states: [Reached]) -> Map<List<Int>, Int> {
   distances
 }
 
+// Returns the most that each place holds after any step, in the states that a search explores if no
+// lane stops it.
+pub fn peaks(net: Net, limit: Int, stops_at_deadlock: Bool) -> List<Int> {
+  var most = start(net)
+  for state in reachable(net, limit) {
+    if stops_at_deadlock and is_deadlock(net, state.counts) { break }
+    for next in net.steps.filter_map(step => after(step, state.counts)) {
+      for place, count in next { most[place] = max(most[place], count) }
+    }
+  }
+
+  most
+}
+
 // Makes a small net. Some of its lanes are tight, so that counts outgrow them, and some are very
 // wide, so that a state takes several words.
 pub fn random_net(seed: u64) -> Net {

@@ -1,0 +1,78 @@
+import random
+import ./model
+import ./net_file
+
+// Half of these have no rooms at all.
+fn tight_net(seed: u64) -> Net {
+  var rng = random.new(~seed)
+  var net = if rng.chance(0.3) { model.random_plant(seed) } else { model.random_net(seed) }
+  if rng.chance(0.5) {
+    for edit place in net.places { place.room = 0 }
+  }
+
+  net
+}
+
+// Works out the rooms from one plain search, and declares them by hand. Returns the answer, and how
+// many lanes grew.
+fn compare_with_model(net: Net, limit: Int, finds_jams: Bool) -> (report.Answer, Size) {
+  capacities = model.capacities(net)
+  var declared = copy net, listed = List<Text>()
+  for place, peak in model.peaks(net, limit, stops_at_deadlock: not finds_jams) {
+    if peak <= capacities[place] { continue }
+    var bits = 2
+    while peak >= 1 << bits { bits += 1 }
+    declared.places[place].room = (1 << bits) - 1
+    listed.push("{net.places[place].name} room {(1 << bits) - 1}")
+  }
+
+  var expected = report.analyze(declared, limit, finds_jams)
+  expect not expected.text.contains("Overflow")
+  if not listed.is_empty() { expected.text.add("Widened: {listed.join(", ")}\n") }
+  expect analyze(net, limit, finds_jams) == expected
+  (expected.answer, listed.size)
+}
+
+test "it finds the rooms that a plain search needs" (seed: u64, limit: u8, finds_jams: Bool) {
+  _ = compare_with_model(tight_net(seed), Int(limit) + 1, finds_jams)
+}
+
+test "it agrees with the plain search on every answer, whether or not lanes grow" {
+  set_time_limit(120s)
+  results = List.filled_by(
+    800,
+    seed => compare_with_model(tight_net(u64(seed / 2)), 100, finds_jams: seed % 2 == 1),
+  )
+  for answer in report.Answer.all {
+    expect results.count(((found, grown)) => found == answer and grown == 0) >= 3
+    expect results.count(((found, grown)) => found == answer and grown >= 2) >= 3
+  }
+}
+
+test "a lane grows from a declared room to the widest, and then overflows" {
+  (half, most) = (1 << 62, Int.max_value())
+  net = net_file.parse("place kegs room {half - 1}\nstep fill: -> {half - 1} kegs\nfinish kegs = 0")
+  found = analyze(net, none, each(false, true))
+  expect found.answer is :unknown
+  expect found.text == """
+    Overflow after 2 steps:
+      1. fill
+      2. fill
+    Step fill would put more in kegs than the {most} that its lane holds.
+    No verdict. The search stopped after 3 states.
+    Widened: kegs room {most}
+
+    """
+}
+
+test "a step that overfills the widest lane widens only the places before it" {
+  net = net_file.parse("""
+    place a = 1
+    place b = {Int.max_value()}
+    place c = 1
+    step fill: -> c, b, a
+    finish a = 1
+    """)
+  text = analyze(net, none, each(false, true)).text
+  expect text.contains("more in b than") and text.ends_with("1 state.\nWidened: a room 3\n")
+}
