@@ -6,6 +6,7 @@ import system
 import ./net_file
 import ./report
 import ./sample
+import ./widen
 
 // Finds the shortest route to a deadlock or a jam in a brewery that's described as a Petri net.
 type Command =
@@ -16,6 +17,7 @@ type Command =
 
 data CheckOptions {
   jams: Bool,             // look for states from which no finish can be reached
+  widen: Bool,            // give full lanes more room; set --max-states if a count keeps growing
   max_states: Positive?,  // give up after exploring N states
 }
 
@@ -45,7 +47,7 @@ fn main() -> u8 {
     :check(file, options) => {
       bytes = io.reader_or_stdin(file.path()).read_all() catch e { return refuse("{e}") }
       text = bytes.utf8() else return refuse("the net isn't UTF-8 text")
-      check(text, options.max_states, options.jams)
+      check(text, options.max_states, options.jams, options.widen)
     }
     :sample(options) => {
       text = sample.brewery(options.batches, options.seed, options.careful)
@@ -54,15 +56,27 @@ fn main() -> u8 {
   }
 }
 
-fn check(text: Str, max_states: Int?, finds_jams: Bool) -> u8 {
+fn check(text: Str, max_states: Int?, finds_jams: Bool, widens: Bool = false) -> u8 {
   // A search that's stopped, as by a lack of memory, has printed no verdict.
-  claim before io.write_stdout(_) { report.analyze(_, _, finds_jams) returned _ }
+  claim before io.write_stdout(_) {
+    if widens {
+      widen.analyze(_, _, finds_jams) returned _
+    } else {
+      report.analyze(_, _, finds_jams) returned _
+    }
+  }
+
   claim never uses Stdout except [io.write_stdout]
 
   net = net_file.parse(text) catch e { return refuse(e.message()) }
   if finds_jams and net.finishes.is_empty() { return refuse("--jams needs a finish line") }
 
-  found = report.analyze(net, max_states, finds_jams)
+  found = if widens {
+    widen.analyze(net, max_states, finds_jams)
+  } else {
+    report.analyze(net, max_states, finds_jams)
+  }
+
   print(found.text, found.answer.exit_code)
 }
 
