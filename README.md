@@ -14,13 +14,14 @@ Finds the shortest route to a deadlock or a jam in a brewery, such as two batche
 - `sample` makes up a brewery with `--batches N` (1 to 1,000), whose tanks and pipes are picked by `--seed N`. With `--careful`, a batch reserves the next tank as it takes a pipe, and so never jams. `--print` prints the net instead of searching it.
 - Both take `--max-states N`, to give up after exploring that many. Otherwise only memory limits a search.
 - Both take `--jams`, to look for jams instead, as described below. `--print` ignores it.
+- `check` takes `--widen`, to give a full lane more room and carry on, as described below.
 
 | Exit code | Meaning |
 |-|-|
 | 0 | There's no deadlock (with `--jams`, no jam), and the search was complete |
 | 1 | There's a deadlock (with `--jams`, a jam) |
 | 2 | The command line or the net is wrong, or can't be read |
-| 3 | There's no verdict: a count outgrew its lane, or `--max-states` was reached |
+| 3 | There's no verdict: a count outgrew its lane (with `--widen`, the widest lane), or `--max-states` was reached |
 | 4 | The output couldn't be written |
 | 101 | The program caught a fault of its own, and gives no verdict |
 | 102 | The system refused more memory. It may kill the program instead |
@@ -40,6 +41,18 @@ Finds the shortest route to a deadlock or a jam in a brewery, such as two batche
 - **A step** can fire when the places on its left have enough tokens. It takes those, and adds the ones on its right. Either side may be empty.
 - **A deadlock** is a state in which no step can fire, unless it's a proper finish. That means that it has exactly the counts of one `finish` line, whatever the other places hold. A net may have any number of those lines.
 - **A place's lane** has just enough bits for the largest number that the file mentions for that place. `room` is a way to mention a larger one, and never holds back a step. If a count outgrows its lane, the search stops, and prints the route there and the place that needs more room.
+
+## Widening full lanes
+If you don't know how much each place will hold, leave out the rooms and give `check` the option `--widen`, with or without `--jams`. Each place gets the room that it needs, and the report, its numbers, `--max-states` and the exit code are as if that had been declared from the start. If any lane grew, one last line says so, whatever the verdict.
+
+    $ printf 'place orders = 2\nplace kegs\nstep keg: orders -> 4 kegs\nfinish orders = 0\n' |
+        tmp/brewjam check --widen -
+    No deadlock. The search is complete, with 3 states and 1 proper finish.
+    Widened: kegs room 15
+
+The places are in the net's order. Each room is the first of 3, 7, 15, 31 and so on at which this search meets no overflow, so a count that would only come after it has stopped widens nothing. You can copy the rooms into the net, which the program never changes. A count above 2^63 - 1 is still an overflow.
+
+**Set `--max-states` if a count may keep growing,** as when a step makes yeast from nothing. No full lane will end that search, so it can go on until you stop it or memory runs out.
 
 ## Finding jams
 A step that can always repeat, such as chilling or cleaning, means that there's no deadlock, even if two batches block each other for good. `--jams` finds those too. **A jam** is a reachable state from which no route, not even one of no steps, leads to a state that matches a `finish` line. A match counts even if steps can still fire in it, so a plant that runs forever can name its idle state as its finish. Every deadlock is a jam.
@@ -95,6 +108,8 @@ Two kinds of net get no help from the cores. One with a single state in each lev
 | The same, with a washer that goes round in two steps | 4.9 million | 6 s | 340 MB |
 | `check examples/three-beers.net` | 20 million | 16 s | 1.2 GB |
 
+`--widen` starts the search again each time that a lane grows by a bit (src/widen.stet). Lanes tend to fill early, so that's usually cheap: three-beers.net without its rooms starts again 24 times, within its first 17,000 states, and takes about as long as with them. But each lane that fills near the end costs nearly a whole search, and the route there. Copying the rooms into the net saves that the next time.
+
 ## What's proved and what's tested
 The claims are about the net as it was read, with counters that have no limits. src/runs.stet says what a route, a finish, a deadlock and a jam are.
 
@@ -125,7 +140,13 @@ With `--jams` (see `survey` in src/jams.stet):
 - The risky steps are exactly those that lead from a reachable state that isn't a jam into one that is.
 - No report is printed until the search has ended.
 
-The proofs don't say that a search ends, or that it never panics. They stop at the verdict, before it's turned into words and an exit code.
+With `--widen` (see src/widen.stet):
+- **Less its `Widened` line, the report and its exit code are those of a search without `--widen` of the widened net,** which differs from yours only in its rooms. That the line lists those rooms is only tested.
+- **A search that meets no full lane gives the same report as it does without `--widen`.**
+- Rooms have no bearing on whether a net has a deadlock or a jam, so the verdict holds for your net as it's written.
+- No report is printed until the last search has ended.
+
+The proofs don't say that a search ends, or that it never panics. They don't say that a verdict is put into the right words.
 
 **Checked on every run,** with ordinary counters, before anything is printed (src/audit.stet). If a check fails, the program panics and gives no verdict.
 - A deadlock's route is replayed, and has to end in a deadlock, and not in a proper finish.
@@ -136,6 +157,7 @@ The proofs don't say that a search ends, or that it never panics. They stop at t
 **Only tested:**
 - That no state is counted twice, the number of finishes, which of several equally short routes is printed, and that the overflow which is reported is the first one, with its lane's capacity. On hundreds of generated nets, cut into blocks of many sizes, the search agrees on all of those with a plain search (src/model.tests). Their states are compared one by one and in order, even those that are passed over on the way to a deadlock that was seen early.
 - With `--jams`: the numbers of states and jams, which of several equally short routes is printed, that the safe steps are just those that begin a shortest route to a finish, the order of both lists, and where an overflow or `--max-states` stops the search. These are compared with the plain search too.
+- With `--widen`: which lanes grow, and that each gets the first room that's enough. These are compared with the largest counts that one plain search meets. test/widen.sh tries it on millions of states.
 - Reading nets, which includes writing out generated ones and reading them back.
 - The sample, the wording of the reports and the exit codes, apart from 101 and 102. test/large.sh runs the built program on millions of states, and on 1, 3 and 8 cores.
 - A search that runs out of memory prints no verdict. The exit code for that, 102, comes from Stet's runtime, and has only been seen by hand.
