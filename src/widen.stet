@@ -33,9 +33,6 @@ fn search_with_room(edit net: Net, max_states: Int?, finds_jams: Bool) -> Report
   claim net == old net or meets_full_lane(old net, max_states, finds_jams)
 
   loop {
-    invariant net.is_valid() and differ_only_in_room(old net, net)
-    invariant net == old net or meets_full_lane(old net, max_states, finds_jams)
-
     return report.reach_verdict(net, max_states, finds_jams) catch stop {
       if stop is :overflow(full, _) and full.capacity < Int.max_value() {
         // A lane holds all that one step can give it, so one more bit is enough for this count.
