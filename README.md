@@ -108,7 +108,7 @@ Two kinds of net get no help from the cores. One with a single state in each lev
 | The same, with a washer that goes round in two steps | 4.9 million | 6 s | 340 MB |
 | `check examples/three-beers.net` | 20 million | 16 s | 1.2 GB |
 
-`--widen` starts the search again each time that a lane grows by a bit (src/widen.stet). Lanes tend to fill early, so that's usually cheap: three-beers.net without its rooms starts again 24 times, within its first 17,000 states, and takes about as long as with them. But each lane that fills near the end costs nearly a whole search, and the route there. Copying the rooms into the net saves that the next time.
+`--widen` starts the search again each time that a lane grows by a bit (src/widen.stet). Lanes tend to fill early, so that's usually cheap: three-beers.net without its rooms starts again 24 times, within its first 17,000 states, and takes about as long as with them. But each lane that fills near the end costs nearly a whole search, and the route there. And each start packs the net again, so widening 3,000 places takes about 2 s, even with only three states. Copying the rooms into the net saves all that the next time.
 
 ## What's proved and what's tested
 The claims are about the net as it was read, with counters that have no limits. src/runs.stet says what a route, a finish, a deadlock and a jam are.
@@ -141,7 +141,7 @@ With `--jams` (see `survey` in src/jams.stet):
 - No report is printed until the search has ended.
 
 With `--widen` (see src/widen.stet):
-- **Less its `Widened` line, the report and its exit code are those of a search without `--widen` of the widened net,** which differs from yours only in its rooms. That the line lists those rooms is only tested.
+- **The widening ends with the report and exit code of a search without `--widen` of the widened net,** which differs from yours only in its rooms. That this report is printed unchanged, and that the `Widened` line after it lists those rooms, is only tested.
 - **A search that meets no full lane gives the same report as it does without `--widen`.**
 - Rooms have no bearing on whether a net has a deadlock or a jam, so the verdict holds for your net as it's written.
 - No report is printed until the last search has ended.
