@@ -111,42 +111,44 @@ Two kinds of net get no help from the cores. One with a single state in each lev
 `--widen` starts the search again each time that a lane grows by a bit (src/widen.stet). Lanes tend to fill early, so that's usually cheap: three-beers.net without its rooms starts again 24 times, within its first 17,000 states, and takes about as long as with them. But each lane that fills near the end costs nearly a whole search, and the route there. And each start packs the net again, so widening 3,000 places takes about 2 s, even with only three states. Copying the rooms into the net saves all that the next time.
 
 ## What's proved and what's tested
-The claims are about the net as it was read, with counters that have no limits. src/runs.stet says what a route, a finish, a deadlock and a jam are.
+The proofs hold for every net, however the search cuts up its work. src/runs.stet says what they mean by a route, a finish, a deadlock and a jam, with counters that have no limits.
 
-**Proved,** for every net, however the search cuts up its work. Without `--jams`:
+They start from the net as it was read, and end at what the search found. **Reading the net and the options is only tested, and so is putting the findings into words,** which includes the names of the steps and places that are printed. Nor do the proofs say that a search ends, or that it never panics.
+
+**Proved for every search:**
+- Each place gets a lane of its own, which holds its `room`.
+- A step can fire exactly when it could with ordinary counters.
+- Firing it flags a lane as overflowed exactly when the new count doesn't fit. A lane that isn't flagged has the right count, even if its neighbour overflowed.
+- No report is printed until the search has ended, or with `--widen` the last search.
+
+**Proved without `--jams`** (see `explore` in src/search.stet):
 - **If the verdict is "No deadlock", no route of any length leads to one.** The search has then explored every state that it found.
-- **If a deadlock is printed, no shorter route leads to one.** This uses one check at run time: that the route has as many steps as the search has finished levels.
-- Each level has every state that a plain search has at that distance, until a deadlock is seen ahead.
-- Every state that the search goes on from can really be reached, and has the counts that ordinary counters would have. They all fit their lanes, and it isn't a deadlock.
-- Each place gets a lane of its own, which holds its `room`. A step's subtractions let it fire exactly when ordinary counters would. Its additions flag a lane exactly when the new count doesn't fit, and a lane that isn't flagged has the right count, even if its neighbour overflowed.
-- The search only says that it reached its limit if it has counted that many states and more are waiting.
-- No report is printed until the search has ended.
+- **If a deadlock is printed, no shorter route leads to one.** The proof shows that there's none nearer than the search has gone. That the printed route has just that many steps, and ends in a real deadlock, is checked on every run.
+- The search misses no state that a plain search finds at the same distance from the start. Once it has spotted a deadlock one step ahead, it may skip states on its way there.
+- Every state that the search goes on from can really be reached, and isn't a deadlock. Its counts are right, and fit their lanes.
+- The search only says that it reached `--max-states` if it has counted that many states and more are waiting.
 
-The first two are claims on `explore` in src/search.stet. They cover the vector code and the shards. The reasons for the search's shortcuts are proved too:
+Those proofs cover the vector code, the sharing of work among cores, and the shortcuts under "How it works":
 
-| Fact | Where |
+| Why a shortcut is safe | Where |
 |-|-|
-| A sleeping step skips no state, and makes no route longer | src/sleep.stet |
-| A state with a tally repeats only in its own level | src/tally.stet |
-| Exact keys differ for different states, even one step past a lane's end | src/keys.stet |
-| No place passes its ceiling, so a net that's said never to overflow never does | src/lines.stet, src/plan.stet |
-| The lookout misses no deadlock | src/lookout.stet, src/explorer.stet |
+| Leaving out a step that only reorders an earlier route skips no state, and makes no route longer | src/sleep.stet |
+| Where earlier levels are forgotten, a state can only repeat within its own level | src/tally.stet |
+| Where states are compared by their keys alone, different states have different keys, even just after an overflow | src/keys.stet |
+| A net that's taken never to overflow never does | src/lines.stet, src/plan.stet |
+| Looking a level ahead misses no deadlock | src/lookout.stet, src/explorer.stet |
 | Dropping repeats keeps every move that a plain search keeps | src/visited.stet |
 
-With `--jams` (see `survey` in src/jams.stet):
+**Proved with `--jams`** (see `survey` in src/jams.stet):
 - **If the verdict is "No jam", a finish can be reached from every reachable state,** and so there's no deadlock either. The search has then explored every one of those states.
 - **If a jam is printed, its route can be followed, no finish can be reached from its end, and no shorter route leads to a jam.**
-- **A step that's called safe can fire in place of the route's last step, and a finish can still be reached after it.**
+- **A step that's called safe can fire in place of the route's last step, and a finish can still be reached after it.** That the list leaves out none that belongs there is only tested.
 - The risky steps are exactly those that lead from a reachable state that isn't a jam into one that is.
-- No report is printed until the search has ended.
 
-With `--widen` (see src/widen.stet):
-- **The widening ends with the report and exit code of a search without `--widen` of the widened net,** which differs from yours only in its rooms. That this report is printed unchanged, and that the `Widened` line after it lists those rooms, is only tested.
+**Proved with `--widen`** (see src/widen.stet):
+- **The report and exit code are those that you'd get without `--widen`, if your net declared the rooms that the search ended with.** That this report is printed unchanged, and that the `Widened` line after it lists those rooms, is only tested.
 - **A search that meets no full lane gives the same report as it does without `--widen`.**
 - Rooms have no bearing on whether a net has a deadlock or a jam, so the verdict holds for your net as it's written.
-- No report is printed until the last search has ended.
-
-The proofs don't say that a search ends, or that it never panics. They don't say that a verdict is put into the right words.
 
 **Checked on every run,** with ordinary counters, before anything is printed (src/audit.stet). If a check fails, the program panics and gives no verdict.
 - A deadlock's route is replayed, and has to end in a deadlock, and not in a proper finish.
