@@ -1,5 +1,42 @@
 # Reviews
 
+## 2027-01-07, at f646171
+This second review looked where the one below didn't. I found one more bug, a modest one about time and memory. I saw no wrong answer and no panic. The code is the same, so all that's below still stands. Times are from four cores.
+
+### Bug: without `--jams`, steps that change nothing cost a minute, or many gigabytes
+The input is a brewery with 200 coolers that can always run. README.md gives chilling as an ordinary step, and times `--jams` with 200 such steps.
+
+    coolers() {
+      for i in $(seq 200); do
+        echo "place cooler$i = 1"
+        echo "step chill$i: cooler$i -> cooler$i"
+      done
+    }
+    (cat examples/three-beers.net; coolers) > tmp/chill.net
+    tmp/main check tmp/chill.net
+
+    (tmp/main sample --batches 20 --print; coolers) > tmp/chill20.net
+    tmp/main check tmp/chill20.net --max-states 10000000
+
+- **The right answer** to the first is "No deadlock", with 20,170,008 states, in a few seconds. The steps add no state. With all 200 coolers but only `chill1`, it takes 1.7 s and 1.9 GB. Even `--jams`, which has more to find out, takes 20 s with all 200 steps.
+- **The program** gave that answer after **58 s**, and 63 s on a second run, with 3.7 GB.
+- **The right answer** to the second is "No verdict", at its limit, in a few gigabytes. With one cooler that takes 1 s and 2 GB, and with all 200 and `--jams`, 13 s and 1.3 GB.
+- **The program** had passed **13 GB** after 16 s, with no report, and I stopped it.
+- It grows with the number of steps: 20 coolers took three-beers.net 7 s. At the spec's few million states it's still seconds: `sample --batches 8 --careful` with 200 coolers took 9 s, against 0.2 s with one.
+
+### For the owner to decide
+README.md names the first two gaps, and I saw all three.
+1. **Should a finish that leaves a batch behind get a warning?** To two-batches.net, add the line `finish stout_in_kettle = 0`, in the manner of README.md's `finish orders = 0`. The two batches still block each other, but that state now counts as a proper finish. The reports are "No deadlock" and "No jam", with exit code 0, and neither shows what a finish leaves in the plant.
+2. **Should `--jams` mention a deadlock that it has passed, when it stops short?** `sample --batches 12` finds one in 0.02 s, after 28,173 states. With `--jams --max-states 20000000`, it takes 14 s and says only "No verdict", though every deadlock is a jam.
+3. **Are steps with the same effect worth tuning?** I wrote each step of three-beers.net ten times, once for each of ten workers, who is needed and given back. The states are the same, but it took 11 s and 1.4 GB, against 0.2 s with one worker, and 57 s with `--jams`.
+
+### What I tried
+- 693 searches of generated breweries, against a plain search that I wrote apart from the program, comparing the whole report and the exit code. 261 of them had from 400,000 to 6 million states, which is past where the last review stopped. They had named and counted batches, shared crews, rework, late deadlocks and late overflows, with and without `--jams` and `--widen`, and with `--max-states` at and just under a deadlock. All agreed.
+- 1,540 timed searches with the lanes at different places in the word, and counts scaled as litres would be. None stalled.
+- Other shapes: 300,000 places in one step, 300,000 steps, 2,000 recipes to choose from, a calendar of 1,000 days, and 20,000 narrow levels, with eight such searches at once.
+- Output to a pipe, a non-blocking pipe and a terminal that each go unread for 130 s. Input from a terminal and a non-blocking pipe. Closed standard streams, a limit on file size, a small stack, too little memory (exit code 102), and odd values of `STET_CORES`.
+- SIGINT, SIGTERM and SIGHUP during a search, which end it at once with no verdict. And two-batches.net cut short at every byte, which never passed as free of deadlock.
+
 ## 2027-01-07, at 292f169
 I found one bug, which is about time. I saw no wrong answer and no panic. Times are from four cores.
 
