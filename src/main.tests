@@ -56,6 +56,16 @@ test "a net that has a finish line and never stops may hide a jam" with scenario
     """)
 }
 
+const may_repeat = "Some steps may repeat forever, which can hide a jam. Search again with --jams."
+
+test "a jam may be hidden though another route finishes properly" with scenarios {
+  net = "{two_batches.utf8_lossy()}step chill_ale: ale_in_fermenter -> ale_in_fermenter\n"
+  expect_report("check -", net, 0, """
+    No deadlock. The search is complete, with 6 states and 1 proper finish.
+    {may_repeat}
+    """)
+}
+
 test "a net with no finish line gets no hint about jams" with scenarios {
   expect_report(
     "check -",
