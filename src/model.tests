@@ -192,3 +192,16 @@ fn add_stages(edit rng: random.Rng, edit net: Net, equipment: Size, stages: Size
     held = wanted
   }
 }
+
+// Makes a plant with a few more steps, each of which changes nothing or undoes another.
+pub fn plant_with_repeats(seed: u64) -> Net {
+  var rng = random.new(~seed), net = random_plant(seed)
+  for i in 0..rng.below(6) {
+    other = copy net.steps[rng.below(net.steps.size)]
+    outputs = if rng.chance(0.7) { other.outputs } else { other.inputs }
+    step = Step { name: "r{i}", inputs: other.outputs, outputs }
+    net.steps.insert(rng.below(net.steps.size + 1), step)
+  }
+
+  net
+}

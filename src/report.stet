@@ -15,12 +15,26 @@ pub table Answer | exit_code: u8 {
   unknown        | 3
 }
 
-pub data Report { answer: Answer, text: Text }
+// A line about jams, which follows the verdict.
+pub table Warning | line: Str {
+  never_stops     | "Some step can always fire, which may hide a jam. Search again with --jams."
+}
 
-// An exit code of 0 means that the net is free of what was looked for, and 1 that it isn't.
+pub data Report { answer: Answer, warning: Warning? = none, text: Text }
+
+// An exit code of 0 means that the net is free of what was looked for, and 1 that it isn't. If the
+// net has a finish line, a 0 with no warning also means that it has no jam.
 pub spec fn Report.is_true_of(self, net: Net, finds_jams: Bool) -> Bool {
   is_free = if finds_jams { runs.has_no_jam(net) } else { runs.has_no_deadlock(net) }
-  (@answer.exit_code != 0 or is_free) and (@answer.exit_code != 1 or not is_free)
+  is_clean = @answer.exit_code == 0 and @warning is none and not net.finishes.is_empty()
+  (@answer.exit_code != 0 or is_free)
+    and (@answer.exit_code != 1 or not is_free)
+    and (not is_clean or runs.has_no_jam(net))
+}
+
+fn Report.with_warning(take self, warning: Warning?) -> Report {
+  some(given) = warning else return self
+  Report { ..self, warning, text: "{@text}{given.line}\n" }
 }
 
 pub fn analyze(net: Net, max_states: Int?, finds_jams: Bool = false) -> Report {
@@ -51,12 +65,8 @@ fn analyze_deadlocks(net: Net, max_states: Int?) -> Report {
   match outcome.verdict {
     :deadlock_free(count) => {
       finishes = counted(count, "proper finish", "proper finishes")
-      var text = "No deadlock. The search is complete, with {explored} and {finishes}.\n"
-      if count == 0 and not net.finishes.is_empty() {
-        text.add("Some step can always fire, which may hide a jam. Search again with --jams.\n")
-      }
-
-      Report { answer: :deadlock_free, text }
+      text = "No deadlock. The search is complete, with {explored} and {finishes}.\n"
+      Report { answer: :deadlock_free, text }.with_warning(hidden_jam_warning(net, count))
     }
     :deadlock(route) => Report {
       answer: :deadlock,
@@ -65,6 +75,14 @@ fn analyze_deadlocks(net: Net, max_states: Int?) -> Report {
     :overflow(overflow) => fail Stop.overflow(overflow, outcome.explored)
     :out_of_states => fail Stop.out_of_states(outcome.explored)
   }
+}
+
+// This is for a net with no deadlock, in which the search found that many proper finishes.
+fn hidden_jam_warning(net: Net, finishes: Size) -> Warning? {
+  proved require net.is_valid() and runs.has_no_deadlock(net)
+  claim result is not none or net.finishes.is_empty() or runs.has_no_jam(net)
+
+  if finishes == 0 and not net.finishes.is_empty() { :never_stops } else { none }
 }
 
 fn analyze_jams(net: Net, max_states: Int?) -> Report {

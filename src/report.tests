@@ -1,4 +1,5 @@
 import tasks
+import ./model
 import ./net_file
 
 fn analyze_in_seconds(text: Str) -> Report {
@@ -36,4 +37,22 @@ test "a net is searched in seconds with 20,000 more lines of any kind" {
   for n in 0..20_000 { text.add("{line.replace("N", "{n}")}\n") }
   for left in 0..=pints { text.add("finish beer = {left}\n") }
   expect analyze_in_seconds(text).answer is :deadlock_free
+}
+
+// Returns none unless the verdict is "No deadlock", and otherwise whether the net has a jam.
+fn check_warning_about_jams(net: Net) -> Bool? {
+  found = analyze(net, 150)
+  if found.answer is not :deadlock_free or net.finishes.is_empty() { return none }
+  states = model.reachable(net, 150)
+  has_jam = model.steps_to_finish(net, states).size < states.size
+  expect not has_jam or found.text.ends_with("Search again with --jams.\n")
+  has_jam
+}
+
+test "a net that has a jam never gets a clean report" {
+  set_time_limit(120s)
+  results = List
+    .filled_by(1000, seed => u64(seed))
+    .filter_map(seed => check_warning_about_jams(model.plant_with_repeats(seed)))
+  expect results.count(has_jam => has_jam) >= 20 and results.count(has_jam => not has_jam) >= 20
 }
