@@ -73,7 +73,11 @@ A step that can always repeat, such as chilling or cleaning, means that there's 
 
 The net needs a `finish` line. This search goes through every reachable state, so an overflow or `--max-states` leaves it with no verdict, even if it has passed a deadlock.
 
-Without `--jams`, if a net has a `finish` line but never stops, "No deadlock" is followed by `Some step can always fire, which may hide a jam. Search again with --jams.` **A jam can be hidden even when that line is absent,** as when one route finishes properly and another circles forever. Only "No jam" rules one out.
+Without `--jams`, "No deadlock" gets a second line if the net has a `finish` line and could be hiding a jam. The exit code is still 0. **If such a net gets neither of these lines, it has no jam.**
+- With 0 proper finishes, the line is `Some step can always fire, which may hide a jam. Search again with --jams.`
+- With one or more, it's `Some steps may repeat forever, which can hide a jam. Search again with --jams.` That goes by one rule. List the net's steps, cross off any that lowers a count which no step still listed raises, and repeat until no more go. Only a step's overall effect counts, so `pipe -> pipe` neither lowers nor raises. If any step is left, the line is printed.
+
+The rule looks only at the steps, so **the line can appear where there's no jam,** as when rework can go round any number of times but can always end, or a step that's left can never fire. `--jams` settles it.
 
 ## How it works
 A state is one or more 64-bit words, and each lane in a word has a guard bit above it (src/lanes.stet). For each word that a step touches, one subtraction tests its inputs and one addition delivers its outputs.
@@ -123,6 +127,7 @@ They start from the net as it was read, and end at what the search found. **Read
 
 **Proved without `--jams`** (see `explore` in src/search.stet):
 - **If the verdict is "No deadlock", no route of any length leads to one.** The search has then explored every state that it found.
+- **If a net has a `finish` line, and "No deadlock" comes with neither warning, it has no jam** (src/repeats.stet). That a warning is left out whenever the rule allows is only tested.
 - **If a deadlock is printed, no shorter route leads to one.** The proof shows that there's none nearer than the search has gone. That the printed route has just that many steps, and ends in a real deadlock, is checked on every run.
 - The search misses no state that a plain search finds at the same distance from the start. Once it has spotted a deadlock one step ahead, it may skip states on its way there.
 - Every state that the search goes on from can really be reached, and isn't a deadlock. Its counts are right, and fit their lanes.

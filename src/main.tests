@@ -66,6 +66,43 @@ test "a jam may be hidden though another route finishes properly" with scenarios
     """)
 }
 
+test "rework that uses up its retries gets no warning" with scenarios {
+  net = """
+    place wort = 1
+    place retries = 2
+    place cloudy
+    place kegs
+    place filter = 1
+    step filter: wort, filter -> cloudy, filter
+    step rework: cloudy, retries -> wort
+    step keg: cloudy -> kegs
+    finish kegs = 1
+    """
+  expect_report(
+    "check -",
+    net,
+    0,
+    "No deadlock. The search is complete, with 9 states and 3 proper finishes.",
+  )
+}
+
+test "endless rework gets a warning though it hides no jam, and then the rooms" with scenarios {
+  net = """
+    place wort = 2
+    place cloudy
+    place kegs
+    step filter: wort -> cloudy
+    step rework: cloudy -> wort
+    step keg: cloudy -> 4 kegs
+    finish wort = 0, cloudy = 0
+    """
+  expect_report("check - --widen", net, 0, """
+    No deadlock. The search is complete, with 6 states and 1 proper finish.
+    {may_repeat}
+    Widened: cloudy room 3, kegs room 15
+    """)
+}
+
 test "a net with no finish line gets no hint about jams" with scenarios {
   expect_report(
     "check -",
@@ -317,7 +354,7 @@ test "--print ignores --jams" with scenarios {
   })
 }
 
-test "a jam can be hidden even when there's no hint" with scenarios {
+test "a jam that's warned of is found by --jams" with scenarios {
   net = """
     place wort = 1
     place sour
@@ -328,7 +365,7 @@ test "a jam can be hidden even when there's no hint" with scenarios {
     """
   with_tool(() => {
     expect run_command("check -", input: net).stdout
-      == "No deadlock. The search is complete, with 3 states and 1 proper finish.\n"
+      == "No deadlock. The search is complete, with 3 states and 1 proper finish.\n{may_repeat}\n"
     expect run_command("check - --jams", input: net).stdout.starts_with("Jam after 1 step:")
   })
 }

@@ -98,6 +98,24 @@ pub fn peaks(net: Net, limit: Int, stops_at_deadlock: Bool) -> List<Int> {
   most
 }
 
+fn gain(step: Step, place: Size) -> Int {
+  step.outputs.sum(arc => if arc.place == place { arc.count } else { 0 })
+    - step.inputs.sum(arc => if arc.place == place { arc.count } else { 0 })
+}
+
+// Crosses off any step that lowers a count which no step still listed raises, until no more go.
+pub fn steps_left(net: Net) -> List<Step> {
+  var listed = copy net.steps
+  loop {
+    at = listed.find_where(
+      step => step.inputs.any(
+        arc => gain(step, arc.place) < 0 and listed.all(other => gain(other, arc.place) <= 0)
+      )
+    ) else return listed
+    _ = listed.remove(at)
+  }
+}
+
 // Makes a small net. Some of its lanes are tight, so that counts outgrow them, and some are very
 // wide, so that a state takes several words.
 pub fn random_net(seed: u64) -> Net {

@@ -2,6 +2,7 @@
 import ./audit
 import ./jams { Jams }
 import ./net { Count, Net }
+import ./repeats
 import ./route { Route }
 import ./runs
 import ./search { Overflow }
@@ -18,6 +19,7 @@ pub table Answer | exit_code: u8 {
 // A line about jams, which follows the verdict.
 pub table Warning | line: Str {
   never_stops     | "Some step can always fire, which may hide a jam. Search again with --jams."
+  may_repeat      | "Some steps may repeat forever, which can hide a jam. Search again with --jams."
 }
 
 pub data Report { answer: Answer, warning: Warning? = none, text: Text }
@@ -82,7 +84,9 @@ fn hidden_jam_warning(net: Net, finishes: Size) -> Warning? {
   proved require net.is_valid() and runs.has_no_deadlock(net)
   claim result is not none or net.finishes.is_empty() or runs.has_no_jam(net)
 
-  if finishes == 0 and not net.finishes.is_empty() { :never_stops } else { none }
+  if net.finishes.is_empty() { return none }
+  if finishes == 0 { return :never_stops }
+  if repeats.may_run_forever(net) { :may_repeat } else { none }
 }
 
 fn analyze_jams(net: Net, max_states: Int?) -> Report {

@@ -120,3 +120,21 @@ pub proof fn counts_are_never_negative(net: Net, route: [Int], place: Int) {
     counts_are_never_negative(net, route[..route.size - 1], place)
   }
 }
+
+pub proof fn rest_finishes(net: Net, route: [Int], rest: Walk) {
+  require is_run(net, route + rest.steps), is_finish(net, route + rest.steps)
+  claim can_finish(net, route)
+}
+
+pub proof fn parent_can_finish(net: Net, route: [Int], step: Int) {
+  require can_finish(net, route + [step])
+  claim can_finish(net, route)
+
+  prove every rest: Walk {
+    if is_run(net, route + [step] + rest.steps) and is_finish(net, route + [step] + rest.steps) {
+      can_finish(net, route)
+    }
+  } by {
+    rest_finishes(net, route, Walk { steps: [step] + rest.steps })
+  }
+}

@@ -68,11 +68,6 @@ spec fn enters_jam(graph: Graph, distances: [Distance], step: Int, to: Int) -> B
   }
 }
 
-proof fn rest_finishes(net: Net, route: [Int], rest: Walk) {
-  require runs.is_run(net, route + rest.steps), runs.is_finish(net, route + rest.steps)
-  claim runs.can_finish(net, route)
-}
-
 proof fn finish_is_no_jam(graph: Graph, state: Int) {
   require graph.is_sound(), graph.matches_finish(state)
   claim is_no_jam(graph, state)
@@ -81,21 +76,7 @@ proof fn finish_is_no_jam(graph: Graph, state: Int) {
     if graph.is_at(state, route.steps) { runs.can_finish(graph.source, route.steps) }
   } by {
     state_graph.finish_is_right(graph, state, route.steps)
-    rest_finishes(graph.source, route.steps, Walk { steps: [] })
-  }
-}
-
-proof fn parent_can_finish(net: Net, route: [Int], step: Int) {
-  require runs.can_finish(net, route + [step])
-  claim runs.can_finish(net, route)
-
-  prove every rest: Walk {
-    if runs.is_run(net, route + [step] + rest.steps)
-        and runs.is_finish(net, route + [step] + rest.steps) {
-      runs.can_finish(net, route)
-    }
-  } by {
-    rest_finishes(net, route, Walk { steps: [step] + rest.steps })
+    runs.rest_finishes(graph.source, route.steps, Walk { steps: [] })
   }
 }
 
@@ -108,7 +89,7 @@ proof fn source_is_no_jam(graph: Graph, from: Int, to: Int) {
       if graph.is_at(from, route.steps) { runs.can_finish(graph.source, route.steps) }
     } by {
       state_graph.move_extends_route(graph, from, route.steps, step, to)
-      parent_can_finish(graph.source, route.steps, step)
+      runs.parent_can_finish(graph.source, route.steps, step)
     }
   }
 }
