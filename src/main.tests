@@ -25,6 +25,24 @@ test "a deadlock is printed with its route and what's left" with scenarios {
     """)
 }
 
+test "a step that changes nothing only holds off a deadlock while it can fire" with scenarios {
+  net = """
+    place ale = 3
+    place orders = 2
+    place sold room 2
+    step chill: 2 ale -> 2 ale
+    step sell: ale, orders -> sold
+    finish ale = 0
+    """
+  expect_report("check -", net, 1, """
+    Deadlock after 2 steps:
+      1. sell
+      2. sell
+    Tokens left: ale, 2 sold
+    Explored 3 states.
+    """)
+}
+
 test "a deadlock at the start has no route" with scenarios {
   (tokens, left) = each((0, "none"), (2, "2 a"))
   expect_report("check -", "place a = {tokens}\nstep s: 3 a ->", 1, """

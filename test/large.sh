@@ -83,6 +83,17 @@ expect_checksum '3714553964 1137' sample --batches 21 --seed 7
 { "$PROGRAM" sample --batches 16 --print; echo 'step idle: kegged -> kegged'; } > idle.net
 expect_checksum '2890983228 1089' check idle.net
 
+# A state in which such a step can fire is no deadlock, and so no finish.
+{
+  "$PROGRAM" sample --batches 8 --careful --print
+  for i in $(seq 200); do
+    echo "place cooler$i = 1"
+    echo "step chill$i: cooler$i -> cooler$i"
+  done
+} > chilled.net
+expect_report 0 'No deadlock. The search is complete, with 2,441,770 states and 0 proper finishes.' \
+  'Some step can always fire, which may hide a jam. Search again with --jams.' check chilled.net
+
 # The lager's kegs outgrow their lane.
 sed 's/lager.kegs room 100/lager.kegs/; s/, lager.kegs = 100//' "$three_beers" > tight.net
 expect_checksum '278047762 620' check tight.net
