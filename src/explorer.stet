@@ -83,6 +83,11 @@ pub fn Explorer.explore(
     block.is_complete(plan)
   }
 
+  // No time or memory goes on a move that leads back to its own state.
+  claim if block.findings.is_clear() {
+    every move in block.moves { not runs.is_idle(plan.source, plan.step_of(move)) }
+  }
+
   (block.first, block.size, block.findings) = (first, size, Findings {})
   block.routes = routes
   block.moves.clear()

@@ -16,6 +16,10 @@ pub spec fn gain(net: Net, step: Int, place: Int) -> Int {
   if 0 <= step < net.steps.size { net.steps[step].gain(place) } else { 0 }
 }
 
+pub spec fn is_idle(net: Net, step: Int) -> Bool {
+  every place in 0..net.places.size { gain(net, step, place) == 0 }
+}
+
 pub spec fn count_after(net: Net, route: [Int], place: Int) -> Int {
   start = if 0 <= place < net.places.size { net.places[place].start } else { 0 }
   start + route.sum(step => gain(net, step, place))

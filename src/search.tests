@@ -1,5 +1,6 @@
 import random
 import ./model
+import ./net { Step }
 import ./net_file
 import ./sample
 
@@ -21,15 +22,15 @@ fn Search.list_states(self, block: Block) -> List<(Size, List<Int>)> {
 
 // Builds the next level's first states from the moves that were kept. The search itself doesn't
 // build those that it passes over on the way to a deadlock that it has seen ahead.
-fn Search.list_waiting(self, max_states: Int) -> List<(Size, List<Int>)> {
+fn Search.build_waiting(self, max_states: Int) -> Block {
   count = min(@waiting, max_states - @explored)
-  if count == 0 { return [] }
+  if count == 0 { return Block {} }
   var lineage: List<List<Block>> = if @keeps_states { [] } else { @lineage }
   lineage.push(@level)
 
   var block = Block {}, explorer = Explorer.new(@plan)
   explorer.explore(@plan, lineage, @explored, count, proof_only([]), edit block)
-  @list_states(block)
+  block
 }
 
 // Each list has states with their numbers.
@@ -40,7 +41,7 @@ data Watched { waited: List<(Size, List<Int>)> = [], built: List<(Size, List<Int
 fn Search.run_and_watch(edit self, max_states: Int) -> (Outcome, Watched) {
   var seen = Watched {}
   loop {
-    seen.waited.append(@list_waiting(max_states))
+    seen.waited.append(@list_states(@build_waiting(max_states)))
     result = @advance(max_states)
     for block in @level {
       if @keeps_states {
@@ -158,6 +159,31 @@ test "it agrees with the plain search on plants that reach every verdict" {
   expect verdicts.count(verdict => verdict is :deadlock(route) and route.size >= 4) >= 20
   expect verdicts.count(verdict => verdict is :overflow(at) and at.route.size >= 4) >= 10
   expect verdicts.count(verdict => verdict is :out_of_states) >= 20
+}
+
+test "it agrees with the plain search on a plant with steps that repeat" (seed: u64, limit: u8) {
+  _ = compare_with_model(model.plant_with_repeats(seed), 2 * Int(limit) + 1, any_tuning(seed))
+}
+
+// Returns how many moves the search has to sift, on its way through the first 200 states.
+fn count_moves(net: Net) -> Int {
+  var search = Search.new(net, Tuning {}), moves = 0
+  loop {
+    moves += search.build_waiting(200).moves.size
+    if search.advance(200) is not none { return moves }
+  }
+}
+
+test "steps that change nothing add no moves, whatever they need" (seed: u64) {
+  var net = model.random_plant(seed), rng = random.new(~seed)
+  net.steps.push(Step { name: "tick", inputs: [], outputs: [] })  // Now no state is a deadlock.
+  moves = count_moves(net)
+  for i in 0..1 + rng.below(80) {
+    arcs = copy net.steps[rng.below(net.steps.size)].inputs
+    net.steps.insert(rng.below(net.steps.size), Step { name: "i{i}", inputs: arcs, outputs: arcs })
+  }
+
+  expect count_moves(net) == moves
 }
 
 test "a deadlock that's seen ahead is the plain search's, wherever the limit falls" {
