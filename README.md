@@ -85,6 +85,7 @@ A state is one or more 64-bit words, and each lane in a word has a guard bit abo
 The search goes a level at a time, on all cores (src/search.stet). Its report is the same as that of a search that takes one state at a time, on any number of cores. Set `STET_CORES` to use fewer.
 - **States are stored by column,** so one vector subtraction tests a step in several of them (src/states.stet).
 - **A step isn't tried if it would only reorder an earlier route** (src/sleep.stet). That saves most of the lookups, and skips no state.
+- **A step that changes nothing is never fired.** It's only tested, since a state in which it can fire is no deadlock.
 - **The other moves are sorted into shards** by a key, and each shard drops its repeats (src/visited.stet). Equal keys are confirmed by comparing the states, unless the net is small enough for keys to be exact (src/keys.stet).
 - **If batches only move forward, each along one line,** a state tells how often each step has fired (src/tally.stet). It can then only repeat within its own level, so earlier levels are forgotten, and the route is worked out from its last state (src/route.stet). Any other net keeps all of its states (src/archive.stet).
 - **If such a net can't overflow, and its levels are growing fast,** a deadlock is seen a level early (src/lookout.stet). With exact keys, those levels are kept as moves, and their states are built again when needed (src/explorer.stet).
@@ -97,6 +98,7 @@ These times are from four cores with AVX-512, on a shared machine where they var
 | `sample --batches 20` | 9 million | 0.15 s | 150 MB |
 | `check examples/three-beers.net` | 20 million | 0.2 s | 65 MB |
 | `sample --batches 11 --careful` | 459 million | 8 s | 1.9 GB |
+| three-beers.net with 200 coolers, each with a step that changes nothing | 20 million | 2.2 s | 1.9 GB |
 | Ten careful batches that start again once they're kegged | 8 million | 0.6 s | 530 MB |
 
 Two kinds of net get no help from the cores. One with a single state in each level takes about half a microsecond a state, and longer if many steps can fire in each. And working out a route can take nearly a microsecond for each state explored, and several times the search's memory, if a step that's listed early has to come late.
@@ -138,6 +140,7 @@ Those proofs cover the vector code, the sharing of work among cores, and the sho
 | Why a shortcut is safe | Where |
 |-|-|
 | Leaving out a step that only reorders an earlier route skips no state, and makes no route longer | src/sleep.stet |
+| Only a step that changes nothing is left out for that reason, and none of those is ever fired | src/plan.stet, src/explorer.stet |
 | Where earlier levels are forgotten, a state can only repeat within its own level | src/tally.stet |
 | Where states are compared by their keys alone, different states have different keys, even just after an overflow | src/keys.stet |
 | A net that's taken never to overflow never does | src/lines.stet, src/plan.stet |

@@ -216,7 +216,7 @@ fn add_children(
   if wants_sleep { states.put_to_sleep(plan, at, parents, moves, count) }
   prove every index in at..at + count {
     every step in 0..plan.net.steps.size {
-      if can_trust and states.is_asleep(plan, index, step) {
+      if can_trust and states.is_asleep(plan, index, step) and not plan.is_idle(step) {
         not order.is_first(plan.source, routes[index].steps + [step])
       }
     }

@@ -38,6 +38,7 @@ pub data Plan {
   mask_words: Size,      // How many words it takes to have a bit for each step.
   holes: List<u64>,      // See `other_steps`.
   may_sleep: List<u64>,  // A mask of steps.
+  idle: List<u64>,       // A mask of those that change nothing, and so are never tried.
   // For each word of a state, what each step adds to it. That's mostly zeros in a very large net,
   // which does without.
   gains: List<u64>?,
@@ -62,11 +63,16 @@ pub spec fn Plan.is_sound(self) -> Bool {
     and (if @tally is some(known) { known.is_of(@source) } else { not @keys.are_exact })
     and (not @keys.are_exact or tell_states_apart(@source, @net, @keys.gains))
     and (not @never_overflows or always_fits(@source, @net))
+    and (every step in 0..@net.steps.size { @is_idle(step) == runs.is_idle(@source, step) })
     and every column, mask in @may_sleep {
       every k in 0..64 {
         not has_bit(mask, k) or sleep.can_sleep(@source, 64 * column + k)
       }
     }
+}
+
+pub spec fn Plan.is_idle(self, step: Int) -> Bool {
+  has_bit(@idle.get(step / 64) else 0, step % 64)
 }
 
 // The table has the gains of the first `steps` steps.
@@ -102,6 +108,7 @@ pub fn Plan.new(net: Net, tuning: Tuning) -> Plan {
     mask_words,
     holes: List.filled_by(128 * mask_words, i => ~(u64(Int(i / 64 == mask_words)) << (i % 64))),
     may_sleep: mask_of(sleep.may_sleep(net)),
+    idle: mask_of(sleep.idle_steps(net)),
     gains: if packed.width() * net.steps.size <= tuning.max_gains { gains(packed) } else { none },
   }
 }
@@ -124,18 +131,21 @@ fn never_overflows(net: Net, packed: PackedNet, tally: Tally) -> Bool {
   true
 }
 
-// The mask has no bit whose flag isn't set.
-spec fn has_only(mask: [u64], flags: [Bool]) -> Bool {
+// The mask has just the bits whose flags are set.
+spec fn has_flags(mask: [u64], flags: [Bool]) -> Bool {
   every column, word in mask {
-    every k in 0..64 { not has_bit(word, k) or flags.get(64 * column + k) == true }
+    every k in 0..64 { has_bit(word, k) == (flags.get(64 * column + k) == true) }
   }
 }
 
 fn mask_of(flags: [Bool]) -> List<u64> {
-  claim has_only(result, flags)
+  claim result.size == flags.size.ceil_div(64) and has_flags(result, flags)
 
   var mask = List.filled(flags.size.ceil_div(64), u64(0))
   for i, flag in flags {
+    invariant has_flags(mask, flags[..i])
+
+    proof bits.sets_one(mask[i / 64], i % 64)
     if flag { mask[i / 64] |= u64(1) << (i % 64) }
   }
 

@@ -22,11 +22,22 @@ pub spec fn can_sleep(net: Net, step: Int) -> Bool {
     }
 }
 
-// One of the first `steps` steps takes from the place, and gives some back.
+// One of the first `steps` steps that aren't idle takes from the place, and gives some back.
 spec fn is_lent(net: Net, steps: Int, place: Int) -> Bool {
   any step in 0..steps {
-    runs.needs(net, step, place) > 0 and runs.gain(net, step, place) > -runs.needs(net, step, place)
+    not runs.is_idle(net, step)
+      and runs.needs(net, step, place) > 0
+      and runs.gain(net, step, place) > -runs.needs(net, step, place)
   }
+}
+
+// Returns a flag for each step, which is set if it changes nothing.
+pub fn idle_steps(net: Net) -> List<Bool> {
+  proved require net.is_valid()
+  claim result.size == net.steps.size
+  claim every step, flag in result { flag == runs.is_idle(net, step) }
+
+  net.steps.map(step => step.effects().is_empty())
 }
 
 // Returns a flag for each step.
@@ -36,13 +47,16 @@ pub fn may_sleep(net: Net) -> List<Bool> {
   claim every step, flag in result { not flag or can_sleep(net, step) }
 
   // Two steps that take from one place can swap, since either order needs the sum of what they
-  // take. That doesn't hold if one of them gives some back.
+  // take. That doesn't hold if one of them gives some back. But nothing has to swap with an idle
+  // step, which is never tried.
+  is_idle = idle_steps(net)
   var is_borrowed = List.filled(net.places.size, false)
   for done, step in net.steps {
     invariant every place in 0..net.places.size {
       is_borrowed[place] or not is_lent(net, done, place)
     }
 
+    if is_idle[done] { continue }
     outputs = Set.of(step.outputs.map(arc => arc.place))
     for arc in step.inputs {
       if outputs.has(arc.place) { is_borrowed[arc.place] = true }
@@ -89,7 +103,10 @@ pub proof fn sleeper_finds_nothing_new(net: Net, parent: [Int], step: Int, sleep
   claim not order.is_first(net, parent + [step] + [sleeper])
 
   spec route = parent + [step] + [sleeper]
-  if runs.is_run(net, route) {
+  if runs.is_idle(net, step) {
+    order.idle_step_is_not_first(net, parent, step)
+    if order.is_first(net, route) { order.first_has_first_parent(net, parent + [step], sleeper) }
+  } else if runs.is_run(net, route) {
     can_go_first(net, parent, step, sleeper)
     if sleeper < step {
       // The same two steps come earlier in the other order.

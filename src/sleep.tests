@@ -23,6 +23,7 @@ test "a step that may sleep can be moved ahead of another" (seed: u64) {
       after_b = model.after(sleeper, state.counts) else continue
       for other in net.steps {
         after_a = model.after(other, state.counts) else continue
+        if after_a == state.counts { continue }  // The search never makes this move.
         if flags[b] and model.after(sleeper, after_a) is some(after_both) {
           expect model.after(other, after_b) == after_both
         }

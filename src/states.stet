@@ -4,7 +4,8 @@
 // and so on. That way one vector subtraction tests a step in several states.
 //
 // Most steps that can fire lead to a state that was found earlier, by the same steps in another
-// order. Those steps are *asleep*, and aren't tried. src/sleep.stet says which they are.
+// order. Those steps are *asleep*, and aren't tried. src/sleep.stet says which they are. A step
+// that changes nothing is always asleep.
 import masks
 import ./bits
 import ./keys { key_after }
@@ -51,8 +52,9 @@ pub spec fn States.mask(self, column: Int, index: Int) -> u64 {
 
 // This is for a state that hasn't been tested yet.
 pub spec fn States.is_asleep(self, plan: Plan, index: Int, step: Int) -> Bool {
-  has_bit(@mask(step / 64, index), step % 64)
-    and has_bit(plan.may_sleep.get(step / 64) else 0, step % 64)
+  plan.is_idle(step)
+    or (has_bit(@mask(step / 64, index), step % 64)
+      and has_bit(plan.may_sleep.get(step / 64) else 0, step % 64))
 }
 
 // The state has no guard bit set, and its mask has just the steps that can fire in it.
@@ -405,7 +407,9 @@ pub spec fn States.has_tested(
             == (has_bit(might, k) and plan.net.allows(before.state(plan, index), 64 * column + k))
         })
           and awake.get(column * span + index - from)
-            == mask & ~(asleep & (plan.may_sleep.get(column) else 0))
+            == mask
+              & ~(asleep & (plan.may_sleep.get(column) else 0))
+              & ~(plan.idle.get(column) else 0)
       } else {
         mask == asleep
       }
@@ -441,6 +445,7 @@ pub inline fn States.find_enabled(
     wake(
       enabled,
       plan.may_sleep[column],
+      plan.idle[column],
       edit @enabled[column * @stride + from..][..span],
       edit awake[column * span..][..span],
     )
@@ -507,16 +512,16 @@ inline fn States.test_column(
 }
 
 // Stores the masks of the steps that can fire, in place of those of the steps that are asleep.
-inline fn wake(enabled: Rows, may_sleep: u64, edit stored: [u64], edit awake: [u64]) {
+inline fn wake(enabled: Rows, may_sleep: u64, idle: u64, edit stored: [u64], edit awake: [u64]) {
   proved require stored.size == span and awake.size == span
   claim every i in 0..span {
     stored[i] == enabled[i / row][i % row]
-      and awake[i] == stored[i] & ~((old stored)[i] & may_sleep)
+      and awake[i] == stored[i] & ~((old stored)[i] & may_sleep) & ~idle
   }
 
   for r in 0..span / row {
     for k in 0..row {
-      awake[r * row + k] = enabled[r][k] & ~(stored[r * row + k] & may_sleep)
+      awake[r * row + k] = enabled[r][k] & ~(stored[r * row + k] & may_sleep) & ~idle
     }
 
     for k in 0..row { stored[r * row + k] = enabled[r][k] }

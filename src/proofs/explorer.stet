@@ -84,7 +84,8 @@ proof fn tests_leave_awake(
     spec enabled = after.mask(step / 64, masks.first + offset)
     spec asleep = before.mask(step / 64, masks.first + offset)
     spec may_sleep = plan.may_sleep.get(step / 64) else 0
-    prove masks.word(offset, step / 64) == enabled & ~(asleep & may_sleep)
+    prove masks.word(offset, step / 64)
+      == enabled & ~(asleep & may_sleep) & ~(plan.idle.get(step / 64) else 0)
   }
 }
 
@@ -119,11 +120,12 @@ proof fn tests_tell_of_routes(plan: Plan, states: States, routes: [Walk]) {
   }
 }
 
-// A plain search would keep no move that's asleep.
+// A plain search would keep no move that has been put to sleep.
 spec fn sleep_soundly(plan: Plan, states: States, routes: [Walk]) -> Bool {
   every index, route in routes {
     every step in 0..plan.net.steps.size {
       not states.is_asleep(plan, index, step)
+        or plan.is_idle(step)
         or not order.is_first(plan.source, route.steps + [step])
     }
   }
@@ -190,7 +192,7 @@ proof fn sleeper_is_needless(
 }
 
 proof fn awake_moves_are_enough(plan: Plan, built: States, block: Block) {
-  require sleep_soundly(plan, built, block.routes)
+  require plan.is_sound(), sleep_soundly(plan, built, block.routes)
   require are_awake_moves(plan, built, block.routes.size, block.moves)
   require every index, route in block.routes {
     every step in 0..plan.net.steps.size {
@@ -200,6 +202,14 @@ proof fn awake_moves_are_enough(plan: Plan, built: States, block: Block) {
   }
 
   claim block.is_complete(plan)
+
+  prove every route in block.routes {
+    every step in 0..plan.net.steps.size {
+      if plan.is_idle(step) { not order.is_first(plan.source, route.steps + [step]) }
+    }
+  } by {
+    order.idle_step_is_not_first(plan.source, route.steps, step)
+  }
 }
 
 spec fn can_look_ahead(plan: Plan, block: Block) -> Bool {

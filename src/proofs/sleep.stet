@@ -11,7 +11,7 @@ proof fn effects_are_unique(a: Step, b: Step, of_a: [Effect], of_b: [Effect], pl
 // If `sleeper` can fire both before and after `step`, then `step` can wait for it.
 proof fn can_go_first(net: Net, parent: [Int], step: Int, sleeper: Int) {
   require can_sleep(net, sleeper), runs.is_run(net, parent + [step] + [sleeper])
-  require runs.is_enabled(net, parent, sleeper)
+  require runs.is_enabled(net, parent, sleeper), not runs.is_idle(net, step)
   claim runs.is_run(net, parent + [sleeper] + [step])
   claim runs.is_same_state(net, parent + [sleeper] + [step], parent + [step] + [sleeper])
 
