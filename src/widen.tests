@@ -1,4 +1,5 @@
 import random
+import tasks
 import ./model
 import ./net_file
 
@@ -75,4 +76,43 @@ test "a step that overfills the widest lane widens only the places before it" {
     """)
   text = analyze(net, none, each(false, true)).text
   expect text.contains("more in b than") and text.ends_with("1 state.\nWidened: a room 3\n")
+}
+
+// After a long brew, the beer is poured through a line of tanks, or through one of several lines.
+// Each of those lanes is declared with `room`. The steps are in any order.
+fn late_tanks(seed: u64, pints: Int, room: Str) -> Text {
+  var rng = random.new(seed), text = "place wort = 20000\nplace brewed room 20000\n"
+  var steps: List<Text> = ["step brew: wort -> brewed"]
+  lines = 1 + rng.below(4)
+  for line in 0..lines {
+    for n in 0..60 / lines {
+      tank = "t{line}.{n}"
+      text.add("place {tank}.waiting\nplace {tank}.space{room}\nplace {tank}{room}\n")
+      before = if n == 0 { "20000 brewed" } else { "{pints} t{line}.{n - 1}.space" }
+      steps.push("step {tank}.open: {before} -> {pints} {tank}.waiting")
+      steps.push("step {tank}.pour: {tank}.waiting -> {tank}, {tank}.space")
+    }
+  }
+
+  rng.shuffle(edit steps)
+  "{text}{steps.join("\n")}\n"
+}
+
+// One search takes a few hundredths of a second, and there are hundreds of bits to find.
+test "it takes a few searches, however many lanes fill late and however the search ends" {
+  set_time_limit(120s)
+  (seed, pints, room) = each((1, 20, 31), (2, 100, 127), (3, 32, 63), (4, 63, 63))
+  (finish, limit, finds_jams) = each(
+    ("finish wort = 0", 100_000, false),
+    ("finish wort = 0", 100_000, true),
+    ("finish wort = 1", 100_000, false),
+    ("finish wort = 0", 21_000, false),
+    ("finish wort = 0", 21_000, true),
+  )
+
+  net = net_file.parse(late_tanks(u64(seed), pints, "") + finish)
+  found = tasks.isolated(tasks.Limits { cpu: :total(3s) }, () => analyze(net, limit, finds_jams))
+  declared = net_file.parse(late_tanks(u64(seed), pints, " room {room}") + finish)
+  expect found.text.starts_with(report.analyze(declared, limit, finds_jams).text + "Widened: ")
+  expect found.text.contains("t0.1 room {room}, ")
 }
