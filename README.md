@@ -114,7 +114,14 @@ Two kinds of net get no help from the cores. One with a single state in each lev
 | The same, with a washer that goes round in two steps | 4.9 million | 6 s | 340 MB |
 | `check examples/three-beers.net` | 20 million | 16 s | 1.2 GB |
 
-`--widen` starts the search again each time that a lane grows by a bit (src/widen.stet). Lanes tend to fill early, so that's usually cheap: three-beers.net without its rooms starts again 24 times, within its first 17,000 states, and takes about as long as with them. But each lane that fills near the end costs nearly a whole search, and the route there. And each start packs the net again, so widening 3,000 places takes about 2 s, even with only three states. Copying the rooms into the net saves all that the next time.
+`--widen` starts the search again after an overflow (src/widen.stet). First it walks on from there with ordinary counters, to see which other lanes will fill and how far, and widens those too (src/scout.stet). If the next search stops short of such a count, that room is taken back, and it searches once more. So lanes that fill early cost next to nothing, and those that fill near the end usually cost one more search between them. A lane that the walks miss costs another. Copying the rooms into the net saves all that the next time.
+
+| Search with `--widen` | Time | With its rooms declared |
+|-|-|-|
+| three-beers.net without its rooms | 0.25 s | 0.25 s |
+| The same, with 300 kegs to wash at the very end | 0.8 s | 0.4 s |
+| The same, with `--jams` | 29 s | 18 s |
+| One step that fills 10,000 lanes | 0.03 s | 0.02 s |
 
 ## What's proved and what's tested
 The proofs hold for every net, however the search cuts up its work. src/runs.stet says what they mean by a route, a finish, a deadlock and a jam, with counters that have no limits.

@@ -39,7 +39,7 @@ pub fn accepts(net: Net, outcome: Outcome) -> Bool {
     } else {
       not wanders_into_deadlock(net, budget + outcome.explored / 16)
     }
-    :out_of_states => true
+    :out_of_states(_) => true
   }
 }
 

@@ -22,7 +22,12 @@ pub table Warning | line: Str {
   may_repeat      | "Some steps may repeat forever, which can hide a jam. Search again with --jams."
 }
 
-pub data Report { answer: Answer, warning: Warning? = none, text: Text }
+pub data Report {
+  answer: Answer,
+  warning: Warning? = none,
+  text: Text,
+  stopped_at: Size? = none,  // If the search left any states, how many steps away the first is.
+}
 
 // An exit code of 0 means that the net is free of what was looked for, and 1 that it isn't. If the
 // net has a finish line, a 0 with no warning also means that it has no jam.
@@ -73,9 +78,15 @@ fn analyze_deadlocks(net: Net, max_states: Int?) -> Report {
     :deadlock(route) => Report {
       answer: :deadlock,
       text: "{describe_deadlock(net, route)}Explored {explored}.\n",
+      stopped_at: route.size,
     }
-    :overflow(overflow) => fail Stop.overflow(overflow, outcome.explored)
-    :out_of_states => fail Stop.out_of_states(outcome.explored)
+    :overflow(overflow) => fail Stop {
+      overflow,
+      explored: outcome.explored,
+      depth: overflow.route.size,
+      width: outcome.width,
+    }
+    :out_of_states(depth) => fail Stop { explored: outcome.explored, depth }
   }
 }
 
@@ -95,7 +106,7 @@ fn analyze_jams(net: Net, max_states: Int?) -> Report {
   claim if succeeds and result.answer.exit_code == 1 { not runs.has_no_jam(net) }
 
   survey = jams.survey(net, max_states) catch stop {
-    if stop is :overflow(overflow, _) and not audit.is_real(net, overflow) {
+    if stop.overflow is some(overflow) and not audit.is_real(net, overflow) {
       panic("ordinary counters don't bear out the overflow")
     }
 
@@ -113,16 +124,14 @@ fn analyze_jams(net: Net, max_states: Int?) -> Report {
 pub fn without_verdict(net: Net, stop: Stop) -> Report {
   claim result.answer is :unknown
 
-  text = match stop {
-    :overflow(overflow, count) => {
-      explored = counted(count, "state", "states")
+  explored = counted(stop.explored, "state", "states")
+  text = match stop.overflow {
+    some(overflow) =>
       "{describe_overflow(net, overflow)}No verdict. The search stopped after {explored}.\n"
-    }
-    :out_of_states(count) =>
-      "No verdict. The search stopped at its limit of {counted(count, "state", "states")}.\n"
+    none => "No verdict. The search stopped at its limit of {explored}.\n"
   }
 
-  Report { answer: :unknown, text }
+  Report { answer: :unknown, text, stopped_at: stop.depth }
 }
 
 fn describe_deadlock(net: Net, route: Route) -> Text {

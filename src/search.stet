@@ -24,9 +24,10 @@ pub type Verdict =
   | deadlock_free(finishes: Size)
   | deadlock(Route)
   | overflow(Overflow)
-  | out_of_states
+  | out_of_states(depth: Size)  // The first state that's left is that many steps from the start.
 
-pub data Outcome { verdict: Verdict, explored: Size }
+// After an overflow, `width` is how many states the latest level had.
+pub data Outcome { verdict: Verdict, explored: Size, width: Size = 1 }
 
 // Explores states until there's a verdict, or `max_states` have been explored.
 pub fn explore(net: Net, max_states: Int?) -> Outcome {
@@ -144,7 +145,7 @@ fn Search.advance(edit self, max_states: Int?) -> Outcome? {
       and every block in @level { block.moves.is_empty() }
   }
 
-  claim if result is some(outcome) and outcome.verdict is :out_of_states {
+  claim if result is some(outcome) and outcome.verdict is :out_of_states(_) {
     max_states == @explored and outcome.explored == @explored and @waiting > 0
   }
 
@@ -187,7 +188,7 @@ fn Search.explore_level(
   claim forecast == old forecast or forecast.is_grim()
   claim if result is some(outcome) {
     outcome.verdict is :deadlock(_) | :overflow(_)
-      or (outcome.verdict is :out_of_states
+      or (outcome.verdict is :out_of_states(_)
         and outcome.explored == limit == @explored
         and @waiting > 0)
   }
@@ -197,7 +198,7 @@ fn Search.explore_level(
 
     count = min(min(@waiting, limit - @explored), @plan.wave_size())
     if count == 0 {
-      return @first_trouble() else Outcome { verdict: :out_of_states, explored: limit }
+      return @first_trouble() else Outcome { verdict: :out_of_states(@depth), explored: limit }
     }
 
     wave = @level.size
@@ -463,7 +464,7 @@ fn Search.overflow(self, block: Block, move: Move) -> Outcome {
   _ = @plan.net.steps[step].fire(edit state)
   place = @plan.net.outgrown_place(state) else panic("a step that overflows sets a guard bit")
   overflow = Overflow { route: @route_to(before), step, place, capacity: @plan.net.capacity(place) }
-  Outcome { verdict: :overflow(overflow), explored: before.number + 1 }
+  Outcome { verdict: :overflow(overflow), explored: before.number + 1, width: @last_size }
 }
 
 fn Search.route_to(self, target: Found) -> Route {

@@ -78,7 +78,7 @@ fn compare_with_model(net: Net, max_states: Int, tuning: Tuning) -> Verdict {
 
 fn compare_search(take fresh: Search, net: Net, max_states: Int) -> Verdict {
   var search = fresh
-  (Outcome { verdict, explored: count }, seen) = search.run_and_watch(max_states)
+  (Outcome { verdict, explored: count, width: _ }, seen) = search.run_and_watch(max_states)
 
   // The model is asked for one more state, to see whether there is one.
   expected = model.reachable(net, count + 1)
@@ -111,7 +111,10 @@ fn compare_search(take fresh: Search, net: Net, max_states: Int) -> Verdict {
       expect explored.size == expected.size
       expect finishes == passed.count(state => model.is_stuck(net, state.counts))
     }
-    :out_of_states => expect explored.size == max_states < expected.size
+    :out_of_states(depth) => {
+      expect explored.size == max_states < expected.size
+      expect depth == expected[count].route.size
+    }
     :deadlock(route) => {
       expect model.follow(net, route) == last.counts and route == last.route
       expect model.is_deadlock(net, last.counts)
@@ -142,7 +145,7 @@ test "it agrees with the plain search on nets that reach every verdict" {
   expect verdicts.count(verdict => verdict is :deadlock_free(_)) >= 20
   expect verdicts.count(verdict => verdict is :deadlock(route) and route.size >= 2) >= 20
   expect verdicts.count(verdict => verdict is :overflow(at) and at.route.size >= 2) >= 20
-  expect verdicts.count(verdict => verdict is :out_of_states) >= 20
+  expect verdicts.count(verdict => verdict is :out_of_states(_)) >= 20
 }
 
 test "it agrees with the plain search on a plant" (seed: u64, limit: u8) {
@@ -158,7 +161,7 @@ test "it agrees with the plain search on plants that reach every verdict" {
   expect verdicts.count(verdict => verdict is :deadlock_free(_)) >= 20
   expect verdicts.count(verdict => verdict is :deadlock(route) and route.size >= 4) >= 20
   expect verdicts.count(verdict => verdict is :overflow(at) and at.route.size >= 4) >= 10
-  expect verdicts.count(verdict => verdict is :out_of_states) >= 20
+  expect verdicts.count(verdict => verdict is :out_of_states(_)) >= 20
 }
 
 test "it agrees with the plain search on a plant with steps that repeat" (seed: u64, limit: u8) {
@@ -200,7 +203,7 @@ test "a deadlock that's seen ahead is the plain search's, wherever the limit fal
   expect search.forecast is :ends_in_deadlock
 
   for limit in 1..outcome.explored {
-    expect compare_with_model(net, limit, tuning) is :out_of_states
+    expect compare_with_model(net, limit, tuning) is :out_of_states(_)
   }
 
   expect compare_with_model(net, outcome.explored, tuning) is :deadlock(_)
@@ -242,7 +245,7 @@ test "levels that don't keep their states lead to the same ones" {
 test "it agrees with the plain search on levels of many spans, with over 128 steps" {
   set_time_limit(120s)
   net = net_file.parse(sample.brewery(each(17, 21), 1, false))
-  expect compare_with_model(net, 900, Tuning { min_block_size: 130 }) is :out_of_states
+  expect compare_with_model(net, 900, Tuning { min_block_size: 130 }) is :out_of_states(_)
 }
 
 test "a step may need tokens from any number of words" {
@@ -302,7 +305,7 @@ test "the widest lane overflows too" {
 }
 
 test "a search that's one state short has no verdict" {
-  expect verdict_of("{two_kegs}finish kegs = 2", 2) == :out_of_states
+  expect verdict_of("{two_kegs}finish kegs = 2", 2) == :out_of_states(2)
   expect verdict_of("{two_kegs}finish kegs = 2", 3) == :deadlock_free(1)
 }
 

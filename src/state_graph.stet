@@ -17,8 +17,13 @@ part proofs/state_graph
 // No answer depends on its size, and the tests make it tiny.
 pub type WaveSize = Size where it > 0
 
-// Why there's no complete graph.
-pub type Stop = overflow(at: Overflow, explored: Size) | out_of_states(explored: Size)
+// Where a search ended without a verdict.
+pub data Stop {
+  overflow: Overflow? = none,  // If there's none, it reached its limit.
+  explored: Size,
+  depth: Size,      // It has explored all the states that are fewer steps than this from the start.
+  width: Size = 1,  // After an overflow, about how many states are that many steps away.
+}
 
 // A step that leads to some state, and the state that it's fired in.
 pub data Arrival { from: Size, step: Size }
@@ -65,7 +70,7 @@ pub fn explore(net: Net, max_states: Int?, wave_size: WaveSize) -> Graph {
     invariant graph.source == net and graph.is_under_way(explored, limit)
     invariant explored <= graph.size() and (explored == 0 or explored <= limit)
 
-    if explored >= limit { fail Stop.out_of_states(explored) }
+    if explored >= limit { fail Stop { explored, depth: graph.route_to(explored).size } }
     count = min(min(graph.size(), limit) - explored, wave_size)
     wave = for_wave(count, i => graph.steps_to_unknown(explored + i))
     for i, steps in wave {
@@ -148,7 +153,8 @@ fn Graph.add_children(edit self, from: Size, steps: [Size], limit: Int) {
 
     next.copy_from(@table.state(from))
     if not @packed.steps[step].fire(edit next) {
-      fail Stop.overflow(@overflow(from, step, next), from + 1)
+      overflow = @overflow(from, step, next)
+      fail Stop { overflow, explored: from + 1, depth: overflow.route.size, width: @size() - from }
     }
 
     // One state past the limit shows that the search is incomplete. More would only take memory.

@@ -10,19 +10,20 @@ fn expected_stop(net: Net, states: [model.Reached], limit: Size) -> Stop? {
       next = model.after(net.steps[step], state.counts) else continue
       for place, capacity in capacities {
         if next[place] <= capacity { continue }
-        return :overflow(Overflow { route: state.route, step, place, capacity }, number + 1)
+        overflow = Overflow { route: state.route, step, place, capacity }
+        return Stop { overflow, explored: number + 1, depth: state.route.size }
       }
     }
   }
 
-  if states.size > limit { :out_of_states(limit) } else { none }
+  if states.size > limit { Stop { explored: limit, depth: states[limit].route.size } } else { none }
 }
 
 // Checks each state, route and move against the plain search, and returns what stopped it.
 fn compare_with_model(net: Net, limit: Size, wave_size: WaveSize = 3) -> Stop? {
   states = model.reachable(net, limit + 1)
   graph = explore(net, limit, wave_size) catch stop {
-    expect expected_stop(net, states, limit) == stop
+    expect expected_stop(net, states, limit) == Stop { ..stop, width: 1 }
     return stop
   }
 
@@ -58,8 +59,9 @@ test "it has the plain search's states and moves" (seed: u64, is_plant: Bool, li
 test "it agrees with the plain search on nets that end in every way" {
   stops = List.filled_by(300, seed => compare_with_model(model.random_net(u64(seed)), 100))
   expect stops.count(stop => stop is none) >= 20
-  expect stops.count(stop => stop is some(:overflow(at, _)) and at.route.size >= 2) >= 20
-  expect stops.count(stop => stop is some(:out_of_states(_))) >= 20
+  expect stops.count(stop => stop is some(Stop { overflow: some(at), .. }) and at.route.size >= 2)
+    >= 20
+  expect stops.count(stop => stop is some(Stop { overflow: none, .. })) >= 20
 }
 
 test "it agrees with the plain search on waves that the cores share" {
@@ -71,7 +73,8 @@ test "a limit equal to the number of states is enough" {
   net = net_file.parse(sample.brewery(2, 1, each(false, true)))
   size = model.reachable(net, 1000).size
   expect compare_with_model(net, size) is none
-  expect compare_with_model(net, size - 1) == :out_of_states(size - 1)
+  expect compare_with_model(net, size - 1) is some(Stop { overflow: none, explored, .. })
+    and explored == size - 1
 }
 
 test "an overflow is still seen once no more states are being added" {
@@ -82,6 +85,6 @@ test "an overflow is still seen once no more states are being added" {
     step spill: malt ->
     step dump: 3 malt ->
     """)
-  expect compare_with_model(net, 1) == :out_of_states(1)
-  expect compare_with_model(net, 2) is some(:overflow(_, 2))
+  expect compare_with_model(net, 1) is some(Stop { overflow: none, explored: 1, .. })
+  expect compare_with_model(net, 2) is some(Stop { overflow: some(_), explored: 2, .. })
 }

@@ -2,10 +2,12 @@
 //
 // Each search starts again from the beginning. Lanes have no say in the order of the states, so it
 // gets at least as far as the one before, and the last has met every count that a lane grew for.
-import ./net { Net }
+// src/scout.stet looks ahead for those counts, so that few searches are needed.
+import ./net { Count, Net }
 import ./order { Walk }
 import ./report { Report }
 import ./runs
+import ./scout { Scout }
 
 part proofs/widen
 
@@ -23,7 +25,8 @@ pub fn analyze(net: Net, max_states: Int?, finds_jams: Bool) -> Report {
   Report { ..found, text: found.text + describe_rooms(net, wide) }
 }
 
-// Declares more room in the net after each overflow, until a search has none that room would mend.
+// Declares more room in the net after each overflow, until a search has none that room would mend,
+// and has needed all that it was given.
 fn search_with_room(edit net: Net, max_states: Int?, finds_jams: Bool) -> Report {
   proved require net.is_valid()
   claim differ_only_in_room(old net, net) and result.is_true_of(net, finds_jams)
@@ -32,17 +35,31 @@ fn search_with_room(edit net: Net, max_states: Int?, finds_jams: Bool) -> Report
   claim result == report.analyze(net, max_states, finds_jams)
   claim net == old net or meets_full_lane(old net, max_states, finds_jams)
 
+  var scout = Scout.new(net, max_states)
   loop {
-    return report.reach_verdict(net, max_states, finds_jams) catch stop {
-      if stop is :overflow(full, _) and full.capacity < Int.max_value() {
-        // A lane holds all that one step can give it, so one more bit is enough for this count.
-        net.places[full.place].room = 2 * full.capacity + 1
+    invariant (net == old net and scout.needs.is_empty())
+      or meets_full_lane(old net, max_states, finds_jams)
+
+    found = report.reach_verdict(net, max_states, finds_jams) catch stop {
+      if stop.overflow is some(full) and full.capacity < Int.max_value() {
+        scout.follow(net, full.route, stop)
+        declare(edit net, scout.rooms())
         continue
       }
 
       report.without_verdict(net, stop)
     }
+
+    depth = found.stopped_at else return found
+    if not scout.stop_at(depth) { return found }
+    declare(edit net, scout.rooms())
   }
+}
+
+fn declare(edit net: Net, rooms: [Count]) {
+  claim differ_only_in_room(old net, net)
+
+  for i, edit place in net.places { place.room = rooms[i] }
 }
 
 fn describe_rooms(declared: Net, wide: Net) -> Text {

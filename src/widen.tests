@@ -116,3 +116,27 @@ test "it takes a few searches, however many lanes fill late and however the sear
   expect found.text.starts_with(report.analyze(declared, limit, finds_jams).text + "Widened: ")
   expect found.text.contains("t0.1 room {room}, ")
 }
+
+// The brew takes 101 states, which is enough for the walks to go on and pour all of the beer.
+test "a count that's seen ahead widens nothing if the search stops short of it" {
+  (step, limit, room) = each(
+    ("", 1000, 63),
+    ("", 116, 15),
+    ("", 117, 31),
+    ("step break: 58 beer, 2 served -> 2 served", 1000, 7),
+    ("step flood: 5 served -> 5 served, full", 1000, 7),
+  )
+  net = net_file.parse("""
+    place wort = 100
+    place brewed room 100
+    place beer
+    place poured
+    place served room 60
+    place full = {Int.max_value()}
+    step brew: wort -> brewed
+    step tap: 100 brewed -> 60 beer
+    step pour: beer -> poured, served
+    {step}
+    """)
+  expect analyze(net, limit, false).text.ends_with("\nWidened: poured room {room}\n")
+}
