@@ -308,7 +308,19 @@ test "no step is safe instead if the plant had already finished" with scenarios 
     """)
 }
 
-test "an overflow stops the search for jams, though it has passed a deadlock" with scenarios {
+const passed = "It passed a deadlock, which is a jam. Search again without --jams for the route."
+
+test "a search for jams that reaches its limit says if it has passed a deadlock" with scenarios {
+  (limit, report) = each((28_172, "28,172 states."), (28_173, "28,173 states.\n{passed}"))
+  expect_report(
+    "sample --batches 12 --jams --max-states {limit}",
+    "",
+    3,
+    "No verdict. The search stopped at its limit of {report}",
+  )
+}
+
+test "an overflow stops the search for jams, which says that it passed a deadlock" with scenarios {
   net = """
     place wort = 1
     place fermenting
@@ -327,6 +339,7 @@ test "an overflow stops the search for jams, though it has passed a deadlock" wi
     Step crop would put more in yeast than the 1 that its lane holds.
     Declare that place with 'room 2' or more, and search again.
     No verdict. The search stopped after 4 states.
+    {passed}
     """)
 }
 
@@ -507,6 +520,14 @@ test "the rooms come after the hint about jams" with scenarios {
     No deadlock. The search is complete, with 3 states and 0 proper finishes.
     Some step can always fire, which may hide a jam. Search again with --jams.
     Widened: kegs room 15
+    """)
+}
+
+test "the rooms come after the line about a deadlock that was passed" with scenarios {
+  expect_report("check - --widen --jams --max-states 4", bottling, 3, """
+    No verdict. The search stopped at its limit of 4 states.
+    {passed}
+    Widened: bottles room 2047
     """)
 }
 
