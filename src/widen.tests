@@ -140,3 +140,27 @@ test "a count that's seen ahead widens nothing if the search stops short of it" 
     """)
   expect analyze(net, limit, false).text.ends_with("\nWidened: poured room {room}\n")
 }
+
+// Returns none unless the search for jams has no verdict, and otherwise whether it passed a
+// deadlock.
+fn compare_searches(net: Net, limit: Int, widens: Bool) -> Bool? {
+  [for_jams, for_deadlocks] = [true, false].map(finds_jams => {
+    if widens { analyze(net, limit, finds_jams) } else { report.analyze(net, limit, finds_jams) }
+  }) else panic("there are two searches")
+
+  is_said = for_jams.text.contains("It passed a deadlock")
+  expect is_said == (for_jams.answer is :unknown and for_deadlocks.answer is :deadlock)
+  expect not for_deadlocks.text.contains("It passed")
+  if for_jams.answer is :unknown { is_said } else { none }
+}
+
+test "--jams says that it passed a deadlock just when the other search reports one" {
+  set_time_limit(120s)
+  widens = each(false, true)
+  results = List.filled_by(1500, seed => u64(seed)).filter_map(seed => {
+    net = if seed % 3 == 0 { model.plant_with_repeats(seed) } else { tight_net(seed) }
+    compare_searches(net, 1 + Int(seed % 50), widens)
+  })
+
+  expect results.count(is_said => is_said) >= 20 and results.count(is_said => not is_said) >= 20
+}
