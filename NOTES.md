@@ -16,6 +16,7 @@ None.
 10. Declaring the rooms that `--widen` lists, and searching without it, gives the same exit code and the same report, less its `Widened` line.
 11. A search that meets no full lane gives the same report with `--widen` as without it.
 12. If a net has a `finish` line, and "No deadlock" comes with neither warning about jams, then the net has no jam.
+13. The program only says that it passed a deadlock if one can really be reached.
 
 ## Other rules
 - Without `--widen`, a search stops at the first overflow that it meets, even if a deadlock is no further away. Without `--jams`, it stops at the first deadlock.

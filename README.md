@@ -71,7 +71,7 @@ A step that can always repeat, such as chilling or cleaning, means that there's 
 - **Risky steps** lists each step that leads from any reachable state that isn't a jam into one that is. These need an interlock.
 - If the start is a jam, `No finish can be reached at all.` replaces both lists.
 
-The net needs a `finish` line. This search goes through every reachable state, so an overflow or `--max-states` leaves it with no verdict, even if it has passed a deadlock.
+The net needs a `finish` line. This search goes through every reachable state, so an overflow or `--max-states` leaves it with no verdict, and exit code 3. If the same command without `--jams` would report a deadlock, the "No verdict" line is followed by `It passed a deadlock, which is a jam. Search again without --jams for the route.`
 
 Without `--jams`, "No deadlock" gets a second line if the net has a `finish` line and could be hiding a jam. The exit code is still 0. **If such a net gets neither of these lines, it has no jam.**
 - With 0 proper finishes, the line is `Some step can always fire, which may hide a jam. Search again with --jams.`
@@ -159,6 +159,7 @@ Those proofs cover the vector code, the sharing of work among cores, and the sho
 - **If a jam is printed, its route can be followed, no finish can be reached from its end, and no shorter route leads to a jam.**
 - **A step that's called safe can fire in place of the route's last step, and a finish can still be reached after it.** That the list leaves out none that belongs there is only tested.
 - The risky steps are exactly those that lead from a reachable state that isn't a jam into one that is.
+- **A search that stops short only says that it passed a deadlock if one can really be reached.** That it says so just when the search without `--jams` would report one is only tested.
 
 **Proved with `--widen`** (see src/widen.stet):
 - **The report and exit code are those that you'd get without `--widen`, if your net declared the rooms that the search ended with.** That this report is printed unchanged, and that the `Widened` line after it lists those rooms, is only tested.

@@ -32,6 +32,7 @@ pub fn survey(net: Net, max_states: Int?, wave_size: WaveSize = 2048) -> Survey 
   proved require net.is_valid()
   claim if succeeds and result.jams is none { runs.has_no_jam(net) }
   claim if succeeds and result.jams is some(found) { found.are_true_of(net) }
+  claim if fails stop { stop.is_true_of(net) }
 
   // A plant that's passed can't come to a halt short of a finish.
   claim if succeeds and result.jams is none { runs.has_no_deadlock(net) } by {

@@ -20,6 +20,7 @@ pub table Answer | exit_code: u8 {
 pub table Warning | line: Str {
   never_stops     | "Some step can always fire, which may hide a jam. Search again with --jams."
   may_repeat      | "Some steps may repeat forever, which can hide a jam. Search again with --jams."
+  deadlock        | "It passed a deadlock, which is a jam. Search again without --jams for the route."
 }
 
 pub data Report {
@@ -30,13 +31,15 @@ pub data Report {
 }
 
 // An exit code of 0 means that the net is free of what was looked for, and 1 that it isn't. If the
-// net has a finish line, a 0 with no warning also means that it has no jam.
+// net has a finish line, a 0 with no warning also means that it has no jam. A deadlock that's
+// warned of can be reached.
 pub spec fn Report.is_true_of(self, net: Net, finds_jams: Bool) -> Bool {
   is_free = if finds_jams { runs.has_no_jam(net) } else { runs.has_no_deadlock(net) }
   is_clean = @answer.exit_code == 0 and @warning is none and not net.finishes.is_empty()
   (@answer.exit_code != 0 or is_free)
     and (@answer.exit_code != 1 or not is_free)
     and (not is_clean or runs.has_no_jam(net))
+    and (@warning != :deadlock or not runs.has_no_deadlock(net))
 }
 
 fn Report.with_warning(take self, warning: Warning?) -> Report {
@@ -56,6 +59,7 @@ pub fn analyze(net: Net, max_states: Int?, finds_jams: Bool = false) -> Report {
 pub fn reach_verdict(net: Net, max_states: Int?, finds_jams: Bool) -> Report {
   proved require net.is_valid()
   claim if succeeds { result.is_true_of(net, finds_jams) }
+  claim if fails stop { stop.is_true_of(net) }
 
   if finds_jams { analyze_jams(net, max_states) } else { analyze_deadlocks(net, max_states) }
 }
@@ -122,7 +126,7 @@ fn analyze_jams(net: Net, max_states: Int?) -> Report {
 }
 
 pub fn without_verdict(net: Net, stop: Stop) -> Report {
-  claim result.answer is :unknown
+  claim result.answer is :unknown and (result.warning == :deadlock) == stop.has_passed_deadlock
 
   explored = counted(stop.explored, "state", "states")
   text = match stop.overflow {
@@ -131,7 +135,8 @@ pub fn without_verdict(net: Net, stop: Stop) -> Report {
     none => "No verdict. The search stopped at its limit of {explored}.\n"
   }
 
-  Report { answer: :unknown, text, stopped_at: stop.depth }
+  warning: Warning? = if stop.has_passed_deadlock { :deadlock } else { none }
+  Report { answer: :unknown, text, stopped_at: stop.depth }.with_warning(warning)
 }
 
 fn describe_deadlock(net: Net, route: Route) -> Text {

@@ -21,8 +21,13 @@ pub type WaveSize = Size where it > 0
 pub data Stop {
   overflow: Overflow? = none,  // If there's none, it reached its limit.
   explored: Size,
-  depth: Size,      // It has explored all the states that are fewer steps than this from the start.
+  depth: Size,  // It has explored all the states that are fewer steps than this from the start.
   width: Size = 1,  // After an overflow, about how many states are that many steps away.
+  has_passed_deadlock: Bool = false,  // One of the explored states is a deadlock.
+}
+
+pub spec fn Stop.is_true_of(self, net: Net) -> Bool {
+  not @has_passed_deadlock or not runs.has_no_deadlock(net)
 }
 
 // A step that leads to some state, and the state that it's fired in.
@@ -62,6 +67,7 @@ pub spec fn Graph.is_complete(self) -> Bool { @is_sound() and @is_explored(@tabl
 pub fn explore(net: Net, max_states: Int?, wave_size: WaveSize) -> Graph {
   proved require net.is_valid()
   claim if succeeds { result.source == net and result.is_complete() }
+  claim if fails stop { stop.is_true_of(net) }
 
   limit = max_states else Int.max_value()
   var graph = Graph.new(net), explored: Size = 0
@@ -70,7 +76,7 @@ pub fn explore(net: Net, max_states: Int?, wave_size: WaveSize) -> Graph {
     invariant graph.source == net and graph.is_under_way(explored, limit)
     invariant explored <= graph.size() and (explored == 0 or explored <= limit)
 
-    if explored >= limit { fail Stop { explored, depth: graph.route_to(explored).size } }
+    if explored >= limit { fail graph.stop(explored, graph.route_to(explored).size) }
     count = min(min(graph.size(), limit) - explored, wave_size)
     wave = for_wave(count, i => graph.steps_to_unknown(explored + i))
     for i, steps in wave {
@@ -145,6 +151,8 @@ fn Graph.add_children(edit self, from: Size, steps: [Size], limit: Int) {
     @is_under_way(from + 1, limit) and (old @table.added).is_prefix_of(@table.added)
   }
 
+  claim if fails stop { stop.is_true_of(@source) }
+
   var next = @new_scratch()
   for done, step in steps {
     invariant @is_under_way(from, limit) and (old @table.added).is_prefix_of(@table.added)
@@ -154,7 +162,7 @@ fn Graph.add_children(edit self, from: Size, steps: [Size], limit: Int) {
     next.copy_from(@table.state(from))
     if not @packed.steps[step].fire(edit next) {
       overflow = @overflow(from, step, next)
-      fail Stop { overflow, explored: from + 1, depth: overflow.route.size, width: @size() - from }
+      fail Stop { ..@stop(from + 1, overflow.route.size), overflow, width: @size() - from }
     }
 
     // One state past the limit shows that the search is incomplete. More would only take memory.
@@ -186,6 +194,32 @@ fn Graph.overflow(self, from: Size, step: Size, next: [u64]) -> Overflow {
 
   place = @packed.outgrown_place(next) else panic("a step that overflows sets a guard bit")
   Overflow { route: @route_to(from), step, place, capacity: @packed.capacity(place) }
+}
+
+// Deadlocks are only looked for here, so that a search that's completed spends no time on them.
+fn Graph.stop(self, explored: Size, depth: Size) -> Stop {
+  proved require @is_sound()
+  claim result.is_true_of(@source) and result.overflow is none
+
+  share = 4096  // A core takes this many states at a time.
+  flags = parallel.filled_by(
+    explored.ceil_div(share),
+    i => @has_deadlock(i * share, min((i + 1) * share, explored)),
+  )
+  Stop { explored, depth, has_passed_deadlock: flags.has(true) }
+}
+
+fn Graph.has_deadlock(self, from: Size, to: Size) -> Bool {
+  claim if @is_sound() and result { not runs.has_no_deadlock(@source) }
+
+  for number in from..to {
+    state = @table.state(number)
+    if @packed.steps.any(step => step.can_fire(state)) or @packed.is_finish(state) { continue }
+    proof if @is_sound() { deadlock_is_real(self, number) }
+    return true
+  }
+
+  false
 }
 
 pub fn Graph.size(self) -> Size { @table.size }

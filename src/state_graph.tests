@@ -5,18 +5,24 @@ import ./sample
 // Returns where a plain search of those states would stop.
 fn expected_stop(net: Net, states: [model.Reached], limit: Size) -> Stop? {
   capacities = model.capacities(net)
+  var has_passed_deadlock = false
   for number, state in states.first_items(limit) {
+    if model.is_deadlock(net, state.counts) { has_passed_deadlock = true }
     for step in 0..net.steps.size {
       next = model.after(net.steps[step], state.counts) else continue
       for place, capacity in capacities {
         if next[place] <= capacity { continue }
         overflow = Overflow { route: state.route, step, place, capacity }
-        return Stop { overflow, explored: number + 1, depth: state.route.size }
+        return Stop { overflow, explored: number + 1, depth: state.route.size, has_passed_deadlock }
       }
     }
   }
 
-  if states.size > limit { Stop { explored: limit, depth: states[limit].route.size } } else { none }
+  if states.size > limit {
+    Stop { explored: limit, depth: states[limit].route.size, has_passed_deadlock }
+  } else {
+    none
+  }
 }
 
 // Checks each state, route and move against the plain search, and returns what stopped it.

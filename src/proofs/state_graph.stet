@@ -184,3 +184,25 @@ pub proof fn finish_is_right(graph: Graph, state: Int, route: [Int]) {
 
   packed_net.finish_is_right(graph.packed, graph.source, graph.table.added[state], route)
 }
+
+proof fn deadlock_is_real(graph: Graph, state: Int) {
+  require graph.is_sound(), 0 <= state < graph.size()
+  require graph.packed.is_deadlocked(graph.table.added[state])
+  claim not runs.has_no_deadlock(graph.source)
+
+  spec route = Walk { steps: graph.route(state) }
+  finish_is_right(graph, state, route.steps)
+  prove every step in 0..graph.source.steps.size {
+    not runs.is_enabled(graph.source, route.steps, step)
+  } by {
+    packed_net.test_is_right(
+      graph.packed,
+      graph.source,
+      graph.table.added[state],
+      route.steps,
+      step,
+    )
+  }
+
+  prove runs.ends_in_deadlock(graph.source, route.steps)
+}
