@@ -147,7 +147,7 @@ Those proofs cover the vector code, the sharing of work among cores, and the sho
 | Why a shortcut is safe | Where |
 |-|-|
 | Leaving out a step that only reorders an earlier route skips no state, and makes no route longer | src/sleep.stet |
-| Only a step that changes nothing is left out for that reason, and none of those is ever fired | src/plan.stet, src/explorer.stet |
+| Leaving out the steps that change nothing skips no state, and they still keep a state from being a deadlock | src/plan.stet, src/explorer.stet |
 | Where earlier levels are forgotten, a state can only repeat within its own level | src/tally.stet |
 | Where states are compared by their keys alone, different states have different keys, even just after an overflow | src/keys.stet |
 | A net that's taken never to overflow never does | src/lines.stet, src/plan.stet |

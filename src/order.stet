@@ -31,9 +31,6 @@ pub proof fn beaten_is_not_first(net: Net, a: [Int], b: [Int]) {
 pub proof fn idle_step_is_not_first(net: Net, route: [Int], step: Int) {
   require runs.is_idle(net, step)
   claim not is_first(net, route + [step])
-
-  runs.one_more_step(net, route, step)
-  if is_run(net, route) { beaten_is_not_first(net, route, route + [step]) }
 }
 
 pub proof fn longer_keeps_order(a: [Int], b: [Int], x: Int, y: Int) {

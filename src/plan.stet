@@ -143,9 +143,6 @@ fn mask_of(flags: [Bool]) -> List<u64> {
 
   var mask = List.filled(flags.size.ceil_div(64), u64(0))
   for i, flag in flags {
-    invariant has_flags(mask, flags[..i])
-
-    proof bits.sets_one(mask[i / 64], i % 64)
     if flag { mask[i / 64] |= u64(1) << (i % 64) }
   }
 

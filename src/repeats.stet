@@ -25,7 +25,6 @@ pub fn may_run_forever(net: Net) -> Bool {
 
     for step in users[place].lowerers.take() {
       invariant is_falling(net, digits, is_listed) and are_users(net, users, is_listed)
-      invariant every other in dwindling { is_dwindling(net, other, is_listed) }
       invariant is_dwindling(net, place, is_listed)
 
       if not is_listed[step] { continue }

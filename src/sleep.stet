@@ -104,6 +104,7 @@ pub proof fn sleeper_finds_nothing_new(net: Net, parent: [Int], step: Int, sleep
 
   spec route = parent + [step] + [sleeper]
   if runs.is_idle(net, step) {
+    // No first route has an idle step in it.
     order.idle_step_is_not_first(net, parent, step)
     if order.is_first(net, route) { order.first_has_first_parent(net, parent + [step], sleeper) }
   } else if runs.is_run(net, route) {

@@ -203,6 +203,7 @@ proof fn awake_moves_are_enough(plan: Plan, built: States, block: Block) {
 
   claim block.is_complete(plan)
 
+  // A plain search keeps no move by an idle step either, since it leads back to the same state.
   prove every route in block.routes {
     every step in 0..plan.net.steps.size {
       if plan.is_idle(step) { not order.is_first(plan.source, route.steps + [step]) }

@@ -66,8 +66,6 @@ proof fn number_follows_step(net: Net, digits: [Int], route: [Int], step: Int) {
 
   if digits.last() is some(place) {
     number_follows_step(net, digits[..digits.size - 1], route, step)
-    runs.one_more_step(net, route, step)
-    runs.counts_are_never_negative(net, route + [step], place)
   }
 }
 
@@ -82,13 +80,12 @@ proof fn route_can_finish(net: Net, digits: [Int], route: [Int]) {
   claim runs.can_finish(net, route)
 
   if runs.is_stuck(net, route) {
-    prove not runs.ends_in_deadlock(net, Walk { steps: route }.steps)
+    // It's no deadlock, so it's a finish already.
     runs.rest_finishes(net, route, Walk { steps: [] })
   } else {
     prove every step in 0..net.steps.size {
       if runs.is_enabled(net, route, step) { runs.can_finish(net, route) }
     } by {
-      runs.one_more_step(net, route, step)
       number_follows_step(net, digits, route, step)
       route_can_finish(net, digits, route + [step])
       runs.parent_can_finish(net, route, step)

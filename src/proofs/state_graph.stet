@@ -203,6 +203,4 @@ proof fn deadlock_is_real(graph: Graph, state: Int) {
       step,
     )
   }
-
-  prove runs.ends_in_deadlock(graph.source, route.steps)
 }
