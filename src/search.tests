@@ -172,7 +172,9 @@ test "it agrees with the plain search on a plant with steps that repeat" (seed: 
 fn count_moves(net: Net) -> Int {
   var search = Search.new(net, Tuning {}), moves = 0
   loop {
-    moves += search.build_waiting(200).moves.size
+    // Once a guard bit is set, the tests of steps mean nothing, and the search uses no such move.
+    block = search.build_waiting(200)
+    if not block.findings.has_overflowed { moves += block.moves.size }
     if search.advance(200) is not none { return moves }
   }
 }
