@@ -534,3 +534,122 @@ test "the rooms come after the line about a deadlock that was passed" with scena
 test "sample doesn't take --widen" with scenarios {
   with_tool(() => { expect run_command("sample --widen").exit_code == 2 })
 }
+
+test "a long route's numbers line up, and its steps are in the net's order" with scenarios {
+  net = """
+    place ale = 6
+    place stout = 5
+    place kegs room 11
+    place driver = 1
+    step keg_stout: stout -> kegs
+    step keg_ale: ale -> kegs
+    finish kegs = 11, driver = 0
+    """
+  expect_report("check -", net, 1, """
+    Deadlock after 11 steps:
+       1. keg_stout
+       2. keg_stout
+       3. keg_stout
+       4. keg_stout
+       5. keg_stout
+       6. keg_ale
+       7. keg_ale
+       8. keg_ale
+       9. keg_ale
+      10. keg_ale
+      11. keg_ale
+    Tokens left: 11 kegs, driver
+    Explored 42 states.
+    """)
+}
+
+test "a net may have a byte-order mark, CR LF and any letters" with scenarios {
+  net = """
+    \u{feff}# Either is fine.
+    place wort = 1
+    place Märzen
+    place stout
+    step lager: wort -> Märzen # cold
+    step roast: wort -> stout
+    finish Märzen = 1
+    finish stout = 1
+
+    """
+  expect_report(
+    "check -",
+    net.replace("\n", "\r\n"),
+    0,
+    "No deadlock. The search is complete, with 3 states and 2 proper finishes.",
+  )
+}
+
+test "a place can't be used before it's declared" with scenarios {
+  net = "place wort = 1\n\nstep keg: wort -> kegs\nplace kegs\n"
+  with_tool(() => {
+    expect run_command("check -", input: net)
+      == refusal("line 3: no place called kegs is declared above")
+  })
+}
+
+test "the widest lane still overflows, after the places before it have grown" with scenarios {
+  net = """
+    place foam = 1
+    place litres = 9223372036854775807
+    place labels = 1
+    step fill: -> labels, litres, foam
+    finish foam = 1
+    """
+  expect_report("check - --widen", net, 3, """
+    Overflow at the start.
+    Step fill would put more in litres than the 9223372036854775807 that its lane holds.
+    No verdict. The search stopped after 1 state.
+    Widened: foam room 3
+    """)
+}
+
+test "a lane that fills late only grows as far as the deadlock" with scenarios {
+  net = """
+    place wort = 8
+    place brewed room 8
+    place beer
+    place poured
+    place served room 60
+    place tap = 1
+    step brew: wort -> brewed
+    step broach: 8 brewed -> 60 beer
+    step pour: beer, tap -> poured, served, tap
+    step break: tap, 2 served -> 2 served
+    finish beer = 0, wort = 0, brewed = 0
+    """
+  expect_report("check - --widen", net, 1, """
+    Deadlock after 12 steps:
+       1. brew
+       2. brew
+       3. brew
+       4. brew
+       5. brew
+       6. brew
+       7. brew
+       8. brew
+       9. broach
+      10. pour
+      11. pour
+      12. break
+    Tokens left: 58 beer, 2 poured, 2 served
+    Explored 14 states.
+    Widened: poured room 7
+    """)
+}
+
+test "a sample of two batches deadlocks over its only pipe" with scenarios {
+  expect_report("sample --batches 2", "", 1, """
+    Deadlock after 5 steps:
+      1. batch1.fill_mash_tun1
+      2. batch1.connect_pipe1_to_kettle1
+      3. batch1.pump_to_kettle1
+      4. batch2.fill_mash_tun1
+      5. batch2.connect_pipe1_to_kettle1
+    Tokens left: fermenter1, bright_tank1, batch1.in_kettle1, batch2.in_mash_tun1_with_pipe1
+    Explored 14 states.
+    """)
+}
