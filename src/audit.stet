@@ -4,7 +4,8 @@ import random
 import ./net { Count, Net, Step }
 import ./recount
 import ./runs
-import ./search { Outcome, Overflow }
+import ./search { Outcome }
+import ./stop { Overflow, Stop }
 
 // Work is counted in places copied, and in arcs and finish counts read.
 // This much takes a millisecond or two.
@@ -14,10 +15,6 @@ const budget = 500_000
 pub fn accepts(net: Net, outcome: Outcome) -> Bool {
   proved require net.is_valid()
   claim if result and outcome.verdict is :deadlock(route) { runs.ends_in_deadlock(net, route) }
-  claim if result and outcome.verdict is :overflow(at) {
-    runs.is_run(net, at.route + [at.step])
-      and runs.count_after(net, at.route + [at.step], at.place) > at.capacity
-  }
 
   // On a small net, nothing is taken on the search's word.
   claim if result and outcome.verdict is :deadlock_free(_) and is_small(net, outcome.explored) {
@@ -33,19 +30,31 @@ pub fn accepts(net: Net, outcome: Outcome) -> Bool {
       and net.is_deadlock(counts)
       and (not is_small(net, outcome.explored)
         or recount.explore(net, outcome.explored) == :deadlock(outcome.explored, route.size))
-    :overflow(overflow) => is_real(net, overflow)
     :deadlock_free(finishes) => if is_small(net, outcome.explored) {
       recount.explore(net, outcome.explored) == :complete(outcome.explored, finishes)
     } else {
       not wanders_into_deadlock(net, budget + outcome.explored / 16)
     }
-    :out_of_states(_) => true
+  }
+}
+
+// Returns false if the overflow that stopped either search is shown to be wrong.
+pub fn accepts_stop(net: Net, stop: Stop) -> Bool {
+  proved require net.is_valid()
+  claim if result and stop.cause is :overflow(at, _) {
+    runs.is_run(net, at.route + [at.step])
+      and runs.count_after(net, at.route + [at.step], at.place) > at.capacity
+  }
+
+  match stop.cause {
+    :overflow(overflow, _) => is_real(net, overflow)
+    :limit(_) => true
   }
 }
 
 // After the route, the step has to be able to fire, and take the place from within the capacity to
 // beyond it.
-pub fn is_real(net: Net, overflow: Overflow) -> Bool {
+fn is_real(net: Net, overflow: Overflow) -> Bool {
   proved require net.is_valid()
 
   counts = net.replay(overflow.route) else return false

@@ -35,12 +35,21 @@ test "a small net's route has to be a shortest one" {
 
 test "the real search's outcome is always accepted" (seed: u64, is_plant: Bool) {
   net = if is_plant { model.random_plant(seed) } else { model.random_net(seed) }
-  expect accepts(net, search.explore(net, 300))
+  outcome = search.explore(net, 300) catch stop {
+    expect accepts_stop(net, stop)
+    return
+  }
+
+  expect accepts(net, outcome)
+}
+
+fn accepts_overflow(overflow: Overflow) -> Bool {
+  accepts_stop(net_file.parse(kegs), Stop { cause: :overflow(overflow, 1), explored: 4 })
 }
 
 test "an overflow has to happen at the step and the place that it names" {
   real = Overflow { route: [0], step: 0, place: 1, capacity: 1 }
-  expect accepts_verdict(kegs, :overflow(real))
+  expect accepts_overflow(real)
 
   wrong = each(
     Overflow { ..real, route: [] },
@@ -50,7 +59,7 @@ test "an overflow has to happen at the step and the place that it names" {
     Overflow { ..real, place: 0, capacity: 2 },
     Overflow { ..real, capacity: 2 },
   )
-  expect not accepts_verdict(kegs, :overflow(wrong))
+  expect not accepts_overflow(wrong)
 }
 
 fn accepts_no_deadlock(net: Net, explored: Size, finishes: Size) -> Bool {

@@ -27,7 +27,7 @@ pub spec fn Jams.are_true_of(self, net: Net) -> Bool {
 
 pub data Survey { states: Size, jams: Jams? }
 
-// Fails with a `state_graph.Stop` if the search can't be completed.
+// Fails with a `Stop` if the search can't be completed.
 pub fn survey(net: Net, max_states: Int?, wave_size: WaveSize = 2048) -> Survey {
   proved require net.is_valid()
   claim if succeeds and result.jams is none { runs.has_no_jam(net) }

@@ -5,8 +5,8 @@ import ./net { Count, Net }
 import ./repeats
 import ./route { Route }
 import ./runs
-import ./search { Overflow }
-import ./state_graph { Stop }
+import ./search
+import ./stop { Overflow, Stop }
 
 pub table Answer | exit_code: u8 {
   deadlock_free  | 0
@@ -49,7 +49,7 @@ fn Report.with_warning(take self, warning: Warning?) -> Report {
 
 pub fn analyze(net: Net, max_states: Int?, finds_jams: Bool = false) -> Report {
   proved require net.is_valid()
-  claim finds_jams or audit.accepts returned true
+  claim finds_jams or audit.accepts returned true or audit.accepts_stop returned true
   claim result.is_true_of(net, finds_jams)
 
   reach_verdict(net, max_states, finds_jams) catch stop { without_verdict(net, stop) }
@@ -61,12 +61,19 @@ pub fn reach_verdict(net: Net, max_states: Int?, finds_jams: Bool) -> Report {
   claim if succeeds { result.is_true_of(net, finds_jams) }
   claim if fails stop { stop.is_true_of(net) }
 
-  if finds_jams { analyze_jams(net, max_states) } else { analyze_deadlocks(net, max_states) }
+  (if finds_jams {
+    analyze_jams(net, max_states)
+  } else {
+    analyze_deadlocks(net, max_states)
+  }) catch stop {
+    if not audit.accepts_stop(net, stop) { panic("ordinary counters don't bear out the overflow") }
+    fail stop
+  }
 }
 
 fn analyze_deadlocks(net: Net, max_states: Int?) -> Report {
   proved require net.is_valid()
-  claim audit.accepts returned true
+  claim if succeeds { audit.accepts returned true }
   claim if succeeds and result.answer is :deadlock_free { runs.has_no_deadlock(net) }
 
   outcome = search.explore(net, max_states)
@@ -84,13 +91,6 @@ fn analyze_deadlocks(net: Net, max_states: Int?) -> Report {
       text: "{describe_deadlock(net, route)}Explored {explored}.\n",
       stopped_at: route.size,
     }
-    :overflow(overflow) => fail Stop {
-      overflow,
-      explored: outcome.explored,
-      depth: overflow.route.size,
-      width: outcome.width,
-    }
-    :out_of_states(depth) => fail Stop { explored: outcome.explored, depth }
   }
 }
 
@@ -109,14 +109,7 @@ fn analyze_jams(net: Net, max_states: Int?) -> Report {
   claim if succeeds and result.answer.exit_code == 0 { runs.has_no_jam(net) }
   claim if succeeds and result.answer.exit_code == 1 { not runs.has_no_jam(net) }
 
-  survey = jams.survey(net, max_states) catch stop {
-    if stop.overflow is some(overflow) and not audit.is_real(net, overflow) {
-      panic("ordinary counters don't bear out the overflow")
-    }
-
-    fail stop
-  }
-
+  survey = jams.survey(net, max_states)
   complete = "The search is complete, with {counted(survey.states, "state", "states")}"
   found = survey.jams else return Report { answer: :jam_free, text: "No jam. {complete}.\n" }
   Report {
@@ -129,14 +122,14 @@ pub fn without_verdict(net: Net, stop: Stop) -> Report {
   claim result.answer is :unknown and (result.warning == :deadlock) == stop.has_passed_deadlock
 
   explored = counted(stop.explored, "state", "states")
-  text = match stop.overflow {
-    some(overflow) =>
+  text = match stop.cause {
+    :overflow(overflow, _) =>
       "{describe_overflow(net, overflow)}No verdict. The search stopped after {explored}.\n"
-    none => "No verdict. The search stopped at its limit of {explored}.\n"
+    :limit(_) => "No verdict. The search stopped at its limit of {explored}.\n"
   }
 
   warning: Warning? = if stop.has_passed_deadlock { :deadlock } else { none }
-  Report { answer: :unknown, text, stopped_at: stop.depth }.with_warning(warning)
+  Report { answer: :unknown, text, stopped_at: stop.depth() }.with_warning(warning)
 }
 
 fn describe_deadlock(net: Net, route: Route) -> Text {

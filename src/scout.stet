@@ -8,7 +8,6 @@ import random
 import ./net { Count, Effect, Net, Step }
 import ./packed_net { PackedNet }
 import ./route { Route }
-import ./state_graph { Stop }
 
 const max_walks = 64
 
@@ -54,19 +53,20 @@ pub fn Scout.rooms(self) -> List<Count> {
   rooms
 }
 
-// Notes the needs at and beyond the end of the route, where an overflow stopped the search.
-pub fn Scout.follow(edit self, net: Net, route: Route, stop: Stop) {
+// Notes the needs at and beyond the end of the route, where an overflow stopped the search. It had
+// explored that many states, and had about `level_size` at that distance from the start.
+pub fn Scout.follow(edit self, net: Net, route: Route, explored: Size, level_size: Size) {
   proved require net.is_valid()
 
   @note_steps_from(net, net.replay(route) else panic("the audit followed the route"))
 
   // A guess that's too high costs a whole search. So the walks go about as deep as the search will
   // by the time that it's three times as large, when starting again would be worth its cost anyway.
-  states_ahead = min(2 * stop.explored, @max_states - stop.explored)
-  depth = min(route.size + 1 + states_ahead / stop.width, @max_depth)
+  states_ahead = min(2 * explored, @max_states - explored)
+  depth = min(route.size + 1 + states_ahead / level_size, @max_depth)
 
   // This many tries of a step take a fraction of the time that it took to pack the net and search.
-  var budget = 16 * (net.places.size + net.steps.size) + stop.explored
+  var budget = 16 * (net.places.size + net.steps.size) + explored
   for walk in 0..max_walks {
     // Most walks leave the route early, to try the choices that it passed up.
     back = min((1 << (walk % 8)) - 1, route.size)

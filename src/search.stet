@@ -6,34 +6,32 @@ import parallel
 import ./block { Block, Found, Routes, are_complete, are_thinned, can_build, is_lineage, lead_to }
 import ./explorer { Explorer }
 import ./keys { ShardBits }
-import ./net { Count, Net }
+import ./net { Net }
 import ./order { Walk }
 import ./plan { Move, Plan, Tuning }
 import ./route { Route }
 import ./runs
 import ./shards { Shards }
 import ./sifting
+import ./stop { Overflow, Stop }
 import ./visited { Visited }
 
 part proofs/search
 
-// After the route, firing `step` would put more than `capacity` tokens in `place`.
-pub data Overflow { route: Route, step: Size, place: Size, capacity: Count }
+pub type Verdict = deadlock_free(finishes: Size) | deadlock(Route)
 
-pub type Verdict =
-  | deadlock_free(finishes: Size)
-  | deadlock(Route)
-  | overflow(Overflow)
-  | out_of_states(depth: Size)  // The first state that's left is that many steps from the start.
+pub data Outcome { verdict: Verdict, explored: Size }
 
-// After an overflow, `width` is how many states the latest level had.
-pub data Outcome { verdict: Verdict, explored: Size, width: Size = 1 }
-
-// Explores states until there's a verdict, or `max_states` have been explored.
+// Explores states until there's a verdict. Fails with a `Stop` at the first overflow, or once
+// `max_states` have been explored.
 pub fn explore(net: Net, max_states: Int?) -> Outcome {
   proved require net.is_valid()
-  claim if result.verdict is :deadlock_free(_) { runs.has_no_deadlock(net) }
-  claim if result.verdict is :deadlock(route) { runs.has_no_deadlock_nearer(net, route.size) }
+  claim if succeeds and result.verdict is :deadlock_free(_) { runs.has_no_deadlock(net) }
+  claim if succeeds and result.verdict is :deadlock(route) {
+    runs.has_no_deadlock_nearer(net, route.size)
+  }
+
+  claim if fails stop { not stop.has_passed_deadlock }
 
   var search = Search.new(net, Tuning {})
   loop {
@@ -128,25 +126,29 @@ fn Search.new(net: Net, tuning: Tuning) -> Search {
   Search { plan, visited: Visited.new(plan) }
 }
 
-// Explores the next level, and returns the outcome if that ends the search.
+// Explores the next level, and returns the outcome if that gives a verdict.
 fn Search.advance(edit self, max_states: Int?) -> Outcome? {
   proved require @is_balanced() and @is_between_levels() and @is_on_course()
-  claim if result is none { @is_balanced() and @is_between_levels() and @is_on_course() }
+  claim if succeeds and result is none {
+    @is_balanced() and @is_between_levels() and @is_on_course()
+  }
+
   claim runs.has_no_deadlock_nearer(@plan.source, @depth)
-  claim if result is some(outcome) and outcome.verdict is :deadlock_free(_) {
+  claim if succeeds and result is some(outcome) and outcome.verdict is :deadlock_free(_) {
     runs.has_no_deadlock(@plan.source)
   }
 
   // "No deadlock" means that every state found, in any level, has been explored in full.
-  claim if result is some(outcome) and outcome.verdict is :deadlock_free(_) {
+  claim if succeeds and result is some(outcome) and outcome.verdict is :deadlock_free(_) {
     @ledger.explored_in_full == @ledger.found
       and outcome.explored == @ledger.found
       and outcome.explored == @explored
       and every block in @level { block.moves.is_empty() }
   }
 
-  claim if result is some(outcome) and outcome.verdict is :out_of_states(_) {
-    max_states == @explored and outcome.explored == @explored and @waiting > 0
+  claim if fails stop { not stop.has_passed_deadlock }
+  claim if fails stop and stop.cause is :limit(_) {
+    max_states == @explored and stop.explored == @explored and @waiting > 0
   }
 
   if @keeps_states { @lineage.clear() }
@@ -181,16 +183,15 @@ fn Search.explore_level(
 ) -> Outcome? {
   proved require @can_go_on() and @is_on_course() and @can_follow(orders)
   proved require @level.is_empty() and (@forecast.is_grim() or @explored == @roster.first)
-  claim if result is none {
+  claim if succeeds and result is none {
     @waiting == 0 and @can_go_on() and @has_explored(orders, forecast)
   }
 
   claim forecast == old forecast or forecast.is_grim()
-  claim if result is some(outcome) {
-    outcome.verdict is :deadlock(_) | :overflow(_)
-      or (outcome.verdict is :out_of_states(_)
-        and outcome.explored == limit == @explored
-        and @waiting > 0)
+  claim if succeeds and result is some(outcome) { outcome.verdict is :deadlock(_) }
+  claim if fails stop { not stop.has_passed_deadlock }
+  claim if fails stop and stop.cause is :limit(_) {
+    stop.explored == limit == @explored and @waiting > 0
   }
 
   while @waiting > 0 {
@@ -198,7 +199,7 @@ fn Search.explore_level(
 
     count = min(min(@waiting, limit - @explored), @plan.wave_size())
     if count == 0 {
-      return @first_trouble() else Outcome { verdict: :out_of_states(@depth), explored: limit }
+      return @first_trouble() else fail Stop { cause: :limit(@depth), explored: limit }
     }
 
     wave = @level.size
@@ -424,38 +425,44 @@ fn Search.number_children(edit self) {
   }
 }
 
-// Returns the overflow or deadlock that a plain search would meet first. A move is only checked for
-// overflow as it's made, so before the search stops, it has to check those that are still waiting.
+// Returns the deadlock that a plain search would meet first, or fails if an overflow comes before
+// it. A move is only checked for overflow as it's made, so before the search stops, it has to check
+// those that are still waiting.
 fn Search.first_trouble(self) -> Outcome? {
-  claim if result is some(outcome) { outcome.verdict is :deadlock(_) | :overflow(_) }
-
-  if @first_overflow(@lineage[@lineage.size - 1]) is some(outcome) { return outcome }
-  for i, block in @level {
-    deadlock = block.findings.deadlock else continue
-    return @first_overflow(@level[..i + 1])
-      else Outcome { verdict: :deadlock(@route_to(deadlock)), explored: deadlock.number + 1 }
+  claim if succeeds and result is some(outcome) { outcome.verdict is :deadlock(_) }
+  claim if fails stop {
+    stop.cause is :overflow(_, _) and not stop.has_passed_deadlock
   }
 
-  @first_overflow(@level)
+  @fail_on_overflow(@lineage[@lineage.size - 1])
+  for i, block in @level {
+    deadlock = block.findings.deadlock else continue
+    @fail_on_overflow(@level[..i + 1])
+    return Outcome { verdict: :deadlock(@route_to(deadlock)), explored: deadlock.number + 1 }
+  }
+
+  @fail_on_overflow(@level)
+  none
 }
 
-fn Search.first_overflow(self, blocks: [Block]) -> Outcome? {
-  claim if result is some(outcome) { outcome.verdict is :overflow(_) }
+// Fails at the first of the blocks' moves that overflows, if any does.
+fn Search.fail_on_overflow(self, blocks: [Block]) {
+  claim if fails stop {
+    stop.cause is :overflow(_, _) and not stop.has_passed_deadlock
+  }
 
   plan = @plan
-  if plan.never_overflows { return none }
+  if plan.never_overflows { return }
   moves = parallel.map(
     blocks,
     block => block.moves.find_where(move => block.states.overflows(plan, move)),
   )
   for i, block in blocks {
-    if moves[i] is some(at) { return @overflow(block, block.moves[at]) }
+    if moves[i] is some(at) { fail @overflow(block, block.moves[at]) }
   }
-
-  none
 }
 
-fn Search.overflow(self, block: Block, move: Move) -> Outcome {
+fn Search.overflow(self, block: Block, move: Move) -> Stop {
   (index, step) = (@plan.state_of(move), @plan.step_of(move))
   var state = copy @plan.net.start
   block.states.read(index, edit state)
@@ -464,7 +471,7 @@ fn Search.overflow(self, block: Block, move: Move) -> Outcome {
   _ = @plan.net.steps[step].fire(edit state)
   place = @plan.net.outgrown_place(state) else panic("a step that overflows sets a guard bit")
   overflow = Overflow { route: @route_to(before), step, place, capacity: @plan.net.capacity(place) }
-  Outcome { verdict: :overflow(overflow), explored: before.number + 1, width: @last_size }
+  Stop { cause: :overflow(overflow, @last_size), explored: before.number + 1 }
 }
 
 fn Search.route_to(self, target: Found) -> Route {

@@ -3,9 +3,15 @@ import ./model
 import ./net { Step }
 import ./net_file
 import ./sample
+import ./stop { Cause }
 
 fn verdict_of(text: Str, max_states: Int? = none) -> Verdict {
   explore(net_file.parse(text), max_states).verdict
+}
+
+fn overflow_of(text: Str) -> Overflow? {
+  _ = verdict_of(text) catch Stop { cause: :overflow(overflow, _), .. } { return overflow }
+  none
 }
 
 fn first_outgrown(counts: [Int], capacities: [Int]) -> Int? {
@@ -33,16 +39,26 @@ fn Search.build_waiting(self, max_states: Int) -> Block {
   block
 }
 
+// What `advance` returned or failed with in the end.
+type Ending = reached(Verdict) | stopped(Cause)
+
+// Returns the ending and how many states were explored, if this level ends the search.
+fn Search.try_to_end(edit self, max_states: Int) -> (Ending, Size)? {
+  outcome = @advance(max_states) catch stop { return (:stopped(stop.cause), stop.explored) }
+  Outcome { verdict, explored } = try outcome
+  (:reached(verdict), explored)
+}
+
 // Each list has states with their numbers.
 data Watched { waited: List<(Size, List<Int>)> = [], built: List<(Size, List<Int>)> = [] }
 
 // Runs the search to its end. Also returns the states that each level's moves led to, and those
 // that its blocks held.
-fn Search.run_and_watch(edit self, max_states: Int) -> (Outcome, Watched) {
+fn Search.run_and_watch(edit self, max_states: Int) -> (Ending, Size, Watched) {
   var seen = Watched {}
   loop {
     seen.waited.append(@list_states(@build_waiting(max_states)))
-    result = @advance(max_states)
+    result = @try_to_end(max_states)
     for block in @level {
       if @keeps_states {
         seen.built.append(@list_states(block))
@@ -53,7 +69,7 @@ fn Search.run_and_watch(edit self, max_states: Int) -> (Outcome, Watched) {
       }
     }
 
-    if result is some(outcome) { return (outcome, seen) }
+    if result is some((ending, explored)) { return (ending, explored, seen) }
   }
 }
 
@@ -71,14 +87,14 @@ fn any_tuning(seed: u64) -> Tuning {
   }
 }
 
-// Checks the states and the verdict against the plain search, and returns the verdict.
-fn compare_with_model(net: Net, max_states: Int, tuning: Tuning) -> Verdict {
+// Checks the states and the ending against the plain search, and returns the ending.
+fn compare_with_model(net: Net, max_states: Int, tuning: Tuning) -> Ending {
   compare_search(Search.new(net, tuning), net, max_states)
 }
 
-fn compare_search(take fresh: Search, net: Net, max_states: Int) -> Verdict {
+fn compare_search(take fresh: Search, net: Net, max_states: Int) -> Ending {
   var search = fresh
-  (Outcome { verdict, explored: count, width: _ }, seen) = search.run_and_watch(max_states)
+  (ending, count, seen) = search.run_and_watch(max_states)
 
   // The model is asked for one more state, to see whether there is one.
   expected = model.reachable(net, count + 1)
@@ -98,7 +114,8 @@ fn compare_search(take fresh: Search, net: Net, max_states: Int) -> Verdict {
   capacities = model.capacities(net)
   explored = expected[..count]
   last = explored[explored.size - 1]
-  passed = explored[..explored.size - Int(verdict is :deadlock(_) | :overflow(_))]
+  passed =
+    explored[..explored.size - Int(ending is :reached(:deadlock(_)) | :stopped(:overflow(_, _)))]
   for state in passed {
     expect not model.is_deadlock(net, state.counts)
     expect net.steps
@@ -106,20 +123,20 @@ fn compare_search(take fresh: Search, net: Net, max_states: Int) -> Verdict {
       .all(next => first_outgrown(next, capacities) is none)
   }
 
-  match verdict {
-    :deadlock_free(finishes) => {
+  match ending {
+    :reached(:deadlock_free(finishes)) => {
       expect explored.size == expected.size
       expect finishes == passed.count(state => model.is_stuck(net, state.counts))
     }
-    :out_of_states(depth) => {
+    :stopped(:limit(depth)) => {
       expect explored.size == max_states < expected.size
       expect depth == expected[count].route.size
     }
-    :deadlock(route) => {
+    :reached(:deadlock(route)) => {
       expect model.follow(net, route) == last.counts and route == last.route
       expect model.is_deadlock(net, last.counts)
     }
-    :overflow(overflow) => {
+    :stopped(:overflow(overflow, _)) => {
       expect model.follow(net, overflow.route) == last.counts and overflow.route == last.route
       next = model.after(net.steps[overflow.step], last.counts) else panic("the step can't fire")
       expect first_outgrown(next, capacities) == overflow.place
@@ -130,38 +147,38 @@ fn compare_search(take fresh: Search, net: Net, max_states: Int) -> Verdict {
     }
   }
 
-  verdict
+  ending
 }
 
 test "it agrees with the plain search" (seed: u64, limit: u8) {
   _ = compare_with_model(model.random_net(seed), Int(limit) + 1, any_tuning(seed))
 }
 
-test "it agrees with the plain search on nets that reach every verdict" {
-  verdicts = List.filled_by(
+test "it agrees with the plain search on nets that end in every way" {
+  endings = List.filled_by(
     400,
     seed => compare_with_model(model.random_net(u64(seed)), 150, any_tuning(u64(seed))),
   )
-  expect verdicts.count(verdict => verdict is :deadlock_free(_)) >= 20
-  expect verdicts.count(verdict => verdict is :deadlock(route) and route.size >= 2) >= 20
-  expect verdicts.count(verdict => verdict is :overflow(at) and at.route.size >= 2) >= 20
-  expect verdicts.count(verdict => verdict is :out_of_states(_)) >= 20
+  expect endings.count(ending => ending is :reached(:deadlock_free(_))) >= 20
+  expect endings.count(ending => ending is :reached(:deadlock(route)) and route.size >= 2) >= 20
+  expect endings.count(ending => ending is :stopped(:overflow(at, _)) and at.route.size >= 2) >= 20
+  expect endings.count(ending => ending is :stopped(:limit(_))) >= 20
 }
 
 test "it agrees with the plain search on a plant" (seed: u64, limit: u8) {
   _ = compare_with_model(model.random_plant(seed), 2 * Int(limit) + 1, any_tuning(seed))
 }
 
-test "it agrees with the plain search on plants that reach every verdict" {
+test "it agrees with the plain search on plants that end in every way" {
   set_time_limit(120s)
-  verdicts = List.filled_by(
+  endings = List.filled_by(
     300,
     seed => compare_with_model(model.random_plant(u64(seed)), 200, any_tuning(u64(seed))),
   )
-  expect verdicts.count(verdict => verdict is :deadlock_free(_)) >= 20
-  expect verdicts.count(verdict => verdict is :deadlock(route) and route.size >= 4) >= 20
-  expect verdicts.count(verdict => verdict is :overflow(at) and at.route.size >= 4) >= 10
-  expect verdicts.count(verdict => verdict is :out_of_states(_)) >= 20
+  expect endings.count(ending => ending is :reached(:deadlock_free(_))) >= 20
+  expect endings.count(ending => ending is :reached(:deadlock(route)) and route.size >= 4) >= 20
+  expect endings.count(ending => ending is :stopped(:overflow(at, _)) and at.route.size >= 4) >= 10
+  expect endings.count(ending => ending is :stopped(:limit(_))) >= 20
 }
 
 test "it agrees with the plain search on a plant with steps that repeat" (seed: u64, limit: u8) {
@@ -175,7 +192,7 @@ fn count_moves(net: Net) -> Int {
     // Once a guard bit is set, the tests of steps mean nothing, and the search uses no such move.
     block = search.build_waiting(200)
     if not block.findings.has_overflowed { moves += block.moves.size }
-    if search.advance(200) is not none { return moves }
+    if search.try_to_end(200) is not none { return moves }
   }
 }
 
@@ -201,14 +218,14 @@ test "a deadlock that's seen ahead is the plain search's, wherever the limit fal
   }
 
   var search = Search.new(net, tuning)
-  (outcome, _) = search.run_and_watch(1000)
+  (_, explored, _) = search.run_and_watch(1000)
   expect search.forecast is :ends_in_deadlock
 
-  for limit in 1..outcome.explored {
-    expect compare_with_model(net, limit, tuning) is :out_of_states(_)
+  for limit in 1..explored {
+    expect compare_with_model(net, limit, tuning) is :stopped(:limit(_))
   }
 
-  expect compare_with_model(net, outcome.explored, tuning) is :deadlock(_)
+  expect compare_with_model(net, explored, tuning) is :reached(:deadlock(_))
 }
 
 // The level before didn't grow, so the lookout never saw this one.
@@ -226,7 +243,7 @@ test "a deadlock that's seen ahead doesn't hide a nearer one later in the level"
     """)
   tuning = Tuning { block_words: 1, min_block_size: 1, wave_blocks: each(1, 2) }
   expect Search.new(net, tuning).plan.never_overflows
-  expect compare_with_model(net, 100, tuning) == :deadlock([0, 3])
+  expect compare_with_model(net, 100, tuning) == :reached(:deadlock([0, 3]))
 }
 
 test "levels that don't keep their states lead to the same ones" {
@@ -239,7 +256,7 @@ test "levels that don't keep their states lead to the same ones" {
   }
 
   var search = Search.new(net, tuning), longest = 0
-  while search.advance(300) is none { longest = max(longest, search.lineage.size) }
+  while search.try_to_end(300) is none { longest = max(longest, search.lineage.size) }
   expect longest >= 4
   _ = compare_with_model(net, 300, tuning)
 }
@@ -247,7 +264,7 @@ test "levels that don't keep their states lead to the same ones" {
 test "it agrees with the plain search on levels of many spans, with over 128 steps" {
   set_time_limit(120s)
   net = net_file.parse(sample.brewery(each(17, 21), 1, false))
-  expect compare_with_model(net, 900, Tuning { min_block_size: 130 }) is :out_of_states(_)
+  expect compare_with_model(net, 900, Tuning { min_block_size: 130 }) is :stopped(:limit(_))
 }
 
 test "a step may need tokens from any number of words" {
@@ -255,7 +272,7 @@ test "a step may need tokens from any number of words" {
   places = names.map(name => "place {name} room {1 << 60}\nplace {name}0 = 1\n").join("")
   steps = names.map(name => "step {name}: {name}0 -> {name}\n").join("")
   net = net_file.parse("{places}{steps}step all: {names[..each(4, 5)].join(", ")} ->")
-  expect compare_with_model(net, 100, Tuning {}) is :deadlock(route) and route.size == 6
+  expect compare_with_model(net, 100, Tuning {}) is :reached(:deadlock(route)) and route.size == 6
 }
 
 test "states with the same key are told apart" {
@@ -296,18 +313,18 @@ test "a finish needs all the counts of one line, exactly" {
 }
 
 test "an overflow is reported, and not taken for a full place that blocks the step" {
-  expect verdict_of("{two_kegs}finish beer = 1")
-    == :overflow(Overflow { route: [0], step: 0, place: 1, capacity: 1 })
+  expect overflow_of("{two_kegs}finish beer = 1")
+    == Overflow { route: [0], step: 0, place: 1, capacity: 1 }
 }
 
 test "the widest lane overflows too" {
   most = Int.max_value()
-  expect verdict_of("place a = {most}\nstep s: -> {each(1, most)} a")
-    == :overflow(Overflow { route: [], step: 0, place: 0, capacity: most })
+  expect overflow_of("place a = {most}\nstep s: -> {each(1, most)} a")
+    == Overflow { route: [], step: 0, place: 0, capacity: most }
 }
 
 test "a search that's one state short has no verdict" {
-  expect verdict_of("{two_kegs}finish kegs = 2", 2) == :out_of_states(2)
+  expect verdict_of("{two_kegs}finish kegs = 2", 2) fails Stop { cause: :limit(2), explored: 2, .. }
   expect verdict_of("{two_kegs}finish kegs = 2", 3) == :deadlock_free(1)
 }
 

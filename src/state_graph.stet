@@ -8,27 +8,14 @@ import ./order { Walk }
 import ./packed_net { PackedNet }
 import ./route { Route }
 import ./runs
-import ./search { Overflow }
 import ./state_table { StateTable }
+import ./stop { Cause, Overflow, Stop }
 
 part proofs/state_graph
 
 // Most of the time goes on looking up neighbours, which the cores do for a wave of states at once.
 // No answer depends on its size, and the tests make it tiny.
 pub type WaveSize = Size where it > 0
-
-// Where a search ended without a verdict.
-pub data Stop {
-  overflow: Overflow? = none,  // If there's none, it reached its limit.
-  explored: Size,
-  depth: Size,  // It has explored all the states that are fewer steps than this from the start.
-  width: Size = 1,  // After an overflow, about how many states are that many steps away.
-  has_passed_deadlock: Bool = false,  // One of the explored states is a deadlock.
-}
-
-pub spec fn Stop.is_true_of(self, net: Net) -> Bool {
-  not @has_passed_deadlock or not runs.has_no_deadlock(net)
-}
 
 // A step that leads to some state, and the state that it's fired in.
 pub data Arrival { from: Size, step: Size }
@@ -76,7 +63,10 @@ pub fn explore(net: Net, max_states: Int?, wave_size: WaveSize) -> Graph {
     invariant graph.source == net and graph.is_under_way(explored, limit)
     invariant explored <= graph.size() and (explored == 0 or explored <= limit)
 
-    if explored >= limit { fail graph.stop(explored, graph.route_to(explored).size) }
+    if explored >= limit {
+      fail graph.stop(:limit(graph.route_to(explored).size), explored)
+    }
+
     count = min(min(graph.size(), limit) - explored, wave_size)
     wave = for_wave(count, i => graph.steps_to_unknown(explored + i))
     for i, steps in wave {
@@ -161,8 +151,7 @@ fn Graph.add_children(edit self, from: Size, steps: [Size], limit: Int) {
 
     next.copy_from(@table.state(from))
     if not @packed.steps[step].fire(edit next) {
-      overflow = @overflow(from, step, next)
-      fail Stop { ..@stop(from + 1, overflow.route.size), overflow, width: @size() - from }
+      fail @stop(:overflow(@overflow(from, step, next), @size() - from), from + 1)
     }
 
     // One state past the limit shows that the search is incomplete. More would only take memory.
@@ -197,16 +186,16 @@ fn Graph.overflow(self, from: Size, step: Size, next: [u64]) -> Overflow {
 }
 
 // Deadlocks are only looked for here, so that a search that's completed spends no time on them.
-fn Graph.stop(self, explored: Size, depth: Size) -> Stop {
+fn Graph.stop(self, take cause: Cause, explored: Size) -> Stop {
   proved require @is_sound()
-  claim result.is_true_of(@source) and result.overflow is none
+  claim result.is_true_of(@source) and result.cause == cause
 
   share = 4096  // A core takes this many states at a time.
   flags = parallel.filled_by(
     explored.ceil_div(share),
     i => @has_deadlock(i * share, min((i + 1) * share, explored)),
   )
-  Stop { explored, depth, has_passed_deadlock: flags.has(true) }
+  Stop { cause, explored, has_passed_deadlock: flags.has(true) }
 }
 
 fn Graph.has_deadlock(self, from: Size, to: Size) -> Bool {

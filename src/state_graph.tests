@@ -2,8 +2,9 @@ import ./model
 import ./net_file
 import ./sample
 
-// Returns where a plain search of those states would stop.
-fn expected_stop(net: Net, states: [model.Reached], limit: Size) -> Stop? {
+// Returns where a plain search of those states would stop. An overflow's `level_size` is only an
+// estimate, so that's given.
+fn expected_stop(net: Net, states: [model.Reached], limit: Size, level_size: Size = 0) -> Stop? {
   capacities = model.capacities(net)
   var has_passed_deadlock = false
   for number, state in states.first_items(limit) {
@@ -13,13 +14,14 @@ fn expected_stop(net: Net, states: [model.Reached], limit: Size) -> Stop? {
       for place, capacity in capacities {
         if next[place] <= capacity { continue }
         overflow = Overflow { route: state.route, step, place, capacity }
-        return Stop { overflow, explored: number + 1, depth: state.route.size, has_passed_deadlock }
+        cause: Cause = :overflow(overflow, level_size)
+        return Stop { cause, explored: number + 1, has_passed_deadlock }
       }
     }
   }
 
   if states.size > limit {
-    Stop { explored: limit, depth: states[limit].route.size, has_passed_deadlock }
+    Stop { cause: :limit(states[limit].route.size), explored: limit, has_passed_deadlock }
   } else {
     none
   }
@@ -29,7 +31,9 @@ fn expected_stop(net: Net, states: [model.Reached], limit: Size) -> Stop? {
 fn compare_with_model(net: Net, limit: Size, wave_size: WaveSize = 3) -> Stop? {
   states = model.reachable(net, limit + 1)
   graph = explore(net, limit, wave_size) catch stop {
-    expect expected_stop(net, states, limit) == Stop { ..stop, width: 1 }
+    level_size = if stop.cause is :overflow(_, size) { size } else { 0 }
+    expect expected_stop(net, states, limit, level_size) == stop
+    expect stop.depth() == states[stop.explored - Int(stop.cause is :overflow(_, _))].route.size
     return stop
   }
 
@@ -65,9 +69,10 @@ test "it has the plain search's states and moves" (seed: u64, is_plant: Bool, li
 test "it agrees with the plain search on nets that end in every way" {
   stops = List.filled_by(300, seed => compare_with_model(model.random_net(u64(seed)), 100))
   expect stops.count(stop => stop is none) >= 20
-  expect stops.count(stop => stop is some(Stop { overflow: some(at), .. }) and at.route.size >= 2)
-    >= 20
-  expect stops.count(stop => stop is some(Stop { overflow: none, .. })) >= 20
+  expect stops.count(
+    stop => stop is some(Stop { cause: :overflow(at, _), .. }) and at.route.size >= 2
+  ) >= 20
+  expect stops.count(stop => stop is some(Stop { cause: :limit(_), .. })) >= 20
 }
 
 test "it agrees with the plain search on waves that the cores share" {
@@ -79,7 +84,7 @@ test "a limit equal to the number of states is enough" {
   net = net_file.parse(sample.brewery(2, 1, each(false, true)))
   size = model.reachable(net, 1000).size
   expect compare_with_model(net, size) is none
-  expect compare_with_model(net, size - 1) is some(Stop { overflow: none, explored, .. })
+  expect compare_with_model(net, size - 1) is some(Stop { cause: :limit(_), explored, .. })
     and explored == size - 1
 }
 
@@ -91,6 +96,6 @@ test "an overflow is still seen once no more states are being added" {
     step spill: malt ->
     step dump: 3 malt ->
     """)
-  expect compare_with_model(net, 1) is some(Stop { overflow: none, explored: 1, .. })
-  expect compare_with_model(net, 2) is some(Stop { overflow: some(_), explored: 2, .. })
+  expect compare_with_model(net, 1) is some(Stop { cause: :limit(_), explored: 1, .. })
+  expect compare_with_model(net, 2) is some(Stop { cause: :overflow(_, _), explored: 2, .. })
 }

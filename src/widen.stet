@@ -41,8 +41,8 @@ fn search_with_room(edit net: Net, max_states: Int?, finds_jams: Bool) -> Report
       or meets_full_lane(old net, max_states, finds_jams)
 
     found = report.reach_verdict(net, max_states, finds_jams) catch stop {
-      if stop.overflow is some(full) and full.capacity < Int.max_value() {
-        scout.follow(net, full.route, stop)
+      if stop.cause is :overflow(full, level_size) and full.capacity < Int.max_value() {
+        scout.follow(net, full.route, stop.explored, level_size)
         declare(edit net, scout.rooms())
         continue
       }

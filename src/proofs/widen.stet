@@ -6,7 +6,7 @@ spec fn meets_full_lane(net: Net, max_states: Int?, finds_jams: Bool) -> Bool {
   require net.is_valid()
 
   _ = report.reach_verdict(net, max_states, finds_jams) catch stop {
-    return stop.overflow is not none
+    return stop.cause is :overflow(_, _)
   }
 
   false
