@@ -3,10 +3,11 @@ import cli
 import cores
 import io
 import system
+import ./analysis
 import ./net_file
 import ./report
 import ./sample
-import ./widen
+import ./widen { Widened }
 
 // Finds the shortest route to a deadlock or a jam in a brewery that's described as a Petri net.
 type Command =
@@ -60,9 +61,9 @@ fn check(text: Str, max_states: Int?, finds_jams: Bool, widens: Bool = false) ->
   // A search that's stopped, as by a lack of memory, has printed no verdict.
   claim before io.write_stdout(_) {
     if widens {
-      widen.analyze(_, _, finds_jams) returned _
+      widen.search_with_room(_, _, finds_jams) returned _
     } else {
-      report.analyze(_, _, finds_jams) returned _
+      analysis.analyze(_, _, finds_jams) returned _
     }
   }
 
@@ -71,13 +72,13 @@ fn check(text: Str, max_states: Int?, finds_jams: Bool, widens: Bool = false) ->
   net = net_file.parse(text) catch e { return refuse(e.message()) }
   if finds_jams and net.finishes.is_empty() { return refuse("--jams needs a finish line") }
 
-  found = if widens {
-    widen.analyze(net, max_states, finds_jams)
+  if widens {
+    Widened { net: wide, finding, grown } = widen.search_with_room(net, max_states, finds_jams)
+    print(report.describe(wide, finding, grown), finding.exit_code())
   } else {
-    report.analyze(net, max_states, finds_jams)
+    finding = analysis.analyze(net, max_states, finds_jams)
+    print(report.describe(net, finding), finding.exit_code())
   }
-
-  print(found.text, found.answer.exit_code)
 }
 
 fn print(text: Str, exit_code: u8) -> u8 {

@@ -3,57 +3,65 @@
 // Each search starts again from the beginning. Lanes have no say in the order of the states, so it
 // gets at least as far as the one before, and the last has met every count that a lane grew for.
 // src/scout.stet looks ahead for those counts, so that few searches are needed.
-import ./net { Count, Net }
+import ./analysis { Finding }
+import ./net { Count, Net, Place }
 import ./order { Walk }
-import ./report { Report }
 import ./runs
 import ./scout { Scout }
 
 part proofs/widen
 
-// Ends the report with the rooms that it took to get there, if any lane grew.
-pub fn analyze(net: Net, max_states: Int?, finds_jams: Bool) -> Report {
-  proved require net.is_valid()
-  claim result.is_true_of(net, finds_jams)
-
-  claim meets_full_lane(net, max_states, finds_jams)
-    or result == report.analyze(net, max_states, finds_jams)
-
-  var wide = copy net
-  found = search_with_room(edit wide, max_states, finds_jams)
-  proof room_changes_no_verdict(net, wide)
-  Report { ..found, text: found.text + describe_rooms(net, wide) }
+pub data Widened {
+  net: Net,  // The planner's net, with the rooms that the last search had.
+  finding: Finding,
+  grown: List<Place>,  // Those of its places that have more room than the planner declared.
 }
 
-// Declares more room in the net after each overflow, until a search has none that room would mend,
-// and has needed all that it was given.
-fn search_with_room(edit net: Net, max_states: Int?, finds_jams: Bool) -> Report {
+// Declares more room after each overflow, until a search has none that room would mend, and has
+// needed all that it was given.
+pub fn search_with_room(net: Net, max_states: Int?, finds_jams: Bool) -> Widened {
   proved require net.is_valid()
-  claim differ_only_in_room(old net, net) and result.is_true_of(net, finds_jams)
+  claim differ_only_in_room(net, result.net) and result.finding.has_true_route(result.net)
+  claim result.finding.is_true_of(net, finds_jams)
 
-  // The report is as if those rooms had been declared from the start.
-  claim result == report.analyze(net, max_states, finds_jams)
-  claim net == old net or meets_full_lane(old net, max_states, finds_jams)
+  // The finding is as if those rooms had been declared from the start.
+  claim result.finding == analysis.analyze(result.net, max_states, finds_jams)
 
-  var scout = Scout.new(net, max_states)
+  // So if no lane was full, the report is made from just what it would be without --widen.
+  claim meets_full_lane(net, max_states, finds_jams)
+    or (result.net == net and result.grown.is_empty())
+
+  var wide = copy net, scout = Scout.new(net, max_states)
   loop {
-    invariant (net == old net and scout.needs.is_empty())
-      or meets_full_lane(old net, max_states, finds_jams)
+    invariant differ_only_in_room(net, wide)
+    invariant (wide == net and scout.needs.is_empty())
+      or meets_full_lane(net, max_states, finds_jams)
 
-    found = report.reach_verdict(net, max_states, finds_jams) catch stop {
-      if stop.cause is :overflow(full, level_size) and full.capacity < Int.max_value() {
-        scout.follow(net, full.route, stop.explored, level_size)
-        declare(edit net, scout.rooms())
-        continue
-      }
-
-      report.without_verdict(net, stop)
+    finding = analysis.analyze(wide, max_states, finds_jams)
+    if not revise_rooms(edit scout, wide, finding) {
+      proof room_changes_no_verdict(net, wide)
+      grown = grown_places(net, wide)
+      return Widened { net: wide, finding, grown }
     }
 
-    depth = found.stopped_at else return found
-    if not scout.stop_at(depth) { return found }
-    declare(edit net, scout.rooms())
+    declare(edit wide, scout.rooms())
   }
+}
+
+// Tells the scout how a search of the net ended. Returns whether that calls for other rooms.
+fn revise_rooms(edit scout: Scout, net: Net, finding: Finding) -> Bool {
+  proved require net.is_valid()
+  claim if result and (old scout.needs).is_empty() { is_overflow(finding) }
+
+  if finding is :no_verdict(stop)
+      and stop.cause is :overflow(full, level_size)
+      and full.capacity < Int.max_value() {
+    scout.follow(net, full.route, stop.explored, level_size)
+    return true
+  }
+
+  depth = finding.stopped_at() else return false
+  scout.stop_at(depth)
 }
 
 fn declare(edit net: Net, rooms: [Count]) {
@@ -62,11 +70,13 @@ fn declare(edit net: Net, rooms: [Count]) {
   for i, edit place in net.places { place.room = rooms[i] }
 }
 
-fn describe_rooms(declared: Net, wide: Net) -> Text {
-  var items = List<Text>()
+fn grown_places(declared: Net, wide: Net) -> List<Place> {
+  claim if wide == declared { result.is_empty() }
+
+  var grown = List<Place>()
   for i, place in wide.places {
-    if place.room != declared.places[i].room { items.push("{place.name} room {place.room}") }
+    if place.room != declared.places[i].room { grown.push(place) }
   }
 
-  if items.is_empty() { "" } else { "Widened: {items.join(", ")}\n" }
+  grown
 }

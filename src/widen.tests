@@ -2,6 +2,19 @@ import random
 import tasks
 import ./model
 import ./net_file
+import ./report
+
+data Printed { text: Text, exit_code: u8 }
+
+fn print_widened(net: Net, max_states: Int?, finds_jams: Bool) -> Printed {
+  Widened { net: wide, finding, grown } = search_with_room(net, max_states, finds_jams)
+  Printed { text: report.describe(wide, finding, grown), exit_code: finding.exit_code() }
+}
+
+fn print_as_declared(net: Net, max_states: Int?, finds_jams: Bool) -> Printed {
+  finding = analysis.analyze(net, max_states, finds_jams)
+  Printed { text: report.describe(net, finding), exit_code: finding.exit_code() }
+}
 
 // Half of these have no rooms at all.
 fn tight_net(seed: u64) -> Net {
@@ -14,9 +27,9 @@ fn tight_net(seed: u64) -> Net {
   net
 }
 
-// Works out the rooms from one plain search, and declares them by hand. Returns the answer, and how
-// many lanes grew.
-fn compare_with_model(net: Net, limit: Int, finds_jams: Bool) -> (report.Answer, Size) {
+// Works out the rooms from one plain search, and declares them by hand. Returns the exit code, and
+// how many lanes grew.
+fn compare_with_model(net: Net, limit: Int, finds_jams: Bool) -> (u8, Size) {
   capacities = model.capacities(net)
   var declared = copy net, listed = List<Text>()
   for place, peak in model.peaks(net, limit, stops_at_deadlock: not finds_jams) {
@@ -27,11 +40,13 @@ fn compare_with_model(net: Net, limit: Int, finds_jams: Bool) -> (report.Answer,
     listed.push("{net.places[place].name} room {(1 << bits) - 1}")
   }
 
-  var expected = report.analyze(declared, limit, finds_jams)
+  var expected = print_as_declared(declared, limit, finds_jams)
   expect not expected.text.contains("Overflow")
   if not listed.is_empty() { expected.text.add("Widened: {listed.join(", ")}\n") }
-  expect analyze(net, limit, finds_jams) == expected
-  (expected.answer, listed.size)
+  expect print_widened(net, limit, finds_jams) == expected
+  expect search_with_room(net, limit, finds_jams).finding
+    == analysis.analyze(declared, limit, finds_jams)
+  (expected.exit_code, listed.size)
 }
 
 test "it finds the rooms that a plain search needs" (seed: u64, limit: u8, finds_jams: Bool) {
@@ -40,21 +55,19 @@ test "it finds the rooms that a plain search needs" (seed: u64, limit: u8, finds
 
 test "it agrees with the plain search on every answer, whether or not lanes grow" {
   set_time_limit(120s)
-  results = List.filled_by(
-    800,
-    seed => compare_with_model(tight_net(u64(seed / 2)), 100, finds_jams: seed % 2 == 1),
-  )
-  for answer in report.Answer.all {
-    expect results.count(((found, grown)) => found == answer and grown == 0) >= 3
-    expect results.count(((found, grown)) => found == answer and grown >= 2) >= 3
+  finds_jams = each(false, true)
+  results = List.filled_by(400, seed => compare_with_model(tight_net(u64(seed)), 100, finds_jams))
+  for exit_code in [u8(0), 1, 3] {
+    expect results.count(((found, grown)) => found == exit_code and grown == 0) >= 3
+    expect results.count(((found, grown)) => found == exit_code and grown >= 2) >= 3
   }
 }
 
 test "a lane grows from a declared room to the widest, and then overflows" {
   (half, most) = (1 << 62, Int.max_value())
   net = net_file.parse("place kegs room {half - 1}\nstep fill: -> {half - 1} kegs\nfinish kegs = 0")
-  found = analyze(net, none, each(false, true))
-  expect found.answer is :unknown
+  found = print_widened(net, none, each(false, true))
+  expect found.exit_code == 3
   expect found.text == """
     Overflow after 2 steps:
       1. fill
@@ -74,7 +87,7 @@ test "a step that overfills the widest lane widens only the places before it" {
     step fill: -> c, b, a
     finish a = 1
     """)
-  text = analyze(net, none, each(false, true)).text
+  text = print_widened(net, none, each(false, true)).text
   expect text.contains("more in b than") and text.ends_with("1 state.\nWidened: a room 3\n")
 }
 
@@ -111,9 +124,10 @@ test "it takes a few searches, however many lanes fill late and however the sear
   )
 
   net = net_file.parse(late_tanks(u64(seed), pints, "") + finish)
-  found = tasks.isolated(tasks.Limits { cpu: :total(3s) }, () => analyze(net, limit, finds_jams))
+  found =
+    tasks.isolated(tasks.Limits { cpu: :total(3s) }, () => print_widened(net, limit, finds_jams))
   declared = net_file.parse(late_tanks(u64(seed), pints, " room {room}") + finish)
-  expect found.text.starts_with(report.analyze(declared, limit, finds_jams).text + "Widened: ")
+  expect found.text.starts_with(print_as_declared(declared, limit, finds_jams).text + "Widened: ")
   expect found.text.contains("t0.1 room {room}, ")
 }
 
@@ -138,20 +152,24 @@ test "a count that's seen ahead widens nothing if the search stops short of it" 
     step pour: beer -> poured, served
     {step}
     """)
-  expect analyze(net, limit, false).text.ends_with("\nWidened: poured room {room}\n")
+  expect print_widened(net, limit, false).text.ends_with("\nWidened: poured room {room}\n")
 }
 
 // Returns none unless the search for jams has no verdict, and otherwise whether it passed a
 // deadlock.
 fn compare_searches(net: Net, limit: Int, widens: Bool) -> Bool? {
   [for_jams, for_deadlocks] = [true, false].map(finds_jams => {
-    if widens { analyze(net, limit, finds_jams) } else { report.analyze(net, limit, finds_jams) }
+    if widens {
+      print_widened(net, limit, finds_jams)
+    } else {
+      print_as_declared(net, limit, finds_jams)
+    }
   }) else panic("there are two searches")
 
   is_said = for_jams.text.contains("It passed a deadlock")
-  expect is_said == (for_jams.answer is :unknown and for_deadlocks.answer is :deadlock)
+  expect is_said == (for_jams.exit_code == 3 and for_deadlocks.exit_code == 1)
   expect not for_deadlocks.text.contains("It passed")
-  if for_jams.answer is :unknown { is_said } else { none }
+  if for_jams.exit_code == 3 { is_said } else { none }
 }
 
 test "--jams says that it passed a deadlock just when the other search reports one" {

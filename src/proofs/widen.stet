@@ -5,11 +5,11 @@ part of widen
 spec fn meets_full_lane(net: Net, max_states: Int?, finds_jams: Bool) -> Bool {
   require net.is_valid()
 
-  _ = report.reach_verdict(net, max_states, finds_jams) catch stop {
-    return stop.cause is :overflow(_, _)
-  }
+  is_overflow(analysis.analyze(net, max_states, finds_jams))
+}
 
-  false
+spec fn is_overflow(finding: Finding) -> Bool {
+  finding is :no_verdict(stop) and stop.cause is :overflow(_, _)
 }
 
 spec fn differ_only_in_room(a: Net, b: Net) -> Bool {

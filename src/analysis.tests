@@ -1,10 +1,11 @@
 import tasks
 import ./model
 import ./net_file
+import ./report
 
-fn analyze_in_seconds(text: Str) -> Report {
+fn report_in_seconds(text: Str) -> Text {
   net = net_file.parse(text)
-  tasks.isolated(tasks.Limits { cpu: :total(3s) }, () => analyze(net, none))
+  tasks.isolated(tasks.Limits { cpu: :total(3s) }, () => report.describe(net, analyze(net, none)))
 }
 
 // The tap can be closed with any amount left.
@@ -17,7 +18,7 @@ test "a net with a finish line for each amount is searched in seconds" {
   var text = tap(30_000)
   for left in 0..=30_000 { text.add("finish tap = 0, beer = {left}\n") }
 
-  expect analyze_in_seconds(text).text
+  expect report_in_seconds(text)
     == "No deadlock. The search is complete, with 60,002 states and 30,001 proper finishes.\n"
 }
 
@@ -36,16 +37,16 @@ test "a net is searched in seconds with 20,000 more lines of any kind" {
   var text = tap(pints)
   for n in 0..20_000 { text.add("{line.replace("N", "{n}")}\n") }
   for left in 0..=pints { text.add("finish beer = {left}\n") }
-  expect analyze_in_seconds(text).answer is :deadlock_free
+  expect report_in_seconds(text).starts_with("No deadlock.")
 }
 
 // Returns none unless the verdict is "No deadlock", and otherwise whether the net has a jam.
 fn check_warning_about_jams(net: Net) -> Bool? {
-  found = analyze(net, 150)
-  if found.answer is not :deadlock_free or net.finishes.is_empty() { return none }
+  finding = analyze(net, 150)
+  if finding is not :no_deadlock(_, _, _) or net.finishes.is_empty() { return none }
   states = model.reachable(net, 150)
   has_jam = model.steps_to_finish(net, states).size < states.size
-  expect not has_jam or found.text.ends_with("Search again with --jams.\n")
+  expect not has_jam or report.describe(net, finding).ends_with("Search again with --jams.\n")
   has_jam
 }
 
