@@ -20,7 +20,7 @@ pub type Explorer {
   pub loan: States = States.new(),  // It's for a block that won't keep its states.
   state: List<u64>,
   candidates: List<u64>,
-  awake: List<u64>,
+  to_try: List<u64>,
   folded: List<u64> = [],
   lister: MoveLister = MoveLister.new(),
   stand_ins: List<StandIn> = [],  // One for each level of the lineage that has no states.
@@ -37,7 +37,7 @@ pub spec fn Explorer.suits(self, plan: Plan) -> Bool {
   plan.is_consistent()
     and @state.size == plan.net.start.size
     and @candidates.size == plan.mask_words
-    and @awake.size == span * plan.mask_words
+    and @to_try.size == span * plan.mask_words
 }
 
 pub fn Explorer.new(plan: Plan) -> Explorer {
@@ -46,7 +46,7 @@ pub fn Explorer.new(plan: Plan) -> Explorer {
   Explorer {
     state: copy plan.net.start,
     candidates: List.filled(plan.mask_words, 0),
-    awake: List.filled(span * plan.mask_words, 0),
+    to_try: List.filled(span * plan.mask_words, 0),
   }
 }
 
@@ -107,7 +107,7 @@ pub fn Explorer.explore(
   @list_moves(plan, edit block)
   proof if block.findings.is_clear() { tests_tell_of_routes(plan, block.states, routes) }
   proof if block.findings.is_clear() and are_complete(plan, lineage[lineage.size - 1]) {
-    awake_moves_are_enough(plan, built, block)
+    moves_to_try_are_enough(plan, built, block)
   }
 }
 
@@ -216,7 +216,7 @@ fn add_children(
   if wants_sleep { states.put_to_sleep(plan, at, parents, moves, count) }
   prove every index in at..at + count {
     every step in 0..plan.net.steps.size {
-      if can_trust and states.is_asleep(plan, index, step) and not plan.is_idle(step) {
+      if can_trust and states.is_asleep(plan, index, step) {
         not order.is_first(plan.source, routes[index].steps + [step])
       }
     }
@@ -293,7 +293,7 @@ simd fn Explorer.find_all_enabled(edit self, plan: Plan, edit states: States) {
 // Tests the span that starts at `from`. It leaves the union of those states in `state`.
 inline fn Explorer.find_enabled(edit self, plan: Plan, from: Size, edit states: States) {
   proved require @suits(plan) and from % span == 0 and from < states.size
-  claim states.has_tested(old states, plan, from, @candidates, plan.mask_words, @awake)
+  claim states.has_tested(old states, plan, from, @candidates, plan.mask_words, @to_try)
   claim every index in from..min(from + span, states.size) {
     if plan.net.is_clear(@state) { states.is_tested(plan, index) }
   } by {
@@ -303,17 +303,17 @@ inline fn Explorer.find_enabled(edit self, plan: Plan, from: Size, edit states: 
   to = min(from + span, states.size)
   states.unite(from, to, edit @state)
   plan.screen.find_enabled(@state, edit @candidates)
-  states.find_enabled(plan, from, @candidates, edit @awake)
+  states.find_enabled(plan, from, @candidates, edit @to_try)
 }
 
-// Lists the steps that can fire and are awake, in each state up to the first deadlock.
+// Lists the steps that can fire and are worth trying, in each state up to the first deadlock.
 simd fn Explorer.list_moves(edit self, plan: Plan, edit block: Block) {
   proved require @suits(plan)
   proved require plan.can_number(block.states.size) and block.moves.is_empty()
   claim @suits(plan)
   claim if block.findings.is_clear() { are_safe(plan, block.states, block.states.size) }
   claim if block.findings.is_clear() {
-    are_awake_moves(plan, old block.states, block.states.size, block.moves)
+    are_moves_to_try(plan, old block.states, block.states.size, block.moves)
   }
 
   for from in 0..block.states.size by span {
@@ -326,16 +326,16 @@ simd fn Explorer.list_moves(edit self, plan: Plan, edit block: Block) {
     to = min(from + span, block.states.size)
     spec untested = block.states
     @find_enabled(plan, from, edit block.states)
-    spec masks = Masks { columns: @awake, stride: span, first: from }
+    spec masks = Masks { columns: @to_try, stride: span, first: from }
     proof if plan.net.is_clear(@state) {
-      tests_leave_awake(plan, old block.states, untested, block.states, @candidates, masks)
+      tests_leave_steps_to_try(plan, old block.states, untested, block.states, @candidates, masks)
     }
 
     if plan.net.has_overflowed(@state) { block.findings.has_overflowed = true }
 
     deadlock = @find_deadlock(plan, from, to, edit block)
     spec earlier = block.moves
-    @lister.list(plan, @awake, span, from, (deadlock else to) - from, edit block.moves)
+    @lister.list(plan, @to_try, span, from, (deadlock else to) - from, edit block.moves)
     proof if block.findings.is_clear() and deadlock is none {
       span_adds_its_moves(plan, old block.states, masks, to, earlier, block.moves)
     }

@@ -179,3 +179,24 @@ pub fn Step.effects(self) -> List<Effect> {
     .filter(effect => effect.gain != 0)
     .sorted_by(effect => effect.place)
 }
+
+// A step is *idle* if it gives back just what it takes, as chilling does. No search or walk fires
+// one, since it would lead back to the same state. But a state in which it can fire is no deadlock.
+pub fn Step.is_idle(self) -> Bool {
+  claim every places: Size {
+    if @is_valid(places) {
+      result == every place in 0..places { @gain(place) == 0 }
+    }
+  }
+
+  // Looking each arc up allocates nothing, so it's much quicker unless there are very many.
+  if @inputs.size > 32 and @outputs.size > 32 { return @effects().is_empty() }
+  proof if are_distinct(@inputs) { arcs_tell_counts(@inputs) }
+  proof if are_distinct(@outputs) { arcs_tell_counts(@outputs) }
+  are_among(@inputs, @outputs) and are_among(@outputs, @inputs)
+}
+
+// Each arc that moves any tokens is in the other list too.
+fn are_among(arcs: [Tokens], others: [Tokens]) -> Bool {
+  arcs.all(arc => arc.count == 0 or others.has(arc))
+}

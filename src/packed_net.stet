@@ -272,17 +272,6 @@ pub inline fn PackedStep.fire(self, edit state: [u64]) -> Bool {
   carries == 0
 }
 
-// Tests whether the step gives back just what it takes.
-pub fn PackedStep.is_idle(self) -> Bool {
-  claim result == @has_no_gain()
-
-  @changes.all(change => change.gain() == 0)
-}
-
-pub spec fn PackedStep.has_no_gain(self) -> Bool {
-  every change in @changes { change.gain() == 0 }
-}
-
 pub spec fn PackedStep.is_delivered(self, state: [u64]) -> Bool {
   every change in @changes {
     change.word < state.size and lanes.covers(state[change.word], change.gives, change.guards)
@@ -318,15 +307,6 @@ pub proof fn undoing_is_right(packed: PackedNet, net: Net, state: [u64], step: I
   } by {
     change_gives_the_gain(packed.steps[step].changes, i)
   }
-}
-
-pub proof fn idle_step_stays(packed: PackedNet, net: Net, state: [u64], route: [Int], step: Int) {
-  require packed.is_packing_of(net), packed.is_state(state, net, route)
-  require runs.is_enabled(net, route, step), packed.steps[step].has_no_gain()
-
-  claim packed.is_state(state, net, route + [step])
-
-  firing_is_right(packed, net, state, route, step, state)
 }
 
 // The subtractions let a step fire exactly when ordinary counters would.

@@ -108,7 +108,7 @@ pub fn Plan.new(net: Net, tuning: Tuning) -> Plan {
     mask_words,
     holes: List.filled_by(128 * mask_words, i => ~(u64(Int(i / 64 == mask_words)) << (i % 64))),
     may_sleep: mask_of(sleep.may_sleep(net)),
-    idle: mask_of(sleep.idle_steps(net)),
+    idle: mask_of(net.steps.map(step => step.is_idle())),
     gains: if packed.width() * net.steps.size <= tuning.max_gains { gains(packed) } else { none },
   }
 }

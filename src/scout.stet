@@ -18,6 +18,7 @@ pub type Scout {
   declared: List<Count>,    // Each place's room in the planner's net.
   capacities: List<Count>,  // What its lane holds there.
   effects: List<List<Effect>>,
+  is_idle: List<Bool>,
   takers: List<List<Size>>,  // For each place, the steps that need it.
   max_states: Int,
   max_depth: Int = Int.max_value(),  // Once a search has stopped short, this is where.
@@ -41,6 +42,7 @@ pub fn Scout.new(net: Net, max_states: Int?) -> Scout {
     declared: net.places.map(place => place.room),
     capacities: List.filled_by(net.places.size, place => packed.capacity(place)),
     effects: net.steps.map(step => step.effects()),
+    is_idle: net.steps.map(step => step.is_idle()),
     takers,
     max_states: max_states else Int.max_value(),
   }
@@ -114,7 +116,8 @@ fn Scout.walk(edit self, net: Net, route: [Size], depth: Int, budget: Int) -> In
     is_candidate[step] = false
     (effects, before) = (@effects[step], steps)
     tries += 1
-    while steps < depth and tries < budget and can_change(net.steps[step], effects, counts) {
+    if @is_idle[step] { continue }
+    while steps < depth and tries < budget and can_fire_safely(net.steps[step], effects, counts) {
       (steps, tries) = (steps + 1, tries + effects.size)
       for Effect { place, gain } in effects {
         counts[place] += gain
@@ -138,10 +141,9 @@ fn Scout.walk(edit self, net: Net, route: [Size], depth: Int, budget: Int) -> In
   tries + route.size + net.places.size + net.steps.size
 }
 
-// The step can fire, changes something, and overflows no counter.
-fn can_change(step: Step, effects: [Effect], counts: [Count]) -> Bool {
+// The step can fire, and overflows no counter.
+fn can_fire_safely(step: Step, effects: [Effect], counts: [Count]) -> Bool {
   step.can_fire(counts)
-    and not effects.is_empty()
     and effects.all(effect => counts[effect.place].checked_add(effect.gain) is not none)
 }
 

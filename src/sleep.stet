@@ -4,6 +4,10 @@
 // `b` earlier than the one after `a`. Then it tries `b a` earlier than `a b`. The two lead to the
 // same state, so there's no need to try `b` after `a`, as long as `a` can follow `b` whenever `b`
 // can follow `a`. Unlike a partial-order reduction, this skips no state and changes no route.
+//
+// An idle step, which changes nothing, is left out for another reason: it's never worth trying in
+// any state (see `Step.is_idle`). So it's never the `a` above, and no step has to stay awake for
+// the sake of what it borrows.
 import ./net { Effect, Net, Step, unlisted_count_is_zero }
 import ./order { Walk }
 import ./runs
@@ -31,15 +35,6 @@ spec fn is_lent(net: Net, steps: Int, place: Int) -> Bool {
   }
 }
 
-// Returns a flag for each step, which is set if it changes nothing.
-pub fn idle_steps(net: Net) -> List<Bool> {
-  proved require net.is_valid()
-  claim result.size == net.steps.size
-  claim every step, flag in result { flag == runs.is_idle(net, step) }
-
-  net.steps.map(step => step.effects().is_empty())
-}
-
 // Returns a flag for each step.
 pub fn may_sleep(net: Net) -> List<Bool> {
   proved require net.is_valid()
@@ -47,16 +42,14 @@ pub fn may_sleep(net: Net) -> List<Bool> {
   claim every step, flag in result { not flag or can_sleep(net, step) }
 
   // Two steps that take from one place can swap, since either order needs the sum of what they
-  // take. That doesn't hold if one of them gives some back. But nothing has to swap with an idle
-  // step, which is never tried.
-  is_idle = idle_steps(net)
+  // take. That doesn't hold if one of them gives some back.
   var is_borrowed = List.filled(net.places.size, false)
   for done, step in net.steps {
     invariant every place in 0..net.places.size {
       is_borrowed[place] or not is_lent(net, done, place)
     }
 
-    if is_idle[done] { continue }
+    if step.is_idle() { continue }
     outputs = Set.of(step.outputs.map(arc => arc.place))
     for arc in step.inputs {
       if outputs.has(arc.place) { is_borrowed[arc.place] = true }

@@ -23,7 +23,7 @@ pub data Arrival { from: Size, step: Size }
 pub type Graph {
   pub readonly source: ProofOnly<Net>,
   packed: PackedNet,
-  pub readonly moving_steps: List<Size>,  // The others only lead from a state to itself.
+  pub readonly moving_steps: List<Size>,  // Those that aren't idle.
   table: StateTable,
   arrivals: List<Arrival> = [],  // How each state but the start was first reached.
   routes: ProofOnly<List<Walk>> = proof_only([Walk { steps: [] }]),
@@ -111,7 +111,7 @@ fn Graph.new(net: Net) -> Graph {
   _ = table.add(packed.start)
 
   var moving_steps = List<Size>()
-  for index, step in packed.steps {
+  for index, step in net.steps {
     if not step.is_idle() { moving_steps.push(index) }
   }
 

@@ -4,8 +4,8 @@
 // and so on. That way one vector subtraction tests a step in several states.
 //
 // Most steps that can fire lead to a state that was found earlier, by the same steps in another
-// order. Those steps are *asleep*, and aren't tried. src/sleep.stet says which they are. A step
-// that changes nothing is always asleep.
+// order. Those steps are *asleep*, and aren't tried. src/sleep.stet says which they are. Nor is
+// an idle step tried, whether it's asleep or not.
 import masks
 import ./bits
 import ./keys { key_after }
@@ -52,9 +52,8 @@ pub spec fn States.mask(self, column: Int, index: Int) -> u64 {
 
 // This is for a state that hasn't been tested yet.
 pub spec fn States.is_asleep(self, plan: Plan, index: Int, step: Int) -> Bool {
-  plan.is_idle(step)
-    or (has_bit(@mask(step / 64, index), step % 64)
-      and has_bit(plan.may_sleep.get(step / 64) else 0, step % 64))
+  has_bit(@mask(step / 64, index), step % 64)
+    and has_bit(plan.may_sleep.get(step / 64) else 0, step % 64)
 }
 
 // The state has no guard bit set, and its mask has just the steps that can fire in it.
@@ -396,7 +395,7 @@ pub spec fn States.has_tested(
   from: Int,
   candidates: [u64],
   columns: Int,
-  awake: [u64],
+  to_try: [u64],
 ) -> Bool {
   every column, might in candidates {
     every index in 0..@size {
@@ -406,7 +405,7 @@ pub spec fn States.has_tested(
           has_bit(mask, k)
             == (has_bit(might, k) and plan.net.allows(before.state(plan, index), 64 * column + k))
         })
-          and awake.get(column * span + index - from)
+          and to_try.get(column * span + index - from)
             == mask
               & ~(asleep & (plan.may_sleep.get(column) else 0))
               & ~(plan.idle.get(column) else 0)
@@ -418,36 +417,36 @@ pub spec fn States.has_tested(
 }
 
 // Finds the steps that can fire in each state of one span, given a mask of all that might. Writes
-// those that aren't asleep to `awake`, whose columns are a span apart.
+// those that are neither asleep nor idle to `to_try`, whose columns are a span apart.
 pub inline fn States.find_enabled(
   edit self,
   plan: Plan,
   from: Size,
   candidates: [u64],
-  edit awake: [u64],
+  edit to_try: [u64],
 ) {
   proved require plan.is_consistent() and from % span == 0 and from < @size
-  claim @has_tested(old self, plan, from, candidates, candidates.size, awake)
+  claim @has_tested(old self, plan, from, candidates, candidates.size, to_try)
 
   for column, mask in candidates {
-    invariant @has_tested(old self, plan, from, candidates, column, awake)
+    invariant @has_tested(old self, plan, from, candidates, column, to_try)
 
     // In a very large net, this is so for most columns.
     if mask == 0 {
       count = min(span, @size - from)
       @enabled[column * @stride + from..][..count].fill(0)
-      awake[column * span..][..count].fill(0)
+      to_try[column * span..][..count].fill(0)
       continue
     }
 
     var enabled = [[u64(0); row]; span / row]
     @test_column(plan, from, column, mask, edit enabled)
-    wake(
+    pick_steps(
       enabled,
       plan.may_sleep[column],
       plan.idle[column],
       edit @enabled[column * @stride + from..][..span],
-      edit awake[column * span..][..span],
+      edit to_try[column * span..][..span],
     )
   }
 }
@@ -511,17 +510,24 @@ inline fn States.test_column(
   }
 }
 
-// Stores the masks of the steps that can fire, in place of those of the steps that are asleep.
-inline fn wake(enabled: Rows, may_sleep: u64, idle: u64, edit stored: [u64], edit awake: [u64]) {
-  proved require stored.size == span and awake.size == span
+// Stores the masks of the steps that can fire, in place of those of the steps that are asleep, and
+// writes the masks of the steps to try.
+inline fn pick_steps(
+  enabled: Rows,
+  may_sleep: u64,
+  idle: u64,
+  edit stored: [u64],
+  edit to_try: [u64],
+) {
+  proved require stored.size == span and to_try.size == span
   claim every i in 0..span {
     stored[i] == enabled[i / row][i % row]
-      and awake[i] == stored[i] & ~((old stored)[i] & may_sleep) & ~idle
+      and to_try[i] == stored[i] & ~((old stored)[i] & may_sleep) & ~idle
   }
 
   for r in 0..span / row {
     for k in 0..row {
-      awake[r * row + k] = enabled[r][k] & ~(stored[r * row + k] & may_sleep) & ~idle
+      to_try[r * row + k] = enabled[r][k] & ~(stored[r * row + k] & may_sleep) & ~idle
     }
 
     for k in 0..row { stored[r * row + k] = enabled[r][k] }

@@ -24,34 +24,37 @@ spec fn StandIn.stands_for(self, plan: Plan, routes: [Walk], moves: [Move], coun
     }
 }
 
-spec fn is_awake(plan: Plan, states: States, index: Int, step: Int) -> Bool {
-  plan.net.allows(states.state(plan, index), step) and not states.is_asleep(plan, index, step)
+// The step can fire, and is neither asleep nor idle.
+spec fn is_worth_trying(plan: Plan, states: States, index: Int, step: Int) -> Bool {
+  plan.net.allows(states.state(plan, index), step)
+    and not states.is_asleep(plan, index, step)
+    and not plan.is_idle(step)
 }
 
-// The moves are those that are awake in the first `count` states, in order.
-spec fn are_awake_moves(plan: Plan, states: States, count: Int, moves: [Move]) -> Bool {
+// The moves are those worth trying in the first `count` states, in order.
+spec fn are_moves_to_try(plan: Plan, states: States, count: Int, moves: [Move]) -> Bool {
   plan.are_in_order(moves)
     and (every move in moves {
       plan.state_of(move) < count
-        and is_awake(plan, states, plan.state_of(move), plan.step_of(move))
+        and is_worth_trying(plan, states, plan.state_of(move), plan.step_of(move))
     })
     and every index in 0..count {
       every step in 0..plan.net.steps.size {
-        not is_awake(plan, states, index, step) or plan.has_move(moves, index, step)
+        not is_worth_trying(plan, states, index, step) or plan.has_move(moves, index, step)
       }
     }
 }
 
-spec fn are_awake_masks(plan: Plan, states: States, masks: Masks, to: Int) -> Bool {
+spec fn are_masks_to_try(plan: Plan, states: States, masks: Masks, to: Int) -> Bool {
   every offset in 0..to - masks.first {
     every step in 0..plan.net.steps.size {
-      masks.has(offset, step) == is_awake(plan, states, masks.first + offset, step)
+      masks.has(offset, step) == is_worth_trying(plan, states, masks.first + offset, step)
     }
   }
 }
 
 // The states are given as they were built, and just before and after one span was tested.
-proof fn tests_leave_awake(
+proof fn tests_leave_steps_to_try(
   plan: Plan,
   built: States,
   before: States,
@@ -74,11 +77,11 @@ proof fn tests_leave_awake(
       }
   }
 
-  claim are_awake_masks(plan, built, masks, to)
+  claim are_masks_to_try(plan, built, masks, to)
 
   prove every offset in 0..to - masks.first {
     every step in 0..plan.net.steps.size {
-      masks.has(offset, step) == is_awake(plan, built, masks.first + offset, step)
+      masks.has(offset, step) == is_worth_trying(plan, built, masks.first + offset, step)
     }
   } by {
     spec enabled = after.mask(step / 64, masks.first + offset)
@@ -98,10 +101,10 @@ proof fn span_adds_its_moves(
   after: [Move],
 ) {
   require after.size >= before.size, after[..before.size] == before, masks.first <= to
-  require are_awake_moves(plan, states, masks.first, before),
-    are_awake_masks(plan, states, masks, to)
+  require are_moves_to_try(plan, states, masks.first, before),
+    are_masks_to_try(plan, states, masks, to)
   require masks.are_listed(plan, to - masks.first, after[before.size..])
-  claim are_awake_moves(plan, states, to, after)
+  claim are_moves_to_try(plan, states, to, after)
 }
 
 proof fn tests_tell_of_routes(plan: Plan, states: States, routes: [Walk]) {
@@ -125,7 +128,6 @@ spec fn sleep_soundly(plan: Plan, states: States, routes: [Walk]) -> Bool {
   every index, route in routes {
     every step in 0..plan.net.steps.size {
       not states.is_asleep(plan, index, step)
-        or plan.is_idle(step)
         or not order.is_first(plan.source, route.steps + [step])
     }
   }
@@ -191,9 +193,9 @@ proof fn sleeper_is_needless(
   sleep.sleeper_finds_nothing_new(plan.source, route, plan.step_of(moves[i]), sleeper)
 }
 
-proof fn awake_moves_are_enough(plan: Plan, built: States, block: Block) {
+proof fn moves_to_try_are_enough(plan: Plan, built: States, block: Block) {
   require plan.is_sound(), sleep_soundly(plan, built, block.routes)
-  require are_awake_moves(plan, built, block.routes.size, block.moves)
+  require are_moves_to_try(plan, built, block.routes.size, block.moves)
   require every index, route in block.routes {
     every step in 0..plan.net.steps.size {
       plan.net.allows(built.state(plan, index), step)

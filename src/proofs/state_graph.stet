@@ -30,7 +30,7 @@ spec fn is_packed(packed: PackedNet, net: Net, moving_steps: [Size]) -> Bool {
 
   packed.is_packing_of(net)
     and packed.is_well_formed()
-    and every index, step in packed.steps { step.has_no_gain() or moving_steps.has(index) }
+    and every step in 0..net.steps.size { runs.is_idle(net, step) or moving_steps.has(step) }
 }
 
 // No state is more than one step further from the start than this one.
@@ -156,7 +156,7 @@ pub proof fn step_stays_in_graph(graph: Graph, from: Int, route: [Int], step: In
     prove graph.has_near_child(from, step)
     move_extends_route(graph, from, route, step, to)
   } else {
-    packed_net.idle_step_stays(graph.packed, graph.source, graph.table.added[from], route, step)
+    prove runs.is_idle(graph.source, step)
   }
 }
 
