@@ -5,18 +5,15 @@
 // counts that lie beyond it then have to be forgotten. What the walks miss is found by a later
 // overflow, so no answer depends on where they go.
 import random
-import ./net { Count, Effect, Net, Step }
+import ./net { Count, Effect, Net }
 import ./packed_net { PackedNet }
 import ./route { Route }
-
-const max_walks = 64
 
 // A room that a place needs, because its count gets above half of it.
 data Need { place: Size, room: Count }
 
 pub type Scout {
-  declared: List<Count>,    // Each place's room in the planner's net.
-  capacities: List<Count>,  // What its lane holds there.
+  capacities: List<Count>,  // What each place's lane holds in the planner's net.
   effects: List<List<Effect>>,
   is_idle: List<Bool>,
   takers: List<List<Size>>,  // For each place, the steps that need it.
@@ -24,13 +21,16 @@ pub type Scout {
   max_depth: Int = Int.max_value(),  // Once a search has stopped short, this is where.
   rng: random.Rng = random.new(1),
 
-  // The fewest steps that are known to lead to each need, or 0 if the search has met it.
-  pub readonly needs: Map<Need, Size> = Map(),
+  // Each place's room in the planner's net, or a larger one that a search is known to need.
+  sure_rooms: List<Count>,
+
+  // The needs that the walks have come to, with the fewest steps that are known to lead to each.
+  pub readonly guesses: Map<Need, Size> = Map(),
 }
 
 pub fn Scout.new(net: Net, max_states: Int?) -> Scout {
   proved require net.is_valid()
-  claim result.needs.is_empty()
+  claim result.guesses.is_empty()
 
   packed = PackedNet.new(net)
   var takers = List.filled(net.places.size, List<Size>())
@@ -39,112 +39,177 @@ pub fn Scout.new(net: Net, max_states: Int?) -> Scout {
   }
 
   Scout {
-    declared: net.places.map(place => place.room),
     capacities: List.filled_by(net.places.size, place => packed.capacity(place)),
     effects: net.steps.map(step => step.effects()),
     is_idle: net.steps.map(step => step.is_idle()),
     takers,
     max_states: max_states else Int.max_value(),
+    sure_rooms: net.places.map(place => place.room),
   }
 }
 
 // Returns the room to declare for each place.
 pub fn Scout.rooms(self) -> List<Count> {
-  var rooms = copy @declared
-  for need, _ in @needs { rooms[need.place] = max(rooms[need.place], need.room) }
+  var rooms = copy @sure_rooms
+  for need, _ in @guesses { rooms[need.place] = max(rooms[need.place], need.room) }
   rooms
 }
+
+// Forgets the guesses that a search may not have met, if it stopped `depth` steps from the start,
+// and keeps later walks within that depth. Returns whether any room shrank.
+pub fn Scout.forget_beyond(edit self, depth: Size) -> Bool {
+  claim if (old @guesses).is_empty() { not result }
+
+  if @guesses.is_empty() { return false }
+  before = @rooms()
+  @max_depth = depth
+  @guesses.retain((_, steps) => steps <= depth)
+  @rooms() != before
+}
+
+// How many steps before the end of the route a walk sets out. Most leave it early, to try the
+// choices that it passed up. Those may be near its end or far back, so the distances double.
+const setbacks = [0, 1, 3, 7, 15, 31, 63, 127]
+
+// A walk takes just one way at each choice, so it takes several from each setback to see most of
+// the ways. This ends the walks if they're too short to use up the budget.
+const rounds = 8
+
+// Work is counted in steps that are tried and counts that are changed. The walks get one unit for
+// each state that was explored, and this many for each place and step, which a search has to pack.
+// Setting out costs one for each of those, so even after a tiny search there are several walks.
+const work_per_item = 16
 
 // Notes the needs at and beyond the end of the route, where an overflow stopped the search. It had
 // explored that many states, and had about `level_size` at that distance from the start.
 pub fn Scout.follow(edit self, net: Net, route: Route, explored: Size, level_size: Size) {
   proved require net.is_valid()
 
-  @note_steps_from(net, net.replay(route) else panic("the audit followed the route"))
+  @note_sure_needs(net, net.replay(route) else panic("the audit followed the route"))
 
   // A guess that's too high costs a whole search. So the walks go about as deep as the search will
   // by the time that it's three times as large, when starting again would be worth its cost anyway.
   states_ahead = min(2 * explored, @max_states - explored)
-  depth = min(route.size + 1 + states_ahead / level_size, @max_depth)
+  max_depth = min(route.size + 1 + states_ahead / level_size, @max_depth)
 
-  // This many tries of a step take a fraction of the time that it took to pack the net and search.
-  var budget = 16 * (net.places.size + net.steps.size) + explored
-  for walk in 0..max_walks {
-    // Most walks leave the route early, to try the choices that it passed up.
-    back = min((1 << (walk % 8)) - 1, route.size)
-    budget -= @walk(net, route[..route.size - back], depth, budget / 2)
-    if budget <= 0 { break }
+  // This takes a fraction of the time that it took to pack the net and search.
+  var budget = work_per_item * (net.places.size + net.steps.size) + explored
+  for _ in 0..rounds {
+    for setback in setbacks {
+      // A walk that's caught in a cycle uses all that it's given, so each leaves half for the rest.
+      budget -= @walk(net, route[..max(route.size - setback, 0)], max_depth, budget / 2)
+      if budget <= 0 { return }
+    }
   }
 }
 
-// Forgets the needs that a search may not have met, if it stopped `depth` steps from the start.
-// Returns whether any room shrank.
-pub fn Scout.stop_at(edit self, depth: Size) -> Bool {
-  claim if (old @needs).is_empty() { not result }
-
-  if @needs.is_empty() { return false }
-  before = @rooms()
-  @max_depth = depth
-  @needs.retain((_, steps) => steps <= depth)
-  @rooms() != before
-}
-
 // The search tries every step in a state that it explores, unless the widest lane stops it.
-fn Scout.note_steps_from(edit self, net: Net, counts: [Count]) {
+fn Scout.note_sure_needs(edit self, net: Net, counts: [Count]) {
   for index, step in net.steps {
     if not step.can_fire(counts) { continue }
     for Effect { place, gain } in @effects[index] {
       count = counts[place].checked_add(gain) else return
-      if count > @capacities[place] { @needs[Need { place, room: room_for(count) }] = 0 }
+      if count > @capacities[place] {
+        @sure_rooms[place] = max(@sure_rooms[place], room_for(count))
+      }
     }
   }
 }
 
-// Goes on from the end of the route, and returns how many tries that took. It picks steps at
-// random, and fires each for as long as it can, since that piles up the most tokens.
-fn Scout.walk(edit self, net: Net, route: [Size], depth: Int, budget: Int) -> Int {
+// Where one walk has got to, and how far it may go.
+type Walker {
+  counts: List<Count>,
+  rooms: List<Count>,  // These hold every count that it has come to.
+  depth: Size,
+  work: Int = 0,
+  max_depth: Int,
+  max_work: Int,
+}
+
+fn Walker.may_go_on(self) -> Bool { @depth < @max_depth and @work < @max_work }
+
+// Goes on from the end of the route, and returns how much work that took. It picks steps at random,
+// and fires each for as long as it can, since that piles up the most tokens.
+fn Scout.walk(edit self, net: Net, route: [Size], max_depth: Int, max_work: Int) -> Int {
   proved require net.is_valid()
 
-  var counts = net.replay(route) else panic("the audit followed the route")
-  var steps = route.size, rooms = copy @capacities, tries = 0
-
-  // No other step can fire.
-  var candidates = List.filled_by(net.steps.size, step => Size(step))
-  var is_candidate = List.filled(net.steps.size, true)
-  while not candidates.is_empty() and steps < depth and tries < budget {
-    step = candidates.swap_remove(@rng.below(candidates.size))
-    is_candidate[step] = false
-    (effects, before) = (@effects[step], steps)
-    tries += 1
-    if @is_idle[step] { continue }
-    while steps < depth and tries < budget and can_fire_safely(net.steps[step], effects, counts) {
-      (steps, tries) = (steps + 1, tries + effects.size)
-      for Effect { place, gain } in effects {
-        counts[place] += gain
-        if counts[place] <= rooms[place] { continue }
-        rooms[place] = room_for(counts[place])
-        edit fewest = @needs.get_or_insert(Need { place, room: rooms[place] }, steps)
-        fewest = min(fewest, steps)
-      }
-    }
-
-    if steps == before { continue }
-    for Effect { place, gain } in effects {
-      if gain < 0 { continue }
-      tries += @takers[place].size
-      for taker in @takers[place] {
-        if not replace(edit is_candidate[taker], true) { candidates.push(taker) }
-      }
+  counts = net.replay(route) else panic("the audit followed the route")
+  var walker = Walker { counts, rooms: @capacities, depth: route.size, max_depth, max_work }
+  var candidates = Candidates.all(net.steps.size)
+  while walker.may_go_on() and candidates.pick(edit @rng) is some(step) {
+    walker.work += 1
+    if @fire_repeatedly(net, step, edit walker) {
+      walker.work += @offer_takers(step, edit candidates)
     }
   }
 
-  tries + route.size + net.places.size + net.steps.size
+  setting_out = route.size + net.places.size + net.steps.size
+  setting_out + walker.work
 }
 
-// The step can fire, and overflows no counter.
-fn can_fire_safely(step: Step, effects: [Effect], counts: [Count]) -> Bool {
-  step.can_fire(counts)
-    and effects.all(effect => counts[effect.place].checked_add(effect.gain) is not none)
+// Returns whether the step fired at all.
+fn Scout.fire_repeatedly(edit self, net: Net, step: Size, edit walker: Walker) -> Bool {
+  if @is_idle[step] { return false }
+  (effects, before) = (@effects[step], walker.depth)
+  while walker.may_go_on()
+      and net.steps[step].can_fire(walker.counts)
+      and fit_counters(effects, walker.counts) {
+    walker.advance(effects, edit @guesses)
+  }
+
+  walker.depth > before
+}
+
+// Takes a step with those effects, and notes each room that it comes to need.
+fn Walker.advance(edit self, effects: [Effect], edit guesses: Map<Need, Size>) {
+  @depth += 1
+  @work += effects.size
+  for Effect { place, gain } in effects {
+    @counts[place] += gain
+    if @counts[place] <= @rooms[place] { continue }
+    @rooms[place] = room_for(@counts[place])
+    edit fewest = guesses.get_or_insert(Need { place, room: @rooms[place] }, @depth)
+    fewest = min(fewest, @depth)
+  }
+}
+
+// Offers the steps that need a place which this one has added to. Returns how many it looked at.
+fn Scout.offer_takers(self, step: Size, edit candidates: Candidates) -> Int {
+  var work = 0
+  for Effect { place, gain } in @effects[step] {
+    if gain < 0 { continue }
+    for taker in @takers[place] { candidates.offer(taker) }
+    work += @takers[place].size
+  }
+
+  work
+}
+
+// The steps that a walk may yet be able to fire. One that has been picked is only offered again
+// when one of its inputs has gained tokens.
+type Candidates { steps: List<Size>, is_listed: List<Bool> }
+
+fn Candidates.all(count: Size) -> Candidates {
+  Candidates {
+    steps: List.filled_by(count, step => Size(step)),
+    is_listed: List.filled(count, true),
+  }
+}
+
+// Takes one off the list, at random.
+fn Candidates.pick(edit self, edit rng: random.Rng) -> Size? {
+  if @steps.is_empty() { return none }
+  step = @steps.swap_remove(rng.below(@steps.size))
+  @is_listed[step] = false
+  step
+}
+
+fn Candidates.offer(edit self, step: Size) {
+  if not replace(edit @is_listed[step], true) { @steps.push(step) }
+}
+
+fn fit_counters(effects: [Effect], counts: [Count]) -> Bool {
+  effects.all(effect => counts[effect.place].checked_add(effect.gain) is not none)
 }
 
 // Returns the first of 1, 3, 7 and so on that holds the count.

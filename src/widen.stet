@@ -34,7 +34,7 @@ pub fn search_with_room(net: Net, max_states: Int?, finds_jams: Bool) -> Widened
   var wide = copy net, scout = Scout.new(net, max_states)
   loop {
     invariant differ_only_in_room(net, wide)
-    invariant (wide == net and scout.needs.is_empty())
+    invariant (wide == net and scout.guesses.is_empty())
       or meets_full_lane(net, max_states, finds_jams)
 
     finding = analysis.analyze(wide, max_states, finds_jams)
@@ -51,7 +51,7 @@ pub fn search_with_room(net: Net, max_states: Int?, finds_jams: Bool) -> Widened
 // Tells the scout how a search of the net ended. Returns whether that calls for other rooms.
 fn revise_rooms(edit scout: Scout, net: Net, finding: Finding) -> Bool {
   proved require net.is_valid()
-  claim if result and (old scout.needs).is_empty() { is_overflow(finding) }
+  claim if result and (old scout.guesses).is_empty() { is_overflow(finding) }
 
   if finding is :no_verdict(stop)
       and stop.cause is :overflow(full, level_size)
@@ -61,7 +61,7 @@ fn revise_rooms(edit scout: Scout, net: Net, finding: Finding) -> Bool {
   }
 
   depth = finding.stopped_at() else return false
-  scout.stop_at(depth)
+  scout.forget_beyond(depth)
 }
 
 fn declare(edit net: Net, rooms: [Count]) {
