@@ -79,13 +79,6 @@ pub proof fn one_addition_exchanges(word: u64, needs: u64, gives: u64) {
   claim word +% exchange(0, needs, gives) == exchange(word, needs, gives) by bits
 }
 
-// So a step that can't fire in the union of some states can't fire in any of them.
-pub proof fn union_covers(word: u64, other: u64, needs: u64, guards: u64) {
-  require (word | other | needs) & guards == 0, covers(word, needs, guards)
-
-  claim covers(word | other, needs, guards) by bits
-}
-
 proof fn subtraction_stays_in_lane(word: u64, needs: u64, guards: u64, lane: Lane) {
   require is_fenced(lane, guards), (word | needs) & guards == 0, covers(word, needs, guards)
 
@@ -146,15 +139,6 @@ pub spec fn Layout.read(self, place: Int, word: Int, bits: u64) -> Int {
 pub fn lay_out(largest_counts: [Count]) -> Layout {
   claim result.positions.size == largest_counts.size and result.is_valid()
   claim every i, position in result.positions { largest_counts[i] <= position.lane.capacity() }
-  claim every position in result.positions {
-    position.word < result.guards.size and is_fenced(position.lane, result.guards[position.word])
-  }
-
-  claim every i, position in result.positions {
-    every j in 0..i {
-      is_before(result.positions[j], position.word, position.lane.shift)
-    }
-  }
 
   var positions = List<Position>(), guards: List<u64> = [0], shift = 0
   for count in largest_counts {

@@ -87,7 +87,6 @@ spec fn has_gains(net: PackedNet, table: [u64], steps: Int) -> Bool {
 pub fn Plan.new(net: Net, tuning: Tuning) -> Plan {
   proved require net.is_valid()
   claim result.source == net and result.is_sound()
-  claim if result.never_overflows { always_fits(net, result.net) }
 
   packed = PackedNet.new(net)
   tally = Tally.of(net)

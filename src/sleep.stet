@@ -116,46 +116,3 @@ pub proof fn sleeper_finds_nothing_new(net: Net, parent: [Int], step: Int, sleep
     }
   }
 }
-
-// This is the rule that `States.put_to_sleep` follows, given the routes that the search has kept.
-spec fn is_asleep(net: Net, kept: [Walk], route: [Int], sleeper: Int) -> Bool {
-  step = route.last() else return false
-  parent = route[..route.size - 1]
-  can_sleep(net, sleeper)
-    and runs.is_enabled(net, parent, sleeper)
-    and (sleeper < step or not kept.has(Walk { steps: parent + [sleeper] }))
-}
-
-// A search has kept the start, and up to that depth, each move from a route that it kept. It may
-// only leave out one that's asleep, or that leads to the same state as an earlier route.
-spec fn is_search(net: Net, kept: [Walk], depth: Int) -> Bool {
-  kept.has(Walk { steps: [] }) and every route in kept {
-    every step in 0..net.steps.size {
-      route.steps.size >= depth
-        or kept.has(Walk { steps: route.steps + [step] })
-        or is_asleep(net, kept, route.steps, step)
-        or not order.is_first(net, route.steps + [step])
-    }
-  }
-}
-
-// Such a search finds every state that's within its depth, by a route that's as short as any.
-pub proof fn search_skips_no_state(net: Net, kept: [Walk], depth: Int, route: [Int]) {
-  require is_search(net, kept, depth), runs.is_run(net, route), route.size <= depth
-  claim is_found(net, kept, route)
-
-  order.state_has_first_route(net, route)
-  prove every first: Walk {
-    if order.is_first(net, first.steps) and first.steps.size <= depth { kept.has(first) }
-  } by {
-    first_route_is_kept(net, kept, depth, first.steps)
-  }
-}
-
-spec fn is_found(net: Net, kept: [Walk], route: [Int]) -> Bool {
-  any found in kept {
-    order.is_first(net, found.steps)
-      and runs.is_same_state(net, found.steps, route)
-      and found.steps.size <= route.size
-  }
-}

@@ -130,6 +130,7 @@ proof fn clean_unless_flagged(layout: Layout, state: [u64]) {
     == every at in layout.positions { state[at.word] & at.lane.guard() == 0 }
 }
 
+// So a step that can't fire in the union of some states can't fire in any of them.
 proof fn part_of_union(word: u64, union: u64, needs: u64, guards: u64) {
   require word | union == union, union & guards == 0, needs & guards == 0
   claim word & guards == 0 by bits

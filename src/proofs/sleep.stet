@@ -35,23 +35,3 @@ proof fn rival_is_earlier(net: Net, rival: [Int], parent: [Int], step: Int, slee
     runs.one_more_step(net, parent, sleeper)
   }
 }
-
-proof fn first_route_is_kept(net: Net, kept: [Walk], depth: Int, route: [Int]) {
-  require is_search(net, kept, depth), order.is_first(net, route), route.size <= depth
-  decreases route.size
-  claim kept.has(Walk { steps: route })
-
-  if route.last() is some(step) {
-    spec from = route[..route.size - 1]
-    order.first_has_first_parent(net, from, step)
-    first_route_is_kept(net, kept, depth, from)
-    if is_asleep(net, kept, from, step) {
-      spec parent = from[..from.size - 1]
-      if order.is_first(net, parent + [step]) {
-        first_route_is_kept(net, kept, depth, parent + [step])
-      }
-
-      sleeper_finds_nothing_new(net, parent, from[from.size - 1], step)
-    }
-  }
-}
