@@ -34,7 +34,7 @@ test "a small net's route has to be a shortest one" {
 }
 
 test "the real search's outcome is always accepted" (seed: u64, is_plant: Bool) {
-  net = if is_plant { model.random_plant(seed) } else { model.random_net(seed) }
+  net = model.net_or_plant(seed, is_plant)
   outcome = search.explore(net, 300) catch stop {
     expect accepts_stop(net, stop)
     return

@@ -32,7 +32,7 @@ fn expected_survey(net: Net, states: [model.Reached]) -> Survey {
 // The net's finishes are mostly states that it can reach, and it may have a step that does nothing.
 fn net_with_finishes(seed: u64) -> Net {
   var rng = random.new(~seed)
-  var net = if rng.chance(0.5) { model.random_plant(seed) } else { model.random_net(seed) }
+  var net = model.net_or_plant(seed, is_plant: rng.chance(0.5))
   states = model.reachable(net, 40)
   for _ in 0..rng.below(4) {
     counts = states[rng.below(states.size)].counts

@@ -1,7 +1,7 @@
 import ./model
 
 test "it never rules out a step that leaves nothing able to fire" (seed: u64, is_plant: Bool) {
-  net = if is_plant { model.random_plant(seed) } else { model.random_net(seed) }
+  net = model.net_or_plant(seed, is_plant)
   lookout = Lookout.new(net)
   for state in model.reachable(net, 40) {
     var enabled: u64 = 0

@@ -116,6 +116,12 @@ pub fn steps_left(net: Net) -> List<Step> {
   }
 }
 
+// Makes either kind of net. With `has_repeats`, a plant may have steps that can go on forever.
+pub fn net_or_plant(seed: u64, is_plant: Bool, has_repeats: Bool = false) -> Net {
+  if not is_plant { return random_net(seed) }
+  if has_repeats { plant_with_repeats(seed) } else { random_plant(seed) }
+}
+
 // Makes a small net. Some of its lanes are tight, so that counts outgrow them, and some are very
 // wide, so that a state takes several words.
 pub fn random_net(seed: u64) -> Net {

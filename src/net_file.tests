@@ -86,7 +86,7 @@ const line_endings: List<Text> = [
 ]
 
 test "a net is read in full or refused, however its lines end" (seed: u64, is_plant: Bool) {
-  var net = if is_plant { model.random_plant(seed) } else { model.random_net(seed) }
+  var net = model.net_or_plant(seed, is_plant)
   lines = write_lines(edit net)
   comments: List<Text> = ["", " # Gärtank", "#", "\t# step s: -> # place b", "\n# A note"]
 

@@ -3,7 +3,7 @@ import ./model
 import ./net_file
 
 test "it leaves a step just when README.md's rule does" (seed: u64, is_plant: Bool) {
-  net = if is_plant { model.plant_with_repeats(seed) } else { model.random_net(seed) }
+  net = model.net_or_plant(seed, is_plant, has_repeats: true)
   expect may_run_forever(net) == not model.steps_left(net).is_empty()
 }
 

@@ -2,7 +2,7 @@ import random
 import ./model
 
 test "it finds the steps that can fire, all along a random walk" (seed: u64, is_plant: Bool) {
-  net = if is_plant { model.random_plant(seed) } else { model.random_net(seed) }
+  net = model.net_or_plant(seed, is_plant)
   packed = PackedNet.new(net)
   screen = Screen.new(packed)
   var rng = random.new(seed), state = copy packed.start, counts = model.start(net)

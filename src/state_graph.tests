@@ -62,7 +62,7 @@ fn compare_with_model(net: Net, limit: Size, wave_size: WaveSize = 3) -> Stop? {
 }
 
 test "it has the plain search's states and moves" (seed: u64, is_plant: Bool, limit: u8) {
-  net = if is_plant { model.random_plant(seed) } else { model.random_net(seed) }
+  net = model.net_or_plant(seed, is_plant)
   _ = compare_with_model(net, Int(limit) + 1, 1 << Int(seed % 8))
 }
 

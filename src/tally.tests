@@ -12,7 +12,7 @@ test "a net has none if a state can be reached by different steps" {
 }
 
 test "it counts the steps of every route" (seed: u64, is_plant: Bool) {
-  net = if is_plant { model.random_plant(seed) } else { model.random_net(seed) }
+  net = model.net_or_plant(seed, is_plant)
   tally = Tally.of(net) else return
   start = net.places.map(place => place.start)
   for state in model.reachable(net, 30) {

@@ -19,7 +19,7 @@ fn print_as_declared(net: Net, max_states: Int?, finds_jams: Bool) -> Printed {
 // Half of these have no rooms at all.
 fn tight_net(seed: u64) -> Net {
   var rng = random.new(~seed)
-  var net = if rng.chance(0.3) { model.random_plant(seed) } else { model.random_net(seed) }
+  var net = model.net_or_plant(seed, is_plant: rng.chance(0.3))
   if rng.chance(0.5) {
     for edit place in net.places { place.room = 0 }
   }
