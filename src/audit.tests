@@ -67,7 +67,7 @@ fn accepts_no_deadlock(net: Net, explored: Size, finishes: Size) -> Bool {
 }
 
 test "a small search is only complete with every state and finish, and no deadlock" {
-  var free = 0, jammed = 0
+  var free = 0, deadlocked = 0
   for seed in 0..300 {
     net = model.random_net(u64(seed))
     found = model.reachable(net, 60)
@@ -80,10 +80,10 @@ test "a small search is only complete with every state and finish, and no deadlo
       expect not accepts_no_deadlock(net, found.size, stuck + 1)
     }
 
-    if is_free { free += 1 } else if found.size < 60 { jammed += 1 }
+    if is_free { free += 1 } else if found.size < 60 { deadlocked += 1 }
   }
 
-  expect free >= 20 and jammed >= 20
+  expect free >= 20 and deadlocked >= 20
 }
 
 test "a large search that had missed a sample's deadlock would be caught" {

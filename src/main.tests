@@ -121,7 +121,7 @@ test "endless rework gets a warning though it hides no jam, and then the rooms" 
     """)
 }
 
-test "a net with no finish line gets no hint about jams" with scenarios {
+test "a net with no finish line gets no warning about jams" with scenarios {
   expect_report(
     "check -",
     "step idle: ->",
@@ -176,7 +176,7 @@ test "bad input exits with 2" with scenarios {
 
 // An editor that ends a line at a lone CR shows `spill` as a step, and it leads to a deadlock.
 test "a step isn't lost in the comment above it" with scenarios {
-  net = "place a = 1\nstep stir: a -> a\n# This may jam.\rstep spill: a ->\n"
+  net = "place a = 1\nstep stir: a -> a\n# This may deadlock.\rstep spill: a ->\n"
   with_tool(() => {
     expect run_command("check -", input: net)
       == refusal("line 3: a line has to end with LF or CR LF, but this one ends with U+000D")
@@ -507,7 +507,7 @@ test "a count that keeps growing gets room as far as the limit" with scenarios {
     """)
 }
 
-test "the rooms come after the hint about jams" with scenarios {
+test "the rooms come after the warning about jams" with scenarios {
   net = """
     place kegs
     place orders = 2

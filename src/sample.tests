@@ -8,7 +8,7 @@ test "a seed always makes the same brewery, and another makes a different one" {
 }
 
 // With one tank at each stage, the first batch has to reach the kettle for the second to start.
-test "two batches jam over their only pipe" (seed: u64) {
+test "two batches deadlock over their only pipe" (seed: u64) {
   net = net_file.parse(brewery(2, seed, false))
   :deadlock(route) = search.explore(net, none).verdict else panic("expected a deadlock")
   expect route.map(step => net.steps[step].name) == [
