@@ -2,10 +2,18 @@ import tasks
 import ./model
 import ./net_file
 import ./report
+import ./widen { print_widened }
+
+pub data Printed { text: Text, exit_code: u8 }
+
+pub fn print_as_declared(net: Net, max_states: Int?, finds_jams: Bool) -> Printed {
+  finding = analyze(net, max_states, finds_jams)
+  Printed { text: report.describe(net, finding), exit_code: finding.exit_code() }
+}
 
 fn report_in_seconds(text: Str) -> Text {
   net = net_file.parse(text)
-  tasks.isolated(tasks.Limits { cpu: :total(3s) }, () => report.describe(net, analyze(net, none)))
+  tasks.isolated(tasks.Limits { cpu: :total(3s) }, () => print_as_declared(net, none, false).text)
 }
 
 // The tap can be closed with any amount left.
@@ -56,4 +64,32 @@ test "a net that has a jam never gets a clean report" {
     .filled_by(1000, seed => u64(seed))
     .filter_map(seed => check_warning_about_jams(model.plant_with_repeats(seed)))
   expect results.count(has_jam => has_jam) >= 20 and results.count(has_jam => not has_jam) >= 20
+}
+
+// Returns none unless the search for jams has no verdict, and otherwise whether it passed a
+// deadlock.
+fn compare_searches(net: Net, limit: Int, widens: Bool) -> Bool? {
+  [for_jams, for_deadlocks] = [true, false].map(finds_jams => {
+    if widens {
+      print_widened(net, limit, finds_jams)
+    } else {
+      print_as_declared(net, limit, finds_jams)
+    }
+  }) else panic("there are two searches")
+
+  is_said = for_jams.text.contains("It passed a deadlock")
+  expect is_said == (for_jams.exit_code == 3 and for_deadlocks.exit_code == 1)
+  expect not for_deadlocks.text.contains("It passed")
+  if for_jams.exit_code == 3 { is_said } else { none }
+}
+
+test "--jams says that it passed a deadlock just when the other search reports one" {
+  set_time_limit(120s)
+  widens = each(false, true)
+  results = List.filled_by(1500, seed => u64(seed)).filter_map(seed => {
+    net = if seed % 3 == 0 { model.plant_with_repeats(seed) } else { model.tight_net(seed) }
+    compare_searches(net, 1 + Int(seed % 50), widens)
+  })
+
+  expect results.count(is_said => is_said) >= 20 and results.count(is_said => not is_said) >= 20
 }

@@ -122,6 +122,17 @@ pub fn net_or_plant(seed: u64, is_plant: Bool, has_repeats: Bool = false) -> Net
   if has_repeats { plant_with_repeats(seed) } else { random_plant(seed) }
 }
 
+// Makes either kind of net, and half the time gives it no rooms at all.
+pub fn tight_net(seed: u64) -> Net {
+  var rng = random.new(~seed)
+  var net = net_or_plant(seed, is_plant: rng.chance(0.3))
+  if rng.chance(0.5) {
+    for edit place in net.places { place.room = 0 }
+  }
+
+  net
+}
+
 // Makes a small net. Some of its lanes are tight, so that counts outgrow them, and some are very
 // wide, so that a state takes several words.
 pub fn random_net(seed: u64) -> Net {

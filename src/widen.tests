@@ -1,30 +1,13 @@
 import random
 import tasks
+import ./analysis { Printed, print_as_declared }
 import ./model
 import ./net_file
 import ./report
 
-data Printed { text: Text, exit_code: u8 }
-
-fn print_widened(net: Net, max_states: Int?, finds_jams: Bool) -> Printed {
+pub fn print_widened(net: Net, max_states: Int?, finds_jams: Bool) -> Printed {
   Widened { net: wide, finding, grown } = search_with_room(net, max_states, finds_jams)
   Printed { text: report.describe(wide, finding, grown), exit_code: finding.exit_code() }
-}
-
-fn print_as_declared(net: Net, max_states: Int?, finds_jams: Bool) -> Printed {
-  finding = analysis.analyze(net, max_states, finds_jams)
-  Printed { text: report.describe(net, finding), exit_code: finding.exit_code() }
-}
-
-// Half of these have no rooms at all.
-fn tight_net(seed: u64) -> Net {
-  var rng = random.new(~seed)
-  var net = model.net_or_plant(seed, is_plant: rng.chance(0.3))
-  if rng.chance(0.5) {
-    for edit place in net.places { place.room = 0 }
-  }
-
-  net
 }
 
 // Works out the rooms from one plain search, and declares them by hand. Returns the exit code, and
@@ -50,13 +33,14 @@ fn compare_with_model(net: Net, limit: Int, finds_jams: Bool) -> (u8, Size) {
 }
 
 test "it finds the rooms that a plain search needs" (seed: u64, limit: u8, finds_jams: Bool) {
-  _ = compare_with_model(tight_net(seed), Int(limit) + 1, finds_jams)
+  _ = compare_with_model(model.tight_net(seed), Int(limit) + 1, finds_jams)
 }
 
 test "it agrees with the plain search on every answer, whether or not lanes grow" {
   set_time_limit(120s)
   finds_jams = each(false, true)
-  results = List.filled_by(400, seed => compare_with_model(tight_net(u64(seed)), 100, finds_jams))
+  results =
+    List.filled_by(400, seed => compare_with_model(model.tight_net(u64(seed)), 100, finds_jams))
   for exit_code in [u8(0), 1, 3] {
     expect results.count(((found, grown)) => found == exit_code and grown == 0) >= 3
     expect results.count(((found, grown)) => found == exit_code and grown >= 2) >= 3
@@ -153,32 +137,4 @@ test "a count that's seen ahead widens nothing if the search stops short of it" 
     {step}
     """)
   expect print_widened(net, limit, false).text.ends_with("\nWidened: poured room {room}\n")
-}
-
-// Returns none unless the search for jams has no verdict, and otherwise whether it passed a
-// deadlock.
-fn compare_searches(net: Net, limit: Int, widens: Bool) -> Bool? {
-  [for_jams, for_deadlocks] = [true, false].map(finds_jams => {
-    if widens {
-      print_widened(net, limit, finds_jams)
-    } else {
-      print_as_declared(net, limit, finds_jams)
-    }
-  }) else panic("there are two searches")
-
-  is_said = for_jams.text.contains("It passed a deadlock")
-  expect is_said == (for_jams.exit_code == 3 and for_deadlocks.exit_code == 1)
-  expect not for_deadlocks.text.contains("It passed")
-  if for_jams.exit_code == 3 { is_said } else { none }
-}
-
-test "--jams says that it passed a deadlock just when the other search reports one" {
-  set_time_limit(120s)
-  widens = each(false, true)
-  results = List.filled_by(1500, seed => u64(seed)).filter_map(seed => {
-    net = if seed % 3 == 0 { model.plant_with_repeats(seed) } else { tight_net(seed) }
-    compare_searches(net, 1 + Int(seed % 50), widens)
-  })
-
-  expect results.count(is_said => is_said) >= 20 and results.count(is_said => not is_said) >= 20
 }
