@@ -1,26 +1,16 @@
 #!/bin/sh
 # Runs the built program, $PROGRAM, on millions of states with many steps that change nothing.
 set -eu
+. "$(dirname "$0")/helpers.sh"
 
-# Adds 200 coolers to the three-beer example, and a step for that many of them.
-chilled_net() {
-  cat "$(dirname "$0")/../examples/three-beers.net"
-  for i in $(seq 200); do echo "place cooler$i = 1"; done
-  for i in $(seq "$1"); do echo "step chill$i: cooler$i -> cooler$i"; done
-}
+verdict='No deadlock. The search is complete, with 20,170,008 states and 0 proper finishes.'
+warning='Some step can always fire, which may hide a jam. Search again with --jams.'
 
-cat > expected <<END
-No deadlock. The search is complete, with 20,170,008 states and 0 proper finishes.
-Some step can always fire, which may hide a jam. Search again with --jams.
-END
+{ cat "$three_beers"; coolers 1; } > one.net
+{ cat "$three_beers"; coolers 200; } > all.net
 
-chilled_net 1 > one.net
-chilled_net 200 > all.net
-began=$(date +%s)
-"$PROGRAM" check one.net > out
-diff expected out
+limit=$(time_limit 15 "$PROGRAM" check one.net)
+expect_lines "$verdict" "$warning"
 
-# The extra seconds allow for the other scripts, which run at the same time.
-seconds=$((3 * ($(date +%s) - began) + 15))
-timeout "$seconds" "$PROGRAM" check all.net > out || { echo "no report within $seconds s"; exit 1; }
-diff expected out
+expect_exit 0 timeout "$limit" "$PROGRAM" check all.net
+expect_lines "$verdict" "$warning"

@@ -2,26 +2,14 @@
 # Runs the built program, $PROGRAM, on millions of states. Each net but the breweries has a number
 # of states that can be worked out by hand.
 set -eu
+. "$(dirname "$0")/helpers.sh"
 
-three_beers=$(dirname "$0")/../examples/three-beers.net
-
-# Checks the exit code, and the first and last lines of the report.
-expect_report() {
-  expected=$(printf '%s\n' "$1" "$2" "$3")
-  shift 3
-  code=0
-  "$PROGRAM" "$@" > out || code=$?
-  actual=$(echo "$code"; head -n 1 out; tail -n 1 out)
-  if [ "$actual" != "$expected" ]; then
-    printf '%s: expected\n%s\nbut got\n%s\n' "$*" "$expected" "$actual"
-    exit 1
-  fi
-}
-
+# Runs the program, and checks that it finds no deadlock among those states and finishes.
 expect_free() {
-  line="No deadlock. The search is complete, with $1."
+  found=$1
   shift
-  expect_report 0 "$line" "$line" "$@"
+  expect_exit 0 "$PROGRAM" "$@"
+  expect_lines "No deadlock. The search is complete, with $found."
 }
 
 # Six tanks that each drain by themselves have 12^6 states. The only stuck one is the very last.
@@ -30,17 +18,20 @@ for i in 1 2 3 4 5 6; do
   echo "place drained$i room 1000000"
   echo "step drain$i: full$i -> drained$i"
 done > tanks.net
-expect_report 1 'Deadlock after 66 steps:' 'Explored 2,985,984 states.' check tanks.net
+expect_exit 1 "$PROGRAM" check tanks.net
+expect_ends 'Deadlock after 66 steps:' 'Explored 2,985,984 states.'
 echo 'finish drained1 = 11' >> tanks.net
 expect_free '2,985,984 states and 1 proper finish' check tanks.net
 
 # The route is as long as the search.
 printf 'place beer = 2000000\nstep pour: beer ->\n' > long.net
-expect_report 1 'Deadlock after 2,000,000 steps:' 'Explored 2,000,001 states.' check long.net
+expect_exit 1 "$PROGRAM" check long.net
+expect_ends 'Deadlock after 2,000,000 steps:' 'Explored 2,000,001 states.'
 
 printf 'place kegs room 2000000\nstep fill: -> kegs\n' > endless.net
-expect_report 3 'Overflow after 2,097,151 steps:' \
-  'No verdict. The search stopped after 2,097,152 states.' check endless.net
+expect_exit 3 "$PROGRAM" check endless.net
+expect_ends 'Overflow after 2,097,151 steps:' \
+  'No verdict. The search stopped after 2,097,152 states.'
 
 # Two rings of 500 places, with a token in each, have 500^2 states of 32 words.
 for ring in a b; do
@@ -54,11 +45,12 @@ expect_free '2,441,770 states and 1 proper finish' sample --batches 8 --careful
 
 # These are the three searches that the program is tuned on.
 expect_free '10,998,314 states and 1 proper finish' sample --batches 9 --careful
-expect_report 1 'Deadlock after 12 steps:' 'Explored 9,430,662 states.' sample --batches 20
+expect_exit 1 "$PROGRAM" sample --batches 20
+expect_ends 'Deadlock after 12 steps:' 'Explored 9,430,662 states.'
 expect_free '20,170,008 states and 1 proper finish' check "$three_beers"
 
-line='No verdict. The search stopped at its limit of 100 states.'
-expect_report 3 "$line" "$line" sample --batches 1000 --max-states 100
+expect_exit 3 "$PROGRAM" sample --batches 1000 --max-states 100
+expect_lines 'No verdict. The search stopped at its limit of 100 states.'
 
 # The cores share each level's work, but the whole report is the same on any number of them. These
 # checksums are of reports from a search that took one state at a time.
@@ -84,24 +76,20 @@ expect_checksum '3714553964 1137' sample --batches 21 --seed 7
 expect_checksum '2890983228 1089' check idle.net
 
 # A state in which such a step can fire is no deadlock, and so no finish.
-{
-  "$PROGRAM" sample --batches 8 --careful --print
-  for i in $(seq 200); do
-    echo "place cooler$i = 1"
-    echo "step chill$i: cooler$i -> cooler$i"
-  done
-} > chilled.net
-expect_report 0 'No deadlock. The search is complete, with 2,441,770 states and 0 proper finishes.' \
-  'Some step can always fire, which may hide a jam. Search again with --jams.' check chilled.net
+{ "$PROGRAM" sample --batches 8 --careful --print; coolers 200; } > chilled.net
+expect_exit 0 "$PROGRAM" check chilled.net
+expect_lines 'No deadlock. The search is complete, with 2,441,770 states and 0 proper finishes.' \
+  'Some step can always fire, which may hide a jam. Search again with --jams.'
 
 # The lager's kegs outgrow their lane.
 sed 's/lager.kegs room 100/lager.kegs/; s/, lager.kegs = 100//' "$three_beers" > tight.net
 expect_checksum '278047762 620' check tight.net
 
 expect_jam_free() {
-  line="No jam. The search is complete, with $1 states."
+  found=$1
   shift
-  expect_report 0 "$line" "$line" "$@" --jams
+  expect_exit 0 "$PROGRAM" "$@" --jams
+  expect_lines "No jam. The search is complete, with $found states."
 }
 
 expect_jam_free 2,441,770 sample --batches 8 --careful
@@ -110,11 +98,11 @@ echo 'finish a0 = 1, b0 = 1' >> rings.net
 expect_jam_free 250,000 check rings.net
 
 echo 'finish beer = 1' >> long.net
-expect_report 1 'Jam after 2,000,000 steps:' \
-  'The search is complete, with 2,000,001 states and 1 jam.' check long.net --jams
+expect_exit 1 "$PROGRAM" check long.net --jams
+expect_ends 'Jam after 2,000,000 steps:' 'The search is complete, with 2,000,001 states and 1 jam.'
 
-line='No verdict. The search stopped at its limit of 2,000 states.'
-expect_report 3 "$line" "$line" sample --batches 1000 --max-states 2000 --jams
+expect_exit 3 "$PROGRAM" sample --batches 1000 --max-states 2000 --jams
+expect_lines 'No verdict. The search stopped at its limit of 2,000 states.'
 
 # Five tanks and a washer have 2 * 12^5 states, whatever 200 idle steps do. The first two tanks have
 # to keep 10 and 9, which they do in 2 * 3 of every 12 * 12 states. The others are jams.

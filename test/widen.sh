@@ -1,46 +1,21 @@
 #!/bin/sh
 # Runs the built program, $PROGRAM, with --widen on millions of states.
 set -eu
-
-seconds=600
-
-# Checks the exit code, and the report's two lines.
-expect_widened() {
-  expected=$(printf '%s\n' "$1" "$2" "Widened: $3")
-  shift 3
-  code=0
-  timeout "$seconds" "$PROGRAM" check --widen "$@" > out || code=$?
-  actual=$(echo "$code"; cat out)
-  if [ "$actual" != "$expected" ]; then
-    printf '%s: expected within %s s\n%.2000s\nbut got\n%.2000s\n' "$*" "$seconds" "$expected" "$actual"
-    exit 1
-  fi
-}
+. "$(dirname "$0")/helpers.sh"
 
 # The three-beer example gets its rooms back, rounded up. Its finish line makes room for the kegs.
-sed 's/ room [0-9]*//' "$(dirname "$0")/../examples/three-beers.net" > bare.net
+sed 's/ room [0-9]*//' "$three_beers" > bare.net
 rooms=$(
   for beer in ale stout lager; do
     printf ", $beer.%s room %s" mashing 3 to_kettle 3 boiling 3 to_fermenter 3 fermenting 7 \
       to_bright_tank 3 conditioning 3
   done
 )
-expect_widened 0 'No deadlock. The search is complete, with 20,170,008 states and 1 proper finish.' \
-  "${rooms#, }" bare.net
+expect_exit 0 timeout 600 "$PROGRAM" check --widen bare.net
+expect_lines 'No deadlock. The search is complete, with 20,170,008 states and 1 proper finish.' \
+  "Widened: ${rooms#, }"
 
-# The same, but in at most three times as long as the search of a net that declares the rooms. The
-# extra seconds allow for the other scripts, which run at the same time.
-expect_widened_soon() {
-  declared=$1
-  shift
-  began=$(date +%s)
-  "$PROGRAM" check "$declared" $options > out
-  seconds=$((3 * ($(date +%s) - began) + 10))
-  expect_widened "$@" $options
-  seconds=600
-}
-
-# One step fills 10,000 lanes.
+# One step fills 10,000 lanes, which mustn't take much longer than if the net declared their rooms.
 many_lanes() {
   echo 'place orders = 2'
   seq 10000 | sed "s/.*/place p& $1/"
@@ -50,10 +25,10 @@ many_lanes() {
 
 many_lanes '' > many.net
 many_lanes 'room 3' > many-declared.net
-options=
-expect_widened_soon many-declared.net 0 \
-  'No deadlock. The search is complete, with 3 states and 1 proper finish.' \
-  "$(seq -f 'p%.0f room 3' -s ', ' 10000)" many.net
+limit=$(time_limit 10 "$PROGRAM" check many-declared.net)
+expect_exit 0 timeout "$limit" "$PROGRAM" check --widen many.net
+expect_lines 'No deadlock. The search is complete, with 3 states and 1 proper finish.' \
+  "Widened: $(seq -f 'p%.0f room 3' -s ', ' 10000)"
 
 # The kegs are washed once the order is closed, so one lane fills in the last 300 states.
 {
@@ -63,8 +38,9 @@ expect_widened_soon many-declared.net 0 \
   echo 'step wash: dirty -> clean'
   echo 'finish closed = 1, dirty = 0'
 } > wash.net
-expect_widened 0 'No deadlock. The search is complete, with 20,170,309 states and 1 proper finish.' \
-  "${rooms#, }, clean room 511" wash.net
+expect_exit 0 timeout 600 "$PROGRAM" check --widen wash.net
+expect_lines 'No deadlock. The search is complete, with 20,170,309 states and 1 proper finish.' \
+  "Widened: ${rooms#, }, clean room 511"
 
 # Likewise with bottling, in a plant that's small enough for --jams to take seconds.
 bottling() {
@@ -77,12 +53,13 @@ bottling() {
 
 bottling '' > bottling.net
 bottling 'room 1000000' > bottling-declared.net
-options=--jams
-expect_widened_soon bottling-declared.net 0 'No jam. The search is complete, with 3,441,771 states.' \
-  'bottles room 1048575' bottling.net
+limit=$(time_limit 10 "$PROGRAM" check --jams bottling-declared.net)
+expect_exit 0 timeout "$limit" "$PROGRAM" check --widen --jams bottling.net
+expect_lines 'No jam. The search is complete, with 3,441,771 states.' 'Widened: bottles room 1048575'
 
 printf 'place yeast\nstep grow: -> yeast\nfinish yeast = 0\n' > yeast.net
 for jams in '' --jams; do
-  expect_widened 3 'No verdict. The search stopped at its limit of 1,000,000 states.' \
-    'yeast room 1048575' yeast.net --max-states 1000000 $jams
+  expect_exit 3 timeout 600 "$PROGRAM" check --widen yeast.net --max-states 1000000 $jams
+  expect_lines 'No verdict. The search stopped at its limit of 1,000,000 states.' \
+    'Widened: yeast room 1048575'
 done
