@@ -65,6 +65,8 @@ pub fn may_sleep(net: Net) -> List<Bool> {
   var seen = Set<List<Effect>>(), flags = List<Bool>()
   for done, step in net.steps {
     invariant flags.size == done and every i, flag in flags { not flag or can_sleep(net, i) }
+
+    // The effects of every earlier step have been seen.
     invariant every i in 0..done {
       any list in seen { net.steps[i].has_effects(list, net.places.size) }
     }

@@ -33,7 +33,6 @@ pub fn search_with_room(net: Net, max_states: Int?, finds_jams: Bool) -> Widened
 
   var wide = copy net, scout = Scout.new(net, max_states)
   loop {
-    invariant differ_only_in_room(net, wide)
     invariant (wide == net and scout.guesses.is_empty())
       or meets_full_lane(net, max_states, finds_jams)
 

@@ -210,8 +210,6 @@ proof fn moves_to_try_are_enough(plan: Plan, built: States, block: Block) {
     every step in 0..plan.net.steps.size {
       if plan.is_idle(step) { not order.is_first(plan.source, route.steps + [step]) }
     }
-  } by {
-    order.idle_step_is_not_first(plan.source, route.steps, step)
   }
 }
 
