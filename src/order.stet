@@ -47,7 +47,7 @@ pub proof fn first_has_first_parent(net: Net, route: [Int], step: Int) {
 }
 
 // Every state that can be reached has a first route, which is as short as any.
-proof fn state_has_first_route(net: Net, route: [Int]) {
+pub proof fn state_has_first_route(net: Net, route: [Int]) {
   require is_run(net, route)
   decreases rank(net, route)
   claim has_first_route(net, route)
@@ -62,7 +62,7 @@ proof fn state_has_first_route(net: Net, route: [Int]) {
   }
 }
 
-spec fn has_first_route(net: Net, route: [Int]) -> Bool {
+pub spec fn has_first_route(net: Net, route: [Int]) -> Bool {
   any first: Walk {
     is_first(net, first.steps)
       and is_same_state(net, first.steps, route)
